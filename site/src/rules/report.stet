@@ -1,0 +1,70 @@
+// What the shift lead has said this morning, and what the kitchen can count on as a result.
+// Anything that's in doubt counts as missing until the lead confirms it.
+import json { Json }
+import ../franchise/checks { Check }
+import ../franchise/kitchen { Machine, Person, Station, Stock }
+
+pub type Portions = Int where it >= 0
+
+pub data Report {
+  failed: Set<Check> = Set(),
+  stock: Map<Stock, Bool> = Map(),
+  training: Map<(Person, Station), Bool> = Map(),
+  // How many portions an hour each spare can take today. It's zero for one that can't be used.
+  spares: Map<Machine, Portions> = Map(),
+}
+
+pub Report is Json
+
+pub fn Report.mark_failed(edit self, check: Check) { @failed.add(check) }
+
+// If the same check fails again, its stock has to be looked at again.
+pub fn Report.mark_passed(edit self, check: Check) {
+  claim every other: Check {
+    @failed.has(other) == (other != check and (old @failed).has(other))
+  }
+
+  @failed.swap_remove(check)
+  @stock.retain((item, _) => item.check != check)
+}
+
+// The failed checks, in the checklist's order.
+pub fn Report.failures(self) -> List<Check> { Check.all.filter(check => @failed.has(check)) }
+
+pub fn Report.is_vouched_for(self, item: Stock) -> Bool {
+  item.check is some(check) and not @failed.has(check)
+}
+
+pub fn Report.has(self, item: Stock) -> Bool {
+  claim if item.check is some(check) and not @failed.has(check) {
+    result
+  } else {
+    result == (@stock.get(item) == true)
+  }
+
+  @is_vouched_for(item) or @stock.get(item) == true
+}
+
+pub fn Report.is_present(self, person: Person) -> Bool { not @failed.has(person.check) }
+
+pub fn Report.can_work(self, person: Person, station: Station) -> Bool {
+  claim if @failed.has(person.check) { not result }
+  claim if result and station != person.station { @training.get((person, station)) == true }
+
+  @is_present(person) and (station == person.station or @training.get((person, station)) == true)
+}
+
+// How many portions an hour a machine can be given today. It's zero for one that can't run.
+pub fn Report.capacity(self, machine: Machine) -> Int {
+  claim 0 <= result <= machine.rating
+  claim if machine.check is some(check) {
+    result == if @failed.has(check) { 0 } else { machine.rating }
+  }
+
+  claim if machine.is_spare() { result <= (@spares.get(machine) else 0) }
+  claim if machine.supply is some(supply) and not @has(supply) { result == 0 }
+
+  if machine.supply is some(supply) and not @has(supply) { return 0 }
+  check = machine.check else return min(@spares.get(machine) else 0, machine.rating)
+  if @failed.has(check) { 0 } else { machine.rating }
+}
