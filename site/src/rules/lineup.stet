@@ -1,0 +1,84 @@
+// Which machine makes each dish today. A dish is on the menu exactly when it has a machine here.
+import ../franchise/kitchen { Machine }
+import ../franchise/menu { Dish }
+import ./crew { Crew }
+import ./report { Report }
+
+// Other files can add a dish only through `place`, so no search can break these claims.
+pub type Lineup {
+  pub readonly report: Report,
+  pub readonly crew: Crew,
+  pub readonly machines: Map<Dish, Machine>,
+}
+  // No dish is on the menu without its ingredients,
+  claim every dish, _ in @machines {
+    every item in dish.ingredients() { @report.has(item) }
+  }
+  // a working machine that the franchise allows for it,
+  claim every dish, machine in @machines {
+    (machine == dish.home() or dish.backups().has(machine)) and @report.capacity(machine) > 0
+  }
+  // and someone at that machine's station who is here and trained for it.
+  claim every _, machine in @machines {
+    any person, post in @crew.posts { post == machine.station and @report.can_work(person, post) }
+  }
+  // No machine is given more than its stated capacity.
+  claim every machine: Machine { load_on(machine, @machines) <= @report.capacity(machine) }
+  claim @crew.is_trained(@report)
+
+fn load_on(machine: Machine, machines: Map<Dish, Machine>) -> Int {
+  machines.filter((_, maker) => maker == machine).keys().sum(dish => dish.portions)
+}
+
+pub fn Lineup.new(report: Report, crew: Crew) -> Lineup {
+  proved require crew.is_trained(report)
+
+  Lineup { report, crew, machines: Map() }
+}
+
+pub fn Lineup.serves(self, dish: Dish) -> Bool { @machines.has(dish) }
+
+pub fn Lineup.load(self, machine: Machine) -> Int { load_on(machine, @machines) }
+
+pub fn Lineup.room(self, machine: Machine) -> Int { @report.capacity(machine) - @load(machine) }
+
+// Puts a dish on the menu, or returns false if it's there already or the machine can't make it.
+pub fn Lineup.place(edit self, dish: Dish, machine: Machine) -> Bool {
+  claim identical(@report, old @report) and identical(@crew, old @crew)
+  claim if result { @machines.get(dish) == machine } else { identical(self, old self) }
+  claim every other, maker in old @machines { @machines.get(other) == maker }
+
+  if not @can_place(dish, machine) { return false }
+  @machines[dish] = machine
+  true
+}
+
+pub fn Lineup.can_place(self, dish: Dish, machine: Machine) -> Bool {
+  not @serves(dish)
+    and (machine == dish.home() or dish.backups().has(machine))
+    and dish.ingredients().all(item => @report.has(item))
+    and @crew.covers(machine.station)
+    and dish.portions <= @room(machine)
+}
+
+// These say the same in the shift lead's own terms, without the helpers that the code shares.
+pub proof fn nothing_rests_on_what_failed(lineup: Lineup, dish: Dish, machine: Machine) {
+  require lineup.machines.get(dish) == machine
+
+  // Nothing is cooked on a machine that failed its check, or on a spare that nobody has looked at.
+  claim if machine.check is some(check) {
+    not lineup.report.failed.has(check)
+  } else {
+    lineup.report.spares.get(machine) is some(stated) and lineup.load(machine) <= stated
+  }
+
+  // Stock behind a failed check is never served unless the lead has said that it's good.
+  claim every item in dish.ingredients() {
+    if item.check is some(check) and lineup.report.failed.has(check) {
+      lineup.report.stock.get(item) == true
+    }
+  }
+
+  // Nobody who's absent is given a station.
+  claim every person, _ in lineup.crew.posts { not lineup.report.failed.has(person.check) }
+}
