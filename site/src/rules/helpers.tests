@@ -1,5 +1,5 @@
 import ../franchise/checks { Check }
-import ../franchise/kitchen { Person }
+import ../franchise/kitchen { Machine, Person, Station, Stock }
 import ./backups { best_lineup }
 import ./crew { Crew }
 import ./lineup { Lineup }
@@ -13,4 +13,41 @@ pub fn with_usual_crew(report: Report) -> Lineup {
   crew = Crew { posts: Map.of(present, person => (person, person.station)) }
   if not crew.is_trained(report) { panic("everyone can work their usual station") }
   best_lineup(report, crew)
+}
+
+// A generated Report is mostly empty answers. A list of these gives mornings on which several
+// things fail, and the answers matter.
+pub type Statement =
+  | broken(Machine)
+  | absent(Person)
+  | out_of(Stock)
+  | trained(Person, Station)
+  | spare_takes(Machine, u8)
+
+// This starts from a full storeroom whose spares all work.
+pub fn morning(statements: [Statement]) -> Report {
+  var report = Report { stock: Map.of(Stock.all, item => (item, true)) }
+  for machine in Machine.all {
+    if machine.is_spare() { report.spares[machine] = machine.rating }
+  }
+
+  for statement in statements {
+    match statement {
+      :broken(machine) => if machine.check is some(check) { report.mark_failed(check) }
+      :absent(person) => report.mark_failed(person.check)
+      :out_of(item) => {
+        report.stock[item] = false
+        if item.check is some(check) { report.mark_failed(check) }
+      }
+      :trained(person, station) => report.training[(person, station)] = true
+      :spare_takes(machine, portions) => report.spares[machine] = Int(portions)
+    }
+  }
+
+  report
+}
+
+// The brief's morning: one fryer is cold, and a cook is absent.
+pub fn cold_fryer_morning() -> Report {
+  morning([:broken(:fryer_1), :absent(:marco), :trained(:priya, :fry), :trained(:sam, :salads)])
 }

@@ -1,0 +1,67 @@
+// The opening decision.
+import ../franchise/checks { Check }
+import ../franchise/menu { Dish }
+import ../franchise/policy { least_percent }
+import ./backups { best_lineup }
+import ./crew { Crew, possible_crews }
+import ./lineup { Lineup }
+import ./report { Report }
+import ./sales { hourly_sales, usual_sales }
+
+pub type Obstacle = essential_check | empty_counter | thin_menu
+pub type Decision = open_fully | open_shorter | wait(Obstacle)
+
+pub type Plan {
+  pub readonly lineup: Lineup,
+  pub readonly sales: Int,
+  pub readonly decision: Decision,
+}
+  // A failed check that's marked essential always keeps the restaurant closed.
+  claim every check: Check {
+    if check.is_essential and @lineup.report.failed.has(check) {
+      @decision == :wait(:essential_check)
+    }
+  }
+  claim if @decision == :open_fully {
+    every dish: Dish { @lineup.machines.has(dish) }
+  }
+
+pub fn Plan.new(report: Report) -> Plan {
+  claim identical(result.lineup.report, report)
+  claim every check: Check {
+    if check.is_essential and report.failed.has(check) { not result.is_open() }
+  }
+
+  var best = Lineup(report, Crew {})
+  for index, crew in possible_crews(report) {
+    lineup = best_lineup(report, crew)
+    if index == 0 or merit(lineup) > merit(best) { best = lineup }
+  }
+
+  sales = hourly_sales(best)
+  Plan { decision: decide(best, sales), lineup: best, sales }
+}
+
+// Nothing is sold without someone at the counter, so that comes before any dish.
+fn merit(lineup: Lineup) -> (Bool, Int, Int) {
+  (lineup.crew.covers(:counter), hourly_sales(lineup), -lineup.crew.moves())
+}
+
+fn decide(lineup: Lineup, sales: Int) -> Decision {
+  spec is_safe = every check: Check { not (check.is_essential and lineup.report.failed.has(check)) }
+  spec may_open = is_safe and lineup.crew.covers(:counter) and sales * 2 >= usual_sales
+  claim (result is not :wait(_)) == may_open
+  claim (result == :open_fully) == (may_open and every dish: Dish { lineup.serves(dish) })
+
+  if lineup.report.failed.any(check => check.is_essential) { return :wait(:essential_check) }
+  if not lineup.crew.covers(:counter) { return :wait(:empty_counter) }
+  if sales * 100 < usual_sales * least_percent { return :wait(:thin_menu) }
+  if Dish.all.all(dish => lineup.serves(dish)) { :open_fully } else { :open_shorter }
+}
+
+pub fn Plan.is_open(self) -> Bool { @decision is not :wait(_) }
+
+// What's earned in an hour, which is nothing while the doors are shut.
+pub fn Plan.takings(self) -> Int {
+  if @is_open() { @sales } else { 0 }
+}

@@ -1,0 +1,95 @@
+import ../franchise/kitchen { Machine, Person, Station }
+import ../franchise/menu { Meal }
+import ./helpers { Statement, cold_fryer_morning, failing, morning }
+
+expect Plan(failing([])).decision == :open_fully
+expect Plan(failing([:sam])).decision == :open_fully
+expect Plan(failing([:shake_machine])).decision == :open_shorter
+expect Plan(failing([:marco])).decision == :wait(:thin_menu)
+expect Plan(failing([:june, :sam])).decision == :wait(:empty_counter)
+expect Plan(failing(Check.all)).sales == 0
+
+test "each safety check closes a kitchen that's otherwise perfect" {
+  check = each(Check.hot_water, Check.walk_in, Check.hood, Check.pests, Check.drains, Check.hazards)
+  plan = Plan(failing([check]))
+  expect plan.decision == :wait(:essential_check) and plan.takings() == 0
+}
+
+test "a cold fryer and an absent cook cost only the onion rings" {
+  plan = Plan(cold_fryer_morning())
+  expect plan.decision == :open_shorter
+
+  // That's eight orders at $4, and a dollar off fourteen meals.
+  expect plan.sales == 1637 - 32 - 14
+}
+
+test "the counter is covered even if that shuts a station" {
+  plan = Plan(morning([:absent(:june), :absent(:sam), :trained(:theo, :counter)]))
+  expect plan.decision == :open_shorter and not plan.lineup.serves(:soda)
+}
+
+// The rest is a slow model, which tries every posting of the crew and every machine for every dish.
+fn every_posting(report: Report) -> List<List<Station>> {
+  var postings: List<List<Station>> = [[]]
+  for person in Person.all {
+    choices = Station.all.filter(station => report.can_work(person, station))
+    if choices.is_empty() { continue }
+    postings = postings.flat_map(posting => choices.map(station => posting + [station]))
+  }
+
+  postings
+}
+
+fn every_menu(report: Report, staffed: [Station]) -> List<List<Dish>> {
+  var layouts: List<List<(Dish, Machine)>> = [[]]
+  for dish in Dish.all {
+    if dish.ingredients().any(item => not report.has(item)) { continue }
+    if staffed.has(dish.home().station) and report.capacity(dish.home()) > 0 {
+      for edit layout in layouts { layout.push((dish, dish.home())) }
+    } else {
+      choices = dish.backups().filter(machine => staffed.has(machine.station))
+      layouts += layouts.flat_map(layout => choices.map(machine => layout + [(dish, machine)]))
+    }
+
+    layouts.retain(layout => fits(layout, report))
+  }
+
+  layouts.map(layout => layout.map(((dish, _)) => dish))
+}
+
+fn fits(layout: [(Dish, Machine)], report: Report) -> Bool {
+  var loads = Map<Machine, Int>()
+  for (dish, machine) in layout { loads.get_or_insert(machine, 0) += dish.portions }
+  loads.all((machine, load) => load <= report.capacity(machine))
+}
+
+fn worth(menu: [Dish], report: Report) -> Int {
+  var total = menu.sum(dish => dish.price * dish.orders)
+  for meal in Meal.all {
+    if not menu.has(meal.main) { continue }
+    if not menu.has(meal.side) and not report.has(:chips) { continue }
+    if not menu.has(meal.drink) and not report.has(:bottles) { continue }
+    total += (meal.price - [meal.side, meal.drink].count(dish => not menu.has(dish))) * meal.orders
+  }
+
+  total
+}
+
+test "no other plan sells more" (statements: List<Statement>, broken: (Machine, Machine)) {
+  set_time_limit(120s)
+  report = morning(statements + [:broken(broken.0), :broken(broken.1)])
+  var postings = every_posting(report)
+  if postings.any(posting => posting.has(:counter)) {
+    postings.retain(posting => posting.has(:counter))
+  }
+
+  staffings = Set.of(postings.map(posting => Station.all.filter(station => posting.has(station))))
+  menus = staffings.keys().flat_map(staffed => every_menu(report, staffed))
+  expect menus.map(menu => worth(menu, report)).max() == Plan(report).sales
+}
+
+test "everyone who came in has a station" (statements: List<Statement>) {
+  report = morning(statements)
+  posts = Plan(report).lineup.crew.posts
+  expect Person.all.all(person => posts.has(person) == report.is_present(person))
+}
