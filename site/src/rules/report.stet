@@ -29,7 +29,11 @@ pub fn Report.mark_passed(edit self, check: Check) {
 }
 
 // The failed checks, in the checklist's order.
-pub fn Report.failures(self) -> List<Check> { Check.all.filter(check => @failed.has(check)) }
+pub fn Report.failures(self) -> List<Check> {
+  claim every check: Check { result.has(check) == @failed.has(check) }
+
+  Check.all.filter(check => @failed.has(check))
+}
 
 pub fn Report.is_vouched_for(self, item: Stock) -> Bool {
   item.check is some(check) and not @failed.has(check)

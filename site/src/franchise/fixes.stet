@@ -1,0 +1,34 @@
+// What the sample franchise does about each failed check, and how long that usually takes.
+import ./checks { Check }
+
+pub data Fix { job: Text, minutes: Int }
+
+pub fn fix_for(check: Check) -> Fix {
+  (job, minutes) = job_and_minutes(check)
+  Fix { job, minutes }
+}
+
+table job_and_minutes(check: Check) -> (Str, Int) {
+  :hot_water     => ("Get the water heater running", 45)
+  :walk_in       => ("Repair the walk-in and replace what spoiled", 180)
+  :hood          => ("Have the hood and fire system serviced", 120)
+  :pests         => ("Have pest control clear the kitchen", 240)
+  :drains        => ("Have the drain cleared", 90)
+  :hazards       => ("Leave the building until it's made safe", 120)
+  :fryer_1       => ("Repair Fryer 1", 60)
+  :fryer_2       => ("Repair Fryer 2", 60)
+  :flat_top      => ("Repair the flat-top", 35)
+  :oven          => ("Repair the oven", 75)
+  :cold_table    => ("Chill the cold table", 45)
+  :fountain      => ("Get the soda fountain pouring", 15)
+  :shake_machine => ("Restart the shake machine", 90)
+  :freezer       => ("Repair and restock the freezer", 120)
+  :delivery      => ("Fetch what the delivery missed", 35)
+  :dates         => ("Replace the expired stock", 30)
+  :marco         => ("Call in cover for Marco", 50)
+  :dana          => ("Call in cover for Dana", 50)
+  :priya         => ("Call in cover for Priya", 50)
+  :theo          => ("Call in cover for Theo", 50)
+  :june          => ("Call in cover for June", 50)
+  :sam           => ("Call in cover for Sam", 50)
+}

@@ -1,0 +1,31 @@
+import ./helpers { Statement, cold_fryer_morning, failing, morning }
+
+fn ranking(report: Report) -> List<(Check, Int)> {
+  ranked_repairs(report).map(repair => (repair.check, repair.restores))
+}
+
+expect ranking(failing([])) == []
+expect ranking(cold_fryer_morning()) == [(:fryer_1, 46), (:marco, 0)]
+
+test "a repair that opens the doors restores all that's then sold" {
+  // Without shakes, $80 of them and $90 of Diner Specials go unsold.
+  expect ranking(failing([:shake_machine, :marco])) == [(:marco, 1637 - 170), (:shake_machine, 0)]
+}
+
+test "of two repairs that are worth the same, the quicker comes first" {
+  report = morning([:out_of(:beef), :out_of(:pastry), :absent(:sam)])
+  stocked = Report { ..report, stock: morning([]).stock }
+  expect ranking(stocked) == [(:delivery, 0), (:sam, 0), (:freezer, 0)]
+}
+
+test "the other repairs are ranked as if the essential ones were done" {
+  report = failing([:shake_machine, :pests, :hot_water])
+  expect essential_failures(report) == [:hot_water, :pests]
+  expect ranking(with_essentials_fixed(report)) == [(:shake_machine, 170)]
+}
+
+test "no repair makes the morning worse" (statements: List<Statement>) {
+  set_time_limit(120s)
+  expect ranked_repairs(morning(statements))
+    .all(repair => repair.restores >= 0 and repair.adds_to_menu >= 0)
+}
