@@ -7,27 +7,27 @@ pub table Area | title: Str {
   crew         | "Crew"
 }
 
-pub table Check | area: Area | is_essential: Bool | label: Str              | failure: Str {
-  hot_water     | :safety    | true               | "Hot water"             | "There's no hot water"
-  walk_in       | :safety    | true               | "Walk-in cooler"        | "The walk-in is too warm"
-  hood          | :safety    | true               | "Hood and fire system"  | "The hood or its fire system is out"
-  pests         | :safety    | true               | "Pest check"            | "There are signs of pests"
-  drains        | :safety    | true               | "Drains"                | "A drain is backing up"
-  hazards       | :safety    | true               | "Gas and other hazards" | "There's a hazard in the building"
-  fryer_1       | :equipment | false              | "Fryer 1"               | "Fryer 1 is cold"
-  fryer_2       | :equipment | false              | "Fryer 2"               | "Fryer 2 is cold"
-  flat_top      | :equipment | false              | "Flat-top"              | "The flat-top is cold"
-  oven          | :equipment | false              | "Oven"                  | "The oven won't heat"
-  cold_table    | :equipment | false              | "Cold table"            | "The cold table is warm"
-  fountain      | :equipment | false              | "Soda fountain"         | "The soda fountain won't pour"
-  shake_machine | :equipment | false              | "Shake machine"         | "The shake machine is down"
-  freezer       | :stock     | false              | "Freezer"               | "The freezer warmed up overnight"
-  delivery      | :stock     | false              | "Delivery"              | "The delivery came short"
-  dates         | :stock     | false              | "Date labels"           | "Some stock is past its date"
-  marco         | :crew      | false              | "Marco"                 | "Marco is absent"
-  dana          | :crew      | false              | "Dana"                  | "Dana is absent"
-  priya         | :crew      | false              | "Priya"                 | "Priya is absent"
-  theo          | :crew      | false              | "Theo"                  | "Theo is absent"
-  june          | :crew      | false              | "June"                  | "June is absent"
-  sam           | :crew      | false              | "Sam"                   | "Sam is absent"
+pub table Check | area: Area | is_essential: Bool | label: Str       | failure: Str {
+  hot_water     | :safety    | true               | "Hot water"      | "There's no hot water"
+  walk_in       | :safety    | true               | "Walk-in cooler" | "The walk-in is too warm"
+  hood          | :safety    | true               | "Hood system"    | "The hood is out"
+  pests         | :safety    | true               | "Pest check"     | "There are signs of pests"
+  drains        | :safety    | true               | "Drains"         | "A drain is backing up"
+  hazards       | :safety    | true               | "Other hazards"  | "A hazard was found"
+  fryer_1       | :equipment | false              | "Fryer 1"        | "Fryer 1 is cold"
+  fryer_2       | :equipment | false              | "Fryer 2"        | "Fryer 2 is cold"
+  flat_top      | :equipment | false              | "Flat-top"       | "The flat-top is cold"
+  oven          | :equipment | false              | "Oven"           | "The oven won't heat"
+  cold_table    | :equipment | false              | "Cold table"     | "The cold table is warm"
+  fountain      | :equipment | false              | "Soda fountain"  | "The soda fountain won't pour"
+  shake_machine | :equipment | false              | "Shake machine"  | "The shake machine is down"
+  freezer       | :stock     | false              | "Freezer"        | "The freezer warmed up"
+  delivery      | :stock     | false              | "Delivery"       | "The delivery came short"
+  dates         | :stock     | false              | "Date labels"    | "Some stock is past its date"
+  marco         | :crew      | false              | "Marco"          | "Marco is absent"
+  dana          | :crew      | false              | "Dana"           | "Dana is absent"
+  priya         | :crew      | false              | "Priya"          | "Priya is absent"
+  theo          | :crew      | false              | "Theo"           | "Theo is absent"
+  june          | :crew      | false              | "June"           | "June is absent"
+  sam           | :crew      | false              | "Sam"            | "Sam is absent"
 }

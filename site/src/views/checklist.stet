@@ -1,0 +1,89 @@
+// The first step, where the shift lead ticks what failed.
+import icons { Icon }
+import ../franchise/checks { Area, Check }
+import ../franchise/kitchen { Person }
+import ../morning
+
+pub view Checklist() {
+  <div class="checklist">
+    <hgroup>
+      <h2>"What failed this morning?"</h2>
+      <p>"Tick each check that failed. The rest count as passed."</p>
+    </hgroup>
+    for area in Area.all {
+      <fieldset>
+        <legend>
+          <span class="eyebrow">{area.title}</span>
+          if Check.all.all(check => check.area != area or check.is_essential) {
+            " "<span class="badge danger">"Essential: any failure keeps you closed"</span>
+          }
+        </legend>
+        <div class="tiles">
+          for check in Check.all if check.area == area { <Tile check={check}/> }
+        </div>
+      </fieldset>
+    }
+  </div>
+}
+
+view Tile(check: Check) {
+  live has_failed = morning.report.failed.has(check)
+
+  <label class="tile" class.failed={@has_failed}>
+    <span class="picture"><Icon name={picture(check)}/></span>
+    <span class="words">
+      <b>{check.label}</b>
+      <small>
+        if @has_failed { {check.failure} } else { {standard(check)} }
+      </small>
+    </span>
+    <input
+      type="checkbox"
+      aria-label="{check.label} {if check.area == :crew { "absent" } else { "failed" }}"
+      checked={@has_failed}
+      on.change={morning.set_failed(check, checked)}
+    />
+  </label>
+}
+
+// What it takes to pass a check.
+table standard(check: Check) -> Text {
+  :hot_water                  => "100°F at the sinks"
+  :walk_in or :cold_table     => "41°F or colder"
+  :hood                       => "Running and armed"
+  :pests                      => "No signs"
+  :drains                     => "Running clear"
+  :hazards                    => "No gas, smoke or sparks"
+  :fryer_1 or :fryer_2        => "Reaches 350°F"
+  :flat_top or :oven          => "Reaches 400°F"
+  :fountain or :shake_machine => "Pours cold"
+  :freezer                    => "Held 0°F overnight"
+  :delivery                   => "Came in full"
+  :dates                      => "All in date"
+  :marco or :dana or :priya or :theo or :june or :sam => usual_station(check)
+}
+
+fn usual_station(check: Check) -> Text {
+  person = Person.all.first_where(each => each.check == check) else panic("that isn't a roll call")
+  "Works {person.station.label}"
+}
+
+table picture(check: Check) -> icons.Drawing {
+  :hot_water                => icons.droplets
+  :walk_in                  => icons.refrigerator
+  :hood                     => icons.fire_extinguisher
+  :pests                    => icons.rat
+  :drains                   => icons.waves
+  :hazards                  => icons.triangle_alert
+  :fryer_1 or :fryer_2      => icons.cooking_pot
+  :flat_top                 => icons.flame
+  :oven                     => icons.microwave
+  :cold_table               => icons.salad
+  :fountain                 => icons.cup_soda
+  :shake_machine            => icons.milk
+  :freezer                  => icons.snowflake
+  :delivery                 => icons.truck
+  :dates                    => icons.tags
+  :marco or :dana or :priya => icons.chef_hat
+  :theo or :june or :sam    => icons.user_round
+}

@@ -1,0 +1,25 @@
+// The sign on the door.
+import ../rules/plan { Decision }
+
+table face(decision: Decision) -> (Literal, Str, Str) {
+  :open_fully             => ("full", "Open", "with the full menu")
+  :open_shorter           => ("shorter", "Open", "with a shorter menu")
+  :wait(:essential_check) => ("shut", "Wait", "an essential check failed")
+  :wait(:empty_counter)   => ("shut", "Wait", "nobody's at the counter")
+  :wait(:thin_menu)       => ("shut", "Wait", "too little to sell")
+}
+
+pub view Sign(decision: Decision) {
+  (tone, word, detail) = face(decision)
+
+  <div role="status">
+    // A new key hangs the sign afresh, so that it swings when the decision changes.
+    <div class="hanger" key={detail}>
+      <svg viewBox="0 0 160 32" aria-hidden="true">
+        <path d="M4 32 80 5 156 32"/>
+        <circle cx="80" cy="5" r="4"/>
+      </svg>
+      <p class="sign {tone}"><strong>{word}</strong>" "<span>{detail}</span></p>
+    </div>
+  </div>
+}
