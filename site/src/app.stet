@@ -1,7 +1,9 @@
 import icons { Icon }
 import site
+import widgets/tooltips
 import ./morning
 import ./views/checklist { Checklist }
+import ./views/floor { Floor }
 import ./views/sign { Sign }
 
 const config = site.Config { base: "./" }
@@ -11,8 +13,12 @@ view Page() {
     <Masthead/>
     <main class="interview">
       <Checklist/>
-      <aside aria-label="The plan so far"><Sign decision={morning.plan.decision}/></aside>
+      <aside aria-label="The plan so far">
+        <Sign decision={morning.plan.decision}/>
+        <Floor lineup={morning.plan.lineup}/>
+      </aside>
     </main>
+    <tooltips.Tooltips/>
   </div>
 }
 

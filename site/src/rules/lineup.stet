@@ -38,6 +38,10 @@ pub fn Lineup.new(report: Report, crew: Crew) -> Lineup {
 
 pub fn Lineup.serves(self, dish: Dish) -> Bool { @machines.has(dish) }
 
+pub fn Lineup.dishes_on(self, machine: Machine) -> List<Dish> {
+  @machines.filter((_, maker) => maker == machine).keys()
+}
+
 pub fn Lineup.load(self, machine: Machine) -> Int { load_on(machine, @machines) }
 
 pub fn Lineup.room(self, machine: Machine) -> Int { @report.capacity(machine) - @load(machine) }
