@@ -20,7 +20,17 @@ legend .eyebrow { margin-right: 0.4rem; }
 .tile:hover { border-color: var(--bad); }
 .picture { display: grid; font-size: 1.25rem; color: var(--primary-text); }
 .words { display: grid; flex: 1; line-height: 1.25; font-size: 0.9rem; }
-input { --primary: var(--bad); accent-color: var(--bad); }
+
+/* A tick would read as a pass, so a marked box shows a cross. */
+input:checked {
+  --stroke: transparent 42%, var(--card) 42% 58%, transparent 58%;
+  border-color: var(--bad);
+  background:
+    linear-gradient(45deg, var(--stroke)) center / 60% 60% no-repeat,
+    linear-gradient(-45deg, var(--stroke)) center / 60% 60% no-repeat var(--bad);
+}
+
+input::before, input::after { content: none; }
 
 .failed { border-color: var(--bad); background: var(--bad-wash); }
 .failed small, .failed .picture { color: var(--bad); }

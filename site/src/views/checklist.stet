@@ -1,4 +1,4 @@
-// The first step, where the shift lead ticks what failed.
+// The first step, where the shift lead marks what failed.
 import icons { Icon }
 import ../franchise/checks { Area, Check }
 import ../franchise/kitchen { Person }
@@ -8,7 +8,7 @@ pub view Checklist() {
   <div class="checklist">
     <hgroup>
       <h2>"What failed this morning?"</h2>
-      <p>"Tick each check that failed. The rest count as passed."</p>
+      <p>"Mark each check that failed. The rest count as passed."</p>
     </hgroup>
     for area in Area.all {
       <fieldset>
@@ -29,17 +29,19 @@ pub view Checklist() {
 view Tile(check: Check) {
   live has_failed = morning.report.failed.has(check)
 
+  verdict = if check.area == :crew { "absent" } else { "failed" }
+
   <label class="tile" class.failed={@has_failed}>
     <span class="picture"><Icon name={picture(check)}/></span>
     <span class="words">
       <b>{check.label}</b>
       <small>
-        if @has_failed { {check.failure} } else { {standard(check)} }
+        if @has_failed { "Marked {verdict}" } else { {standard(check)} }
       </small>
     </span>
     <input
       type="checkbox"
-      aria-label="{check.label} {if check.area == :crew { "absent" } else { "failed" }}"
+      aria-label="{check.label} {verdict}"
       checked={@has_failed}
       on.change={morning.set_failed(check, checked)}
     />
@@ -53,7 +55,7 @@ table standard(check: Check) -> Text {
   :hood                       => "Running and armed"
   :pests                      => "No signs"
   :drains                     => "Running clear"
-  :hazards                    => "No gas, smoke or sparks"
+  :hazards                    => "No gas or smoke"
   :fryer_1 or :fryer_2        => "Reaches 350°F"
   :flat_top or :oven          => "Reaches 400°F"
   :fountain or :shake_machine => "Pours cold"
