@@ -19,6 +19,23 @@ h1 { font-size: clamp(1.3rem, 4vw, 1.7rem); }
 .interview { display: grid; grid-template-columns: minmax(0, 1fr); gap: 2.5rem; align-items: start; }
 aside { display: grid; gap: 1rem; }
 
+main { outline: none; }
+
+footer {
+  position: sticky;
+  bottom: 0;
+  display: flex;
+  align-items: center;
+  justify-content: space-between;
+  gap: 0.5rem;
+  margin-top: 1rem;
+  padding: 0.75rem 0;
+  border-top: 1px solid var(--border);
+  background: var(--paper);
+}
+
+.tally { color: var(--muted-foreground); }
+
 @media (min-width: 62rem) {
   .interview { grid-template-columns: minmax(0, 1fr) 31rem; }
 }

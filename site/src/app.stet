@@ -1,24 +1,85 @@
 import icons { Icon }
 import site
+import widgets/tabs
 import widgets/tooltips
 import ./morning
 import ./views/checklist { Checklist }
 import ./views/floor { Floor }
+import ./views/follow_ups { FollowUps }
 import ./views/sign { Sign }
 
 const config = site.Config { base: "./" }
 
+table Step   | label: Str {
+  checks     | "Checks"
+  follow_ups | "Follow-ups"
+}
+
+var step = Step.checks
+
+fn go_to(next: Step) {
+  @step = next
+  Window.focus("main")
+  Window.scroll("html", 0, 0)
+}
+
 view Page() {
   <div class="page">
     <Masthead/>
-    <main class="interview">
-      <Checklist/>
-      <aside aria-label="The plan so far">
-        <Sign decision={morning.plan.decision}/>
-        <Floor lineup={morning.plan.lineup}/>
-      </aside>
+    <Steps/>
+    <main id="main" tabindex="-1">
+      <tabs.Panel id="steps">
+        match @step {
+          :checks => <Interview next={:follow_ups}><Checklist/></Interview>
+          :follow_ups => <Interview next={:checks}><FollowUps/></Interview>
+        }
+      </tabs.Panel>
     </main>
     <tooltips.Tooltips/>
+  </div>
+}
+
+view Steps() {
+  <nav>
+    <tabs.Tabs
+      id="steps"
+      aria-label="Steps"
+      items={Step.all}
+      selected={@step}
+      on.select={@step = value}
+    >
+      view label(each) {
+        {each.label}
+        if each == :follow_ups and not morning.unanswered.is_empty() {
+          " "<span class="badge warning">"{morning.unanswered.size}"</span>
+        }
+      }
+    </tabs.Tabs>
+  </nav>
+}
+
+// A step of the interview, beside the plan as it stands.
+view Interview(next: Step, children: view()) {
+  <div class="interview">
+    <div>
+      children()
+      <footer>
+        <span class="tally">
+          "{morning.report.failed.size} failed · {morning.unanswered.size} to answer"
+        </span>
+        <button
+          id="next"
+          class.primary={@step == :checks or morning.unanswered.is_empty()}
+          on.click={go_to(next)}
+        >
+          "Next: {next.label}"<Icon name={icons.arrow_right}/>
+        </button>
+      </footer>
+    </div>
+    <aside aria-label="The plan so far">
+      <Sign decision={morning.plan.decision}/>
+      <Floor lineup={morning.plan.lineup}/>
+    </aside>
   </div>
 }
 

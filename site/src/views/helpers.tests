@@ -1,0 +1,20 @@
+import test_tabs { BrowserTab, open_tab }
+
+pub fn follow_ups_after(marks: [Str]) -> BrowserTab {
+  tab = open_tab("/")
+  for mark in marks { tab.click(mark) }
+  tab.click("Next: Follow-ups")
+  tab
+}
+
+// The brief's morning, with every follow-up answered as the page suggests.
+pub fn cold_fryer_interview() -> BrowserTab {
+  tab = follow_ups_after(["Fryer 1 failed", "Marco absent"])
+  for answer in [
+    "Confirm training", "Confirm training", "Yes, it works", "Yes, we do", "Yes, we do",
+  ] {
+    tab.click(answer)
+  }
+
+  tab
+}
