@@ -31,3 +31,15 @@ h2 { font-size: 1.45rem; }
 
 .bare { margin: 0; padding: 0; list-style: none; }
 .bare > li { margin: 0; }
+
+.notice {
+  display: flex;
+  flex-wrap: wrap;
+  align-items: center;
+  justify-content: space-between;
+  gap: 0.5rem 1rem;
+  padding: 0.6rem 1rem;
+  border: 1px solid var(--moved);
+  border-radius: var(--radius);
+  background: var(--moved-wash);
+}

@@ -6,6 +6,7 @@ import ./morning
 import ./views/checklist { Checklist }
 import ./views/floor { Floor }
 import ./views/follow_ups { FollowUps }
+import ./views/outcome { Outcome }
 import ./views/sign { Sign }
 
 const config = site.Config { base: "./" }
@@ -13,6 +14,7 @@ const config = site.Config { base: "./" }
 table Step   | label: Str {
   checks     | "Checks"
   follow_ups | "Follow-ups"
+  decision   | "Decision"
 }
 
 var step = Step.checks
@@ -31,7 +33,8 @@ view Page() {
       <tabs.Panel id="steps">
         match @step {
           :checks => <Interview next={:follow_ups}><Checklist/></Interview>
-          :follow_ups => <Interview next={:checks}><FollowUps/></Interview>
+          :follow_ups => <Interview next={:decision}><FollowUps/></Interview>
+          :decision => <Outcome on.resume={go_to(:follow_ups)}/>
         }
       </tabs.Panel>
     </main>

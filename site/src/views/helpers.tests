@@ -18,3 +18,15 @@ pub fn cold_fryer_interview() -> BrowserTab {
 
   tab
 }
+
+pub fn decision_after(marks: [Str]) -> BrowserTab {
+  tab = follow_ups_after(marks)
+  tab.click("Next: Decision")
+  tab
+}
+
+pub fn cold_fryer_decision() -> BrowserTab {
+  tab = cold_fryer_interview()
+  tab.click("Next: Decision")
+  tab
+}

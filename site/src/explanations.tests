@@ -1,0 +1,11 @@
+import ./franchise/checks { Check }
+import ./rules/helpers { failing }
+
+fn note(failed: [Check], dish: Dish) -> Text? { dish_note(Plan(failing(failed)).lineup, dish) }
+
+expect note([], :fries) is none
+expect note([:delivery, :flat_top], :cheeseburger) == "No beef patties or buns"
+expect note([:theo], :soda) == "Nobody is on Drinks"
+expect note([:fryer_1], :fries) == "No room on Fryer 2"
+expect note([:flat_top], :cheeseburger) == "The flat-top is down, with no backup ready"
+expect note([:fryer_2, :dana], :wings) == "Fryer 2 is down, and nobody is on Grill"

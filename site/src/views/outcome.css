@@ -1,0 +1,1 @@
+.outcome { display: grid; grid-template-columns: minmax(0, 1fr); gap: 1.75rem; }
