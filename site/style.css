@@ -43,3 +43,6 @@ h2 { font-size: 1.45rem; }
   border-radius: var(--radius);
   background: var(--moved-wash);
 }
+
+/* Toasts stay clear of the Next button, which is pinned to the bottom of the window. */
+.toasts { --toasts-inset: auto 1rem 4.5rem auto; }

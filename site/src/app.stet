@@ -1,11 +1,13 @@
 import icons { Icon }
 import site
 import widgets/tabs
+import widgets/toasts
 import widgets/tooltips
 import ./morning
 import ./views/checklist { Checklist }
 import ./views/floor { Floor }
 import ./views/follow_ups { FollowUps }
+import ./views/masthead { Masthead }
 import ./views/outcome { Outcome }
 import ./views/sign { Sign }
 
@@ -25,9 +27,14 @@ fn go_to(next: Step) {
   Window.scroll("html", 0, 0)
 }
 
+fn restart() {
+  morning.start_over([])
+  go_to(:checks)
+}
+
 view Page() {
   <div class="page">
-    <Masthead/>
+    <Masthead on.restart={restart()}/>
     <Steps/>
     <main id="main" tabindex="-1">
       <tabs.Panel id="steps">
@@ -38,6 +45,7 @@ view Page() {
         }
       </tabs.Panel>
     </main>
+    <toasts.ToastList/>
     <tooltips.Tooltips/>
   </div>
 }
@@ -84,11 +92,4 @@ view Interview(next: Step, children: view()) {
       <Floor lineup={morning.plan.lineup}/>
     </aside>
   </div>
-}
-
-view Masthead() {
-  <header>
-    <span class="logo"><Icon name={icons.drumstick}/></span>
-    <hgroup><h1>"Can We Open Today?"</h1><p>"Copper Hen, a sample franchise"</p></hgroup>
-  </header>
 }

@@ -1,4 +1,4 @@
-import test_tabs { css, open_tab }
+import test_tabs { css, open_tab, wait }
 
 with test_tabs
 
@@ -18,4 +18,56 @@ test "two tabs add to one report, which outlasts a reload" {
   expect first.texts(css(".sign")) == ["Wait nobody's at the counter"]
   second.reload()
   expect second.is_checked("June absent") and second.is_checked("Sam absent")
+}
+
+test "the countdown runs, can be moved, and carries on after a reload" {
+  tab = open_tab("/")
+  expect tab.is_visible("40 min to opening")
+  tab.click("Open 5 minutes later")
+  wait(620s)
+  expect tab.is_visible("35 min to opening")
+  tab.reload()
+  tab.click("Open 5 minutes earlier")
+  expect tab.is_visible("30 min to opening")
+  wait(31m)
+  expect tab.is_visible("Past opening time")
+}
+
+test "starting over can be undone, even if it's pressed twice" {
+  tab = open_tab("/")
+  tab.click("Cold fryer, absent cook")
+  tab.double_click("Start over")
+  expect not tab.is_checked("Fryer 1 failed")
+  tab.click("Undo")
+  expect tab.is_checked("Fryer 1 failed") and tab.is_checked("Marco absent")
+  expect tab.texts(css(".tally")) == ["2 failed · 3 to answer"]
+}
+
+test "Undo doesn't erase a failure that was reported afterward" {
+  tab = open_tab("/")
+  tab.click("Oven failed")
+  tab.click("Start over")
+  tab.click("Pest check failed")
+  tab.click("Undo")
+  expect tab.is_checked("Pest check failed")
+  expect tab.is_visible("The new report has changed since then, so it was kept.")
+}
+
+test "an old report is flagged, and keeps the doors shut until it's replaced" {
+  yesterday = open_tab("/")
+  yesterday.click("Hot water failed")
+  yesterday.close()
+  wait(23h)
+  tab = open_tab("/")
+  expect tab.is_visible("This report is from an earlier shift.")
+    and tab.is_checked("Hot water failed")
+  tab.click("Start today's checks")
+  expect tab.count(css(".notice")) == 0 and tab.is_visible("40 min to opening")
+}
+
+test "a damaged report isn't silently taken for a clean one" {
+  tab = open_tab("/")
+  tab.store(:local, "morning", "oops")
+  tab.reload()
+  expect tab.is_visible("The saved report couldn't be read.")
 }

@@ -1,5 +1,7 @@
 .checklist { display: grid; gap: 1.1rem; }
 
+.samples { --gap: 0.5rem; }
+
 fieldset { display: block; margin: 0; padding: 0; border: 0; }
 legend { margin-bottom: 0.45rem; }
 legend .eyebrow { margin-right: 0.4rem; }

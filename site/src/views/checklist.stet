@@ -4,12 +4,24 @@ import ../franchise/checks { Area, Check }
 import ../franchise/kitchen { Person }
 import ../morning
 
+table Sample   | label: Str                | failed: List<Check> {
+  cold_fryer   | "Cold fryer, absent cook" | [:fryer_1, :marco]
+  rough_start  | "A rough Monday"          | [:flat_top, :shake_machine, :delivery, :theo]
+  no_hot_water | "No hot water"            | [:hot_water, :oven]
+}
+
 pub view Checklist() {
   <div class="checklist">
     <hgroup>
       <h2>"What failed this morning?"</h2>
       <p>"Mark each check that failed. The rest count as passed."</p>
     </hgroup>
+    <div class="row samples">
+      <span class="muted">"Or try a sample:"</span>
+      for sample in Sample.all {
+        <button class="small" on.click={morning.start_over(sample.failed)}>{sample.label}</button>
+      }
+    </div>
     for area in Area.all {
       <fieldset>
         <legend>

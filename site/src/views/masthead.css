@@ -1,0 +1,18 @@
+header { display: flex; flex-wrap: wrap; align-items: center; gap: 0.75rem; }
+hgroup { flex: 1 1 15rem; }
+hgroup p { margin: 0; }
+h1 { font-size: clamp(1.3rem, 4vw, 1.7rem); }
+
+.logo {
+  display: grid;
+  place-items: center;
+  width: 3rem;
+  height: 3rem;
+  border-radius: 50%;
+  background: var(--primary);
+  color: var(--primary-foreground);
+  font-size: 1.5rem;
+}
+
+.countdown { display: flex; align-items: center; gap: 0.25rem; border: 1px solid var(--border); border-radius: var(--radius); background: var(--card); font-weight: 600; font-variant-numeric: tabular-nums; }
+.late { color: var(--bad); }

@@ -1,0 +1,52 @@
+// The page's title, the time that's left, and a warning if the saved report can't be trusted.
+import icons { Icon }
+import ../morning
+
+pub view Masthead(on.restart) {
+  <header>
+    <span class="logo"><Icon name={icons.drumstick}/></span>
+    <hgroup><h1>"Can We Open Today?"</h1><p>"Copper Hen, a sample franchise"</p></hgroup>
+    <Countdown/>
+    <button class="ghost" on.click={on.restart()}>"Start over"</button>
+  </header>
+  if morning.is_stale or morning.is_unreadable {
+    <div class="notice" role="alert">
+      <p>
+        if morning.is_stale {
+          "This report is from an earlier shift."
+        } else {
+          "The saved report couldn't be read."
+        }
+      </p>
+      <button on.click={on.restart()}>"Start today's checks"</button>
+    </div>
+  }
+}
+
+view Countdown() {
+  <div class="countdown">
+    <button
+      class="ghost icon"
+      aria-label="Open 5 minutes earlier"
+      data-tip="Open 5 minutes earlier"
+      on.click={morning.move_opening(-5m)}
+    >
+      <Icon name={icons.minus}/>
+    </button>
+    <span role="timer" class.late={morning.minutes_left <= 0}>
+      {time_left(morning.minutes_left)}
+    </span>
+    <button
+      class="ghost icon"
+      aria-label="Open 5 minutes later"
+      data-tip="Open 5 minutes later"
+      on.click={morning.move_opening(5m)}
+    >
+      <Icon name={icons.plus}/>
+    </button>
+  </div>
+}
+
+fn time_left(minutes: Int) -> Text {
+  if minutes > 0 { "{minutes} min to opening" } else { "Past opening time" }
+}
