@@ -2,6 +2,7 @@
 import ../morning
 import ./floor { Floor }
 import ./menu_board { MenuBoard }
+import ./repair_list { RepairList }
 import ./verdict { Verdict }
 
 pub view Outcome(on.resume) {
@@ -16,7 +17,12 @@ pub view Outcome(on.resume) {
       </div>
     }
     <Verdict plan={morning.plan}/>
-    <Floor lineup={morning.plan.lineup}/>
+    <div class="work">
+      <div class="jobs">
+        if not morning.report.failed.is_empty() { <RepairList report={morning.report}/> }
+      </div>
+      <Floor lineup={morning.plan.lineup}/>
+    </div>
     <MenuBoard plan={morning.plan}/>
   </div>
 }

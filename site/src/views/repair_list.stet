@@ -1,0 +1,99 @@
+// What to fix: the essential checks, and then the rest in order of the sales that they restore.
+import widgets/dialog
+import ../franchise/checks { Check }
+import ../franchise/fixes { fix_for }
+import ../morning
+import ../rules/plan { Plan }
+import ../rules/repairs { Repair, essential_failures, ranked_repairs, with_essentials_fixed }
+import ../rules/report { Report }
+import ../rules/sales { usual_sales }
+
+pub view RepairList(report: Report) {
+  essentials = essential_failures(report)
+
+  <section class="repairs" aria-label="Repairs" tabindex="-1">
+    if not essentials.is_empty() {
+      <h2 class="eyebrow">"Must be fixed before you open"</h2>
+      for check in essentials {
+        <Job check={check} worth="{check.failure}." tone="essential"/>
+      }
+    }
+    if report.failed.size > essentials.size {
+      <Ranking report={with_essentials_fixed(report)} comes_second={not essentials.is_empty()}/>
+    }
+  </section>
+}
+
+view Ranking(report: Report, comes_second: Bool) {
+  live repairs = ranked_repairs(report)
+  live today = Plan(report)
+  live best = @repairs.first_where(repair => repair.restores > 0 or repair.adds_to_menu > 0)
+  live lost = usual_sales - @today.takings()
+
+  <h2 class="eyebrow">{title(comes_second, @best is not none)}</h2>
+  for repair in @repairs {
+    <Job
+      check={repair.check}
+      worth={worth_text(repair, @today)}
+      tone={if @best == repair { "best" } else { "other" }}
+    />
+  }
+  if @repairs.size > 1 and @lost > 0 {
+    <small class="muted">"Together, these restore ${@lost.with_commas()} an hour."</small>
+  }
+}
+
+table title(comes_second: Bool, has_best: Bool) -> Str {
+  true  | _     => "After that"
+  false | true  => "Repair this first"
+  false | false => "No single repair adds sales"
+}
+
+view Job(check: Check, worth: Str, tone: Literal) {
+  fix = fix_for(check)
+
+  <article class="job {tone}">
+    <div>
+      <h3>{fix.job}</h3>
+      <p class="worth">{worth}</p>
+      <small class="timing">{timing_text(fix.minutes, morning.minutes_left)}</small>
+    </div>
+    <button class="small" aria-label="Mark done: {fix.job}" on.click={mark_done(check)}>
+      "Mark done"
+    </button>
+  </article>
+}
+
+// This asks first, since the next repair slides under the pointer and a double click would clear
+// both.
+action mark_done(check: Check) {
+  skip if running
+
+  detail = "You reported: “{check.failure}.” The plan will be worked out again without that."
+  if await dialog.confirm(
+    "Does this check pass now?",
+    detail: detail,
+    accept: "It passes",
+    decline: "Not yet",
+  ) {
+    morning.set_failed(check, false)
+  }
+}
+
+fn worth_text(repair: Repair, today: Plan) -> Text {
+  if repair.restores > 0 {
+    amount = "Restores ${repair.restores.with_commas()} an hour"
+    if not today.is_open() { return "{amount}, and lets you open." }
+    return if repair.decision == :open_fully { "{amount} and the full menu." } else { "{amount}." }
+  }
+
+  if repair.adds_to_menu == 0 { return "Adds no sales by itself." }
+  "Adds ${repair.adds_to_menu.with_commas()} an hour to the menu, but isn't enough to open."
+}
+
+fn timing_text(minutes: Int, minutes_left: Int) -> Text {
+  estimate = "About {minutes} min"
+  if minutes_left <= 0 { return estimate }
+  if minutes <= minutes_left { return "{estimate}, in time for opening if it starts now" }
+  "{estimate}, which is {minutes - minutes_left} min past opening if it starts now"
+}

@@ -1,0 +1,49 @@
+import test_tabs { css }
+import ./helpers { cold_fryer_decision, decision_after }
+
+expect timing_text(35, 35) == "About 35 min, in time for opening if it starts now"
+expect timing_text(35, -3) == "About 35 min"
+
+test "the fryer is worth more than the cook, and repairing it brings back the full menu"
+    with test_tabs {
+  tab = cold_fryer_decision()
+  expect tab.texts(css(".best h3")) == ["Repair Fryer 1"]
+  expect tab.texts(css(".worth"))
+    == ["Restores $46 an hour and the full menu.", "Adds no sales by itself."]
+  expect tab.is_visible("About 60 min, which is 20 min past opening if it starts now")
+  tab.click("Mark done: Repair Fryer 1")
+  tab.click("It passes")
+  expect tab.texts(css(".sign")) == ["Open with the full menu"]
+  expect tab.texts(css(".job h3")) == ["Call in cover for Marco"] and tab.count(css(".best")) == 0
+}
+
+test "the doors stay shut until the last essential check passes" with test_tabs {
+  tab = decision_after(["Oven failed", "Drains failed", "Hot water failed"])
+  expect tab.texts(css(".essential h3"))
+    == ["Get the water heater running", "Have the drain cleared"]
+  expect tab.texts(css(".best .worth")) == ["Restores $96 an hour and the full menu."]
+  tab.click("Mark done: Have the drain cleared")
+  tab.click("It passes")
+  tab.click("Mark done: Get the water heater running")
+  tab.click("Not yet")
+  expect tab.texts(css(".sign")) == ["Wait an essential check failed"]
+  tab.click("Mark done: Get the water heater running")
+  tab.click("It passes")
+  expect tab.texts(css(".sign")) == ["Open with a shorter menu"]
+}
+
+test "a repair that opens the doors comes before one that only adds dishes" with test_tabs {
+  tab = decision_after(["Shake machine failed", "Marco absent"])
+  expect tab.texts(css(".worth")) == [
+    "Restores $1,467 an hour, and lets you open.",
+    "Adds $80 an hour to the menu, but isn't enough to open.",
+  ]
+}
+
+test "two repairs that only help together are valued together" with test_tabs {
+  tab = decision_after(["Cold table failed", "Priya absent"])
+  expect tab.is_visible("No single repair adds sales")
+
+  // That's $72 of salads, $27 of coleslaw and $110 of Tender Boxes.
+  expect tab.is_visible("Together, these restore $209 an hour.")
+}
