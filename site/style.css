@@ -14,6 +14,12 @@
   --moved-wash: light-dark(#fdeec8, #3d2f12);
   --bad: light-dark(#b3261e, #ff9488);
   --bad-wash: light-dark(#fdeae6, #3a1c19);
+
+  --tile: light-dark(#f9f6f1, #221e1b);
+  --steel-edge: light-dark(#bcc2c8, #4a4f55);
+  --steel-top: light-dark(#fbfcfd, #31353a);
+  --steel-bottom: light-dark(#e8ebee, #26292d);
+  --track: light-dark(#d3d8dd, #15171a);
 }
 
 @media screen {

@@ -3,7 +3,7 @@
   padding: 0.8rem 0.9rem 0.3rem;
   border: 1px solid var(--border);
   border-radius: 14px;
-  background: repeating-conic-gradient(var(--card) 0 25%, light-dark(#f9f6f1, #221e1b) 0 50%) 0 0 / 2rem 2rem;
+  background: repeating-conic-gradient(var(--card) 0 25%, var(--tile) 0 50%) 0 0 / 2rem 2rem;
   font-size: 0.85rem;
   line-height: 1.3;
   break-inside: avoid;
@@ -29,16 +29,16 @@ small { font-size: 0.78rem; color: var(--muted-foreground); }
   flex-direction: column;
   gap: 0.2rem;
   padding: 0.4rem 0.5rem;
-  border: 1px solid light-dark(#bcc2c8, #4a4f55);
+  border: 1px solid var(--steel-edge);
   border-radius: 7px;
-  background: linear-gradient(light-dark(#fbfcfd, #31353a), light-dark(#e8ebee, #26292d));
+  background: linear-gradient(var(--steel-top), var(--steel-bottom));
 }
 
 .stored { border-style: dashed; background: var(--card); color: var(--muted-foreground); }
 .down { border-color: var(--bad); background: repeating-linear-gradient(135deg, var(--bad-wash) 0 7px, var(--card) 7px 14px); }
 .down b, .down small { color: var(--bad); }
 
-.gauge { display: flex; height: 0.65rem; overflow: hidden; border-radius: 3px; background: light-dark(#d3d8dd, #15171a); }
+.gauge { display: flex; height: 0.65rem; overflow: hidden; border-radius: 3px; background: var(--track); }
 .gauge span { background: var(--good); box-shadow: inset -1px 0 var(--card); }
 .gauge .guest { background: #e9a21f; }
 .arrival { align-self: start; padding: 0 0.25rem; border-radius: 4px; font-size: 0.76rem; font-weight: 600; }
