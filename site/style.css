@@ -52,3 +52,8 @@ h2 { font-size: 1.45rem; }
 
 /* Toasts stay clear of the Next button, which is pinned to the bottom of the window. */
 .toasts { --toasts-inset: auto 1rem 4.5rem auto; }
+
+@media print {
+  :root { --font-size: 12px; }
+  nav, button, .countdown { display: none !important; }
+}

@@ -8,6 +8,8 @@ import ./report { Report }
 // `adds_to_menu` says how much closer the repair would bring them to opening.
 pub data Repair { key check: Check, restores: Int, adds_to_menu: Int, decision: Decision }
 
+pub fn Repair.helps(self) -> Bool { @restores > 0 or @adds_to_menu > 0 }
+
 pub fn essential_failures(report: Report) -> List<Check> {
   report.failures().filter(check => check.is_essential)
 }

@@ -1,6 +1,7 @@
 // The last step, which gives the decision and all that goes with it.
 import ../morning
 import ./floor { Floor }
+import ./huddle { Huddle }
 import ./menu_board { MenuBoard }
 import ./repair_list { RepairList }
 import ./verdict { Verdict }
@@ -20,6 +21,7 @@ pub view Outcome(on.resume) {
     <div class="work">
       <div class="jobs">
         if not morning.report.failed.is_empty() { <RepairList report={morning.report}/> }
+        <Huddle/>
       </div>
       <Floor lineup={morning.plan.lineup}/>
     </div>

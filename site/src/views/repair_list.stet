@@ -27,7 +27,7 @@ pub view RepairList(report: Report) {
 view Ranking(report: Report, comes_second: Bool) {
   live repairs = ranked_repairs(report)
   live today = Plan(report)
-  live best = @repairs.first_where(repair => repair.restores > 0 or repair.adds_to_menu > 0)
+  live best = @repairs.first_where(repair => repair.helps())
   live lost = usual_sales - @today.takings()
 
   <h2 class="eyebrow">{title(comes_second, @best is not none)}</h2>

@@ -1,0 +1,71 @@
+// What the crew has to do differently today, and a summary to send to a manager.
+import ./explanations { grounds, headline, meal_note }
+import ./franchise/fixes { fix_for }
+import ./franchise/kitchen { Machine }
+import ./franchise/menu { Dish, Meal }
+import ./rules/lineup { Lineup }
+import ./rules/plan { Plan }
+import ./rules/repairs { essential_failures, ranked_repairs }
+import ./rules/report { Report }
+import ./rules/sales { meal_price }
+import ./words { dish_names, listed, the }
+
+// There are none while the doors are shut, so that nobody is told to sell anything.
+pub fn crew_jobs(plan: Plan) -> List<Text> {
+  if not plan.is_open() { return [] }
+  crew_moves(plan.lineup)
+    + Machine.all.filter_map(machine => machine_job(plan.lineup, machine))
+    + menu_changes(plan.lineup)
+}
+
+fn crew_moves(lineup: Lineup) -> List<Text> {
+  moved = lineup.crew.posts.filter((person, post) => post != person.station)
+  moved.map((person, post) => "Move {person.label} from {person.station.label} to {post.label}.")
+}
+
+fn machine_job(lineup: Lineup, machine: Machine) -> Text? {
+  guests = lineup.dishes_on(machine).filter(dish => dish.home() != machine)
+  if guests.is_empty() { return none }
+  if not machine.is_spare() { return "Move the {dish_names(guests)} to {the(machine)}." }
+  supply = machine.supply.map(item => ", with the {item.label},") else ""
+  "Set up {the(machine)}{supply} for the {dish_names(guests)}."
+}
+
+fn menu_changes(lineup: Lineup) -> List<Text> {
+  var changes = List<Text>()
+  dishes = Dish.all.filter(dish => not lineup.serves(dish))
+  if not dishes.is_empty() { changes.push("Take the {dish_names(dishes)} off the menu.") }
+
+  meals = Meal.all.filter(meal => meal_price(lineup, meal) is none).map(meal => "{meal.label}")
+  if not meals.is_empty() { changes.push("Stop selling the {listed(meals)}.") }
+
+  for meal in Meal.all {
+    if meal_price(lineup, meal) is some(price) and price != meal.price {
+      changes.push(
+        "Sell the {meal.label} at ${price}, with {meal_note(lineup, meal).lower_ascii()}."
+      )
+    }
+  }
+
+  changes
+}
+
+pub fn summary(plan: Plan, unanswered: Int) -> Text {
+  var lines: List<Text> = ["{headline(plan.decision)}. {grounds(plan)}"]
+  if unanswered > 0 { lines.push("Follow-ups still to answer: {unanswered}.") }
+  lines += plan.lineup.report.failures().map(check => "Failed: {check.failure}.")
+  lines += repair_lines(plan.lineup.report)
+  lines += crew_jobs(plan).map(job => "- {job}")
+  lines.join("\n")
+}
+
+fn repair_lines(report: Report) -> List<Text> {
+  essentials = essential_failures(report)
+  if not essentials.is_empty() {
+    return essentials.map(check => "Before opening: {fix_for(check).job}.")
+  }
+
+  repairs = ranked_repairs(report)
+  best = repairs.first_where(repair => repair.helps()) else return []
+  ["Best repair: {fix_for(best.check).job}."]
+}
