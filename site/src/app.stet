@@ -10,6 +10,7 @@ import ./views/floor { Floor }
 import ./views/follow_ups { FollowUps }
 import ./views/masthead { Masthead }
 import ./views/outcome { Outcome }
+import ./views/rulebook { Rulebook }
 import ./views/sign { Sign }
 
 const config = site.Config { base: "./" }
@@ -18,6 +19,7 @@ table Step   | label: Str {
   checks     | "Checks"
   follow_ups | "Follow-ups"
   decision   | "Decision"
+  rules      | "Rules"
 }
 
 var step = Step.checks
@@ -43,6 +45,7 @@ view Page() {
           :checks => <Interview next={:follow_ups}><Checklist/></Interview>
           :follow_ups => <Interview next={:decision}><FollowUps/></Interview>
           :decision => <Outcome on.resume={go_to(:follow_ups)}/>
+          :rules => <Rulebook/>
         }
       </tabs.Panel>
     </main>
