@@ -50,8 +50,11 @@ h2 { font-size: 1.45rem; }
   background: var(--moved-wash);
 }
 
-/* Toasts stay clear of the Next button, which is pinned to the bottom of the window. */
+.notice p { margin: 0; }
+
+/* Toasts and the focus stay clear of the Next button, which is pinned to the bottom of the window. */
 .toasts { --toasts-inset: auto 1rem 4.5rem auto; }
+html { scroll-padding-bottom: 4.5rem; }
 
 @media print {
   :root { --font-size: 12px; }

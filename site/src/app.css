@@ -6,8 +6,6 @@ aside { display: grid; gap: 1rem; }
 main { outline: none; }
 
 footer {
-  position: sticky;
-  bottom: 0;
   display: flex;
   align-items: center;
   justify-content: space-between;
@@ -18,8 +16,14 @@ footer {
   background: var(--paper);
 }
 
-.tally { color: var(--muted-foreground); }
+.pinned { position: sticky; bottom: 0; }
+.caveat { text-align: center; }
+.tally, .caveat { color: var(--muted-foreground); }
 
 @media (min-width: 62rem) {
   .interview { grid-template-columns: minmax(0, 1fr) 31rem; }
+}
+
+@media (min-width: 62rem) and (min-height: 48rem) {
+  aside { position: sticky; top: 0.5rem; }
 }

@@ -79,7 +79,8 @@ view Interview(next: Step, children: view()) {
   <div class="interview">
     <div>
       children()
-      <footer>
+      // Among the follow-ups, a pinned Next would cover the button that sends an answer.
+      <footer class.pinned={@step == :checks}>
         <span class="tally">
           "{morning.report.failed.size} failed · {morning.unanswered.size} to answer"
         </span>
@@ -94,6 +95,13 @@ view Interview(next: Step, children: view()) {
     </div>
     <aside aria-label="The plan so far">
       <Sign decision={morning.plan.decision}/>
+      <small class="caveat">
+        if morning.unanswered.is_empty() {
+          "As long as nothing else has failed."
+        } else {
+          "So far, with follow-ups still to answer."
+        }
+      </small>
       <Floor lineup={morning.plan.lineup}/>
     </aside>
   </div>

@@ -71,3 +71,14 @@ test "a damaged report isn't silently taken for a clean one" {
   tab.reload()
   expect tab.is_visible("The saved report couldn't be read.")
 }
+
+test "every step fits a small phone" {
+  set_time_limit(120s)
+  tab = open_tab("/")
+  tab.resize(360, 740)
+  tab.click("A rough Monday")
+  for link in ["Checks", "Next: Follow-ups", "Next: Decision", "Rules"] {
+    tab.click(link)
+    expect not tab.overflows_horizontally(css("html"))
+  }
+}

@@ -1,6 +1,6 @@
 form { display: grid; gap: 0.9rem; max-width: none; }
 
-.choices { display: grid; grid-template-columns: repeat(auto-fill, minmax(10.5rem, 1fr)); gap: 0.5rem; }
+.choices { display: grid; grid-template-columns: repeat(auto-fill, minmax(min(10.5rem, 45%), 1fr)); gap: 0.5rem; }
 
 .choices label {
   display: flex;
@@ -16,5 +16,4 @@ form { display: grid; gap: 0.9rem; max-width: none; }
 .choices label:has(:checked) { border-color: var(--primary); background: var(--paper); }
 .choices small { display: block; }
 
-.capacity { margin-bottom: -0.5rem; }
 .capacity input { width: 7rem; }

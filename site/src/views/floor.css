@@ -11,7 +11,7 @@
 }
 
 header { display: flex; flex-wrap: wrap; justify-content: space-between; gap: 0 1rem; padding-bottom: 0.6rem; }
-h3 { font-size: 0.95rem; }
+h3 { margin: 0; font-size: 0.95rem; }
 small { font-size: 0.78rem; color: var(--muted-foreground); }
 
 .station { display: grid; grid-template-columns: 4.8rem 1fr; gap: 0.5rem; padding: 0.55rem 0; border-top: 1px solid var(--border); }
@@ -45,5 +45,7 @@ small { font-size: 0.78rem; color: var(--muted-foreground); }
 
 @container (max-width: 26rem) {
   .station { grid-template-columns: 1fr; }
+  .machine { padding-inline: 0.3rem; }
+  .arrival { padding: 0; font-size: 0.72rem; }
   .post { flex-flow: row wrap; align-items: center; gap: 0.5rem; }
 }

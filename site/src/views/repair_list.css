@@ -12,7 +12,8 @@
   break-inside: avoid;
 }
 
-.job div { display: grid; flex: 1; }
+.job div { display: grid; flex: 1; gap: 0.15rem; }
+h3, p { margin: 0; }
 .timing { color: var(--muted-foreground); }
 
 .best { padding-block: 1rem; border: 2px solid var(--primary); }

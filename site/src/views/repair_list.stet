@@ -38,7 +38,7 @@ view Ranking(report: Report, comes_second: Bool) {
       tone={if @best == repair { "best" } else { "other" }}
     />
   }
-  if @repairs.size > 1 and @lost > 0 {
+  if @repairs.all(repair => repair.restores < @lost) {
     <small class="muted">"Together, these restore ${@lost.with_commas()} an hour."</small>
   }
 }
