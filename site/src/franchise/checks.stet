@@ -21,9 +21,9 @@ pub table Check | area: Area | is_essential: Bool | label: Str       | failure: 
   cold_table    | :equipment | false              | "Cold table"     | "The cold table is warm"
   fountain      | :equipment | false              | "Soda fountain"  | "The soda fountain won't pour"
   shake_machine | :equipment | false              | "Shake machine"  | "The shake machine is down"
-  freezer       | :stock     | false              | "Freezer"        | "The freezer warmed up"
-  delivery      | :stock     | false              | "Delivery"       | "The delivery came short"
-  dates         | :stock     | false              | "Date labels"    | "Some stock is past its date"
+  freezer       | :stock     | false              | "Frozen stock"   | "Frozen stock is short or thawed"
+  delivery      | :stock     | false              | "Daily delivery" | "Delivered stock is short or spoiled"
+  prep          | :stock     | false              | "Dairy and prep" | "Dairy or prep is short or out of date"
   marco         | :crew      | false              | "Marco"          | "Marco is absent"
   dana          | :crew      | false              | "Dana"           | "Dana is absent"
   priya         | :crew      | false              | "Priya"          | "Priya is absent"

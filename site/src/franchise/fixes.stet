@@ -22,9 +22,9 @@ table job_and_minutes(check: Check) -> (Str, Int) {
   :cold_table    => ("Chill the cold table", 45)
   :fountain      => ("Get the soda fountain pouring", 15)
   :shake_machine => ("Restart the shake machine", 90)
-  :freezer       => ("Repair and restock the freezer", 120)
-  :delivery      => ("Fetch what the delivery missed", 35)
-  :dates         => ("Replace the expired stock", 30)
+  :freezer       => ("Replace the frozen stock", 120)
+  :delivery      => ("Make up the delivery from another store", 35)
+  :prep          => ("Replace the dairy and prep", 30)
   :marco         => ("Call in cover for Marco", 50)
   :dana          => ("Call in cover for Dana", 50)
   :priya         => ("Call in cover for Priya", 50)

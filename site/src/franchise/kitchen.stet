@@ -33,10 +33,10 @@ pub table Stock   | label: Str        | check: Check? {
   buns            | "buns"            | :delivery
   lettuce         | "lettuce"         | :delivery
   syrup           | "drink syrup"     | :delivery
-  cheese          | "cheese"          | :dates
-  macaroni        | "cooked macaroni" | :dates
-  slaw_mix        | "slaw mix"        | :dates
-  shake_mix       | "shake mix"       | :dates
+  cheese          | "cheese"          | :prep
+  macaroni        | "cooked macaroni" | :prep
+  slaw_mix        | "slaw mix"        | :prep
+  shake_mix       | "shake mix"       | :prep
   oil             | "spare fryer oil" | none
   ice             | "bagged ice"      | none
   chips           | "kettle chips"    | none

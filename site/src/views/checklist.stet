@@ -71,9 +71,9 @@ table standard(check: Check) -> Text {
   :fryer_1 or :fryer_2        => "Reaches 350°F"
   :flat_top or :oven          => "Reaches 400°F"
   :fountain or :shake_machine => "Pours cold"
-  :freezer                    => "Held 0°F overnight"
-  :delivery                   => "Came in full"
-  :dates                      => "All in date"
+  :freezer                    => "Enough, at 0°F"
+  :delivery                   => "Complete and fresh"
+  :prep                       => "Enough, in date"
   :marco or :dana or :priya or :theo or :june or :sam => usual_station(check)
 }
 
@@ -97,7 +97,7 @@ table picture(check: Check) -> icons.Drawing {
   :shake_machine            => icons.milk
   :freezer                  => icons.snowflake
   :delivery                 => icons.truck
-  :dates                    => icons.tags
+  :prep                     => icons.tags
   :marco or :dana or :priya => icons.chef_hat
   :theo or :june or :sam    => icons.user_round
 }

@@ -49,7 +49,7 @@ test "a lower capacity takes the fries off the spare, and no oil takes everythin
 }
 
 test "an answer that's left half changed stays as it was" {
-  tab = follow_ups_after(["Freezer failed"])
+  tab = follow_ups_after(["Frozen stock failed"])
   tab.click("Tick all")
   tab.click("Pastry")
   tab.click("Cut potatoes")

@@ -8,7 +8,7 @@ import ../words { dish_names, people_names, stock_names, the }
 
 pub fn prompt(question: Question) -> Text {
   match question {
-    :stock(check) => "{check.failure}. What do you have that's good to use?"
+    :stock(check) => "{check.failure}. What's good to use?"
     :training(station) => "Who here is trained for {station.label}?"
     :spare(machine) => "Can you use {the(machine)}?"
     :reserve(item) => "Do you have {item.label}?"
