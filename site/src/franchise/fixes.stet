@@ -25,10 +25,10 @@ table job_and_minutes(check: Check) -> (Str, Int) {
   :freezer       => ("Replace the frozen stock", 120)
   :delivery      => ("Make up the delivery from another store", 35)
   :prep          => ("Replace the dairy and prep", 30)
-  :marco         => ("Call in cover for Marco", 50)
-  :dana          => ("Call in cover for Dana", 50)
-  :priya         => ("Call in cover for Priya", 50)
-  :theo          => ("Call in cover for Theo", 50)
-  :june          => ("Call in cover for June", 50)
-  :sam           => ("Call in cover for Sam", 50)
+  :marco         => ("Call Marco in", 50)
+  :dana          => ("Call Dana in", 50)
+  :priya         => ("Call Priya in", 50)
+  :theo          => ("Call Theo in", 50)
+  :june          => ("Call June in", 50)
+  :sam           => ("Call Sam in", 50)
 }

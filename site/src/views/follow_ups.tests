@@ -14,7 +14,7 @@ test "the answers turn a wait into an opening" {
 
 test "training on file counts only once it's confirmed, and then leads to the next gap" {
   tab = follow_ups_after(["Marco absent"])
-  expect tab.texts(css(".reason")) == ["With Marco out, nobody is on Fry."]
+  expect tab.texts(css(".reason")) == ["With Marco out, Fry needs someone."]
   expect tab.is_checked("Priya is trained") and tab.texts(css("#station-fry .person")) == ["Nobody"]
   tab.click("Confirm training")
   expect tab.texts(css(".reason")) == ["Moving Priya would leave nobody on Salads."]

@@ -29,7 +29,7 @@ fn training_reason(station: Station, report: Report) -> Text {
   regulars = Person.all.filter(person => person.station == station)
   here = regulars.filter(person => report.is_present(person))
   if here.is_empty() {
-    return "With {people_names(regulars)} out, nobody is on {station.label}."
+    return "With {people_names(regulars)} out, {station.label} needs someone."
   }
 
   "Moving {people_names(here)} would leave nobody on {station.label}."

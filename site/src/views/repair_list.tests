@@ -14,7 +14,7 @@ test "the fryer is worth more than the cook, and repairing it brings back the fu
   tab.click("Mark done: Repair Fryer 1")
   tab.click("It passes")
   expect tab.texts(css(".sign")) == ["Open with the full menu"]
-  expect tab.texts(css(".job h3")) == ["Call in cover for Marco"] and tab.count(css(".best")) == 0
+  expect tab.texts(css(".job h3")) == ["Call Marco in"] and tab.count(css(".best")) == 0
 }
 
 test "the doors stay shut until the last essential check passes" with test_tabs {
