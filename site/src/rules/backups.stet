@@ -3,7 +3,7 @@ import ../franchise/menu { Dish }
 import ./crew { Crew }
 import ./lineup { Lineup }
 import ./report { Report }
-import ./sales { hourly_sales }
+import ./sales { hourly_sales, menu_sales }
 
 // A working machine keeps its own dishes. The others share what room is left, in whichever way
 // sells the most.
@@ -14,23 +14,31 @@ pub fn best_lineup(report: Report, crew: Crew) -> Lineup {
   var lineup = Lineup(report, crew)
   for dish in Dish.all { _ = lineup.place(dish, dish.home()) }
 
-  movable = Dish.all.filter(dish => dish.backups().any(machine => lineup.can_place(dish, machine)))
-  with_best_moves(lineup, movable)
+  var best = Best { lineup, sales: hourly_sales(lineup) }
+  try_moves(lineup, Dish.all, edit best)
+  best.lineup
 }
 
-// Taking the best seller first can waste room that two others would fill, so this tries every way.
-fn with_best_moves(lineup: Lineup, waiting: [Dish]) -> Lineup {
-  claim identical(result.report, lineup.report)
+type Best { lineup: Lineup, sales: Int }
 
-  dish = waiting.first() else return copy lineup
-  var best = with_best_moves(lineup, waiting[1..])
-  for machine in dish.backups() {
-    if not lineup.can_place(dish, machine) { continue }
-    var moved = copy lineup
-    _ = moved.place(dish, machine)
-    candidate = with_best_moves(moved, waiting[1..])
-    if hourly_sales(candidate) > hourly_sales(best) { best = candidate }
+// Taking the best seller first can waste room that two others would fill, so this tries every way.
+// It gives up on one that couldn't beat the best so far even if all the waiting dishes found room.
+fn try_moves(lineup: Lineup, waiting: [Dish], edit best: Best) {
+  proved require identical(best.lineup.report, lineup.report)
+  claim identical(best.lineup.report, lineup.report)
+
+  hopeful = waiting.filter(dish => dish.backups().any(machine => lineup.can_place(dish, machine)))
+  most_sales = menu_sales(lineup.machines.keys() + hopeful, lineup.report)
+  if most_sales <= best.sales { return }
+  next = hopeful.first() else {
+    best = Best { lineup: copy lineup, sales: most_sales }
+    return
   }
 
-  best
+  for machine in next.backups() {
+    var moved = copy lineup
+    if moved.place(next, machine) { try_moves(moved, hopeful[1..], edit best) }
+  }
+
+  try_moves(lineup, hopeful[1..], edit best)
 }

@@ -19,7 +19,8 @@ pub fn Crew.is_trained(self, report: Report) -> Bool {
 }
 
 // For each set of stations that today's people could cover, the crew that does so with the fewest
-// moves. The menu depends only on that set, so this leaves a few dozen crews to try at most.
+// moves. The menu depends only on that set, so a crew is left out if another covers more
+// stations with no more moves.
 pub fn possible_crews(report: Report) -> List<Crew> {
   claim every crew in result { crew.is_trained(report) }
 
@@ -28,7 +29,11 @@ pub fn possible_crews(report: Report) -> List<Crew> {
     if report.is_present(person) { crews = with_person(crews, person, report) }
   }
 
-  crews
+  crews.filter(crew => not crews.any(rival => rival != crew and rival.is_as_good_as(crew)))
+}
+
+fn Crew.is_as_good_as(self, other: Crew) -> Bool {
+  @moves() <= other.moves() and other.posts.all((_, station) => @covers(station))
 }
 
 fn with_person(crews: [Crew], person: Person, report: Report) -> List<Crew> {

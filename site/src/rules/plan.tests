@@ -1,4 +1,4 @@
-import ../franchise/kitchen { Machine, Person, Station }
+import ../franchise/kitchen { Machine, Person, Station, Stock }
 import ../franchise/menu { Meal }
 import ./helpers { Statement, cold_fryer_morning, failing, morning }
 
@@ -75,9 +75,7 @@ fn worth(menu: [Dish], report: Report) -> Int {
   total
 }
 
-test "no other plan sells more" (statements: List<Statement>, broken: (Machine, Machine)) {
-  set_time_limit(120s)
-  report = morning(statements + [:broken(broken.0), :broken(broken.1)])
+fn most_sales(report: Report) -> Int? {
   var postings = every_posting(report)
   if postings.any(posting => posting.has(:counter)) {
     postings.retain(posting => posting.has(:counter))
@@ -85,7 +83,25 @@ test "no other plan sells more" (statements: List<Statement>, broken: (Machine, 
 
   staffings = Set.of(postings.map(posting => Station.all.filter(station => posting.has(station))))
   menus = staffings.keys().flat_map(staffed => every_menu(report, staffed))
-  expect menus.map(menu => worth(menu, report)).max() == Plan(report).sales
+  menus.map(menu => worth(menu, report)).max()
+}
+
+test "no other plan sells more" (statements: List<Statement>, broken: (Machine, Machine)) {
+  set_time_limit(120s)
+  report = morning(statements + [:broken(broken.0), :broken(broken.1)])
+  expect most_sales(report) == Plan(report).sales
+}
+
+test "nor when fryers and the flat-top compete for the same backups" {
+  set_time_limit(120s)
+  report = morning([
+    :broken(each(Machine.fryer_1, Machine.cold_table)),
+    :broken(each(Machine.fryer_2, Machine.shake_machine)),
+    :broken(:flat_top),
+    :spare_takes(:spare_fryer, each(u8(14), u8(32), u8(60))),
+    :out_of(each(Stock.chips, Stock.bottles)),
+  ])
+  expect most_sales(report) == Plan(report).sales
 }
 
 test "everyone who came in has a station" (statements: List<Statement>) {

@@ -2,6 +2,7 @@
 import ../franchise/menu { Dish, Meal }
 import ../franchise/policy { stand_in, swap_discount }
 import ./lineup { Lineup }
+import ./report { Report }
 
 pub const usual_sales =
   Dish.all.sum(dish => dish.price * dish.orders) + Meal.all.sum(meal => meal.price * meal.orders)
@@ -21,20 +22,28 @@ pub fn meal_price(lineup: Lineup, meal: Meal) -> Int? {
   claim if result is some(price) { 0 < price <= meal.price }
   claim if result == meal.price { lineup.serves(meal.side) and lineup.serves(meal.drink) }
 
-  if not lineup.serves(meal.main) { return none }
-  meal.price - (try discount_for(lineup, meal.side)) - (try discount_for(lineup, meal.drink))
+  price_with(lineup.machines.keys(), lineup.report, meal)
+}
+
+fn price_with(menu: [Dish], report: Report, meal: Meal) -> Int? {
+  if not menu.has(meal.main) { return none }
+  side_discount = try discount_for(menu, report, meal.side)
+  drink_discount = try discount_for(menu, report, meal.drink)
+  meal.price - side_discount - drink_discount
 }
 
 // It's none if the part is lost and nothing can replace it.
-fn discount_for(lineup: Lineup, part: Dish) -> Int? {
-  if lineup.serves(part) { return 0 }
-  if lineup.report.has(try stand_in(part.course)) { swap_discount } else { none }
+fn discount_for(menu: [Dish], report: Report, part: Dish) -> Int? {
+  if menu.has(part) { return 0 }
+  if report.has(try stand_in(part.course)) { swap_discount } else { none }
 }
 
+pub fn hourly_sales(lineup: Lineup) -> Int { menu_sales(lineup.machines.keys(), lineup.report) }
+
 // This assumes that someone whose order is off the menu buys nothing else.
-pub fn hourly_sales(lineup: Lineup) -> Int {
-  lineup.machines.keys().sum(dish => dish.price * dish.orders)
-    + Meal.all.sum(meal => (meal_price(lineup, meal) else 0) * meal.orders)
+pub fn menu_sales(menu: [Dish], report: Report) -> Int {
+  menu.sum(dish => dish.price * dish.orders)
+    + Meal.all.sum(meal => (price_with(menu, report, meal) else 0) * meal.orders)
 }
 
 // This rounds down, so that a menu that's just short of a limit never seems to meet it.
