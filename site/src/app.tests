@@ -1,4 +1,5 @@
 import test_tabs { css, open_tab, wait }
+import ./franchise/checks { Check }
 
 with test_tabs
 
@@ -81,4 +82,31 @@ test "every step fits a small phone" {
     tab.click(link)
     expect not tab.overflows_horizontally(css("html"))
   }
+}
+
+test "a failure that can't be saved still keeps the doors shut" {
+  tab = open_tab("/")
+  tab.set_storage_full(true)
+  tab.click("Hot water failed")
+  tab.click("Oven failed")
+  expect tab.texts(css(".sign")) == ["Wait an essential check failed"]
+}
+
+test "a morning on which everything fails still gets an answer" {
+  tab = open_tab("/")
+  for check in Check.all {
+    tab.click("{check.label} {if check.area == :crew { "absent" } else { "failed" }}")
+  }
+
+  tab.click("Decision")
+  expect tab.count(css(".off")) == 18 + 6
+  expect tab.count(css(".job")) == 22 and tab.count(css(".essential")) == 6
+}
+
+test "no run of clicks breaks the page" {
+  set_time_limit(120s)
+  tab = open_tab("/")
+  tab.click(each("Cold fryer, absent cook", "A rough Monday", "No hot water"))
+  tab.click(each("Next: Follow-ups", "Decision"))
+  tab.run_random_steps(25)
 }

@@ -3,10 +3,10 @@ import json { Json }
 import storage
 import widgets/toasts
 import ./franchise/checks { Check }
+import ./franchise/kitchen { Machine, Person, Station, Stock }
 import ./rules/plan { Plan }
 import ./rules/questions { questions_for }
 import ./rules/report { Portions, Report }
-import ./franchise/kitchen { Machine, Person, Station, Stock }
 
 const time_to_prepare = 40m
 const longest_morning = 12h

@@ -28,6 +28,8 @@ pub type Plan {
 
 pub fn Plan.new(report: Report) -> Plan {
   claim identical(result.lineup.report, report)
+  claim result.sales == hourly_sales(result.lineup)
+  claim result.decision == decide(result.lineup, result.sales)
   claim every check: Check {
     if check.is_essential and report.failed.has(check) { not result.is_open() }
   }
