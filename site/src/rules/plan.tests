@@ -28,6 +28,11 @@ test "the counter is covered even if that shuts a station" {
   expect plan.decision == :open_shorter and not plan.lineup.serves(:soda)
 }
 
+test "nobody is moved to a station that has nothing to make" {
+  report = morning([:absent(:priya), :broken(:cold_table), :out_of(:ice), :trained(:sam, :salads)])
+  expect Plan(report).lineup.crew.moves() == 0
+}
+
 // The rest is a slow model, which tries every posting of the crew and every machine for every dish.
 fn every_posting(report: Report) -> List<List<Station>> {
   var postings: List<List<Station>> = [[]]

@@ -22,6 +22,8 @@ test "training on file counts only once it's confirmed, and then leads to the ne
   tab.click("Sam is trained")
   tab.click("Nobody is trained")
   expect tab.texts(css(".answer")) == ["Priya", "Nobody"]
+  tab.click("Change: Who here is trained for Salads?")
+  expect not tab.is_checked("Sam is trained")
 }
 
 test "a capacity that's blank, not a number or above the rating is refused" {

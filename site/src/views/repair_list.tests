@@ -38,6 +38,7 @@ test "a repair that opens the doors comes before one that only adds dishes" with
     "Restores $1,467 an hour, and lets you open.",
     "Adds $80 an hour to the menu, but isn't enough to open.",
   ]
+  expect tab.is_visible("Together, these restore $1,637 an hour.")
 }
 
 test "two repairs that only help together are valued together" with test_tabs {
