@@ -51,3 +51,8 @@ pub fn morning(statements: [Statement]) -> Report {
 pub fn cold_fryer_morning() -> Report {
   morning([:broken(:fryer_1), :absent(:marco), :trained(:priya, :fry), :trained(:sam, :salads)])
 }
+
+// The oven has none of its own dishes to make, and has taken the tenders and the wings.
+pub fn crowded_oven_morning() -> Report {
+  morning([:out_of(:pastry), :out_of(:macaroni), :absent(:marco)])
+}

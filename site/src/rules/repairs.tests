@@ -1,4 +1,5 @@
-import ./helpers { Statement, cold_fryer_morning, failing, morning }
+import ../franchise/menu { Dish }
+import ./helpers { Statement, cold_fryer_morning, crowded_oven_morning, failing, morning }
 
 fn ranking(report: Report) -> List<(Check, Int)> {
   ranked_repairs(report).map(repair => (repair.check, repair.restores))
@@ -24,8 +25,28 @@ test "the other repairs are ranked as if the essential ones were done" {
   expect ranking(with_essentials_fixed(report)) == [(:shake_machine, 170)]
 }
 
-test "no repair makes the morning worse" (statements: List<Statement>) {
+test "restocking the oven's own dishes can push out better sellers" {
+  // Tenders and wings earn $316. The best that fits beside the mac or the cobbler makes it $242.
+  expect ranking(crowded_oven_morning()) == [(:marco, 462), (:prep, -74), (:freezer, -74)]
+}
+
+test "a repair lowers sales only if a dish reclaims a machine that others moved to" (
+  statements: List<Statement>,
+) {
   set_time_limit(120s)
-  expect ranked_repairs(morning(statements))
-    .all(repair => repair.restores >= 0 and repair.adds_to_menu >= 0)
+  report = morning(statements)
+  today = Plan(report).lineup
+  for repair in ranked_repairs(report) {
+    if repair.restores >= 0 and repair.adds_to_menu >= 0 { continue }
+    expect not repair.helps()
+    mended = plan_after(report, repair.check).lineup.report
+    restocked = Dish.all.filter(dish => is_stocked(mended, dish) and not is_stocked(report, dish))
+    expect restocked.any(
+      dish => today.dishes_on(dish.home()).any(other => other.home() != dish.home())
+    )
+  }
+}
+
+fn is_stocked(report: Report, dish: Dish) -> Bool {
+  dish.ingredients().all(item => report.has(item))
 }

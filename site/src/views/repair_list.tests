@@ -1,4 +1,5 @@
 import test_tabs { css }
+import ../rules/helpers as mornings
 import ./helpers { cold_fryer_decision, decision_after }
 
 expect timing_text(35, 35) == "About 35 min, in time for opening if it starts now"
@@ -47,4 +48,10 @@ test "two repairs that only help together are valued together" with test_tabs {
 
   // That's $72 of salads, $27 of coleslaw and $110 of Tender Boxes.
   expect tab.is_visible("Together, these restore $209 an hour.")
+}
+
+test "a repair that would lower sales says so" {
+  report = mornings.crowded_oven_morning()
+  expect worth_text(ranked_repairs(report)[2], Plan(report))
+    == "Loses $74 an hour by itself, as what it brings back crowds out better sellers."
 }
