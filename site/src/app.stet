@@ -10,8 +10,19 @@ import ./views/floor { Floor }
 import ./views/follow_ups { FollowUps }
 import ./views/masthead { Masthead }
 import ./views/outcome { Outcome }
+import ./views/repair_list
 import ./views/rulebook { Rulebook }
 import ./views/sign { Sign }
+
+// A failed check is lifted only by a checkbox, by a repair that the lead confirms, or by beginning
+// a new report. Every other handler has to save through `record`, which lifts none.
+claim never uses Storage.set except [morning.record, morning.set_failed, morning.start_over]
+claim never uses morning.set_failed except [checklist.Checkbox, morning.mark_repaired]
+claim never uses morning.start_over except [masthead.StartButton, checklist.Samples]
+
+claim before morning.mark_repaired(check) {
+  repair_list.is_confirmed(check) returned true and dialog.confirm returned true
+}
 
 const config = site.Config { base: "./" }
 
@@ -30,14 +41,9 @@ fn go_to(next: Step) {
   Window.scroll("html", 0, 0)
 }
 
-fn restart() {
-  morning.start_over([])
-  go_to(:checks)
-}
-
 view Page() {
   <div class="page">
-    <Masthead on.restart={restart()}/>
+    <Masthead on.restart={go_to(:checks)}/>
     <Steps/>
     <main id="main" tabindex="-1">
       <tabs.Panel id="steps">

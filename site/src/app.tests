@@ -54,6 +54,22 @@ test "Undo doesn't erase a failure that was reported afterward" {
   expect tab.is_visible("The new report has changed since then, so it was kept.")
 }
 
+test "nor one from another tab, which this one slept through" {
+  other = open_tab("/")
+  other.click("Pest check failed")
+  with_pests = other.stored(:local, "morning")
+  other.close()
+
+  tab = open_tab("/")
+  tab.click("Cold fryer, absent cook")
+  wait(1m)
+  tab.click("Start over")
+  tab.store(:local, "morning", with_pests, is_heard: false)
+  tab.click("Undo")
+  tab.reload()
+  expect tab.is_checked("Pest check failed")
+}
+
 test "an old report is flagged, and keeps the doors shut until it's replaced" {
   yesterday = open_tab("/")
   yesterday.click("Hot water failed")

@@ -28,6 +28,14 @@ pub fn Report.mark_passed(edit self, check: Check) {
   @stock.retain((item, _) => item.check != check)
 }
 
+pub fn Report.set_failed(edit self, check: Check, has_failed: Bool) {
+  claim every other: Check {
+    @failed.has(other) == if other == check { has_failed } else { (old @failed).has(other) }
+  }
+
+  if has_failed { @mark_failed(check) } else { @mark_passed(check) }
+}
+
 // The failed checks, in the checklist's order.
 pub fn Report.failures(self) -> List<Check> {
   claim every check: Check { result.has(check) == @failed.has(check) }

@@ -20,7 +20,7 @@ view StockForm(check: Check, on.answer) {
 
   <form
     on.submit={
-      morning.answer_stock(@ticks)
+      morning.record(:stock(@ticks))
       on.answer()
     }
   >
@@ -57,7 +57,7 @@ view TrainingForm(station: Station, on.answer) {
 
   <form
     on.submit={
-      morning.answer_training(station, @answers)
+      morning.record(:training(station, @answers))
       on.answer()
     }
   >
@@ -100,7 +100,7 @@ view SpareForm(machine: Machine, on.answer) {
   live is_valid = @typed is some(portions) and 1 <= portions <= machine.rating
 
   fn answer(portions: Portions) {
-    morning.answer_spare(machine, portions)
+    morning.record(:spare(machine, portions))
     on.answer()
   }
 
@@ -125,7 +125,7 @@ view SpareForm(machine: Machine, on.answer) {
 
 view ReserveForm(item: Stock, on.answer) {
   fn answer(is_in_stock: Bool) {
-    morning.answer_stock(Map.of_pairs([(item, is_in_stock)]))
+    morning.record(:stock(Map.of_pairs([(item, is_in_stock)])))
     on.answer()
   }
 

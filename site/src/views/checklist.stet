@@ -16,12 +16,7 @@ pub view Checklist() {
       <h2>"What failed this morning?"</h2>
       <p>"Mark each check that failed. The rest count as passed."</p>
     </hgroup>
-    <div class="row samples">
-      <span class="muted">"Or try a sample:"</span>
-      for sample in Sample.all {
-        <button class="small" on.click={morning.start_over(sample.failed)}>{sample.label}</button>
-      }
-    </div>
+    <Samples/>
     for area in Area.all {
       <fieldset>
         <legend>
@@ -34,6 +29,15 @@ pub view Checklist() {
           for check in Check.all if check.area == area { <Tile check={check}/> }
         </div>
       </fieldset>
+    }
+  </div>
+}
+
+view Samples() {
+  <div class="row samples">
+    <span class="muted">"Or try a sample:"</span>
+    for sample in Sample.all {
+      <button class="small" on.click={morning.start_over(sample.failed)}>{sample.label}</button>
     }
   </div>
 }
@@ -51,13 +55,17 @@ view Tile(check: Check) {
         if @has_failed { "Marked {verdict}" } else { {standard(check)} }
       </small>
     </span>
-    <input
-      type="checkbox"
-      aria-label="{check.label} {verdict}"
-      checked={@has_failed}
-      on.change={morning.set_failed(check, checked)}
-    />
+    <Checkbox check={check} label="{check.label} {verdict}"/>
   </label>
+}
+
+view Checkbox(check: Check, label: Str) {
+  <input
+    type="checkbox"
+    aria-label={label}
+    checked={morning.report.failed.has(check)}
+    on.change={morning.set_failed(check, checked)}
+  />
 }
 
 // What it takes to pass a check.

@@ -7,7 +7,7 @@ pub view Masthead(on.restart) {
     <span class="logo"><Icon name={icons.drumstick}/></span>
     <hgroup><h1>"Can We Open Today?"</h1><p>"Copper Hen, a sample franchise"</p></hgroup>
     <Countdown/>
-    <button class="ghost" on.click={on.restart()}>"Start over"</button>
+    <StartButton class="ghost" on.restart={on.restart()}>"Start over"</StartButton>
   </header>
   if morning.is_stale or morning.is_unreadable {
     <div class="notice" role="alert">
@@ -18,9 +18,21 @@ pub view Masthead(on.restart) {
           "The saved report couldn't be read."
         }
       </p>
-      <button on.click={on.restart()}>"Start today's checks"</button>
+      <StartButton on.restart={on.restart()}>"Start today's checks"</StartButton>
     </div>
   }
+}
+
+view StartButton(children: view(), on.restart, ...button) {
+  <button
+    on.click={
+      morning.start_over([])
+      on.restart()
+    }
+    ...
+  >
+    children()
+  </button>
 }
 
 view Countdown() {
@@ -29,7 +41,7 @@ view Countdown() {
       class="ghost icon"
       aria-label="Open 5 minutes earlier"
       data-tip="Open 5 minutes earlier"
-      on.click={morning.move_opening(-5m)}
+      on.click={morning.record(:delay(-5m))}
     >
       <Icon name={icons.minus}/>
     </button>
@@ -40,7 +52,7 @@ view Countdown() {
       class="ghost icon"
       aria-label="Open 5 minutes later"
       data-tip="Open 5 minutes later"
-      on.click={morning.move_opening(5m)}
+      on.click={morning.record(:delay(5m))}
     >
       <Icon name={icons.plus}/>
     </button>

@@ -69,15 +69,17 @@ view Job(check: Check, worth: Str, tone: Literal) {
 action mark_done(check: Check) {
   skip if running
 
+  if await is_confirmed(check) { morning.mark_repaired(check) }
+}
+
+fn is_confirmed(check: Check) -> Bool {
   detail = "You reported: “{check.failure}.” The plan will be worked out again without that."
-  if await dialog.confirm(
+  await dialog.confirm(
     "Does this check pass now?",
     detail: detail,
     accept: "It passes",
     decline: "Not yet",
-  ) {
-    morning.set_failed(check, false)
-  }
+  )
 }
 
 fn worth_text(repair: Repair, today: Plan) -> Text {

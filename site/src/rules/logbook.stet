@@ -1,0 +1,59 @@
+// What's saved of a morning, and each way in which it can change.
+import json { Json }
+import ../franchise/checks { Check }
+import ../franchise/kitchen { Machine, Person, Station, Stock }
+import ./report { Portions, Report }
+
+const time_to_prepare = 40m
+
+pub data Morning { began_at: Moment, opens_at: Moment, report: Report }
+pub Morning is Json
+
+pub fn Morning.new(now: Moment, failed: [Check]) -> Morning {
+  claim every check: Check { result.report.failed.has(check) == failed.has(check) }
+
+  Morning {
+    began_at: now,
+    opens_at: now + time_to_prepare,
+    report: Report { failed: Set.of(failed) },
+  }
+}
+
+// All that the lead can tell the page, short of marking a check or starting over.
+pub type Entry =
+  | delay(Duration)
+  | stock(Map<Stock, Bool>)
+  | training(Station, Map<Person, Bool>)
+  | spare(Machine, Portions)
+
+pub fn Morning.record(edit self, entry: Entry) {
+  // No entry lifts a failed check.
+  claim identical(@report.failed, old @report.failed)
+
+  // Working on an old report doesn't make it today's.
+  claim @began_at == old @began_at
+
+  match entry {
+    :delay(delay) => @opens_at += delay
+    :stock(answers) => for item, is_good in answers { @report.stock[item] = is_good }
+    :training(station, answers) => for person, is_trained in answers {
+      @report.training[(person, station)] = is_trained
+    }
+    :spare(machine, portions) => @report.spares[machine] = portions
+  }
+}
+
+// Goes back to `previous`, unless something has been reported since `fresh` took its place.
+pub fn Morning.undo_start(edit self, fresh: Morning, previous: Morning) -> Bool {
+  claim result == (old @report == fresh.report)
+  claim if result { identical(self, previous) } else { identical(self, old self) }
+
+  // A failure that was reported meanwhile is never erased.
+  claim every check in (old @report).failed {
+    fresh.report.failed.has(check) or @report.failed.has(check)
+  }
+
+  if @report != fresh.report { return false }
+  self = copy previous
+  true
+}
