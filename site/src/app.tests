@@ -1,4 +1,4 @@
-import test_tabs { css, open_tab, wait }
+import test_tabs { BrowserTab, css, open_tab, wait }
 import ./franchise/checks { Check }
 
 with test_tabs
@@ -82,11 +82,43 @@ test "an old report is flagged, and keeps the doors shut until it's replaced" {
   expect tab.count(css(".notice")) == 0 and tab.is_visible("40 min to opening")
 }
 
-test "a damaged report isn't silently taken for a clean one" {
+test "a damaged report keeps the doors shut, whatever is pressed, until the checks start again" {
   tab = open_tab("/")
+  tab.click("Hot water failed")
   tab.store(:local, "morning", "oops")
   tab.reload()
+  expect_a_lost_report(tab)
+  for control in ["Open 5 minutes later", "Hot water failed", "Hot water failed", "Oven failed"] {
+    tab.click(control)
+  }
+
+  tab.reload()
+  tab.click("Decision")
+  expect_a_lost_report(tab)
+  expect tab.count(css(".figures")) == 0 and tab.count(css(".job")) == 0
+  tab.click("Copy a summary")
+  expect tab.copied() == """
+    Keep the doors closed for now. The saved report couldn't be read, so an essential check may have failed. Start the checks again.
+    Failed: The oven won't heat.
+    """
+
+  tab.click("Start today's checks")
+  expect tab.texts(css(".sign")) == ["Open with the full menu"] and tab.count(css(".notice")) == 0
+  tab.click("Undo")
+  expect_a_lost_report(tab)
+}
+
+test "damage is noticed by a tab that's open, even one that slept through it" {
+  tab = open_tab("/")
+  tab.click("Hot water failed")
+  tab.store(:local, "morning", each("oops", ""), is_heard: each(true, false))
+  tab.click("Open 5 minutes later")
+  expect_a_lost_report(tab)
+}
+
+fn expect_a_lost_report(tab: BrowserTab) {
   expect tab.is_visible("The saved report couldn't be read.")
+  expect tab.texts(css(".sign")) == ["Wait the checks need redoing"]
 }
 
 test "every step fits a small phone" {

@@ -65,6 +65,7 @@ fn repair_lines(report: Report) -> List<Text> {
     return essentials.map(check => "Before opening: {fix_for(check).job}.")
   }
 
+  if report.is_lost { return [] }
   repairs = ranked_repairs(report)
   best = repairs.first_where(repair => repair.helps()) else return []
   ["Best repair: {fix_for(best.check).job}."]

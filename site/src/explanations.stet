@@ -25,6 +25,7 @@ pub fn grounds(plan: Plan) -> Text {
       failures = essential_failures(plan.lineup.report).map(check => "{check.failure}.")
       "{failures.join(" ")} Nothing is sold until every essential check passes."
     }
+    :wait(:lost_report) => "The saved report couldn't be read, so an essential check may have failed. Start the checks again."
     :wait(:empty_counter) => "Nobody here is confirmed as trained for the counter."
     :wait(:thin_menu) => "What you can make would earn {percent_of_usual(plan.sales)}% of usual sales, and it takes {least_percent}% to open."
   }

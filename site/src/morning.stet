@@ -2,7 +2,7 @@
 import storage
 import widgets/toasts
 import ./franchise/checks { Check }
-import ./rules/logbook { Entry, Morning }
+import ./rules/logbook { Entry, Morning, read_morning }
 import ./rules/plan { Plan }
 import ./rules/questions { questions_for }
 import ./rules/report { Report }
@@ -11,13 +11,12 @@ const longest_morning = 12h
 
 var now = Clock.now()
 var blank = Morning(Clock.now(), [])
-live saved = storage.slot("morning", @blank)
+live saved = storage.slot("morning", @blank, from_text: read_morning(_, @blank.began_at))
 
 pub live minutes_left = (@saved.value.opens_at - @now).ms().ceil_div(60_000)
 
 // An old report is flagged and not cleared, since clearing it could lift an essential failure.
 pub live is_stale = @now - @saved.value.began_at >= longest_morning
-pub live is_unreadable = @saved.is_unreadable
 
 pub live report = @saved.value.report
 pub live plan = Plan(@report)

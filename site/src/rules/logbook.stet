@@ -19,6 +19,20 @@ pub fn Morning.new(now: Moment, failed: [Check]) -> Morning {
   }
 }
 
+// Text that can't be read gives a lost report, and never a clean one. So the loss is saved along
+// with the next change, and lasts until the lead starts over.
+pub fn read_morning(text: Str, now: Moment) -> Morning? {
+  claim result is some(morning)
+    and (morning.report.is_lost or json.decode_strict<Morning>(text) == morning)
+
+  lost = Morning { ..Morning(now, []), report: Report { is_lost: true } }
+
+  // A list that was cut out of the text would otherwise be read as empty.
+  lists = [`"failed":`, `"stock":`, `"training":`, `"spares":`]
+  if not lists.all(name => text.contains(name)) { return lost }
+  json.decode_strict<Morning>(text) catch _ { lost }
+}
+
 // All that the lead can tell the page, short of marking a check or starting over.
 pub type Entry =
   | delay(Duration)
@@ -27,8 +41,8 @@ pub type Entry =
   | spare(Machine, Portions)
 
 pub fn Morning.record(edit self, entry: Entry) {
-  // No entry lifts a failed check.
-  claim identical(@report.failed, old @report.failed)
+  // No entry lifts a failed check, or makes up for a lost report.
+  claim identical(@report.failed, old @report.failed) and @report.is_lost == old @report.is_lost
 
   // Working on an old report doesn't make it today's.
   claim @began_at == old @began_at

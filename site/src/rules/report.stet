@@ -12,6 +12,8 @@ pub data Report {
   training: Map<(Person, Station), Bool> = Map(),
   // How many portions an hour each spare can take today. It's zero for one that can't be used.
   spares: Map<Machine, Portions> = Map(),
+  // What was saved earlier couldn't be read, so any check may have failed.
+  is_lost: Bool = false,
 }
 
 pub Report is Json
@@ -32,6 +34,8 @@ pub fn Report.set_failed(edit self, check: Check, has_failed: Bool) {
   claim every other: Check {
     @failed.has(other) == if other == check { has_failed } else { (old @failed).has(other) }
   }
+
+  claim @is_lost == old @is_lost
 
   if has_failed { @mark_failed(check) } else { @mark_passed(check) }
 }

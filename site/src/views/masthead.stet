@@ -9,13 +9,13 @@ pub view Masthead(on.restart) {
     <Countdown/>
     <StartButton class="ghost" on.restart={on.restart()}>"Start over"</StartButton>
   </header>
-  if morning.is_stale or morning.is_unreadable {
+  if morning.report.is_lost or morning.is_stale {
     <div class="notice" role="alert">
       <p>
-        if morning.is_stale {
-          "This report is from an earlier shift."
-        } else {
+        if morning.report.is_lost {
           "The saved report couldn't be read."
+        } else {
+          "This report is from an earlier shift."
         }
       </p>
       <StartButton on.restart={on.restart()}>"Start today's checks"</StartButton>

@@ -18,7 +18,7 @@ pub view RepairList(report: Report) {
         <Job check={check} worth="{check.failure}." tone="essential"/>
       }
     }
-    if report.failed.size > essentials.size {
+    if report.failed.size > essentials.size and not report.is_lost {
       <Ranking report={with_essentials_fixed(report)} comes_second={not essentials.is_empty()}/>
     }
   </section>

@@ -5,6 +5,7 @@ table face(decision: Decision) -> (Literal, Str, Str) {
   :open_fully             => ("full", "Open", "with the full menu")
   :open_shorter           => ("shorter", "Open", "with a shorter menu")
   :wait(:essential_check) => ("shut", "Wait", "an essential check failed")
+  :wait(:lost_report)     => ("shut", "Wait", "the checks need redoing")
   :wait(:empty_counter)   => ("shut", "Wait", "nobody's at the counter")
   :wait(:thin_menu)       => ("shut", "Wait", "too little to sell")
 }

@@ -11,8 +11,8 @@ pub view Verdict(plan: Plan) {
     <Sign decision={plan.decision}/>
     <div class="stack">
       <hgroup><h2>{headline(plan.decision)}</h2><p id="grounds">{grounds(plan)}</p></hgroup>
-      // While an essential check is failing, a full bar would look like leave to open.
-      if plan.decision != :wait(:essential_check) { <Figures plan={plan}/> }
+      // While an essential check may be failing, a full bar would look like leave to open.
+      if plan.decision is not :wait(:essential_check | :lost_report) { <Figures plan={plan}/> }
     </div>
   </section>
 }

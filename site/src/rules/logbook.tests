@@ -1,0 +1,34 @@
+// This is what the first release saved.
+const no_hot_water = `{"began_at":"2027-03-01T09:00:00Z","opens_at":"2027-03-01T09:40:00Z","report":{"failed":["hot_water"],"stock":[],"training":[],"spares":[]}}`
+
+fn report_in(text: Str) -> Report {
+  read_morning(text, Clock.now())?.report else panic("any text gives a morning")
+}
+
+test "a report from the first release is still read" {
+  expect report_in(no_hot_water) == Report { failed: Set.of([Check.hot_water]) }
+}
+
+test "a morning reads back as it was saved" (report: Report) {
+  morning = Morning { ..Morning(Clock.now(), []), report }
+  expect read_morning(json.encode(morning), Clock.now() + 1h) == morning
+}
+
+test "a report is lost if its list of failures is missing or misspelled" {
+  replacement = each("", `"failed":null,`, `"fbiled":["hot_water"],`)
+  expect report_in(no_hot_water.replace(`"failed":["hot_water"],`, replacement)).is_lost
+}
+
+test "a failure isn't lifted by cutting out or overwriting a stretch of the text" {
+  // One cut gives just what unticking the check would have saved, which no reader could tell apart.
+  unticked = no_hot_water.replace(`"hot_water"`, "")
+  for from in 0..no_hot_water.size {
+    for to in from..=no_hot_water.size {
+      for filler in ["", "x", `"`, ",", "]", "}"] {
+        damaged = "{no_hot_water[..from]}{filler}{no_hot_water[to..]}"
+        report = report_in(damaged)
+        expect (report.is_lost or report.failed.has(:hot_water)) == (damaged != unticked)
+      }
+    }
+  }
+}
