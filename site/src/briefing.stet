@@ -1,5 +1,5 @@
 // What the crew has to do differently today, and a summary to send to a manager.
-import ./explanations { grounds, headline, meal_note }
+import ./explanations { grounds, headline, meal_note, stale_warning }
 import ./franchise/fixes { fix_for }
 import ./franchise/kitchen { Machine }
 import ./franchise/menu { Dish, Meal }
@@ -50,8 +50,10 @@ fn menu_changes(lineup: Lineup) -> List<Text> {
   changes
 }
 
-pub fn summary(plan: Plan, unanswered: Int) -> Text {
-  var lines: List<Text> = ["{headline(plan.decision)}. {grounds(plan)}"]
+pub fn summary(plan: Plan, unanswered: Int, is_stale: Bool) -> Text {
+  var lines = List<Text>()
+  if is_stale { lines.push("{stale_warning} Don't open on it.") }
+  lines.push("{headline(plan.decision)}. {grounds(plan)}")
   if unanswered > 0 { lines.push("Follow-ups still to answer: {unanswered}.") }
   lines += plan.lineup.report.failures().map(check => "Failed: {check.failure}.")
   lines += repair_lines(plan.lineup.report)

@@ -7,8 +7,6 @@ import ./rules/plan { Plan }
 import ./rules/questions { questions_for }
 import ./rules/report { Report }
 
-const longest_morning = 12h
-
 var now = Clock.now()
 var blank = Morning(Clock.now(), [])
 live saved = storage.slot("morning", @blank, from_text: read_morning(_, @blank.began_at))
@@ -16,7 +14,7 @@ live saved = storage.slot("morning", @blank, from_text: read_morning(_, @blank.b
 pub live minutes_left = (@saved.value.opens_at - @now).ms().ceil_div(60_000)
 
 // An old report is flagged and not cleared, since clearing it could lift an essential failure.
-pub live is_stale = @now - @saved.value.began_at >= longest_morning
+pub live is_stale = @saved.value.is_stale(@now)
 
 pub live report = @saved.value.report
 pub live plan = Plan(@report)

@@ -5,6 +5,7 @@ import ../franchise/kitchen { Machine, Person, Station, Stock }
 import ./report { Portions, Report }
 
 const time_to_prepare = 40m
+const longest_morning = 12h
 
 pub data Morning { began_at: Moment, opens_at: Moment, report: Report }
 pub Morning is Json
@@ -17,6 +18,11 @@ pub fn Morning.new(now: Moment, failed: [Check]) -> Morning {
     opens_at: now + time_to_prepare,
     report: Report { failed: Set.of(failed) },
   }
+}
+
+// A report that seems to be from the future was made before the clock was put back.
+pub fn Morning.is_stale(self, now: Moment) -> Bool {
+  now - @began_at >= longest_morning or @began_at - now >= longest_morning
 }
 
 // Text that can't be read gives a lost report, and never a clean one. So the loss is saved along

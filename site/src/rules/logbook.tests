@@ -32,3 +32,10 @@ test "a failure isn't lifted by cutting out or overwriting a stretch of the text
     }
   }
 }
+
+test "a report is stale once the clock is twelve hours from it, either way" {
+  now = Clock.now()
+  ages = [-24h * 3650, -12h, -1m, 0s, 12h - 1s, 12h]
+  expect ages.map(age => Morning(now - age, []).is_stale(now))
+    == [true, true, false, false, false, true]
+}

@@ -1,4 +1,4 @@
-import test_tabs { css }
+import test_tabs { css, open_tab, wait }
 import ./helpers { cold_fryer_decision, decision_after }
 
 with test_tabs
@@ -28,4 +28,28 @@ test "the summary that's copied has the decision, the best repair and the change
     - Take the vanilla shake and malt shake off the menu.
     - Stop selling the Diner Special.
     """
+}
+
+test "an old report's summary begins with a warning, even after it's been worked on" {
+  decision_after(["Sam absent"]).close()
+  wait(23h)
+  tab = open_tab("/")
+  for control in ["Open 5 minutes later", "Sam absent", "Decision", "Copy a summary"] {
+    tab.click(control)
+  }
+
+  expect tab.copied() == """
+    This report is from an earlier shift. Don't open on it.
+    Open with the full menu. Every dish has its ingredients, a machine and a trained person.
+    """
+}
+
+test "a report grows old in a tab that's left open" {
+  tab = decision_after(["Sam absent"])
+  wait(12h - 1m)
+  tab.click("Copy a summary")
+  expect (tab.copied() else "").starts_with("Open with the full menu.")
+  wait(2m)
+  tab.click("Copy a summary")
+  expect (tab.copied() else "").starts_with("This report is from an earlier shift.")
 }

@@ -1,5 +1,6 @@
 // The page's title, the time that's left, and a warning if the saved report can't be trusted.
 import icons { Icon }
+import ../explanations { stale_warning }
 import ../morning
 
 pub view Masthead(on.restart) {
@@ -12,11 +13,7 @@ pub view Masthead(on.restart) {
   if morning.report.is_lost or morning.is_stale {
     <div class="notice" role="alert">
       <p>
-        if morning.report.is_lost {
-          "The saved report couldn't be read."
-        } else {
-          "This report is from an earlier shift."
-        }
+        if morning.report.is_lost { "The saved report couldn't be read." } else { {stale_warning} }
       </p>
       <StartButton on.restart={on.restart()}>"Start today's checks"</StartButton>
     </div>
