@@ -151,10 +151,21 @@ test "a morning on which everything fails still gets an answer" {
   expect tab.count(css(".job")) == 22 and tab.count(css(".essential")) == 6
 }
 
-test "no run of clicks breaks the page" {
+test "no run of clicks breaks the page, or shows a sign that the saved report doesn't bear out" {
   set_time_limit(120s)
   tab = open_tab("/")
   tab.click(each("Cold fryer, absent cook", "A rough Monday", "No hot water"))
   tab.click(each("Next: Follow-ups", "Decision"))
-  tab.run_random_steps(25)
+  for _ in 0..25 {
+    tab.run_random_steps(1)
+    saved = tab.stored(:local, "morning") else panic("the sample was saved")
+    is_unsafe = ["hot_water", "walk_in", "hood", "pests", "drains", "hazards"].any(
+      name => saved.contains(name)
+    )
+
+    // Only the Rules have no sign.
+    if tab.is_visible("Copper Hen's rules") { continue }
+    expect tab.count(css(".sign")) == 1
+    expect (tab.texts(css(".sign")) == ["Wait an essential check failed"]) == is_unsafe
+  }
 }

@@ -1,0 +1,85 @@
+import test_tabs { BrowserTab, css, open_tab, wait }
+
+with test_tabs
+
+// None of these can shut the doors except by being essential, so the sign is easy to predict.
+table Mark  | title: Str      | label: Str {
+  hot_water | "Hot water"     | "Hot water failed"
+  drains    | "Drains"        | "Drains failed"
+  shakes    | "Shake machine" | "Shake machine failed"
+  sam       | "Sam"           | "Sam absent"
+}
+
+type Move =
+  | toggle(Mark)
+  | repair_heater(is_confirmed: Bool)
+  | begin_again(is_undone: Bool)
+  | answer
+  | delay
+  | look_around
+  | reload
+  | damage
+
+type Session = List<(Bool, Move)> where it.size <= 12
+
+data Model { marks: Set<Mark> = Set(), is_lost: Bool = false }
+
+fn Model.sign(self) -> Text {
+  if @marks.has(:hot_water) or @marks.has(:drains) { return "Wait an essential check failed" }
+  if @is_lost { return "Wait the checks need redoing" }
+  if @marks.has(:shakes) { "Open with a shorter menu" } else { "Open with the full menu" }
+}
+
+fn Model.follow(edit self, move: Move) {
+  match move {
+    :toggle(mark) => if @marks.has(mark) { @marks.swap_remove(mark) } else { @marks.add(mark) }
+    :repair_heater(true) => @marks.swap_remove(:hot_water)
+    :begin_again(false) => self = Model {}
+    :damage => self = Model { is_lost: true }
+    else => {}
+  }
+}
+
+// Each move starts and ends on the checklist.
+fn make(tab: BrowserTab, move: Move) {
+  match move {
+    :toggle(mark) => tab.click(mark.label)
+    :repair_heater(is_confirmed) => if tab.is_checked("Hot water failed") {
+      tab.click("Decision")
+      tab.click("Mark done: Get the water heater running")
+      tab.click(if is_confirmed { "It passes" } else { "Not yet" })
+    }
+    :begin_again(is_undone) => {
+      tab.click("Start over")
+      if is_undone and tab.is_visible("Undo") { tab.click("Undo") }
+      wait(12s)  // The offer to undo runs out.
+    }
+    :answer => {
+      tab.click("Next: Follow-ups")
+      if tab.is_visible(css(".current")) { tab.click(css(".current .primary")) }
+    }
+    :delay => tab.click("Open 5 minutes later")
+    :look_around => for control in ["Rules", "Decision", "Copy a summary"] { tab.click(control) }
+    :reload => tab.reload()
+    :damage => tab.store(:local, "morning", "oops")
+  }
+
+  if tab.count(css(".checklist")) == 0 { tab.click("Checks") }
+}
+
+test "after any moves in two tabs, both signs agree with a plain list of failures" (
+  session: Session,
+) {
+  set_time_limit(120s)
+  (first, second) = (open_tab("/"), open_tab("/"))
+  var model = Model {}
+  for (is_in_first, move) in [(true, Move.toggle(:hot_water))] + session {
+    make(if is_in_first { first } else { second }, move)
+    model.follow(move)
+    marked = Set.of(model.marks.keys().map(mark => "{mark.title}"))
+    for tab in [first, second] {
+      expect tab.texts(css(".sign")) == [model.sign()]
+      expect Set.of(tab.texts(css(".tile.failed b"))) == marked
+    }
+  }
+}
