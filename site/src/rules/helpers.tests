@@ -18,6 +18,7 @@ pub fn with_usual_crew(report: Report) -> Lineup {
 // A generated Report is mostly empty answers. A list of these gives mornings on which several
 // things fail, and the answers matter.
 pub type Statement =
+  | failed(Check)
   | broken(Machine)
   | absent(Person)
   | out_of(Stock)
@@ -33,6 +34,7 @@ pub fn morning(statements: [Statement]) -> Report {
 
   for statement in statements {
     match statement {
+      :failed(check) => report.mark_failed(check)
       :broken(machine) => if machine.check is some(check) { report.mark_failed(check) }
       :absent(person) => report.mark_failed(person.check)
       :out_of(item) => {

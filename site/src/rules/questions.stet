@@ -5,7 +5,12 @@ import ../franchise/menu { Dish, Meal }
 import ../franchise/policy { stand_in }
 import ./report { Report }
 
-pub type Question = stock(Check) | training(Station) | spare(Machine) | reserve(Stock)
+pub type Question =
+  | stock(Check)
+  | training(Station)
+  | spare(Machine)
+  | reserve(Stock)
+  | call_in(Station)
 
 pub fn questions_for(report: Report) -> List<Question> {
   var questions = List<Question>()
@@ -26,7 +31,14 @@ pub fn questions_for(report: Report) -> List<Question> {
     }
   }
 
-  questions + stand_ins_needed(report, at_risk).map(item => Question.reserve(item))
+  questions += stand_ins_needed(report, at_risk).map(item => Question.reserve(item))
+
+  // These come last, since they change only what the repairs are worth.
+  for station in at_risk {
+    if not absent_candidates(report, station).is_empty() { questions.push(:call_in(station)) }
+  }
+
+  questions
 }
 
 pub fn Question.is_answered(self, report: Report) -> Bool {
@@ -36,6 +48,8 @@ pub fn Question.is_answered(self, report: Report) -> Bool {
       candidates(report, station).all(person => report.training.has((person, station)))
     :spare(machine) => report.spares.has(machine)
     :reserve(item) => report.stock.has(item)
+    :call_in(station) =>
+      absent_candidates(report, station).all(person => report.training.has((person, station)))
   }
 }
 
@@ -44,6 +58,23 @@ pub fn stock_behind(check: Check) -> List<Stock> { Stock.all.filter(item => item
 // The people who could move to a station, if they're trained for it.
 pub fn candidates(report: Report, station: Station) -> List<Person> {
   Person.all.filter(person => report.is_present(person) and person.station != station)
+}
+
+// The people who'd be asked about for a station once they had been called in.
+pub fn absent_candidates(report: Report, station: Station) -> List<Person> {
+  Person.all.filter(
+    person => not report.is_present(person)
+      and person.station != station
+      and stations_at_risk(report.after_repair(person.check)).has(station)
+  )
+}
+
+// Whether this check is the absence of someone whose training is still to be asked about.
+pub fn awaits_training(report: Report, check: Check) -> Bool {
+  Station.all.any(
+    station => absent_candidates(report, station)
+      .any(person => person.check == check and not report.training.has((person, station)))
+  )
 }
 
 // The dishes that have lost their own machine, and could move to this one.

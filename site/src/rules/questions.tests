@@ -1,5 +1,6 @@
 import ./helpers { Statement, cold_fryer_morning, failing, morning }
 import ./plan { Plan }
+import ./repairs { ranked_repairs, with_essentials_fixed }
 
 expect questions_for(failing([])) == []
 expect questions_for(failing([:hot_water, :sam])) == []
@@ -14,6 +15,13 @@ test "answers lead to questions about the station that's left, and about oil" {
     == [:training(:fry), :training(:salads), :spare(:spare_fryer), :reserve(:oil), :reserve(:chips)]
 }
 
+test "someone who's absent is asked about only for a gap that would outlast their return" {
+  expect questions_for(failing([:marco, :priya]))
+    == [:training(:fry), :training(:salads), :reserve(:chips), :call_in(:fry), :call_in(:salads)]
+  expect absent_candidates(failing([:marco, :priya]), :fry) == [:priya]
+  expect absent_candidates(cold_fryer_morning(), :salads) == []
+}
+
 // Answers each question from what the lead knows, until there are no more.
 fn interview(known: Report) -> Report {
   var report = Report { failed: known.failed }
@@ -24,6 +32,9 @@ fn interview(known: Report) -> Report {
       :training(station) => for person in candidates(report, station) {
         report.training[(person, station)] = known.can_work(person, station)
       }
+      :call_in(station) => for person in absent_candidates(report, station) {
+        report.training[(person, station)] = known.training.get((person, station)) == true
+      }
       :spare(machine) => report.spares[machine] = known.spares[machine]
       :reserve(item) => report.stock[item] = known.has(item)
     }
@@ -32,9 +43,32 @@ fn interview(known: Report) -> Report {
   report
 }
 
-test "nothing that's left unasked would have changed the plan" (statements: List<Statement>) {
+fn expect_enough_questions(known: Report) {
+  asked = interview(known)
+  (plan, ideal) = (Plan(asked), Plan(known))
+  expect plan.sales == ideal.sales and plan.decision == ideal.decision
+  expect ranked_repairs(with_essentials_fixed(asked))
+    == ranked_repairs(with_essentials_fixed(known))
+}
+
+test "nothing that's left unasked would have changed the plan or the repairs" (
+  statements: List<Statement>,
+) {
   set_time_limit(120s)
-  known = morning(statements)
-  (asked, told_everything) = (Plan(interview(known)), Plan(known))
-  expect asked.sales == told_everything.sales and asked.decision == told_everything.decision
+  expect_enough_questions(morning(statements))
+}
+
+test "nor when any three people are out, and the training file is right" {
+  set_time_limit(120s)
+  on_file =
+    Person.all.flat_map(person => person.on_file.map(station => Statement.trained(person, station)))
+  for first in Person.all {
+    for second in Person.all[Int(first)..] {
+      for third in Person.all[Int(second)..] {
+        expect_enough_questions(
+          morning(on_file + [:absent(first), :absent(second), :absent(third)])
+        )
+      }
+    }
+  }
 }

@@ -48,11 +48,7 @@ fn best_first(repairs: [Repair]) -> List<Repair> {
   )
 }
 
-fn plan_after(report: Report, repaired: Check) -> Plan {
-  var mended = copy report
-  mended.mark_passed(repaired)
-  Plan(mended)
-}
+fn plan_after(report: Report, repaired: Check) -> Plan { Plan(report.after_repair(repaired)) }
 
 fn appraise(check: Check, today: Plan, repaired: Plan) -> Repair {
   Repair {

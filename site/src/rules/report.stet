@@ -40,6 +40,12 @@ pub fn Report.set_failed(edit self, check: Check, has_failed: Bool) {
   if has_failed { @mark_failed(check) } else { @mark_passed(check) }
 }
 
+pub fn Report.after_repair(self, check: Check) -> Report {
+  var mended = copy self
+  mended.mark_passed(check)
+  mended
+}
+
 // The failed checks, in the checklist's order.
 pub fn Report.failures(self) -> List<Check> {
   claim every check: Check { result.has(check) == @failed.has(check) }

@@ -2,14 +2,23 @@
 import ../franchise/checks { Check }
 import ../franchise/kitchen { Machine, Person, Station, Stock }
 import ../morning
-import ../rules/questions { Question, candidates, stock_behind }
+import ../rules/questions { Question, absent_candidates, candidates, stock_behind }
 import ../rules/report { Portions }
 import ../words { capitalized }
 
 pub view AnswerForm(question: Question, on.answer) {
   match question {
     :stock(check) => <StockForm check={check} on.answer={on.answer()}/>
-    :training(station) => <TrainingForm station={station} on.answer={on.answer()}/>
+    :training(station) => <TrainingForm
+      station={station}
+      people={candidates(morning.report, station)}
+      on.answer={on.answer()}
+    />
+    :call_in(station) => <TrainingForm
+      station={station}
+      people={absent_candidates(morning.report, station)}
+      on.answer={on.answer()}
+    />
     :spare(machine) => <SpareForm machine={machine} on.answer={on.answer()}/>
     :reserve(item) => <ReserveForm item={item} on.answer={on.answer()}/>
   }
@@ -44,7 +53,7 @@ view StockForm(check: Check, on.answer) {
   </form>
 }
 
-view TrainingForm(station: Station, on.answer) {
+view TrainingForm(station: Station, people: [Person], on.answer) {
   var ticks = Map.of(
     Person.all,
     person => (
@@ -52,8 +61,7 @@ view TrainingForm(station: Station, on.answer) {
       morning.report.training.get((person, station)) else person.on_file.has(station),
     ),
   )
-  live people = candidates(morning.report, station)
-  live answers = Map.of(@people, person => (person, @ticks[person]))
+  live answers = Map.of(people, person => (person, @ticks[person]))
 
   <form
     on.submit={
@@ -62,7 +70,7 @@ view TrainingForm(station: Station, on.answer) {
     }
   >
     <div class="choices">
-      for person in @people {
+      for person in people {
         <label>
           <input
             type="checkbox"

@@ -2,7 +2,7 @@
 import ../franchise/kitchen { Machine, Person, Station, Stock }
 import ../franchise/menu { Course }
 import ../franchise/policy { stand_in, swap_discount }
-import ../rules/questions { Question, candidates, dishes_needing, stock_behind }
+import ../rules/questions { Question, absent_candidates, candidates, dishes_needing, stock_behind }
 import ../rules/report { Report }
 import ../words { dish_names, people_names, stock_names, the }
 
@@ -12,6 +12,7 @@ pub fn prompt(question: Question) -> Text {
     :training(station) => "Who here is trained for {station.label}?"
     :spare(machine) => "Can you use {the(machine)}?"
     :reserve(item) => "Do you have {item.label}?"
+    :call_in(station) => "Who else could cover {station.label}, if you called them in?"
   }
 }
 
@@ -22,6 +23,8 @@ pub fn reason(question: Question, report: Report) -> Text {
     :training(station) => training_reason(station, report)
     :spare(machine) => "It could help with the {dish_names(dishes_needing(report, machine))}."
     :reserve(item) => reserve_reason(item)
+    :call_in(_) =>
+      "This changes what calling them in is worth. Until they come, they get no station."
   }
 }
 
@@ -51,14 +54,17 @@ pub fn answer_text(question: Question, report: Report) -> Text {
       missing = stock_behind(check).filter(item => not report.has(item))
       if missing.is_empty() { "All of it" } else { "No {stock_names(missing, last_joint: "or")}" }
     }
-    :training(station) => {
-      trained = candidates(report, station).filter(person => report.can_work(person, station))
-      if trained.is_empty() { "Nobody" } else { people_names(trained) }
-    }
+    :training(station) => trained_names(candidates(report, station), station, report)
+    :call_in(station) => trained_names(absent_candidates(report, station), station, report)
     :spare(machine) => {
       stated = report.spares.get(machine) else 0
       if stated == 0 { "No" } else { "Yes, for {stated.with_noun("portion", "portions")} an hour" }
     }
     :reserve(item) => if report.has(item) { "Yes" } else { "No" }
   }
+}
+
+fn trained_names(people: [Person], station: Station, report: Report) -> Text {
+  trained = people.filter(person => report.training.get((person, station)) == true)
+  if trained.is_empty() { "Nobody" } else { people_names(trained) }
 }

@@ -4,6 +4,7 @@ import ../franchise/checks { Check }
 import ../franchise/fixes { fix_for }
 import ../morning
 import ../rules/plan { Plan }
+import ../rules/questions { awaits_training }
 import ../rules/repairs { Repair, essential_failures, ranked_repairs, with_essentials_fixed }
 import ../rules/report { Report }
 import ../rules/sales { usual_sales }
@@ -56,6 +57,11 @@ view Job(check: Check, worth: Str, tone: Literal) {
     <div>
       <h3>{fix.job}</h3>
       <p class="worth">{worth}</p>
+      if awaits_training(morning.report, check) {
+        <small class="doubt">
+          "That may rise once you've answered about {check.label}'s training."
+        </small>
+      }
       <small class="timing">{timing_text(fix.minutes, morning.minutes_left)}</small>
     </div>
     <button class="small" aria-label="Mark done: {fix.job}" on.click={mark_done(check)}>

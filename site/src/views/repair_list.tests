@@ -1,6 +1,6 @@
-import test_tabs { css }
+import test_tabs { css, in_row }
 import ../rules/helpers as mornings
-import ./helpers { cold_fryer_decision, decision_after }
+import ./helpers { cold_fryer_decision, decision_after, follow_ups_after }
 
 expect timing_text(35, 35) == "About 35 min, in time for opening if it starts now"
 expect timing_text(35, -3) == "About 35 min"
@@ -48,6 +48,32 @@ test "two repairs that only help together are valued together" with test_tabs {
 
   // That's $72 of salads, $27 of coleslaw and $110 of Tender Boxes.
   expect tab.is_visible("Together, these restore $209 an hour.")
+}
+
+test "calling someone in is valued with their training, and restores what it promised"
+    with test_tabs {
+  tab = follow_ups_after(["Marco absent", "Priya absent"])
+  for control in ["Nobody is trained", "Confirm training", "Yes, we do", "Next: Decision"] {
+    tab.click(control)
+  }
+
+  expect tab.is_visible("$973 of $1,637 an hour")
+  expect tab.is_visible("That may rise once you've answered about Priya's training.")
+
+  tab.click("Answer now")
+  expect tab.texts(css("#question")) == ["Who else could cover Fry, if you called them in?"]
+  tab.click("Confirm training")
+  tab.click("Nobody is trained")
+  expect tab.texts(css(".answer")) == ["Nobody", "Sam", "Yes", "Priya", "Nobody"]
+  expect tab.texts(css("#station-fry .person")) == ["Nobody"]
+
+  tab.click("Next: Decision")
+  expect tab.texts(in_row("Call Priya in", css(".worth")))
+    == ["Restores $664 an hour and the full menu."]
+  expect tab.count(css(".doubt")) == 0
+  tab.click("Mark done: Call Priya in")
+  tab.click("It passes")
+  expect tab.is_visible("$1,637 of $1,637 an hour") and tab.count(css(".notice")) == 0
 }
 
 test "a repair that would lower sales says so" {
