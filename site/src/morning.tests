@@ -1,3 +1,4 @@
+import random
 import test_tabs { BrowserTab, css, open_tab, wait }
 
 with test_tabs
@@ -20,7 +21,11 @@ type Move =
   | reload
   | damage
 
-type Session = List<(Bool, Move)> where it.size <= 12
+const moves: List<Move> = [
+  :toggle(:hot_water), :toggle(:drains), :toggle(:shakes), :toggle(:sam),
+  :repair_heater(true), :repair_heater(false), :begin_again(true), :begin_again(false),
+  :answer, :delay, :look_around, :reload, :damage,
+]
 
 data Model { marks: Set<Mark> = Set(), is_lost: Bool = false }
 
@@ -34,6 +39,7 @@ fn Model.follow(edit self, move: Move) {
   match move {
     :toggle(mark) => if @marks.has(mark) { @marks.swap_remove(mark) } else { @marks.add(mark) }
     :repair_heater(true) => @marks.swap_remove(:hot_water)
+    :repair_heater(false) => @marks.add(:hot_water)
     :begin_again(false) => self = Model {}
     :damage => self = Model { is_lost: true }
     else => {}
@@ -44,7 +50,8 @@ fn Model.follow(edit self, move: Move) {
 fn make(tab: BrowserTab, move: Move) {
   match move {
     :toggle(mark) => tab.click(mark.label)
-    :repair_heater(is_confirmed) => if tab.is_checked("Hot water failed") {
+    :repair_heater(is_confirmed) => {
+      if not tab.is_checked("Hot water failed") { tab.click("Hot water failed") }
       tab.click("Decision")
       tab.click("Mark done: Get the water heater running")
       tab.click(if is_confirmed { "It passes" } else { "Not yet" })
@@ -67,14 +74,15 @@ fn make(tab: BrowserTab, move: Move) {
   if tab.count(css(".checklist")) == 0 { tab.click("Checks") }
 }
 
-test "after any moves in two tabs, both signs agree with a plain list of failures" (
-  session: Session,
-) {
+// Loading a page is slow, so this has a few long sessions in place of many generated ones.
+test "after each random move in two tabs, both signs agree with a plain list of failures" {
   set_time_limit(120s)
+  var rng = random.new(each(0..6))
   (first, second) = (open_tab("/"), open_tab("/"))
   var model = Model {}
-  for (is_in_first, move) in [(true, Move.toggle(:hot_water))] + session {
-    make(if is_in_first { first } else { second }, move)
+  for _ in 0..60 {
+    move = moves[rng.below(moves.size)]
+    make(if rng.below(2) == 0 { first } else { second }, move)
     model.follow(move)
     marked = Set.of(model.marks.keys().map(mark => "{mark.title}"))
     for tab in [first, second] {
