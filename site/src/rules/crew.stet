@@ -2,6 +2,8 @@
 import ../franchise/kitchen { Person, Station }
 import ./report { Report }
 
+part proofs/crew
+
 // Each person has one entry at most, so nobody can cover two stations at once.
 pub data Crew { posts: Map<Person, Station> = Map() }
 
@@ -18,19 +20,42 @@ pub fn Crew.is_trained(self, report: Report) -> Bool {
   @posts.all((person, post) => report.can_work(person, post))
 }
 
+pub spec fn Crew.has_everyone(self, report: Report) -> Bool {
+  every person: Person { @posts.has(person) == not report.failed.has(person.check) }
+}
+
 // For each set of stations that today's people could cover, the crew that does so with the fewest
 // moves. The menu depends only on that set, so a crew is left out if another covers more
 // stations with no more moves.
 pub fn possible_crews(report: Report) -> List<Crew> {
-  claim every crew in result { crew.is_trained(report) }
+  claim not result.is_empty()
+  claim every crew in result { crew.is_trained(report) and crew.has_everyone(report) }
 
   var crews: List<Crew> = [Crew {}]
-  for person in Person.all {
+  for at, person in Person.all {
+    invariant not crews.is_empty()
+    invariant every crew in crews { crew.is_trained(report) and crew.has_first(at, report) }
+
     if report.is_present(person) { crews = with_person(crews, person, report) }
   }
 
-  crews.filter(crew => not crews.any(rival => rival != crew and rival.is_as_good_as(crew)))
+  unbeaten(crews)
 }
+
+fn unbeaten(crews: [Crew]) -> List<Crew> {
+  claim every kept in result {
+    any crew in crews { identical(kept, crew) }
+  }
+
+  claim every crew in crews {
+    any kept in result { kept.is_as_good_as(crew) }
+  }
+
+  prove every at in 0..crews.size { 0 <= champion(crews, at, crews.size) < crews.size }
+  crews.filter(crew => not crews.any(rival => rival.beats(crew)))
+}
+
+fn Crew.beats(self, other: Crew) -> Bool { @is_as_good_as(other) and not other.is_as_good_as(self) }
 
 fn Crew.is_as_good_as(self, other: Crew) -> Bool {
   @moves() <= other.moves() and other.posts.all((_, station) => @covers(station))
@@ -38,11 +63,29 @@ fn Crew.is_as_good_as(self, other: Crew) -> Bool {
 
 fn with_person(crews: [Crew], person: Person, report: Report) -> List<Crew> {
   proved require every crew in crews { crew.is_trained(report) }
-  claim every crew in result { crew.is_trained(report) }
+  proved require report.is_present(person)
+  proved require every crew in crews { crew.has_first(Int(person), report) }
+  claim every crew in result {
+    crew.is_trained(report) and crew.has_first(Int(person) + 1, report)
+  }
+
+  claim crews.is_empty() or not result.is_empty()
 
   var best = Map<List<Station>, Crew>()
-  for crew in crews {
-    for station in Station.all {
+  for at, crew in crews {
+    invariant every _, kept in best {
+      kept.is_trained(report) and kept.has_first(Int(person) + 1, report)
+    }
+
+    invariant at == 0 or not best.is_empty()
+
+    for tried, station in Station.all {
+      invariant every _, kept in best {
+        kept.is_trained(report) and kept.has_first(Int(person) + 1, report)
+      }
+
+      invariant (at == 0 and tried <= Int(person.station)) or not best.is_empty()
+
       if not report.can_work(person, station) { continue }
       var larger = copy crew
       larger.posts[person] = station

@@ -27,7 +27,11 @@ pub type Lineup {
   claim @crew.is_trained(@report)
 
 fn load_on(machine: Machine, machines: Map<Dish, Machine>) -> Int {
-  machines.filter((_, maker) => maker == machine).keys().sum(dish => dish.portions)
+  Dish.all.sum(dish => share(dish, machine, machines))
+}
+
+pub fn share(dish: Dish, machine: Machine, machines: Map<Dish, Machine>) -> Int {
+  if machines.get(dish) == machine { dish.portions } else { 0 }
 }
 
 pub fn Lineup.new(report: Report, crew: Crew) -> Lineup {
@@ -51,9 +55,26 @@ pub fn Lineup.place(edit self, dish: Dish, machine: Machine) -> Bool {
   claim identical(@report, old @report) and identical(@crew, old @crew)
   claim if result { @machines.get(dish) == machine } else { identical(self, old self) }
   claim every other, maker in old @machines { @machines.get(other) == maker }
+  claim every other: Dish {
+    other == dish or @machines.get(other) == (old @machines).get(other)
+  }
+
+  claim result == (old self).can_place(dish, machine)
 
   if not @can_place(dish, machine) { return false }
+  spec before = @machines
   @machines[dish] = machine
+  prove every each: Machine {
+    load_on(each, @machines) == load_on(each, before) + share(dish, each, @machines)
+  } by {
+    sum_differs_at(
+      Dish.all,
+      Int(dish),
+      other => share(other, each, @machines),
+      other => share(other, each, before),
+    )
+  }
+
   true
 }
 
@@ -63,6 +84,20 @@ pub fn Lineup.can_place(self, dish: Dish, machine: Machine) -> Bool {
     and dish.ingredients().all(item => @report.has(item))
     and @crew.covers(machine.station)
     and dish.portions <= @room(machine)
+}
+
+// Each dish that's in stock is on its own machine, if that passed its check and has someone there.
+pub spec fn Lineup.keeps_own_dishes(self) -> Bool {
+  every dish: Dish {
+    if @is_ready_at_home(dish) { @machines.get(dish) == dish.home() }
+  }
+}
+
+pub spec fn Lineup.is_ready_at_home(self, dish: Dish) -> Bool {
+  dish.home().check is some(check)
+    and not @report.failed.has(check)
+    and @crew.covers(dish.home().station)
+    and every item in dish.ingredients() { @report.has(item) }
 }
 
 // These say the same in the shift lead's own terms, without the helpers that the code shares.

@@ -3,7 +3,7 @@ import ../franchise/checks { Check }
 import ../franchise/menu { Dish }
 import ../franchise/policy { least_percent }
 import ./backups { best_lineup }
-import ./crew { Crew, possible_crews }
+import ./crew { possible_crews }
 import ./lineup { Lineup }
 import ./report { Report }
 import ./sales { hourly_sales, usual_sales }
@@ -27,6 +27,10 @@ pub type Plan {
   claim if @decision == :open_fully {
     every dish: Dish { @lineup.machines.has(dish) }
   }
+  // Everyone who came in has a station, and a working, staffed machine keeps its own stocked
+  // dishes.
+  claim @lineup.crew.has_everyone(@lineup.report)
+  claim @lineup.keeps_own_dishes()
 
 pub fn Plan.new(report: Report) -> Plan {
   claim identical(result.lineup.report, report)
@@ -36,10 +40,15 @@ pub fn Plan.new(report: Report) -> Plan {
     if check.is_essential and report.failed.has(check) { not result.is_open() }
   }
 
-  var best = Lineup(report, Crew {})
-  for index, crew in possible_crews(report) {
+  crews = possible_crews(report)
+  var best = best_lineup(report, crews[0])
+  for crew in crews[1..] {
+    invariant identical(best.report, report)
+      and best.crew.has_everyone(report)
+      and best.keeps_own_dishes()
+
     lineup = best_lineup(report, crew)
-    if index == 0 or merit(lineup) > merit(best) { best = lineup }
+    if merit(lineup) > merit(best) { best = lineup }
   }
 
   sales = hourly_sales(best)

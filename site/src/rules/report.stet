@@ -72,6 +72,9 @@ pub fn Report.is_present(self, person: Person) -> Bool { not @failed.has(person.
 pub fn Report.can_work(self, person: Person, station: Station) -> Bool {
   claim if @failed.has(person.check) { not result }
   claim if result and station != person.station { @training.get((person, station)) == true }
+  claim if not @failed.has(person.check) {
+    result == (station == person.station or @training.get((person, station)) == true)
+  }
 
   @is_present(person) and (station == person.station or @training.get((person, station)) == true)
 }
@@ -85,6 +88,9 @@ pub fn Report.capacity(self, machine: Machine) -> Int {
 
   claim if machine.is_spare() { result <= (@spares.get(machine) else 0) }
   claim if machine.supply is some(supply) and not @has(supply) { result == 0 }
+  claim if machine.is_spare() and not (machine.supply is some(supply) and not @has(supply)) {
+    result == min(@spares.get(machine) else 0, machine.rating)
+  }
 
   if machine.supply is some(supply) and not @has(supply) { return 0 }
   check = machine.check else return min(@spares.get(machine) else 0, machine.rating)
