@@ -1,10 +1,10 @@
 // Finds the best use of the backup equipment for one crew.
 import ../franchise/kitchen { Machine }
-import ../franchise/menu { Dish }
+import ../franchise/menu { Dish, sum_with_margin }
 import ./crew { Crew }
 import ./lineup { Lineup, share }
 import ./report { Report }
-import ./sales { hourly_sales, menu_sales }
+import ./sales { earns, hourly_sales, menu_sales, more_dishes_sell_more, worth }
 
 part proofs/backups
 
@@ -14,11 +14,25 @@ pub fn best_lineup(report: Report, crew: Crew) -> Lineup {
   proved require crew.is_trained(report)
   claim identical(result.report, report) and identical(result.crew, crew)
   claim result.keeps_own_dishes()
+  claim every rival: Lineup {
+    if is_open_to(rival, report, crew) { earns(rival) <= earns(result) }
+  }
 
   lineup = home_lineup(report, crew)
+  prove every rival: Lineup {
+    if is_open_to(rival, report, crew) { can_reach(lineup, Dish.all, rival) }
+  } by {
+    reach_from_home(lineup, rival)
+  }
+
   var best = Best { lineup, sales: hourly_sales(lineup) }
   try_moves(lineup, Dish.all, edit best)
   best.lineup
+}
+
+// Whether this is a lineup for the same morning that needs no station which `crew` leaves empty.
+pub spec fn is_open_to(rival: Lineup, report: Report, crew: Crew) -> Bool {
+  identical(rival.report, report) and rival.keeps_own_dishes() and crew.covers_all_of(rival.crew)
 }
 
 fn home_lineup(report: Report, crew: Crew) -> Lineup {
@@ -43,7 +57,7 @@ fn home_lineup(report: Report, crew: Crew) -> Lineup {
 }
 
 type Best { lineup: Lineup, sales: Int }
-  claim @lineup.keeps_own_dishes()
+  claim @lineup.keeps_own_dishes() and @sales == earns(@lineup)
 
 // Taking the best seller first can waste room that two others would fill, so this tries every way.
 // It gives up on one that couldn't beat the best so far even if all the waiting dishes found room.
@@ -52,19 +66,76 @@ fn try_moves(lineup: Lineup, waiting: [Dish], edit best: Best) {
   proved require identical(best.lineup.crew, lineup.crew)
   proved require lineup.keeps_own_dishes()
   claim identical(best.lineup.report, lineup.report) and identical(best.lineup.crew, lineup.crew)
+  claim best.sales >= old best.sales
+  claim every rival: Lineup {
+    if can_reach(lineup, waiting, rival) { earns(rival) <= best.sales }
+  }
 
   hopeful = waiting.filter(dish => dish.backups().any(machine => lineup.can_place(dish, machine)))
   most_sales = menu_sales(lineup.machines.keys() + hopeful, lineup.report)
+  prove every rival: Lineup {
+    if can_reach(lineup, waiting, rival) {
+      can_reach(lineup, hopeful, rival) and earns(rival) <= most_sales
+    }
+  } by {
+    hopes_are_a_bound(lineup, waiting, hopeful, rival)
+  }
+
   if most_sales <= best.sales { return }
   next = hopeful.first() else {
     best = Best { lineup: copy lineup, sales: most_sales }
     return
   }
 
-  for machine in next.backups() {
-    var moved = copy lineup
-    if moved.place(next, machine) { try_moves(moved, hopeful[1..], edit best) }
+  for tried, machine in next.backups() {
+    invariant identical(best.lineup.report, lineup.report)
+      and identical(best.lineup.crew, lineup.crew)
+    invariant best.sales >= old best.sales
+    invariant every rival: Lineup {
+      if can_reach(lineup, hopeful, rival)
+          and rival.machines.get(next) is some(choice)
+          and next.backups()[..tried].has(choice) {
+        earns(rival) <= best.sales
+      }
+    }
+
+    try_move(lineup, hopeful, machine, edit best)
+  }
+
+  prove every rival: Lineup {
+    if can_reach(lineup, hopeful, rival) and not rival.serves(next) {
+      can_reach(lineup, hopeful[1..], rival)
+    }
+  } by {
+    reach_after_move(lineup, lineup, hopeful, rival)
   }
 
   try_moves(lineup, hopeful[1..], edit best)
+}
+
+// Tries the ways in which the first hopeful dish goes to this machine.
+fn try_move(lineup: Lineup, hopeful: [Dish], machine: Machine, edit best: Best) {
+  proved require identical(best.lineup.report, lineup.report)
+  proved require identical(best.lineup.crew, lineup.crew)
+  proved require lineup.keeps_own_dishes() and hopeful.size > 0 and not lineup.serves(hopeful[0])
+  claim identical(best.lineup.report, lineup.report) and identical(best.lineup.crew, lineup.crew)
+  claim best.sales >= old best.sales
+  claim every rival: Lineup {
+    if can_reach(lineup, hopeful, rival) and rival.machines.get(hopeful[0]) == machine {
+      earns(rival) <= best.sales
+    }
+  }
+
+  var moved = copy lineup
+  has_fit = moved.place(hopeful[0], machine)
+  prove every rival: Lineup {
+    if can_reach(lineup, hopeful, rival) and rival.machines.get(hopeful[0]) == machine {
+      has_fit and can_reach(moved, hopeful[1..], rival)
+    }
+  } by {
+    reachable_dish_fits(lineup, hopeful, rival, hopeful[0], machine)
+    reach_after_move(lineup, moved, hopeful, rival)
+  }
+
+  if has_fit { try_moves(moved, hopeful[1..], edit best) }
 }

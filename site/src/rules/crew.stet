@@ -9,6 +9,10 @@ pub data Crew { posts: Map<Person, Station> = Map() }
 
 pub fn Crew.covers(self, station: Station) -> Bool { @posts.any((_, post) => post == station) }
 
+pub fn Crew.covers_all_of(self, other: Crew) -> Bool {
+  other.posts.all((_, station) => @covers(station))
+}
+
 pub fn Crew.people_at(self, station: Station) -> List<Person> {
   Person.all.filter(person => @posts.get(person) == station)
 }
@@ -58,7 +62,7 @@ fn unbeaten(crews: [Crew]) -> List<Crew> {
 fn Crew.beats(self, other: Crew) -> Bool { @is_as_good_as(other) and not other.is_as_good_as(self) }
 
 fn Crew.is_as_good_as(self, other: Crew) -> Bool {
-  @moves() <= other.moves() and other.posts.all((_, station) => @covers(station))
+  @moves() <= other.moves() and @covers_all_of(other)
 }
 
 fn with_person(crews: [Crew], person: Person, report: Report) -> List<Crew> {

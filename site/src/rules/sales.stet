@@ -1,5 +1,5 @@
 // What becomes of each meal, and what a menu can be expected to earn in an hour.
-import ../franchise/menu { Dish, Meal }
+import ../franchise/menu { Dish, Meal, sum_with_margin }
 import ../franchise/policy { stand_in, swap_discount }
 import ./lineup { Lineup }
 import ./report { Report }
@@ -53,6 +53,8 @@ pub fn menu_sales(menu: [Dish], report: Report) -> Int {
     + Meal.all.sum(meal => (price_with(menu, report, meal) else 0) * meal.orders)
 }
 
+pub spec fn earns(lineup: Lineup) -> Int { worth(lineup.machines.keys(), lineup.report) }
+
 // The usual orders of each dish and meal that's on, at today's prices.
 pub spec fn worth(menu: [Dish], report: Report) -> Int {
   Dish.all.sum(dish => dish_worth(menu, dish))
@@ -71,6 +73,32 @@ spec fn meal_worth(menu: [Dish], report: Report, meal: Meal) -> Int {
     (true, false) if report.has(:bottles) => (meal.price - 1) * meal.orders
     (false, false) if report.has(:chips) and report.has(:bottles) => (meal.price - 2) * meal.orders
     else => 0
+  }
+}
+
+pub proof fn more_dishes_sell_more(shorter: [Dish], longer: [Dish], report: Report) {
+  require every dish: Dish {
+    if shorter.has(dish) { longer.has(dish) }
+  }
+
+  claim worth(shorter, report) <= worth(longer, report)
+  claim every dish: Dish {
+    if longer.has(dish) and not shorter.has(dish) { worth(shorter, report) < worth(longer, report) }
+  }
+
+  sum_le(
+    Meal.all,
+    meal => meal_worth(shorter, report, meal),
+    meal => meal_worth(longer, report, meal),
+  )
+  sum_le(Dish.all, dish => dish_worth(shorter, dish), dish => dish_worth(longer, dish))
+  prove every added: Dish {
+    if longer.has(added) and not shorter.has(added) {
+      Dish.all.sum(dish => dish_worth(shorter, dish))
+        < Dish.all.sum(dish => dish_worth(longer, dish))
+    }
+  } by {
+    sum_with_margin(added, dish => dish_worth(shorter, dish), dish => dish_worth(longer, dish))
   }
 }
 

@@ -6,19 +6,7 @@ proof fn home_has_room(lineup: Lineup, dish: Dish) {
 
   home = dish.home()
   usual_load_fits(home)
-  sum_differs_at(
-    Dish.all,
-    Int(dish),
-    each => usual_share(each, home),
-    each => if each == dish { 0 } else { usual_share(each, home) },
-  )
-  if not lineup.serves(dish) {
-    sum_le(
-      Dish.all,
-      each => share(each, home, lineup.machines),
-      each => if each == dish { 0 } else { usual_share(each, home) },
-    )
-  }
+  sum_with_margin(dish, each => share(each, home, lineup.machines), each => usual_share(each, home))
 }
 
 proof fn usual_load_fits(machine: Machine) {
@@ -27,4 +15,115 @@ proof fn usual_load_fits(machine: Machine) {
 
 spec fn usual_share(dish: Dish, machine: Machine) -> Int {
   if dish.home() == machine { dish.portions } else { 0 }
+}
+
+// The search could still add all the dishes that only `rival` has, each on the machine it has
+// there.
+spec fn can_reach(lineup: Lineup, waiting: [Dish], rival: Lineup) -> Bool {
+  (every dish, machine in rival.machines {
+    lineup.serves(dish)
+      or (waiting.has(dish) and dish.backups().has(machine) and lineup.crew.covers(machine.station))
+  })
+    and identical(rival.report, lineup.report)
+    and every machine: Machine {
+      joint_load(lineup, rival, machine) <= lineup.report.capacity(machine)
+    }
+}
+
+spec fn joint_load(lineup: Lineup, rival: Lineup, machine: Machine) -> Int {
+  opaque
+
+  Dish.all.sum(dish => joint_share(lineup, rival, machine, dish))
+}
+
+spec fn joint_share(lineup: Lineup, rival: Lineup, machine: Machine, dish: Dish) -> Int {
+  if lineup.serves(dish) {
+    share(dish, machine, lineup.machines)
+  } else {
+    share(dish, machine, rival.machines)
+  }
+}
+
+proof fn reachable_dish_fits(
+  lineup: Lineup,
+  waiting: [Dish],
+  rival: Lineup,
+  dish: Dish,
+  machine: Machine,
+) {
+  require can_reach(lineup, waiting, rival) and rival.machines.get(dish) == machine
+  claim lineup.serves(dish) or lineup.can_place(dish, machine)
+
+  sum_with_margin(
+    dish,
+    each => share(each, machine, lineup.machines),
+    each => joint_share(lineup, rival, machine, each),
+  )
+}
+
+// This is why the search may give up on a branch.
+proof fn hopes_are_a_bound(lineup: Lineup, waiting: [Dish], hopeful: [Dish], rival: Lineup) {
+  require can_reach(lineup, waiting, rival)
+  require every dish in waiting {
+    every machine in dish.backups() {
+      if lineup.can_place(dish, machine) { hopeful.has(dish) }
+    }
+  }
+
+  claim can_reach(lineup, hopeful, rival)
+  claim earns(rival) <= worth(lineup.machines.keys() + hopeful, lineup.report)
+
+  prove every dish, machine in rival.machines { lineup.serves(dish) or hopeful.has(dish) } by {
+    reachable_dish_fits(lineup, waiting, rival, dish, machine)
+  }
+
+  more_dishes_sell_more(rival.machines.keys(), lineup.machines.keys() + hopeful, lineup.report)
+}
+
+proof fn reach_after_move(lineup: Lineup, moved: Lineup, hopeful: [Dish], rival: Lineup) {
+  require hopeful.size > 0 and can_reach(lineup, hopeful, rival)
+  require identical(moved.report, lineup.report) and identical(moved.crew, lineup.crew)
+  require not lineup.serves(hopeful[0])
+  require every dish: Dish {
+    moved.machines.get(dish)
+      == if dish == hopeful[0] { rival.machines.get(dish) } else { lineup.machines.get(dish) }
+  }
+
+  claim can_reach(moved, hopeful[1..], rival)
+
+  prove every machine: Machine {
+    joint_load(moved, rival, machine) == joint_load(lineup, rival, machine)
+  } by {
+    sum_same(
+      Dish.all,
+      dish => joint_share(moved, rival, machine, dish),
+      dish => joint_share(lineup, rival, machine, dish),
+    )
+  }
+}
+
+// A machine that the rival staffs has no more than the rival gives it, and any other has only its
+// own dishes.
+proof fn reach_from_home(home: Lineup, rival: Lineup) {
+  require home.keeps_own_dishes() and is_open_to(rival, home.report, home.crew)
+  require every dish, machine in home.machines { machine == dish.home() }
+  claim can_reach(home, Dish.all, rival)
+
+  prove every machine: Machine {
+    joint_load(home, rival, machine) <= home.report.capacity(machine)
+  } by {
+    if rival.crew.covers(machine.station) {
+      sum_le(
+        Dish.all,
+        dish => joint_share(home, rival, machine, dish),
+        dish => share(dish, machine, rival.machines),
+      )
+    } else {
+      sum_le(
+        Dish.all,
+        dish => joint_share(home, rival, machine, dish),
+        dish => share(dish, machine, home.machines),
+      )
+    }
+  }
 }
