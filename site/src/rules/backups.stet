@@ -13,7 +13,7 @@ part proofs/backups
 pub fn best_lineup(report: Report, crew: Crew) -> Lineup {
   proved require crew.is_trained(report)
   claim identical(result.report, report) and identical(result.crew, crew)
-  claim result.keeps_own_dishes()
+  claim result.keeps_own_dishes() and result.wastes_no_room()
   claim every rival: Lineup {
     if is_open_to(rival, report, crew) { earns(rival) <= earns(result) }
   }
@@ -27,6 +27,7 @@ pub fn best_lineup(report: Report, crew: Crew) -> Lineup {
 
   var best = Best { lineup, sales: hourly_sales(lineup) }
   try_moves(lineup, Dish.all, edit best)
+  proof best_wastes_no_room(best.lineup)
   best.lineup
 }
 

@@ -100,6 +100,17 @@ pub spec fn Lineup.is_ready_at_home(self, dish: Dish) -> Bool {
     and every item in dish.ingredients() { @report.has(item) }
 }
 
+// A dish that's in stock is off only if each of its backups has nobody there, or too little room.
+pub spec fn Lineup.wastes_no_room(self) -> Bool {
+  every dish: Dish {
+    if not @machines.has(dish) and dish.ingredients().all(item => @report.has(item)) {
+      every backup in dish.backups() {
+        not @crew.covers(backup.station) or @load(backup) + dish.portions > @report.capacity(backup)
+      }
+    }
+  }
+}
+
 // These say the same in the shift lead's own terms, without the helpers that the code shares.
 pub proof fn nothing_rests_on_what_failed(lineup: Lineup, dish: Dish, machine: Machine) {
   require lineup.machines.get(dish) == machine

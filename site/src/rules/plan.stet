@@ -31,6 +31,8 @@ pub type Plan {
   // dishes.
   claim @lineup.crew.has_everyone(@lineup.report)
   claim @lineup.keeps_own_dishes()
+  // A stocked dish comes off only when no staffed backup has room for it.
+  claim @lineup.wastes_no_room()
 
 pub fn Plan.new(report: Report) -> Plan {
   claim identical(result.lineup.report, report)
@@ -46,6 +48,7 @@ pub fn Plan.new(report: Report) -> Plan {
     invariant identical(best.report, report)
       and best.crew.has_everyone(report)
       and best.keeps_own_dishes()
+      and best.wastes_no_room()
 
     lineup = best_lineup(report, crew)
     if merit(lineup) > merit(best) { best = lineup }

@@ -127,3 +127,44 @@ proof fn reach_from_home(home: Lineup, rival: Lineup) {
     }
   }
 }
+
+// If one more dish fitted, the lineup with that dish would sell more.
+proof fn best_wastes_no_room(best: Lineup) {
+  require best.keeps_own_dishes()
+  require every rival: Lineup {
+    if is_open_to(rival, best.report, best.crew) { earns(rival) <= earns(best) }
+  }
+
+  claim best.wastes_no_room()
+
+  prove every dish: Dish {
+    every machine: Machine { not best.can_place(dish, machine) }
+  } by {
+    if best.can_place(dish, machine) { spare_room_would_sell(best, dish, machine) }
+  }
+}
+
+proof fn spare_room_would_sell(lineup: Lineup, dish: Dish, machine: Machine) {
+  require lineup.keeps_own_dishes() and lineup.can_place(dish, machine)
+  claim any rival: Lineup {
+    is_open_to(rival, lineup.report, lineup.crew) and earns(rival) > earns(lineup)
+  }
+
+  pigeonhole_in_range(lineup.machines.keys(), each => Int(each), 0, Dish.all.size)
+  larger = with_dish(lineup, dish, machine)
+  more_dishes_sell_more(lineup.machines.keys(), larger.machines.keys(), lineup.report)
+  prove is_open_to(larger, lineup.report, lineup.crew) and earns(larger) > earns(lineup)
+}
+
+fn with_dish(lineup: Lineup, dish: Dish, machine: Machine) -> Lineup {
+  require lineup.can_place(dish, machine) and lineup.machines.size <= Dish.all.size
+  claim identical(result.report, lineup.report) and identical(result.crew, lineup.crew)
+  claim every each: Dish {
+    result.machines.get(each)
+      == if each == dish { some(machine) } else { lineup.machines.get(each) }
+  }
+
+  var larger = copy lineup
+  _ = larger.place(dish, machine)
+  larger
+}
