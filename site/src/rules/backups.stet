@@ -1,10 +1,13 @@
 // Finds the best use of the backup equipment for one crew.
 import ../franchise/kitchen { Machine }
 import ../franchise/menu { Dish, sum_with_margin }
-import ./crew { Crew }
+import ./crew { Crew, usual_crew, usual_crew_will_do }
 import ./lineup { Lineup, share }
 import ./report { Report }
-import ./sales { earns, hourly_sales, menu_sales, more_dishes_sell_more, worth }
+import ./sales {
+  earns, hourly_sales, menu_sales, more_dishes_sell_more, only_the_full_menu_sells_as_usual,
+  usual_sales, worth,
+}
 
 part proofs/backups
 
@@ -18,6 +21,8 @@ pub fn best_lineup(report: Report, crew: Crew) -> Lineup {
     if is_open_to(rival, report, crew) { earns(rival) <= earns(result) }
   }
 
+  claim if report.is_clean() and crew.covers_all_of(usual_crew) { earns(result) == usual_sales }
+
   lineup = home_lineup(report, crew)
   prove every rival: Lineup {
     if is_open_to(rival, report, crew) { can_reach(lineup, Dish.all, rival) }
@@ -27,6 +32,12 @@ pub fn best_lineup(report: Report, crew: Crew) -> Lineup {
 
   var best = Best { lineup, sales: hourly_sales(lineup) }
   try_moves(lineup, Dish.all, edit best)
+  proof usual_crew_will_do(report)
+  prove if report.is_clean() and crew.covers_all_of(usual_crew) {
+    every dish: Dish { best.lineup.is_ready_at_home(dish) }
+  }
+
+  proof only_the_full_menu_sells_as_usual(best.lineup)
   proof best_wastes_no_room(best.lineup)
   best.lineup
 }

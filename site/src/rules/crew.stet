@@ -28,6 +28,13 @@ pub spec fn Crew.has_everyone(self, report: Report) -> Bool {
   every person: Person { @posts.has(person) == not report.failed.has(person.check) }
 }
 
+pub const usual_crew = Crew { posts: Map.of(Person.all, person => (person, person.station)) }
+
+pub proof fn usual_crew_will_do(report: Report) {
+  claim if report.is_clean() { usual_crew.is_trained(report) }
+  claim every station: Station { usual_crew.covers(station) }
+}
+
 // For each set of stations that today's people could cover, the crew that does so with the fewest
 // moves. The menu depends only on that set, so a crew is left out if another covers more
 // stations with no more moves.
@@ -35,12 +42,33 @@ pub fn possible_crews(report: Report) -> List<Crew> {
   claim not result.is_empty()
   claim every crew in result { crew.is_trained(report) and crew.has_everyone(report) }
 
+  // Whatever stations today's people could cover, one of these covers them.
+  claim every rival: Crew {
+    if rival.is_trained(report) {
+      any crew in result { crew.covers_all_of(rival) }
+    }
+  }
+
   var crews: List<Crew> = [Crew {}]
   for at, person in Person.all {
     invariant not crews.is_empty()
     invariant every crew in crews { crew.is_trained(report) and crew.has_first(at, report) }
+    invariant every rival: Crew {
+      if rival.is_trained(report) {
+        any crew in crews { crew.keeps_up_with(rival, at) }
+      }
+    }
 
-    if report.is_present(person) { crews = with_person(crews, person, report) }
+    if not report.is_present(person) { continue }
+    spec before = crews
+    crews = with_person(crews, person, report)
+    prove every rival: Crew {
+      if rival.is_trained(report) {
+        any crew in crews { crew.keeps_up_with(rival, at + 1) }
+      }
+    } by {
+      one_still_keeps_up(before, crews, person, report, rival)
+    }
   }
 
   unbeaten(crews)
@@ -74,26 +102,30 @@ fn with_person(crews: [Crew], person: Person, report: Report) -> List<Crew> {
   }
 
   claim crews.is_empty() or not result.is_empty()
+  claim extends_each(result, crews, person, report)
 
   var best = Map<List<Station>, Crew>()
   for at, crew in crews {
-    invariant every _, kept in best {
-      kept.is_trained(report) and kept.has_first(Int(person) + 1, report)
-    }
-
-    invariant at == 0 or not best.is_empty()
+    invariant are_well_filed(best, person, report)
+    invariant every done in crews[..at] { has_tried(best, done, Station.all, person, report) }
 
     for tried, station in Station.all {
-      invariant every _, kept in best {
-        kept.is_trained(report) and kept.has_first(Int(person) + 1, report)
-      }
-
-      invariant (at == 0 and tried <= Int(person.station)) or not best.is_empty()
+      invariant are_well_filed(best, person, report)
+      invariant every done in crews[..at] { has_tried(best, done, Station.all, person, report) }
+      invariant has_tried(best, crew, Station.all[..tried], person, report)
 
       if not report.can_work(person, station) { continue }
       var larger = copy crew
       larger.posts[person] = station
       covered = Station.all.filter(each => larger.covers(each))
+      prove covered == stations_with(crew, station) by {
+        filter_same(
+          Station.all,
+          each => larger.covers(each),
+          each => each == station or crew.covers(each),
+        )
+      }
+
       if best.get(covered) is some(rival) and rival.moves() <= larger.moves() { continue }
       best[covered] = larger
     }

@@ -2,11 +2,11 @@
 import ../franchise/checks { Check }
 import ../franchise/menu { Dish }
 import ../franchise/policy { least_percent }
-import ./backups { best_lineup }
-import ./crew { possible_crews }
+import ./backups { best_lineup, is_open_to }
+import ./crew { possible_crews, usual_crew, usual_crew_will_do }
 import ./lineup { Lineup }
 import ./report { Report }
-import ./sales { hourly_sales, usual_sales }
+import ./sales { earns, hourly_sales, only_the_full_menu_sells_as_usual, usual_sales }
 
 pub type Obstacle = essential_check | lost_report | empty_counter | thin_menu
 pub type Decision = open_fully | open_shorter | wait(Obstacle)
@@ -42,20 +42,53 @@ pub fn Plan.new(report: Report) -> Plan {
     if check.is_essential and report.failed.has(check) { not result.is_open() }
   }
 
+  // No other posting of the crew, and no other use of the backups, does better.
+  claim every rival: Lineup {
+    if identical(rival.report, report) and rival.keeps_own_dishes() {
+      not beats(rival, result.lineup)
+    }
+  }
+
+  // Whatever answers are left over from earlier, a morning with no failures is a usual one.
+  claim if report.is_clean() {
+    result.decision == :open_fully and result.sales == usual_sales
+  }
+
+  proof usual_crew_will_do(report)
   crews = possible_crews(report)
   var best = best_lineup(report, crews[0])
-  for crew in crews[1..] {
+  for at in 1..crews.size {
     invariant identical(best.report, report)
       and best.crew.has_everyone(report)
       and best.keeps_own_dishes()
       and best.wastes_no_room()
+    invariant every done in 0..at {
+      every rival: Lineup {
+        if is_open_to(rival, report, crews[done]) { not beats(rival, best) }
+      }
+    }
 
-    lineup = best_lineup(report, crew)
+    invariant every done in 0..at {
+      if report.is_clean() and crews[done].covers_all_of(usual_crew) {
+        best.crew.covers(:counter) and earns(best) >= usual_sales
+      }
+    }
+
+    lineup = best_lineup(report, crews[at])
     if merit(lineup) > merit(best) { best = lineup }
   }
 
+  proof only_the_full_menu_sells_as_usual(best)
   sales = hourly_sales(best)
   Plan { decision: decide(best, sales), lineup: best, sales }
+}
+
+spec fn beats(rival: Lineup, chosen: Lineup) -> Bool {
+  if rival.crew.covers(:counter) == chosen.crew.covers(:counter) {
+    earns(rival) > earns(chosen)
+  } else {
+    rival.crew.covers(:counter)
+  }
 }
 
 // Nothing is sold without someone at the counter, so that comes before any dish.

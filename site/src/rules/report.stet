@@ -53,6 +53,10 @@ pub fn Report.failures(self) -> List<Check> {
   Check.all.filter(check => @failed.has(check))
 }
 
+pub spec fn Report.is_clean(self) -> Bool {
+  not @is_lost and every check: Check { not @failed.has(check) }
+}
+
 pub fn Report.is_vouched_for(self, item: Stock) -> Bool {
   item.check is some(check) and not @failed.has(check)
 }

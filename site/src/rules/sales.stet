@@ -4,6 +4,8 @@ import ../franchise/policy { stand_in, swap_discount }
 import ./lineup { Lineup }
 import ./report { Report }
 
+part proofs/sales
+
 pub const usual_sales =
   Dish.all.sum(dish => dish.price * dish.orders) + Meal.all.sum(meal => meal.price * meal.orders)
 
@@ -73,32 +75,6 @@ spec fn meal_worth(menu: [Dish], report: Report, meal: Meal) -> Int {
     (true, false) if report.has(:bottles) => (meal.price - 1) * meal.orders
     (false, false) if report.has(:chips) and report.has(:bottles) => (meal.price - 2) * meal.orders
     else => 0
-  }
-}
-
-pub proof fn more_dishes_sell_more(shorter: [Dish], longer: [Dish], report: Report) {
-  require every dish: Dish {
-    if shorter.has(dish) { longer.has(dish) }
-  }
-
-  claim worth(shorter, report) <= worth(longer, report)
-  claim every dish: Dish {
-    if longer.has(dish) and not shorter.has(dish) { worth(shorter, report) < worth(longer, report) }
-  }
-
-  sum_le(
-    Meal.all,
-    meal => meal_worth(shorter, report, meal),
-    meal => meal_worth(longer, report, meal),
-  )
-  sum_le(Dish.all, dish => dish_worth(shorter, dish), dish => dish_worth(longer, dish))
-  prove every added: Dish {
-    if longer.has(added) and not shorter.has(added) {
-      Dish.all.sum(dish => dish_worth(shorter, dish))
-        < Dish.all.sum(dish => dish_worth(longer, dish))
-    }
-  } by {
-    sum_with_margin(added, dish => dish_worth(shorter, dish), dish => dish_worth(longer, dish))
   }
 }
 

@@ -16,3 +16,71 @@ spec fn champion(crews: [Crew], start: Int, count: Int) -> Int {
   holder = champion(crews, start, count - 1)
   if crews[count - 1].beats(crews[holder]) { count - 1 } else { holder }
 }
+
+// Whether this crew covers the stations that `rival` gives to the first `count` people.
+spec fn Crew.keeps_up_with(self, rival: Crew, count: Int) -> Bool {
+  every person, station in rival.posts {
+    if Int(person) < count { @covers(station) }
+  }
+}
+
+spec fn Crew.extends(self, smaller: Crew, station: Station) -> Bool {
+  @covers(station) and @covers_all_of(smaller)
+}
+
+spec fn extends_each(after: [Crew], before: [Crew], person: Person, report: Report) -> Bool {
+  every smaller in before {
+    every station: Station {
+      if report.can_work(person, station) {
+        any larger in after { larger.extends(smaller, station) }
+      }
+    }
+  }
+}
+
+proof fn one_still_keeps_up(
+  before: [Crew],
+  after: [Crew],
+  person: Person,
+  report: Report,
+  rival: Crew,
+) {
+  require rival.is_trained(report) and report.is_present(person)
+  require any crew in before { crew.keeps_up_with(rival, Int(person)) }
+  require extends_each(after, before, person, report)
+  claim any crew in after { crew.keeps_up_with(rival, Int(person) + 1) }
+
+  station = rival.posts.get(person) else person.station
+  if before.first_where(crew => crew.keeps_up_with(rival, Int(person))) is some(smaller) {
+    prove report.can_work(person, station)
+    prove any crew in after { crew.extends(smaller, station) }
+    if after.first_where(crew => crew.extends(smaller, station)) is some(larger) {
+      prove larger.keeps_up_with(rival, Int(person) + 1)
+    }
+  }
+}
+
+// The stations that are covered once someone joins this crew at `station`.
+spec fn stations_with(crew: Crew, station: Station) -> [Station] {
+  Station.all.filter(each => each == station or crew.covers(each))
+}
+
+spec fn are_well_filed(best: Map<List<Station>, Crew>, person: Person, report: Report) -> Bool {
+  every stations, crew in best {
+    crew.is_trained(report)
+      and crew.has_first(Int(person) + 1, report)
+      and every station in stations { crew.covers(station) }
+  }
+}
+
+spec fn has_tried(
+  best: Map<List<Station>, Crew>,
+  crew: Crew,
+  stations: [Station],
+  person: Person,
+  report: Report,
+) -> Bool {
+  every station in stations {
+    if report.can_work(person, station) { best.has(stations_with(crew, station)) }
+  }
+}
