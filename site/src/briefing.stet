@@ -3,10 +3,9 @@ import ./explanations { grounds, headline, meal_note, stale_warning }
 import ./franchise/fixes { fix_for }
 import ./franchise/kitchen { Machine }
 import ./franchise/menu { Dish, Meal }
+import ./rules/advice { Advice }
 import ./rules/lineup { Lineup }
 import ./rules/plan { Plan }
-import ./rules/repairs { essential_failures, ranked_repairs }
-import ./rules/report { Report }
 import ./rules/sales { meal_price }
 import ./words { dish_names, listed, the }
 
@@ -56,19 +55,16 @@ pub fn summary(plan: Plan, unanswered: Int, is_stale: Bool) -> Text {
   lines.push("{headline(plan.decision)}. {grounds(plan)}")
   if unanswered > 0 { lines.push("Follow-ups still to answer: {unanswered}.") }
   lines += plan.lineup.report.failures().map(check => "Failed: {check.failure}.")
-  lines += repair_lines(plan.lineup.report)
+  lines += repair_lines(Advice(plan.lineup.report))
   lines += crew_jobs(plan).map(job => "- {job}")
   lines.join("\n")
 }
 
-fn repair_lines(report: Report) -> List<Text> {
-  essentials = essential_failures(report)
-  if not essentials.is_empty() {
-    return essentials.map(check => "Before opening: {fix_for(check).job}.")
+fn repair_lines(advice: Advice) -> List<Text> {
+  if not advice.essentials.is_empty() {
+    return advice.essentials.map(check => "Before opening: {fix_for(check).job}.")
   }
 
-  if report.is_lost { return [] }
-  repairs = ranked_repairs(report)
-  best = repairs.first_where(repair => repair.helps()) else return []
+  best = advice.best else return []
   ["Best repair: {fix_for(best.check).job}."]
 }

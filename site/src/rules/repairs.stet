@@ -9,15 +9,25 @@ import ./report { Report }
 // since a dish that comes back reclaims its own machine from any that had moved there.
 pub data Repair { key check: Check, restores: Int, adds_to_menu: Int, decision: Decision }
 
-pub fn Repair.helps(self) -> Bool { @restores > 0 or @adds_to_menu > 0 }
+pub fn Repair.helps(self) -> Bool { @restores > 0 or (@restores == 0 and @adds_to_menu > 0) }
 
 pub fn essential_failures(report: Report) -> List<Check> {
+  claim every check: Check {
+    result.has(check) == (report.failed.has(check) and check.is_essential)
+  }
+
   report.failures().filter(check => check.is_essential)
 }
 
 // The essential checks have to be fixed whatever they're worth, and no other repair earns anything
 // before then. So the others are ranked on this report.
 pub fn with_essentials_fixed(take report: Report) -> Report {
+  claim every check: Check {
+    result.failed.has(check) == ((old report).failed.has(check) and not check.is_essential)
+  }
+
+  claim identical(result, Report { ..old report, failed: result.failed })
+
   report.failed.retain(check => not check.is_essential)
   report
 }
@@ -31,17 +41,31 @@ pub fn ranked_repairs(report: Report) -> List<Repair> {
 
   claim every repair in result {
     repair.restores == plan_after(report, repair.check).takings() - Plan(report).takings()
+      and repair.adds_to_menu == plan_after(report, repair.check).sales - Plan(report).sales
+      and repair.decision == plan_after(report, repair.check).decision
   }
 
   claim every repair in result { repair.restores <= result[0].restores }
+  claim result.size == report.failures().size and is_in_order(result)
 
   today = Plan(report)
   best_first(report.failures().map(check => appraise(check, today, plan_after(report, check))))
 }
 
+pub spec fn is_in_order(repairs: [Repair]) -> Bool {
+  every at in 1..repairs.size { may_come_before(repairs[at - 1], repairs[at]) }
+}
+
+spec fn may_come_before(earlier: Repair, later: Repair) -> Bool {
+  if earlier.restores != later.restores { return earlier.restores > later.restores }
+  if earlier.adds_to_menu != later.adds_to_menu { return earlier.adds_to_menu > later.adds_to_menu }
+  fix_for(earlier.check).minutes <= fix_for(later.check).minutes
+}
+
 fn best_first(repairs: [Repair]) -> List<Repair> {
   claim is_permutation(result, repairs)
   claim every repair in result { repair.restores <= result[0].restores }
+  claim is_in_order(result)
 
   repairs.sorted_by(
     repair => (-repair.restores, -repair.adds_to_menu, fix_for(repair.check).minutes)

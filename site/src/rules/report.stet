@@ -41,6 +41,14 @@ pub fn Report.set_failed(edit self, check: Check, has_failed: Bool) {
 }
 
 pub fn Report.after_repair(self, check: Check) -> Report {
+  // It lifts that one check, and loses none of the lead's answers that still matter.
+  claim every other: Check {
+    result.failed.has(other) == (other != check and @failed.has(other))
+  }
+
+  claim every item: Stock { result.has(item) == (item.check == check or @has(item)) }
+  claim identical(result, Report { ..self, failed: result.failed, stock: result.stock })
+
   var mended = copy self
   mended.mark_passed(check)
   mended

@@ -3,44 +3,37 @@ import widgets/dialog
 import ../franchise/checks { Check }
 import ../franchise/fixes { fix_for }
 import ../morning
+import ../rules/advice { Advice }
 import ../rules/plan { Plan }
 import ../rules/questions { awaits_training }
-import ../rules/repairs { Repair, essential_failures, ranked_repairs, with_essentials_fixed }
+import ../rules/repairs { Repair }
 import ../rules/report { Report }
-import ../rules/sales { usual_sales }
 
 pub view RepairList(report: Report) {
-  essentials = essential_failures(report)
+  live advice = Advice(report)
 
   <section class="repairs" aria-label="Repairs" tabindex="-1">
-    if not essentials.is_empty() {
+    if not @advice.essentials.is_empty() {
       <h2 class="eyebrow">"Must be fixed before you open"</h2>
-      for check in essentials {
+      for check in @advice.essentials {
         <Job check={check} worth="{check.failure}." tone="essential"/>
       }
     }
-    if report.failed.size > essentials.size and not report.is_lost {
-      <Ranking report={with_essentials_fixed(report)} comes_second={not essentials.is_empty()}/>
-    }
+    if not @advice.others.is_empty() { <Ranking advice={@advice}/> }
   </section>
 }
 
-view Ranking(report: Report, comes_second: Bool) {
-  live repairs = ranked_repairs(report)
-  live today = Plan(report)
-  live best = @repairs.first_where(repair => repair.helps())
-  live lost = usual_sales - @today.takings()
-
-  <h2 class="eyebrow">{title(comes_second, @best is not none)}</h2>
-  for repair in @repairs {
+view Ranking(advice: Advice) {
+  <h2 class="eyebrow">{title(not advice.essentials.is_empty(), advice.best is not none)}</h2>
+  for repair in advice.others {
     <Job
       check={repair.check}
-      worth={worth_text(repair, @today)}
-      tone={if @best == repair { "best" } else { "other" }}
+      worth={worth_text(repair, advice.baseline)}
+      tone={if advice.best == repair { "best" } else { "other" }}
     />
   }
-  if @repairs.all(repair => repair.restores < @lost) {
-    <small class="muted">"Together, these restore ${@lost.with_commas()} an hour."</small>
+  if advice.together is some(total) {
+    <small class="muted together">"Together, these restore ${total.with_commas()} an hour."</small>
   }
 }
 

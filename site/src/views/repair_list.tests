@@ -78,6 +78,6 @@ test "calling someone in is valued with their training, and restores what it pro
 
 test "a repair that would lower sales says so" {
   report = mornings.crowded_oven_morning()
-  expect worth_text(ranked_repairs(report)[2], Plan(report))
+  expect worth_text(Advice(report).others[2], Plan(report))
     == "Loses $74 an hour by itself, as what it brings back crowds out better sellers."
 }
