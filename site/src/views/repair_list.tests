@@ -81,3 +81,12 @@ test "a repair that would lower sales says so" {
   expect worth_text(Advice(report).others[2], Plan(report))
     == "Loses $74 an hour by itself, as what it brings back crowds out better sellers."
 }
+
+test "so does one that would shut the doors" {
+  var report = mornings.crowded_oven_morning()
+  report.mark_failed(:theo)
+  worst = Advice(report).others.last() else panic("four checks failed")
+  expect Plan(report).is_open() and worst.decision == :wait(:thin_menu)
+  expect worth_text(worst, Plan(report))
+    == "Would leave too little to open by itself, as what it brings back crowds out better sellers."
+}
