@@ -1,0 +1,94 @@
+// Generated mornings are put in storage, and what the page says of each is read back.
+import json
+import test_tabs { BrowserTab, css, open_blank_tab }
+import ../franchise/checks { Check }
+import ../franchise/fixes { fix_for }
+import ../rules/helpers { Statement, morning }
+import ../rules/logbook { Morning }
+import ../rules/report { Report }
+
+with test_tabs
+
+test "the decision shows the plan's menu, and the repairs that are worth the most" (
+  statements: List<Statement>,
+  has_pests: Bool,
+) {
+  set_time_limit(120s)
+  var report = morning(statements)
+  if has_pests { report.mark_failed(:pests) }
+
+  tab = open_blank_tab()
+  tab.store(:local, "morning", json.encode(Morning { ..Morning(Clock.now(), []), report }))
+  tab.visit("/")
+  tab.click("Decision")
+  tab.click("Copy a summary")
+  expect_decision(tab, report)
+  expect_menu(tab, Plan(report))
+  expect_repairs(tab, report)
+}
+
+fn expect_decision(tab: BrowserTab, report: Report) {
+  is_open = Plan(report).is_open()
+  expect tab.texts(css(".sign strong")) == [if is_open { "Open" } else { "Wait" }]
+  expect (tab.copied() else "").starts_with(if is_open { "Open with" } else { "Keep the doors" })
+  expect tab.is_visible("Today's menu") == is_open
+  expect copied_after(tab, "- ") == tab.texts(css(".huddle li"))
+  if not is_open { expect copied_after(tab, "- ") == [] }
+}
+
+fn expect_menu(tab: BrowserTab, plan: Plan) {
+  meals = Meal.all.map(meal => (meal.label, meal_price(plan.lineup, meal)))
+  dishes = Dish.all.map(dish => (dish.label, plan.lineup.machines.get(dish).map(_ => dish.price)))
+  items = meals + dishes
+  expect tab.texts(css(".board .name")) == items.map(((name, _)) => "{name}")
+  expect tab.texts(css(".board .price"))
+    == items.map(((_, price)) => price.map(dollars => "${dollars}") else "Off")
+}
+
+// This plans each repaired morning for itself, and shares nothing with the ranking.
+fn expect_repairs(tab: BrowserTab, report: Report) {
+  essentials = Check.all.filter(check => report.failed.has(check) and check.is_essential)
+  others = Check.all.filter(check => report.failed.has(check) and not check.is_essential)
+  today = with_only(report, others)
+  ranking = others
+    .map(check => {
+      repaired = with_only(report, others.filter(other => other != check))
+      (check, (repaired.takings() - today.takings(), repaired.sales - today.sales))
+    })
+    .sorted_by(((check, gain)) => (-gain.0, -gain.1, fix_for(check).minutes))
+  best = ranking[..min(ranking.size, 1)].filter(((_, gain)) => gain > (0, 0)).map(pair => pair.0)
+
+  expect tab.texts(css(".job h3")) == jobs(essentials + ranking.map(pair => pair.0))
+  expect tab.texts(css(".essential h3")) == jobs(essentials)
+  expect tab.texts(css(".best h3")) == jobs(best)
+  expect copied_after(tab, "Before opening: ") == jobs(essentials, ending: ".")
+  expect copied_after(tab, "Best repair: ")
+    == if essentials.is_empty() { jobs(best, ending: ".") } else { [] }
+
+  worths = tab.texts(css(".worth"))
+  for at, (_, gain) in ranking {
+    expect worths[essentials.size + at].starts_with("Restores ${gain.0.with_commas()} an hour")
+      == (gain.0 > 0)
+  }
+
+  total = with_only(report, []).takings() - today.takings()
+  is_more_together = not others.is_empty() and ranking.all(((_, gain)) => gain.0 < total)
+  expect tab.texts(css(".together")).first()
+    == if is_more_together {
+      "Together, these restore ${total.with_commas()} an hour."
+    } else {
+      none
+    }
+}
+
+fn with_only(report: Report, failed: [Check]) -> Plan {
+  Plan(Report { ..report, failed: Set.of(failed) })
+}
+
+fn jobs(checks: [Check], ending: Str = "") -> List<Text> {
+  checks.map(check => "{fix_for(check).job}{ending}")
+}
+
+fn copied_after(tab: BrowserTab, prefix: Str) -> List<Text> {
+  (tab.copied() else "").lines().filter_map(line => line.strip_prefix(prefix).map(rest => "{rest}"))
+}
