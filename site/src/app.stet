@@ -5,6 +5,7 @@ import widgets/tabs
 import widgets/toasts
 import widgets/tooltips
 import ./morning
+import ./printer { BrowserPrinter, Printer }
 import ./views/checklist { Checklist }
 import ./views/floor { Floor }
 import ./views/follow_ups { FollowUps }
@@ -25,6 +26,8 @@ claim before morning.mark_repaired(check) {
 }
 
 const config = site.Config { base: "./" }
+
+with Printer = BrowserPrinter {}
 
 table Step   | label: Str {
   checks     | "Checks"

@@ -3,6 +3,7 @@ import icons { Icon }
 import widgets/toasts
 import ../briefing { crew_jobs, summary }
 import ../morning
+import ../printer { Printer }
 
 pub view Huddle() {
   live jobs = crew_jobs(morning.plan)
@@ -20,7 +21,7 @@ pub view Huddle() {
     }
     <div class="row">
       <button on.click={copy_summary()}><Icon name={icons.copy_icon}/>"Copy a summary"</button>
-      <button on.click={Window.print()}><Icon name={icons.printer}/>"Print the plan"</button>
+      <button on.click={Printer.print()}><Icon name={icons.printer}/>"Print the plan"</button>
     </div>
   </section>
 }

@@ -53,3 +53,51 @@ test "a report grows old in a tab that's left open" {
   tab.click("Copy a summary")
   expect (tab.copied() else "").starts_with("This report is from an earlier shift.")
 }
+
+type FakePrinter {}
+
+FakePrinter is Printer {
+  fn print(self) {}
+}
+
+test "the print button asks for one printout" with Printer = FakePrinter {} {
+  tab = decision_after([])
+  tab.click("Print the plan")
+  expect Printer.print.calls.size == 1
+}
+
+test "a printout has all of the plan and none of the controls, and fits the paper" {
+  set_time_limit(120s)
+  tab = cold_fryer_decision()
+  parts = [
+    ".sign", "#grounds", ".figures li", ".job h3", ".worth", ".huddle li", ".load", ".board li",
+  ]
+  on_screen = parts.map(part => tab.texts(css(part)))
+  expect on_screen.map(texts => texts.size) == [1, 1, 4, 2, 2, 8, 11, 24]
+  expect tab.is_visible("Print the plan") and tab.is_visible("40 min to opening")
+
+  tab.resize(700, 960)  // This fits within the margins of A4 or Letter.
+  tab.set_printing(true)
+  expect parts.map(part => tab.texts(css(part))) == on_screen
+  expect not tab.is_visible(css("button")) and not tab.is_visible("40 min to opening")
+  expect not tab.overflows_horizontally(css("html"))
+}
+
+test "a printout keeps every warning" {
+  set_time_limit(120s)
+  decision_after(["Hot water failed", "Marco absent"]).close()
+  wait(23h)
+  tab = decision_after([])
+  tab.set_printing(true)
+  expect tab.texts(css(".notice p")) == [
+    "This report is from an earlier shift.",
+    "With 2 follow-ups still to answer, this counts only on what you've confirmed.",
+  ]
+  expect tab.texts(css(".sign span")) == ["an essential check failed"]
+  expect tab.texts(css(".essential h3")) == ["Get the water heater running"]
+  expect tab.is_visible("Not on sale: what the kitchen could make")
+
+  tab.store(:local, "morning", "oops")
+  expect tab.texts(css(".notice p")) == ["The saved report couldn't be read."]
+  expect tab.is_visible("Keep the doors closed for now")
+}
