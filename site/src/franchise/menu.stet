@@ -91,21 +91,6 @@ claim every dish: Dish {
     == dish.orders + Meal.all.sum(meal => if meal.includes(dish) { meal.orders } else { 0 })
 }
 
-// If no dish counts for less in one sum than in another, the sums are at least as far apart as any
-// one dish is.
-pub proof fn sum_with_margin(one: Dish, less: fn(Dish) -> Int, more: fn(Dish) -> Int) {
-  require every dish: Dish { less(dish) <= more(dish) }
-  claim Dish.all.sum(less) - less(one) <= Dish.all.sum(more) - more(one)
-
-  sum_differs_at(Dish.all, Int(one), more, dish => if dish == one {
-    less(dish)
-  } else {
-    more(dish)
-  })
-
-  sum_le(Dish.all, less, dish => if dish == one { less(dish) } else { more(dish) })
-}
-
 test "on a usual day, every machine has room for its own dishes" (machine: Machine) {
   own = Dish.all.filter(dish => dish.home() == machine)
   expect own.sum(dish => dish.portions) <= machine.rating

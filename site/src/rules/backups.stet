@@ -1,8 +1,9 @@
 // Finds the best use of the backup equipment for one crew.
 import ../franchise/kitchen { Machine }
-import ../franchise/menu { Dish, sum_with_margin }
+import ../franchise/menu { Dish }
 import ./crew { Crew, usual_crew, usual_crew_will_do }
-import ./lineup { Lineup, share }
+import ./lineup { Lineup, load_on, share }
+import ./proofs/dish_sums { sum_with_margin }
 import ./report { Report }
 import ./sales {
   earns, hourly_sales, menu_sales, more_dishes_sell_more, only_the_full_menu_sells_as_usual,

@@ -2,9 +2,10 @@
 import ../franchise/kitchen { Machine }
 import ../franchise/menu { Dish }
 import ./crew { Crew }
+import ./proofs/dish_sums { sum_over_all_dishes }
 import ./report { Report }
 
-// Other files can add a dish only through `place`, so no search can break these claims.
+// Other files can add a dish only through `place` or `add`, so no search can break these claims.
 pub type Lineup {
   pub readonly report: Report,
   pub readonly crew: Crew,
@@ -26,11 +27,11 @@ pub type Lineup {
   claim every machine: Machine { load_on(machine, @machines) <= @report.capacity(machine) }
   claim @crew.is_trained(@report)
 
-fn load_on(machine: Machine, machines: Map<Dish, Machine>) -> Int {
+pub spec fn load_on(machine: Machine, machines: Map<Dish, Machine>) -> Int {
   Dish.all.sum(dish => share(dish, machine, machines))
 }
 
-pub fn share(dish: Dish, machine: Machine, machines: Map<Dish, Machine>) -> Int {
+pub spec fn share(dish: Dish, machine: Machine, machines: Map<Dish, Machine>) -> Int {
   if machines.get(dish) == machine { dish.portions } else { 0 }
 }
 
@@ -46,7 +47,18 @@ pub fn Lineup.dishes_on(self, machine: Machine) -> List<Dish> {
   @machines.filter((_, maker) => maker == machine).keys()
 }
 
-pub fn Lineup.load(self, machine: Machine) -> Int { load_on(machine, @machines) }
+pub fn Lineup.load(self, machine: Machine) -> Int {
+  claim result == load_on(machine, @machines)
+
+  dishes = @dishes_on(machine)
+  proof sum_over_all_dishes(dishes, dish => dish.portions)
+  proof sum_same(
+    Dish.all,
+    dish => if dishes.has(dish) { dish.portions } else { 0 },
+    dish => share(dish, machine, @machines),
+  )
+  dishes.sum(dish => dish.portions)
+}
 
 pub fn Lineup.room(self, machine: Machine) -> Int { @report.capacity(machine) - @load(machine) }
 
@@ -59,9 +71,16 @@ pub fn Lineup.place(edit self, dish: Dish, machine: Machine) -> Bool {
     other == dish or @machines.get(other) == (old @machines).get(other)
   }
 
-  claim result == (old self).can_place(dish, machine)
+  claim result == (old self).would_take(dish, machine)
 
   if not @can_place(dish, machine) { return false }
+  @add(dish, machine)
+  true
+}
+
+pub fn Lineup.add(edit self, dish: Dish, machine: Machine) {
+  proved require @would_take(dish, machine)
+
   spec before = @machines
   @machines[dish] = machine
   prove every each: Machine {
@@ -74,16 +93,24 @@ pub fn Lineup.place(edit self, dish: Dish, machine: Machine) -> Bool {
       other => share(other, each, before),
     )
   }
-
-  true
 }
 
 pub fn Lineup.can_place(self, dish: Dish, machine: Machine) -> Bool {
+  claim result == @would_take(dish, machine)
+
   not @serves(dish)
     and (machine == dish.home() or dish.backups().has(machine))
     and dish.ingredients().all(item => @report.has(item))
     and @crew.covers(machine.station)
     and dish.portions <= @room(machine)
+}
+
+pub spec fn Lineup.would_take(self, dish: Dish, machine: Machine) -> Bool {
+  not @machines.has(dish)
+    and (machine == dish.home() or dish.backups().has(machine))
+    and @crew.covers(machine.station)
+    and load_on(machine, @machines) + dish.portions <= @report.capacity(machine)
+    and every item in dish.ingredients() { @report.has(item) }
 }
 
 // Each dish that's in stock is on its own machine, if that passed its check and has someone there.
@@ -105,7 +132,8 @@ pub spec fn Lineup.wastes_no_room(self) -> Bool {
   every dish: Dish {
     if not @machines.has(dish) and dish.ingredients().all(item => @report.has(item)) {
       every backup in dish.backups() {
-        not @crew.covers(backup.station) or @load(backup) + dish.portions > @report.capacity(backup)
+        not @crew.covers(backup.station)
+          or load_on(backup, @machines) + dish.portions > @report.capacity(backup)
       }
     }
   }

@@ -1,7 +1,8 @@
 // What becomes of each meal, and what a menu can be expected to earn in an hour.
-import ../franchise/menu { Dish, Meal, sum_with_margin }
+import ../franchise/menu { Dish, Meal }
 import ../franchise/policy { stand_in, swap_discount }
 import ./lineup { Lineup }
+import ./proofs/dish_sums { sum_with_margin }
 import ./report { Report }
 
 part proofs/sales

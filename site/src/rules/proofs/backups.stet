@@ -2,7 +2,8 @@ part of backups
 
 proof fn home_has_room(lineup: Lineup, dish: Dish) {
   require every placed, machine in lineup.machines { machine == placed.home() }
-  claim lineup.serves(dish) or lineup.load(dish.home()) + dish.portions <= dish.home().rating
+  claim lineup.serves(dish)
+    or load_on(dish.home(), lineup.machines) + dish.portions <= dish.home().rating
 
   home = dish.home()
   usual_load_fits(home)
@@ -52,7 +53,7 @@ proof fn reachable_dish_fits(
   machine: Machine,
 ) {
   require can_reach(lineup, waiting, rival) and rival.machines.get(dish) == machine
-  claim lineup.serves(dish) or lineup.can_place(dish, machine)
+  claim lineup.serves(dish) or lineup.would_take(dish, machine)
 
   sum_with_margin(
     dish,
@@ -66,7 +67,7 @@ proof fn hopes_are_a_bound(lineup: Lineup, waiting: [Dish], hopeful: [Dish], riv
   require can_reach(lineup, waiting, rival)
   require every dish in waiting {
     every machine in dish.backups() {
-      if lineup.can_place(dish, machine) { hopeful.has(dish) }
+      if lineup.would_take(dish, machine) { hopeful.has(dish) }
     }
   }
 
@@ -138,14 +139,14 @@ proof fn best_wastes_no_room(best: Lineup) {
   claim best.wastes_no_room()
 
   prove every dish: Dish {
-    every machine: Machine { not best.can_place(dish, machine) }
+    every machine: Machine { not best.would_take(dish, machine) }
   } by {
-    if best.can_place(dish, machine) { spare_room_would_sell(best, dish, machine) }
+    if best.would_take(dish, machine) { spare_room_would_sell(best, dish, machine) }
   }
 }
 
 proof fn spare_room_would_sell(lineup: Lineup, dish: Dish, machine: Machine) {
-  require lineup.keeps_own_dishes() and lineup.can_place(dish, machine)
+  require lineup.keeps_own_dishes() and lineup.would_take(dish, machine)
   claim any rival: Lineup {
     is_open_to(rival, lineup.report, lineup.crew) and earns(rival) > earns(lineup)
   }
@@ -157,7 +158,7 @@ proof fn spare_room_would_sell(lineup: Lineup, dish: Dish, machine: Machine) {
 }
 
 fn with_dish(lineup: Lineup, dish: Dish, machine: Machine) -> Lineup {
-  require lineup.can_place(dish, machine) and lineup.machines.size <= Dish.all.size
+  proved require lineup.would_take(dish, machine) and lineup.machines.size <= Dish.all.size
   claim identical(result.report, lineup.report) and identical(result.crew, lineup.crew)
   claim every each: Dish {
     result.machines.get(each)
@@ -165,6 +166,6 @@ fn with_dish(lineup: Lineup, dish: Dish, machine: Machine) -> Lineup {
   }
 
   var larger = copy lineup
-  _ = larger.place(dish, machine)
+  larger.add(dish, machine)
   larger
 }
