@@ -101,8 +101,6 @@ fn try_moves(lineup: Lineup, waiting: [Dish], edit best: Best) {
   }
 
   for tried, machine in next.backups() {
-    invariant identical(best.lineup.report, lineup.report)
-      and identical(best.lineup.crew, lineup.crew)
     invariant best.sales >= old best.sales
     invariant every rival: Lineup {
       if can_reach(lineup, hopeful, rival)
@@ -115,6 +113,7 @@ fn try_moves(lineup: Lineup, waiting: [Dish], edit best: Best) {
     try_move(lineup, hopeful, machine, edit best)
   }
 
+  // The rivals that remain are those that leave this dish off the menu.
   prove every rival: Lineup {
     if can_reach(lineup, hopeful, rival) and not rival.serves(next) {
       can_reach(lineup, hopeful[1..], rival)

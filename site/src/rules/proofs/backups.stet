@@ -11,7 +11,7 @@ proof fn home_has_room(lineup: Lineup, dish: Dish) {
 }
 
 proof fn usual_load_fits(machine: Machine) {
-  claim Dish.all.sum(dish => usual_share(dish, machine)) <= machine.rating by { cases machine }
+  claim Dish.all.sum(dish => usual_share(dish, machine)) <= machine.rating
 }
 
 spec fn usual_share(dish: Dish, machine: Machine) -> Int {

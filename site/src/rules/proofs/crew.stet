@@ -54,9 +54,6 @@ proof fn one_still_keeps_up(
   if before.first_where(crew => crew.keeps_up_with(rival, Int(person))) is some(smaller) {
     prove report.can_work(person, station)
     prove any crew in after { crew.extends(smaller, station) }
-    if after.first_where(crew => crew.extends(smaller, station)) is some(larger) {
-      prove larger.keeps_up_with(rival, Int(person) + 1)
-    }
   }
 }
 

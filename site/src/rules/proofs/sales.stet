@@ -14,19 +14,13 @@ proof fn compare_with_the_full_menu(menu: [Dish], report: Report) {
   claim every dish: Dish { menu.has(dish) or worth(menu, report) < usual_sales }
   claim worth(menu, report) == usual_sales or any dish: Dish { not menu.has(dish) }
 
-  prove every dish: Dish { Dish.all.has(dish) }
-
   full_menu_sells_as_usual(Dish.all, report)
   more_dishes_sell_more(menu, Dish.all, report)
-  if every dish: Dish { menu.has(dish) } { full_menu_sells_as_usual(menu, report) }
 }
 
 proof fn full_menu_sells_as_usual(menu: [Dish], report: Report) {
   require every dish: Dish { menu.has(dish) }
   claim worth(menu, report) == usual_sales
-
-  sum_same(Dish.all, dish => dish_worth(menu, dish), dish => dish.price * dish.orders)
-  sum_same(Meal.all, meal => meal_worth(menu, report, meal), meal => meal.price * meal.orders)
 }
 
 pub proof fn more_dishes_sell_more(shorter: [Dish], longer: [Dish], report: Report) {
@@ -44,7 +38,6 @@ pub proof fn more_dishes_sell_more(shorter: [Dish], longer: [Dish], report: Repo
     meal => meal_worth(shorter, report, meal),
     meal => meal_worth(longer, report, meal),
   )
-  sum_le(Dish.all, dish => dish_worth(shorter, dish), dish => dish_worth(longer, dish))
   prove every added: Dish {
     if longer.has(added) and not shorter.has(added) {
       Dish.all.sum(dish => dish_worth(shorter, dish))
