@@ -7,7 +7,11 @@ part proofs/crew
 // Each person has one entry at most, so nobody can cover two stations at once.
 pub data Crew { posts: Map<Person, Station> = Map() }
 
-pub fn Crew.covers(self, station: Station) -> Bool { @posts.any((_, post) => post == station) }
+pub fn Crew.covers(self, station: Station) -> Bool {
+  claim result == any _, post in @posts { post == station }
+
+  @posts.any((_, post) => post == station)
+}
 
 pub fn Crew.covers_all_of(self, other: Crew) -> Bool {
   other.posts.all((_, station) => @covers(station))

@@ -36,7 +36,7 @@ pub type Plan {
 
 pub fn Plan.new(report: Report) -> Plan {
   claim identical(result.lineup.report, report)
-  claim result.sales == hourly_sales(result.lineup)
+  claim result.sales == hourly_sales(result.lineup) and result.sales == earns(result.lineup)
   claim result.decision == decide(result.lineup, result.sales)
   claim every check: Check {
     if check.is_essential and report.failed.has(check) { not result.is_open() }
@@ -114,5 +114,7 @@ pub fn Plan.is_open(self) -> Bool { @decision is not :wait(_) }
 
 // What's earned in an hour, which is nothing while the doors are shut.
 pub fn Plan.takings(self) -> Int {
+  claim result == if @decision is :open_fully | :open_shorter { @sales } else { 0 }
+
   if @is_open() { @sales } else { 0 }
 }
