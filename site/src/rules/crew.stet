@@ -135,5 +135,15 @@ fn with_person(crews: [Crew], person: Person, report: Report) -> List<Crew> {
     }
   }
 
+  prove every crew in crews {
+    every station: Station {
+      if report.can_work(person, station) {
+        any larger in best.values() { larger.extends(crew, station) }
+      }
+    }
+  } by {
+    filed_crew_extends(best, crew, station, person, report)
+  }
+
   best.values()
 }

@@ -39,17 +39,20 @@ pub fn ranked_repairs(report: Report) -> List<Repair> {
     report.failed.has(check) == any repair in result { repair.check == check }
   }
 
-  claim every repair in result {
-    repair.restores == plan_after(report, repair.check).takings() - Plan(report).takings()
-      and repair.adds_to_menu == plan_after(report, repair.check).sales - Plan(report).sales
-      and repair.decision == plan_after(report, repair.check).decision
-  }
-
+  claim every repair in result { is_rightly_valued(repair, report) }
   claim every repair in result { repair.restores <= result[0].restores }
   claim result.size == report.failures().size and is_in_order(result)
 
-  today = Plan(report)
-  best_first(report.failures().map(check => appraise(check, today, plan_after(report, check))))
+  best_first(appraise_each(report.failures(), report))
+}
+
+pub spec fn is_rightly_valued(repair: Repair, report: Report) -> Bool {
+  opaque
+
+  (today, repaired) = (Plan(report), plan_after(report, repair.check))
+  repair.restores == repaired.takings() - today.takings()
+    and repair.adds_to_menu == repaired.sales - today.sales
+    and repair.decision == repaired.decision
 }
 
 pub spec fn is_in_order(repairs: [Repair]) -> Bool {
@@ -73,6 +76,23 @@ fn best_first(repairs: [Repair]) -> List<Repair> {
 }
 
 fn plan_after(report: Report, repaired: Check) -> Plan { Plan(report.after_repair(repaired)) }
+
+fn appraise_each(checks: [Check], report: Report) -> List<Repair> {
+  claim result.size == checks.size
+  claim every at, check in checks { result[at].check == check }
+  claim every repair in result { is_rightly_valued(repair, report) }
+
+  today = Plan(report)
+  var repairs = List<Repair>()
+  for at, check in checks {
+    invariant repairs.size == at and every done in 0..at { repairs[done].check == checks[done] }
+    invariant every repair in repairs { is_rightly_valued(repair, report) }
+
+    repairs.push(appraise(check, today, plan_after(report, check)))
+  }
+
+  repairs
+}
 
 fn appraise(check: Check, today: Plan, repaired: Plan) -> Repair {
   Repair {

@@ -81,3 +81,21 @@ spec fn has_tried(
     if report.can_work(person, station) { best.has(stations_with(crew, station)) }
   }
 }
+
+proof fn filed_crew_extends(
+  best: Map<List<Station>, Crew>,
+  crew: Crew,
+  station: Station,
+  person: Person,
+  report: Report,
+) {
+  require are_well_filed(best, person, report) and best.has(stations_with(crew, station))
+  claim any larger in best.values() { larger.extends(crew, station) }
+
+  stations = stations_with(crew, station)
+  if best.get(stations) is some(larger) {
+    prove every each: Station { stations.has(each) == (each == station or crew.covers(each)) }
+    prove every each in stations { larger.covers(each) }
+    prove larger.extends(crew, station)
+  }
+}
