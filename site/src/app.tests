@@ -140,6 +140,17 @@ test "a failure that can't be saved still keeps the doors shut" {
   expect tab.texts(css(".sign")) == ["Wait an essential check failed"]
 }
 
+// A test can't kill the browser, so this does what a kill does, and takes back a save to :local.
+test "a failure outlasts a browser that's killed just after it's marked" {
+  tab = open_tab("/")
+  tab.click("Oven failed")
+  on_disk = tab.stored(:local, "morning")
+  tab.click("Pest check failed")
+  tab.store(:local, "morning", on_disk, is_heard: false)
+  tab.reload()
+  expect tab.texts(css(".sign")) == ["Wait an essential check failed"]
+}
+
 test "a morning on which everything fails still gets an answer" {
   tab = open_tab("/")
   for check in Check.all {
