@@ -1,4 +1,4 @@
-import test_tabs { BrowserTab, css, open_tab, wait }
+import test_tabs { BrowserTab, css, open_blank_tab, open_tab, wait }
 import ./franchise/checks { Check }
 
 with test_tabs
@@ -57,14 +57,14 @@ test "Undo doesn't erase a failure that was reported afterward" {
 test "nor one from another tab, which this one slept through" {
   other = open_tab("/")
   other.click("Pest check failed")
-  with_pests = other.stored(:local, "morning")
+  with_pests = other.stored(:unsent, "morning")
   other.close()
 
   tab = open_tab("/")
   tab.click("Cold fryer, absent cook")
   wait(1m)
   tab.click("Start over")
-  tab.store(:local, "morning", with_pests, is_heard: false)
+  tab.store(:unsent, "morning", with_pests, is_heard: false)
   tab.click("Undo")
   tab.reload()
   expect tab.is_checked("Pest check failed")
@@ -85,7 +85,7 @@ test "an old report is flagged, and keeps the doors shut until it's replaced" {
 test "a damaged report keeps the doors shut, whatever is pressed, until the checks start again" {
   tab = open_tab("/")
   tab.click("Hot water failed")
-  tab.store(:local, "morning", "oops")
+  tab.store(:unsent, "morning", "oops")
   tab.reload()
   expect_a_lost_report(tab)
   for control in ["Open 5 minutes later", "Hot water failed", "Hot water failed", "Oven failed"] {
@@ -111,7 +111,7 @@ test "a damaged report keeps the doors shut, whatever is pressed, until the chec
 test "damage is noticed by a tab that's open, even one that slept through it" {
   tab = open_tab("/")
   tab.click("Hot water failed")
-  tab.store(:local, "morning", each("oops", ""), is_heard: each(true, false))
+  tab.store(:unsent, "morning", each("oops", ""), is_heard: each(true, false))
   tab.click("Open 5 minutes later")
   expect_a_lost_report(tab)
 }
@@ -151,6 +151,23 @@ test "a failure outlasts a browser that's killed just after it's marked" {
   expect tab.texts(css(".sign")) == ["Wait an essential check failed"]
 }
 
+test "a report that an earlier release left in :local counts until it's replaced" {
+  tab = open_blank_tab()
+  tab.store(
+    :local,
+    "morning",
+    `{"began_at":"2027-03-01T09:00:00Z","opens_at":"2027-03-01T09:40:00Z","report":{"failed":["pests"],"stock":[],"training":[],"spares":[]}}`,
+  )
+  tab.visit("/")
+  expect tab.texts(css(".sign")) == ["Wait an essential check failed"]
+  tab.click("Oven failed")
+  tab.reload()
+  expect tab.texts(css(".tile.failed b")) == ["Pest check", "Oven"]
+  tab.click("Start over")
+  tab.reload()
+  expect tab.texts(css(".sign")) == ["Open with the full menu"]
+}
+
 test "a morning on which everything fails still gets an answer" {
   tab = open_tab("/")
   for check in Check.all {
@@ -169,7 +186,7 @@ test "no run of clicks breaks the page, or shows a sign that the saved report do
   tab.click(each("Next: Follow-ups", "Decision"))
   for _ in 0..25 {
     tab.run_random_steps(1)
-    saved = tab.stored(:local, "morning") else panic("the sample was saved")
+    saved = tab.stored(:unsent, "morning") else panic("the sample was saved")
     is_unsafe = ["hot_water", "walk_in", "hood", "pests", "drains", "hazards"].any(
       name => saved.contains(name)
     )

@@ -8,8 +8,13 @@ import ./rules/questions { questions_for }
 import ./rules/report { Report }
 
 var now = Clock.now()
-var blank = Morning(Clock.now(), [])
-live saved = storage.slot("morning", @blank, from_text: read_morning(_, @blank.began_at))
+
+// This stands in while nothing is saved.
+var fallback = first_morning()
+
+// :unsent is the area that outlasts a killed browser.
+live saved =
+  storage.slot("morning", @fallback, from_text: read_morning(_, @fallback.began_at), area: :unsent)
 
 pub live minutes_left = (@saved.value.opens_at - @now).ms().ceil_div(60_000)
 
@@ -26,6 +31,13 @@ task keep_time {
     await sleep(15s)
     @now = Clock.now()
   }
+}
+
+// Earlier releases kept the report in :local.
+fn first_morning() -> Morning {
+  blank = Morning(Clock.now(), [])
+  text = Storage.get(:local, "morning") else return blank
+  read_morning(text, blank.began_at) else panic("any text gives a morning")
 }
 
 pub fn record(entry: Entry) { @saved.change(it => it.record(entry)) }

@@ -68,7 +68,7 @@ fn make(tab: BrowserTab, move: Move) {
     :delay => tab.click("Open 5 minutes later")
     :look_around => for control in ["Rules", "Decision", "Copy a summary"] { tab.click(control) }
     :reload => tab.reload()
-    :damage => tab.store(:local, "morning", "oops")
+    :damage => tab.store(:unsent, "morning", "oops")
   }
 
   if tab.count(css(".checklist")) == 0 { tab.click("Checks") }

@@ -97,7 +97,7 @@ test "a printout keeps every warning" {
   expect tab.texts(css(".essential h3")) == ["Get the water heater running"]
   expect tab.is_visible("Not on sale: what the kitchen could make")
 
-  tab.store(:local, "morning", "oops")
+  tab.store(:unsent, "morning", "oops")
   expect tab.texts(css(".notice p")) == ["The saved report couldn't be read."]
   expect tab.is_visible("Keep the doors closed for now")
 }

@@ -1,6 +1,6 @@
 // Generated mornings are put in storage, and what the page says of each is read back.
 import json
-import test_tabs { BrowserTab, css, open_blank_tab }
+import test_tabs { BrowserTab, css, open_tab }
 import ../franchise/checks { Check }
 import ../franchise/fixes { fix_for }
 import ../rules/helpers { Statement, morning }
@@ -17,9 +17,8 @@ test "the decision shows the plan's menu, and the repairs that are worth the mos
   var report = morning(statements)
   if has_pests { report.mark_failed(:pests) }
 
-  tab = open_blank_tab()
-  tab.store(:local, "morning", json.encode(Morning { ..Morning(Clock.now(), []), report }))
-  tab.visit("/")
+  tab = open_tab("/")
+  tab.store(:unsent, "morning", json.encode(Morning { ..Morning(Clock.now(), []), report }))
   tab.click("Decision")
   tab.click("Copy a summary")
   expect_decision(tab, report)
