@@ -116,6 +116,16 @@ test "damage is noticed by a tab that's open, even one that slept through it" {
   expect_a_lost_report(tab)
 }
 
+test "a report that vanishes from under an open tab is lost, and not clean" {
+  tab = open_tab("/")
+  tab.click("Hot water failed")
+  tab.store(:unsent, "morning", none, is_heard: each(true, false))
+  tab.click("Open 5 minutes later")
+  expect_a_lost_report(tab)
+  tab.reload()
+  expect_a_lost_report(tab)
+}
+
 fn expect_a_lost_report(tab: BrowserTab) {
   expect tab.is_visible("The saved report couldn't be read.")
   expect tab.texts(css(".sign")) == ["Wait the checks need redoing"]
