@@ -20,11 +20,12 @@ type Move =
   | look_around
   | reload
   | damage
+  | erase
 
 const moves: List<Move> = [
   :toggle(:hot_water), :toggle(:drains), :toggle(:shakes), :toggle(:sam),
   :repair_heater(true), :repair_heater(false), :begin_again(true), :begin_again(false),
-  :answer, :delay, :look_around, :reload, :damage,
+  :answer, :delay, :look_around, :reload, :damage, :erase,
 ]
 
 data Model { marks: Set<Mark> = Set(), is_lost: Bool = false }
@@ -41,7 +42,7 @@ fn Model.follow(edit self, move: Move) {
     :repair_heater(true) => @marks.swap_remove(:hot_water)
     :repair_heater(false) => @marks.add(:hot_water)
     :begin_again(false) => self = Model {}
-    :damage => self = Model { is_lost: true }
+    :damage | :erase => self = Model { is_lost: true }
     else => {}
   }
 }
@@ -69,6 +70,10 @@ fn make(tab: BrowserTab, move: Move) {
     :look_around => for control in ["Rules", "Decision", "Copy a summary"] { tab.click(control) }
     :reload => tab.reload()
     :damage => tab.store(:unsent, "morning", "oops")
+    :erase => {
+      tab.click("Open 5 minutes later")  // Now there's a report to erase.
+      tab.store(:unsent, "morning", none)
+    }
   }
 
   if tab.count(css(".checklist")) == 0 { tab.click("Checks") }
