@@ -16,8 +16,14 @@ import ./views/rulebook { Rulebook }
 import ./views/sign { Sign }
 
 // A failed check is lifted only by a checkbox, by a repair that the lead confirms, or by beginning
-// a new report. Every other handler has to save through `record`, which lifts none.
-claim never uses Storage.set except [morning.record, morning.set_failed, morning.start_over]
+// a new report. Every other handler has to save through `record` or `save_loss`, which lift none.
+claim never uses Storage.set except [
+  morning.record,
+  morning.save_loss,
+  morning.set_failed,
+  morning.start_over,
+]
+
 claim never uses morning.set_failed except [checklist.Checkbox, morning.mark_repaired]
 claim never uses morning.start_over except [masthead.StartButton, checklist.Samples]
 

@@ -126,6 +126,15 @@ test "a report that vanishes from under an open tab is lost, and not clean" {
   expect_a_lost_report(tab)
 }
 
+test "the loss is saved as soon as it's noticed" {
+  tab = open_tab("/")
+  tab.click("Hot water failed")
+  tab.reload()
+  tab.store(:unsent, "morning", none)
+  tab.reload()
+  expect_a_lost_report(tab)
+}
+
 fn expect_a_lost_report(tab: BrowserTab) {
   expect tab.is_visible("The saved report couldn't be read.")
   expect tab.texts(css(".sign")) == ["Wait the checks need redoing"]

@@ -33,6 +33,20 @@ task keep_time {
   }
 }
 
+// The page never removes a report, so one that has been saved and then vanishes is lost.
+task notice_erasure {
+  restart on @saved.found is none
+
+  if @saved.found is not none {
+    @fallback.report = Report { is_lost: true }
+  } else if @fallback.report.is_lost {
+    save_loss()
+  }
+}
+
+// Without this, a reload would look like a first visit.
+fn save_loss() { @saved.change(it => it.report.is_lost = true) }
+
 // Earlier releases kept the report in :local.
 fn first_morning() -> Morning {
   blank = Morning(Clock.now(), [])
