@@ -1,5 +1,5 @@
-import test_tabs { css }
-import ./helpers { cold_fryer_decision, decision_after }
+import test_tabs { css, open_tab, wait }
+import ./helpers { cold_fryer_decision, decision_after, follow_ups_after }
 
 with test_tabs
 
@@ -42,5 +42,18 @@ test "a failed essential check puts nothing on sale" {
   expect tab.is_visible(
     "A drain is backing up. Nothing is sold until every essential check passes."
   )
+  expect not tab.is_visible("Today's menu") and tab.count(css(".figures")) == 0
+}
+
+test "yesterday's answers put nothing on sale today" {
+  yesterday = follow_ups_after(["Daily delivery failed"])
+  for control in ["Tick all", "We have these"] { yesterday.click(control) }
+  expect yesterday.texts(css(".sign")) == ["Open with the full menu"]
+  yesterday.close()
+  wait(24h)
+
+  tab = open_tab("/")
+  tab.click("Decision")
+  expect tab.texts(css(".sign strong")) == ["Wait"]
   expect not tab.is_visible("Today's menu") and tab.count(css(".figures")) == 0
 }
