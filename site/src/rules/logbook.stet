@@ -2,6 +2,7 @@
 import json { Json }
 import ../franchise/checks { Check }
 import ../franchise/kitchen { Machine, Person, Station, Stock }
+import ./plan { Plan }
 import ./report { Portions, Report }
 
 const time_to_prepare = 40m
@@ -23,6 +24,15 @@ pub fn Morning.new(now: Moment, failed: [Check]) -> Morning {
 // A report that seems to be from the future was made before the clock was put back.
 pub fn Morning.is_stale(self, now: Moment) -> Bool {
   now - @began_at >= longest_morning or @began_at - now >= longest_morning
+}
+
+// The report that the page plans from.
+pub fn Morning.report_at(self, now: Moment) -> Report {
+  // The doors never open on what was reported for another shift.
+  claim if not (-12h < now - @began_at < 12h) { not Plan(result).is_open() }
+  claim if -12h < now - @began_at < 12h { identical(result, @report) }
+
+  @report
 }
 
 // Text that can't be read gives a lost report, and never a clean one. So the loss is saved along
