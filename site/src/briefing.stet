@@ -49,9 +49,9 @@ fn menu_changes(lineup: Lineup) -> List<Text> {
   changes
 }
 
-pub fn summary(plan: Plan, unanswered: Int, is_stale: Bool) -> Text {
+pub fn summary(plan: Plan, unanswered: Int) -> Text {
   var lines = List<Text>()
-  if is_stale { lines.push("{stale_warning} Don't open on it.") }
+  if plan.lineup.report.is_old { lines.push("{stale_warning} Don't open on it.") }
   lines.push("{headline(plan.decision)}. {grounds(plan)}")
   if unanswered > 0 { lines.push("Follow-ups still to answer: {unanswered}.") }
   lines += plan.lineup.report.failures().map(check => "Failed: {check.failure}.")

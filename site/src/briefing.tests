@@ -1,7 +1,7 @@
 import ./rules/helpers { failing }
 
 test "a closed restaurant's summary gives the crew nothing to sell" {
-  expect summary(Plan(failing([:oven, :pests])), 0, false).lines() == [
+  expect summary(Plan(failing([:oven, :pests])), 0).lines() == [
     "Keep the doors closed for now. There are signs of pests. Nothing is sold until every essential check passes.",
     "Failed: There are signs of pests.",
     "Failed: The oven won't heat.",

@@ -19,8 +19,6 @@ live saved =
 pub live minutes_left = (@saved.value.opens_at - @now).ms().ceil_div(60_000)
 
 // An old report is flagged and not cleared, since clearing it could lift an essential failure.
-pub live is_stale = @saved.value.is_stale(@now)
-
 pub live report = @saved.value.report_at(@now)
 pub live plan = Plan(@report)
 pub live questions = questions_for(@report)

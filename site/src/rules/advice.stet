@@ -20,11 +20,11 @@ pub fn Advice.new(report: Report) -> Advice {
     result.essentials.has(check) == (report.failed.has(check) and check.is_essential)
   }
 
-  // Every other failure is ranked as if those were fixed, unless the report is lost.
+  // Every other failure is ranked as if those were fixed, unless the report is lost or old.
   claim identical(result.baseline, Plan(with_essentials_fixed(report)))
-  claim report.is_lost or result.others == ranked_repairs(with_essentials_fixed(report))
+  claim not report.is_current() or result.others == ranked_repairs(with_essentials_fixed(report))
   claim every check: Check {
-    (report.failed.has(check) and not check.is_essential and not report.is_lost)
+    (report.failed.has(check) and not check.is_essential and report.is_current())
       == any repair in result.others { repair.check == check }
   }
 
@@ -49,7 +49,7 @@ pub fn Advice.new(report: Report) -> Advice {
   essentials = essential_failures(report)
   safe = with_essentials_fixed(report)
   baseline = Plan(safe)
-  if report.is_lost { return Advice { essentials, baseline } }
+  if not report.is_current() { return Advice { essentials, baseline } }
 
   others = ranked_repairs(safe)
   first = others.first() else return Advice { essentials, baseline }

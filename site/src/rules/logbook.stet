@@ -22,7 +22,7 @@ pub fn Morning.new(now: Moment, failed: [Check]) -> Morning {
 }
 
 // A report that seems to be from the future was made before the clock was put back.
-pub fn Morning.is_stale(self, now: Moment) -> Bool {
+fn Morning.is_stale(self, now: Moment) -> Bool {
   now - @began_at >= longest_morning or @began_at - now >= longest_morning
 }
 
@@ -32,7 +32,10 @@ pub fn Morning.report_at(self, now: Moment) -> Report {
   claim if not (-12h < now - @began_at < 12h) { not Plan(result).is_open() }
   claim if -12h < now - @began_at < 12h { identical(result, @report) }
 
-  @report
+  // Growing old hides no failure.
+  claim identical(result.failed, @report.failed)
+
+  if @is_stale(now) { Report { ..@report, is_old: true } } else { @report }
 }
 
 // Text that can't be read gives a lost report, and never a clean one. So the loss is saved along

@@ -11,7 +11,8 @@ test "a report from the first release is still read" {
 
 test "a morning reads back as it was saved" (report: Report) {
   morning = Morning { ..Morning(Clock.now(), []), report }
-  expect read_morning(json.encode(morning), Clock.now() + 1h) == morning
+  expect read_morning(json.encode(morning), Clock.now() + 1h)
+    == Morning { ..morning, report: Report { ..report, is_old: false } }
 }
 
 test "a report is lost if its list of failures is missing or misspelled" {

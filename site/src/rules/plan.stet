@@ -8,7 +8,7 @@ import ./lineup { Lineup }
 import ./report { Report }
 import ./sales { earns, hourly_sales, only_the_full_menu_sells_as_usual, usual_sales }
 
-pub type Obstacle = essential_check | lost_report | empty_counter | thin_menu
+pub type Obstacle = essential_check | lost_report | old_report | empty_counter | thin_menu
 pub type Decision = open_fully | open_shorter | wait(Obstacle)
 
 pub type Plan {
@@ -22,8 +22,8 @@ pub type Plan {
       @decision == :wait(:essential_check)
     }
   }
-  // So does a lost report, since it may have had one.
-  claim if @lineup.report.is_lost { @decision is :wait(_) }
+  // So does a report that's lost or old, since it may be missing one.
+  claim if @lineup.report.is_lost or @lineup.report.is_old { @decision is :wait(_) }
   claim if @decision == :open_fully {
     every dish: Dish { @lineup.machines.has(dish) }
   }
@@ -98,6 +98,7 @@ fn merit(lineup: Lineup) -> (Bool, Int, Int) {
 
 fn decide(lineup: Lineup, sales: Int) -> Decision {
   spec is_safe = not lineup.report.is_lost
+    and not lineup.report.is_old
     and every check: Check { not (check.is_essential and lineup.report.failed.has(check)) }
   spec may_open = is_safe and lineup.crew.covers(:counter) and sales * 2 >= usual_sales
   claim (result is not :wait(_)) == may_open
@@ -105,6 +106,7 @@ fn decide(lineup: Lineup, sales: Int) -> Decision {
 
   if lineup.report.failed.any(check => check.is_essential) { return :wait(:essential_check) }
   if lineup.report.is_lost { return :wait(:lost_report) }
+  if lineup.report.is_old { return :wait(:old_report) }
   if not lineup.crew.covers(:counter) { return :wait(:empty_counter) }
   if sales * 100 < usual_sales * least_percent { return :wait(:thin_menu) }
   if Dish.all.all(dish => lineup.serves(dish)) { :open_fully } else { :open_shorter }

@@ -14,9 +14,14 @@ pub data Report {
   spares: Map<Machine, Portions> = Map(),
   // What was saved earlier couldn't be read, so any check may have failed.
   is_lost: Bool = false,
+  // It was made for another shift. That depends on the clock, so it isn't saved.
+  is_old: Bool = false,
 }
 
-pub Report is Json
+pub Report is Json { skip is_old }
+
+// Whether a check that isn't marked here can be taken to have passed today.
+pub fn Report.is_current(self) -> Bool { not @is_lost and not @is_old }
 
 pub fn Report.mark_failed(edit self, check: Check) { @failed.add(check) }
 
@@ -62,7 +67,7 @@ pub fn Report.failures(self) -> List<Check> {
 }
 
 pub spec fn Report.is_clean(self) -> Bool {
-  not @is_lost and every check: Check { not @failed.has(check) }
+  @is_current() and every check: Check { not @failed.has(check) }
 }
 
 pub fn Report.is_vouched_for(self, item: Stock) -> Bool {

@@ -29,7 +29,7 @@ pub view Huddle() {
 action copy_summary() {
   skip if running
 
-  if await Clipboard.write(summary(morning.plan, morning.unanswered.size, morning.is_stale)) {
+  if await Clipboard.write(summary(morning.plan, morning.unanswered.size)) {
     toasts.show("Copied the summary.", kind: :success)
   } else {
     toasts.show("This browser wouldn't copy it.", kind: :error)

@@ -40,7 +40,7 @@ test "an old report's summary begins with a warning, even after it's been worked
 
   expect tab.copied() == """
     This report is from an earlier shift. Don't open on it.
-    Open with the full menu. Every dish has its ingredients, a machine and a trained person.
+    Keep the doors closed for now. Anything may have failed or run out since these checks were made. Start the checks again.
     """
 }
 

@@ -10,7 +10,7 @@ pub view Masthead(on.restart) {
     <Countdown/>
     <StartButton class="ghost" on.restart={on.restart()}>"Start over"</StartButton>
   </header>
-  if morning.report.is_lost or morning.is_stale {
+  if not morning.report.is_current() {
     <div class="notice" role="alert">
       <p>
         if morning.report.is_lost { "The saved report couldn't be read." } else { {stale_warning} }

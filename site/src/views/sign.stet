@@ -6,6 +6,7 @@ table face(decision: Decision) -> (Literal, Str, Str) {
   :open_shorter           => ("shorter", "Open", "with a shorter menu")
   :wait(:essential_check) => ("shut", "Wait", "an essential check failed")
   :wait(:lost_report)     => ("shut", "Wait", "the checks need redoing")
+  :wait(:old_report)      => ("shut", "Wait", "the checks are out of date")
   :wait(:empty_counter)   => ("shut", "Wait", "nobody's at the counter")
   :wait(:thin_menu)       => ("shut", "Wait", "too little to sell")
 }
