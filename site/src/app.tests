@@ -82,6 +82,17 @@ test "an old report is flagged, and keeps the doors shut until it's replaced" {
   expect tab.count(css(".notice")) == 0 and tab.is_visible("40 min to opening")
 }
 
+// A test can't stop the page's timers as sleep does, so this report grows old between two ticks.
+test "a device that slept overnight doesn't wake to yesterday's sign" {
+  tab = open_tab("/")
+  wait(5s)
+  tab.click("Start over")
+  tab.hide()
+  wait(12h + 1s)
+  tab.show()
+  expect tab.texts(css(".sign")) == ["Wait the checks are out of date"]
+}
+
 test "a damaged report keeps the doors shut, whatever is pressed, until the checks start again" {
   tab = open_tab("/")
   tab.click("Hot water failed")
