@@ -31,6 +31,14 @@ task keep_time {
   }
 }
 
+// Timers stand still while a device sleeps.
+task catch_up_on_waking {
+  loop {
+    await Window.wait_for(["visibilitychange", "pageshow", "focus"])
+    @now = Clock.now()
+  }
+}
+
 // The page never removes a report, so one that has been saved and then vanishes is lost.
 task notice_erasure {
   restart on @saved.found is none
