@@ -70,6 +70,39 @@ test "nor one from another tab, which this one slept through" {
   expect tab.is_checked("Pest check failed")
 }
 
+test "nor one that a second Start over has put aside" {
+  (first, second) = (open_tab("/"), open_tab("/"))
+  first.click("Oven failed")
+  first.click("Start over")
+  second.click("Pest check failed")
+  second.click("Start over")
+  first.click("Undo")
+  second.click("Undo")
+  expect first.texts(css(".tile.failed b")) == ["Pest check"]
+}
+
+test "nor one that the sample had too" {
+  tab = open_tab("/")
+  tab.click("Sam absent")
+  for control in ["No hot water", "Hot water failed", "Hot water failed", "Undo"] {
+    tab.click(control)
+  }
+
+  expect tab.is_checked("Hot water failed")
+}
+
+test "Undo brings back the report that was saved, even if this tab hadn't heard of it" {
+  other = open_tab("/", browser: "other")
+  other.click("Pest check failed")
+
+  tab = open_tab("/")
+  tab.click("Oven failed")
+  tab.store(:unsent, "morning", other.stored(:unsent, "morning"), is_heard: false)
+  tab.click("Start over")
+  tab.click("Undo")
+  expect tab.texts(css(".tile.failed b")) == ["Pest check"]
+}
+
 test "an old report is flagged, and keeps the doors shut until it's replaced" {
   yesterday = open_tab("/")
   yesterday.click("Hot water failed")
