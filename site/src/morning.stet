@@ -63,7 +63,7 @@ fn first_morning() -> Morning {
 pub fn record(entry: Entry) { @saved.change(it => it.record(entry)) }
 
 pub fn set_failed(check: Check, has_failed: Bool) {
-  @saved.change(it => it.report.set_failed(check, has_failed))
+  @saved.change(it => it.set_failed(check, has_failed))
 }
 
 pub fn mark_repaired(check: Check) { set_failed(check, false) }

@@ -76,6 +76,10 @@ pub fn Morning.record(edit self, entry: Entry) {
   }
 }
 
+pub fn Morning.set_failed(edit self, check: Check, has_failed: Bool) {
+  @report.set_failed(check, has_failed)
+}
+
 // Goes back to `previous`, unless something has been reported since `fresh` took its place.
 pub fn Morning.undo_start(edit self, fresh: Morning, previous: Morning) -> Bool {
   claim result == (old @report == fresh.report)

@@ -40,3 +40,29 @@ test "a report is stale once the clock is twelve hours from it, either way" {
   expect ages.map(age => Morning(now - age, []).is_stale(now))
     == [true, true, false, false, false, true]
 }
+
+type Deed = mark_pests(Bool) | begin(has_pests: Bool) | undo(which: u8)
+data Offer { fresh: Morning, previous: Morning, is_overtaken: Bool = false }
+
+test "whatever else is done, Undo is refused once a check has been marked" (deeds: List<Deed>) {
+  var morning = Morning(Clock.now(), []), offers = List<Offer>()
+  for deed in deeds {
+    match deed {
+      :mark_pests(has_failed) => {
+        morning.set_failed(:pests, has_failed)
+        for edit offer in offers { offer.is_overtaken = true }
+      }
+      :begin(has_pests) => {
+        previous = copy morning
+        morning = Morning(Clock.now(), if has_pests { [:pests, :oven] } else { [:oven] })
+        offers.push(Offer { fresh: copy morning, previous })
+      }
+      :undo(which) => if not offers.is_empty() {
+        offer = offers.remove(Int(which) % offers.size)
+        may_undo = not offer.is_overtaken and morning.report == offer.fresh.report
+        expected = if may_undo { copy offer.previous } else { copy morning }
+        expect morning.undo_start(offer.fresh, offer.previous) == may_undo and morning == expected
+      }
+    }
+  }
+}
