@@ -73,14 +73,13 @@ pub action start_over(failed: List<Check>) {
   overlap if running
 
   @now = Clock.now()
-  previous = copy @saved.value
-  fresh = Morning(@now, failed)
-  @saved.set(fresh)
-  if previous.report == Report {} or previous.report == fresh.report { return }
+  began_at = @now
+  start = @saved.change(it => it.start_over(began_at, failed))
+  if start.previous.report == Report {} or start.previous.report == start.fresh.report { return }
   if not await toasts.show_with_button("Started a new report.", "Undo") { return }
 
   // Undo mustn't erase a failure that was reported meanwhile, here or in another tab.
-  if not @saved.change(it => it.undo_start(fresh, previous)) {
+  if not @saved.change(it => it.undo(start)) {
     toasts.show("The new report has changed since then, so it was kept.")
   }
 }

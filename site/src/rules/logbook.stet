@@ -8,7 +8,15 @@ import ./report { Portions, Report }
 const time_to_prepare = 40m
 const longest_morning = 12h
 
-pub data Morning { began_at: Moment, opens_at: Moment, report: Report }
+pub data Morning {
+  began_at: Moment,
+  opens_at: Moment,
+  report: Report,
+  // How many times a check has been marked or unmarked. Starting over doesn't reset this, so Undo
+  // can tell that one was, even if the report looks the same again.
+  marks: Int = 0,
+}
+
 pub Morning is Json
 
 pub fn Morning.new(now: Moment, failed: [Check]) -> Morning {
@@ -65,6 +73,7 @@ pub fn Morning.record(edit self, entry: Entry) {
 
   // Working on an old report doesn't make it today's.
   claim @began_at == old @began_at
+  claim @marks == old @marks
 
   match entry {
     :delay(delay) => @opens_at += delay
@@ -77,20 +86,43 @@ pub fn Morning.record(edit self, entry: Entry) {
 }
 
 pub fn Morning.set_failed(edit self, check: Check, has_failed: Bool) {
+  claim every other: Check {
+    @report.failed.has(other)
+      == if other == check { has_failed } else { (old @report).failed.has(other) }
+  }
+
+  claim @marks > old @marks
+  claim @report.is_lost == old @report.is_lost and @began_at == old @began_at
+
   @report.set_failed(check, has_failed)
+  @marks += 1
 }
 
-// Goes back to `previous`, unless something has been reported since `fresh` took its place.
-pub fn Morning.undo_start(edit self, fresh: Morning, previous: Morning) -> Bool {
-  claim result == (old @report == fresh.report)
-  claim if result { identical(self, previous) } else { identical(self, old self) }
+// A new morning, and the one whose place it took.
+pub data Start { fresh: Morning, previous: Morning }
+
+pub fn Morning.start_over(edit self, now: Moment, failed: [Check]) -> Start {
+  claim identical(result.previous, old self) and identical(result.fresh, self)
+  claim identical(@report, Report { failed: @report.failed }) and @began_at == now
+  claim every check: Check { @report.failed.has(check) == failed.has(check) }
+  claim @marks == old @marks
+
+  fresh = Morning { ..Morning(now, failed), marks: @marks }
+  previous = replace(edit self, copy fresh)
+  Start { fresh, previous }
+}
+
+// Goes back to the previous morning, unless something has been reported since.
+pub fn Morning.undo(edit self, start: Start) -> Bool {
+  claim result == (old @marks == start.fresh.marks and old @report == start.fresh.report)
+  claim if result { identical(self, start.previous) } else { identical(self, old self) }
 
   // A failure that was reported meanwhile is never erased.
   claim every check in (old @report).failed {
-    fresh.report.failed.has(check) or @report.failed.has(check)
+    start.fresh.report.failed.has(check) or @report.failed.has(check)
   }
 
-  if @report != fresh.report { return false }
-  self = copy previous
+  if @marks != start.fresh.marks or @report != start.fresh.report { return false }
+  self = copy start.previous
   true
 }

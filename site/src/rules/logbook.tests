@@ -42,7 +42,7 @@ test "a report is stale once the clock is twelve hours from it, either way" {
 }
 
 type Deed = mark_pests(Bool) | begin(has_pests: Bool) | undo(which: u8)
-data Offer { fresh: Morning, previous: Morning, is_overtaken: Bool = false }
+data Offer { start: Start, is_overtaken: Bool = false }
 
 test "whatever else is done, Undo is refused once a check has been marked" (deeds: List<Deed>) {
   var morning = Morning(Clock.now(), []), offers = List<Offer>()
@@ -53,15 +53,14 @@ test "whatever else is done, Undo is refused once a check has been marked" (deed
         for edit offer in offers { offer.is_overtaken = true }
       }
       :begin(has_pests) => {
-        previous = copy morning
-        morning = Morning(Clock.now(), if has_pests { [:pests, :oven] } else { [:oven] })
-        offers.push(Offer { fresh: copy morning, previous })
+        failed: List<Check> = if has_pests { [:pests, :oven] } else { [:oven] }
+        offers.push(Offer { start: morning.start_over(Clock.now(), failed) })
       }
       :undo(which) => if not offers.is_empty() {
         offer = offers.remove(Int(which) % offers.size)
-        may_undo = not offer.is_overtaken and morning.report == offer.fresh.report
-        expected = if may_undo { copy offer.previous } else { copy morning }
-        expect morning.undo_start(offer.fresh, offer.previous) == may_undo and morning == expected
+        may_undo = not offer.is_overtaken and morning.report == offer.start.fresh.report
+        expected = if may_undo { copy offer.start.previous } else { copy morning }
+        expect morning.undo(offer.start) == may_undo and morning == expected
       }
     }
   }
