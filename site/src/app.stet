@@ -31,6 +31,11 @@ claim before morning.mark_repaired(check) {
   repair_list.is_confirmed(check) returned true and dialog.confirm returned true
 }
 
+// Made-up failures take the place of a report only if the lead agrees.
+claim before morning.start_over(failed) {
+  failed.is_empty() or morning.is_blank() returned true or dialog.confirm returned true
+}
+
 const config = site.Config { base: "./" }
 
 with Printer = BrowserPrinter {}

@@ -28,7 +28,8 @@ pub fn grounds(plan: Plan) -> Text {
       "{failures.join(" ")} Nothing is sold until every essential check passes."
     }
     :wait(:lost_report) => "The saved report couldn't be read, so an essential check may have failed. Start the checks again."
-    :wait(:old_report) => "Anything may have failed or run out since these checks were made. Start the checks again."
+    :wait(:old_report) =>
+      "Anything may have failed or run out since these checks were made. Start the checks again."
     :wait(:empty_counter) => "Nobody here is confirmed as trained for the counter."
     :wait(:thin_menu) => "What you can make would earn {percent_of_usual(plan.sales)}% of usual sales, and it takes {least_percent}% to open."
   }

@@ -68,6 +68,8 @@ pub fn set_failed(check: Check, has_failed: Bool) {
 
 pub fn mark_repaired(check: Check) { set_failed(check, false) }
 
+pub fn is_blank() -> Bool { @saved.value.report == Report {} }
+
 // Begins a new morning on which these checks have failed.
 pub action start_over(failed: List<Check>) {
   overlap if running

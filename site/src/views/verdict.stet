@@ -12,7 +12,9 @@ pub view Verdict(plan: Plan) {
     <div class="stack">
       <hgroup><h2>{headline(plan.decision)}</h2><p id="grounds">{grounds(plan)}</p></hgroup>
       // While an essential check may be failing, a full bar would look like leave to open.
-      if plan.decision is not :wait(:essential_check | :lost_report | :old_report) { <Figures plan={plan}/> }
+      if plan.decision is not :wait(:essential_check | :lost_report | :old_report) {
+        <Figures plan={plan}/>
+      }
     </div>
   </section>
 }
