@@ -25,7 +25,7 @@ claim never uses Storage.set except [
 ]
 
 claim never uses morning.set_failed except [checklist.Checkbox, morning.mark_repaired]
-claim never uses morning.start_over except [masthead.StartButton, checklist.Samples]
+claim never uses morning.start_over except [masthead.StartButton, checklist.try_sample]
 
 claim before morning.mark_repaired(check) {
   repair_list.is_confirmed(check) returned true and dialog.confirm returned true

@@ -62,6 +62,7 @@ test "nor one from another tab, which this one slept through" {
 
   tab = open_tab("/")
   tab.click("Cold fryer, absent cook")
+  tab.click("Replace it")
   wait(1m)
   tab.click("Start over")
   tab.store(:unsent, "morning", with_pests, is_heard: false)
@@ -84,7 +85,7 @@ test "nor one that a second Start over has put aside" {
 test "nor one that the sample had too" {
   tab = open_tab("/")
   tab.click("Sam absent")
-  for control in ["No hot water", "Hot water failed", "Hot water failed", "Undo"] {
+  for control in ["No hot water", "Replace it", "Hot water failed", "Hot water failed", "Undo"] {
     tab.click(control)
   }
 

@@ -1,5 +1,6 @@
 // The first step, where the shift lead marks what failed.
 import icons { Icon }
+import widgets/dialog
 import ../franchise/checks { Area, Check }
 import ../franchise/kitchen { Person }
 import ../morning
@@ -37,9 +38,25 @@ view Samples() {
   <div class="row samples">
     <span class="muted">"Or try a sample:"</span>
     for sample in Sample.all {
-      <button class="small" on.click={morning.start_over(sample.failed)}>{sample.label}</button>
+      <button class="small" on.click={try_sample(sample)}>{sample.label}</button>
     }
   </div>
+}
+
+action try_sample(sample: Sample) {
+  skip if running
+
+  if morning.is_blank() or await may_replace_report() { morning.start_over(sample.failed) }
+}
+
+fn may_replace_report() -> Bool {
+  await dialog.confirm(
+    "Replace this report with a sample?",
+    detail: "Its failed checks and your answers will give way to made-up ones.",
+    accept: "Replace it",
+    decline: "Keep it",
+    is_destructive: true,
+  )
 }
 
 view Tile(check: Check) {
