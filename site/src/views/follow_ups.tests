@@ -69,3 +69,15 @@ test "someone who's marked absent in another tab drops out of an open question" 
   tab.click("Nobody is trained")
   expect tab.texts(css("#station-fry .person")) == ["Nobody"]
 }
+
+test "an answer that arrives after its check has passed doesn't vouch for the next failure" {
+  tab = follow_ups_after(["Sam absent"])
+  without_failure = tab.stored(:unsent, "morning")
+  for control in ["Checks", "Daily delivery failed", "Next: Follow-ups", "Tick all"] {
+    tab.click(control)
+  }
+
+  tab.store(:unsent, "morning", without_failure, is_heard: false)
+  for control in ["We have these", "Checks", "Daily delivery failed"] { tab.click(control) }
+  expect tab.texts(css(".sign")) == ["Wait too little to sell"]
+}
