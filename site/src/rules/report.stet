@@ -42,6 +42,13 @@ pub fn Report.set_failed(edit self, check: Check, has_failed: Bool) {
 
   claim @is_lost == old @is_lost
 
+  // Nothing that was said before a check failed vouches for its stock.
+  claim if has_failed and not (old @failed).has(check) {
+    every item: Stock {
+      if item.check == check { not @has(item) }
+    }
+  }
+
   if has_failed { @mark_failed(check) } else { @mark_passed(check) }
 }
 
