@@ -32,6 +32,10 @@ pub fn Report.mark_passed(edit self, check: Check) {
   }
 
   @failed.swap_remove(check)
+  @forget_stock_behind(check)
+}
+
+fn Report.forget_stock_behind(edit self, check: Check) {
   @stock.retain((item, _) => item.check != check)
 }
 
@@ -49,7 +53,9 @@ pub fn Report.set_failed(edit self, check: Check, has_failed: Bool) {
     }
   }
 
-  if has_failed { @mark_failed(check) } else { @mark_passed(check) }
+  if not has_failed { return @mark_passed(check) }
+  if not @failed.has(check) { @forget_stock_behind(check) }
+  @mark_failed(check)
 }
 
 pub fn Report.after_repair(self, check: Check) -> Report {
