@@ -63,3 +63,18 @@ pub fn Machine.is_spare(self) -> Bool { @check is none }
 
 // Calling the roll for one person never marks another absent.
 claim every person: Person { person.check.name == person.name }
+
+// Each equipment check stops the machine that it names, and no other.
+claim every check: Check {
+  every machine: Machine { (machine.check == check) == (machine.name == check.name) }
+}
+
+// No check can fail and be ignored: it shuts the doors, or takes away what it vouched for.
+claim every check: Check {
+  match check.area {
+    :safety => check.is_essential
+    :equipment => any machine: Machine { machine.check == check }
+    :stock => any item: Stock { item.check == check }
+    :crew => any person: Person { person.check == check }
+  }
+}

@@ -91,6 +91,9 @@ claim every dish: Dish {
     == dish.orders + Meal.all.sum(meal => if meal.includes(dish) { meal.orders } else { 0 })
 }
 
+// No dish gets past the rule on ingredients by having none.
+claim every dish: Dish { not dish.ingredients().is_empty() }
+
 test "on a usual day, every machine has room for its own dishes" (machine: Machine) {
   own = Dish.all.filter(dish => dish.home() == machine)
   expect own.sum(dish => dish.portions) <= machine.rating

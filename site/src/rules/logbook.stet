@@ -75,10 +75,51 @@ pub fn Morning.record(edit self, entry: Entry) {
   claim @began_at == old @began_at
   claim @marks == old @marks
 
+  // The latest answer is the one that counts, and it's about nothing but what was asked.
+  claim every item: Stock {
+    @report.stock.get(item)
+      == if entry is :stock(answers) and answers.has(item) {
+        answers.get(item)
+      } else {
+        (old @report).stock.get(item)
+      }
+  }
+
+  claim every person: Person {
+    every post: Station {
+      @report.training.get((person, post))
+        == if entry is :training(station, answers) and station == post and answers.has(person) {
+          answers.get(person)
+        } else {
+          (old @report).training.get((person, post))
+        }
+    }
+  }
+
+  claim every spare: Machine {
+    @report.spares.get(spare)
+      == if entry is :spare(machine, portions) and machine == spare {
+        some(portions)
+      } else {
+        (old @report).spares.get(spare)
+      }
+  }
+
   match entry {
     :delay(delay) => @opens_at += delay
     :stock(answers) => for item, is_good in answers { @report.stock[item] = is_good }
     :training(station, answers) => for person, is_trained in answers {
+      invariant every other: Person {
+        every post: Station {
+          @report.training.get((other, post))
+            == if post == station and answers.has(other) and not _rest.has(other) {
+              answers.get(other)
+            } else {
+              (old @report).training.get((other, post))
+            }
+        }
+      }
+
       @report.training[(person, station)] = is_trained
     }
     :spare(machine, portions) => @report.spares[machine] = portions
