@@ -52,7 +52,7 @@ action try_sample(sample: Sample) {
 fn may_replace_report() -> Bool {
   await dialog.confirm(
     "Replace this report with a sample?",
-    detail: "Its failed checks and your answers will give way to made-up ones.",
+    detail: "Its failed checks and your answers will be erased.",
     accept: "Replace it",
     decline: "Keep it",
     is_destructive: true,
