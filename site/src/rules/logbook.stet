@@ -132,6 +132,12 @@ pub fn Morning.set_failed(edit self, check: Check, has_failed: Bool) {
       == if other == check { has_failed } else { (old @report).failed.has(other) }
   }
 
+  claim if has_failed and not (old @report).failed.has(check) {
+    every item: Stock {
+      if item.check == check { not @report.has(item) }
+    }
+  }
+
   claim @marks > old @marks
   claim @report.is_lost == old @report.is_lost and @began_at == old @began_at
 
