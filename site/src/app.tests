@@ -261,3 +261,13 @@ test "no run of clicks breaks the page, or shows a sign that the saved report do
     expect (tab.texts(css(".sign")) == ["Wait an essential check failed"]) == is_unsafe
   }
 }
+
+test "yesterday's pests don't turn into Open with one click" {
+  yesterday = open_tab("/")
+  yesterday.click("Pest check failed")
+  yesterday.close()
+  wait(13h)
+  tab = open_tab("/")
+  tab.click("Start today's checks")
+  expect tab.texts(css(".sign strong")) == ["Wait"]
+}
