@@ -24,6 +24,10 @@ pub type Plan {
   }
   // So does a report that's lost or old, since it may be missing one.
   claim if @lineup.report.is_lost or @lineup.report.is_old { @decision is :wait(_) }
+  // The doors never open on an essential check that nobody has passed.
+  claim every check: Check {
+    if check.is_essential and not @lineup.report.passed.has(check) { @decision is :wait(_) }
+  }
   claim if @decision == :open_fully {
     every dish: Dish { @lineup.machines.has(dish) }
   }

@@ -8,6 +8,8 @@ pub type Portions = Int where it >= 0
 
 pub data Report {
   failed: Set<Check> = Set(),
+  // The essential checks that have passed. Any other check counts as passed unless it has failed.
+  passed: Set<Check> = Set(),
   stock: Map<Stock, Bool> = Map(),
   training: Map<(Person, Station), Bool> = Map(),
   // How many portions an hour each spare can take today. It's zero for one that can't be used.
