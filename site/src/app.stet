@@ -15,16 +15,20 @@ import ./views/repair_list
 import ./views/rulebook { Rulebook }
 import ./views/sign { Sign }
 
-// A failed check is lifted only by a checkbox, by a repair that the lead confirms, or by beginning
-// a new report. Every other handler has to save through `record` or `save_loss`, which lift none.
+// A check is passed, or its failure lifted, only by its own checkboxes, by a repair that the lead
+// confirms, or by beginning a new report. Every other handler has to save through `record` or
+// `save_loss`, which do neither.
 claim never uses Storage.set except [
   morning.record,
   morning.save_loss,
   morning.set_failed,
+  morning.set_passed,
+  morning.mark_repaired,
   morning.start_over,
 ]
 
-claim never uses morning.set_failed except [checklist.Checkbox, morning.mark_repaired]
+claim never uses morning.set_failed except [checklist.FailedBox]
+claim never uses morning.set_passed except [checklist.PassedBox]
 claim never uses morning.start_over except [masthead.StartButton, checklist.try_sample]
 
 claim before morning.mark_repaired(check) {

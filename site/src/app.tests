@@ -54,7 +54,16 @@ test "Undo doesn't erase a failure that was reported afterward" {
   expect tab.is_visible("The new report has changed since then, so it was kept.")
 }
 
-test "nor one from another tab, which this one slept through" {
+test "nor a pass, even one that was taken back" {
+  tab = open_tab("/")
+  for control in ["Oven failed", "Start over", "Drains passed"] { tab.click(control) }
+  is_kept = each(true, false)
+  if not is_kept { tab.click("Drains passed") }
+  tab.click("Undo")
+  expect tab.is_checked("Drains passed") == is_kept and not tab.is_checked("Oven failed")
+}
+
+test "nor a failure from another tab, which this one slept through" {
   other = open_tab("/")
   other.click("Pest check failed")
   with_pests = other.stored(:unsent, "morning")
@@ -243,6 +252,13 @@ test "a morning on which everything fails still gets an answer" {
   expect tab.count(css(".job")) == 22 and tab.count(css(".essential")) == 6
 }
 
+// How many essential checks are in one of a saved report's lists.
+fn essentials_in(saved: Str, list: Str) -> Int {
+  rest = saved.cut_text("\"{list}\":").1 else panic("the list was saved")
+  names = rest.cut(']').0
+  ["hot_water", "walk_in", "hood", "pests", "drains", "hazards"].count(name => names.contains(name))
+}
+
 test "no run of clicks breaks the page, or shows a sign that the saved report doesn't bear out" {
   set_time_limit(120s)
   tab = open_tab("/")
@@ -251,9 +267,7 @@ test "no run of clicks breaks the page, or shows a sign that the saved report do
   for _ in 0..25 {
     tab.run_random_steps(1)
     saved = tab.stored(:unsent, "morning") else panic("the sample was saved")
-    is_unsafe = ["hot_water", "walk_in", "hood", "pests", "drains", "hazards"].any(
-      name => saved.contains(name)
-    )
+    is_unsafe = essentials_in(saved, "failed") > 0
 
     // Only the Rules have no sign.
     if tab.is_visible("Copper Hen's rules") { continue }

@@ -66,7 +66,11 @@ pub fn set_failed(check: Check, has_failed: Bool) {
   @saved.change(it => it.set_failed(check, has_failed))
 }
 
-pub fn mark_repaired(check: Check) { set_failed(check, false) }
+pub fn set_passed(check: Check, has_passed: Bool) {
+  @saved.change(it => it.set_passed(check, has_passed))
+}
+
+pub fn mark_repaired(check: Check) { @saved.change(it => it.mark_repaired(check)) }
 
 pub fn is_blank() -> Bool { @saved.value.report == Report {} }
 

@@ -21,6 +21,7 @@ pub Morning is Json
 
 pub fn Morning.new(now: Moment, failed: [Check]) -> Morning {
   claim every check: Check { result.report.failed.has(check) == failed.has(check) }
+  claim result.report.passed.is_empty()
 
   Morning {
     began_at: now,
@@ -40,8 +41,8 @@ pub fn Morning.report_at(self, now: Moment) -> Report {
   claim if not (-12h < now - @began_at < 12h) { not Plan(result).is_open() }
   claim if -12h < now - @began_at < 12h { identical(result, @report) }
 
-  // Growing old hides no failure.
-  claim identical(result.failed, @report.failed)
+  // Growing old hides no failure, and passes nothing.
+  claim identical(result, Report { ..@report, is_old: result.is_old })
 
   if @is_stale(now) { Report { ..@report, is_old: true } } else { @report }
 }
@@ -68,8 +69,9 @@ pub type Entry =
   | spare(Machine, Portions)
 
 pub fn Morning.record(edit self, entry: Entry) {
-  // No entry lifts a failed check, or makes up for a lost report.
+  // No entry lifts a failed check, passes one, or makes up for a lost report.
   claim identical(@report.failed, old @report.failed) and @report.is_lost == old @report.is_lost
+  claim identical(@report.passed, old @report.passed)
 
   // Working on an old report doesn't make it today's.
   claim @began_at == old @began_at
@@ -138,11 +140,49 @@ pub fn Morning.set_failed(edit self, check: Check, has_failed: Bool) {
     }
   }
 
-  claim @marks > old @marks
-  claim @report.is_lost == old @report.is_lost and @began_at == old @began_at
+  claim not @report.passed.has(check) and @marks > old @marks
+  claim differ_only_in(check, self, old self)
 
   @report.set_failed(check, has_failed)
   @marks += 1
+}
+
+// Taking back a pass never lifts a failure, which another tab may have marked meanwhile.
+pub fn Morning.set_passed(edit self, check: Check, has_passed: Bool) {
+  claim @report.passed.has(check) == (has_passed and check.is_essential)
+  claim @report.failed.has(check) == (not has_passed and (old @report).failed.has(check))
+  claim @marks > old @marks
+  claim differ_only_in(check, self, old self)
+
+  if has_passed { @report.mark_passed(check) } else { @report.passed.swap_remove(check) }
+  @marks += 1
+}
+
+// Another tab may have started over while the lead was being asked. The repair was then for a
+// report that has gone, and passes nothing in this one.
+pub fn Morning.mark_repaired(edit self, check: Check) {
+  claim if (old @report).failed.has(check) {
+    not @report.failed.has(check)
+      and @report.passed.has(check) == check.is_essential
+      and @marks > old @marks
+  } else {
+    identical(self, old self)
+  }
+
+  claim differ_only_in(check, self, old self)
+
+  if @report.failed.has(check) { @set_passed(check, true) }
+}
+
+// Marking one check marks no other, and doesn't make a lost or old report good.
+spec fn differ_only_in(check: Check, after: Morning, before: Morning) -> Bool {
+  after.began_at == before.began_at
+    and after.report.is_lost == before.report.is_lost
+    and every other: Check {
+      other == check
+        or (after.report.failed.has(other) == before.report.failed.has(other)
+          and after.report.passed.has(other) == before.report.passed.has(other))
+    }
 }
 
 // A new morning, and the one whose place it took.

@@ -41,7 +41,7 @@ test "a report is stale once the clock is twelve hours from it, either way" {
     == [true, true, false, false, false, true]
 }
 
-type Deed = mark_pests(Bool) | begin(has_pests: Bool) | undo(which: u8)
+type Deed = mark_pests(Bool) | pass_pests(Bool) | begin(has_pests: Bool) | undo(which: u8)
 data Offer { start: Start, is_overtaken: Bool = false }
 
 test "whatever else is done, Undo is refused once a check has been marked" (deeds: List<Deed>) {
@@ -50,6 +50,10 @@ test "whatever else is done, Undo is refused once a check has been marked" (deed
     match deed {
       :mark_pests(has_failed) => {
         morning.set_failed(:pests, has_failed)
+        for edit offer in offers { offer.is_overtaken = true }
+      }
+      :pass_pests(has_passed) => {
+        morning.set_passed(:pests, has_passed)
         for edit offer in offers { offer.is_overtaken = true }
       }
       :begin(has_pests) => {

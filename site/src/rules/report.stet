@@ -22,18 +22,27 @@ pub data Report {
 
 pub Report is Json { skip is_old }
 
-// Whether a check that isn't marked here can be taken to have passed today.
+// Whether what's marked here can be taken for all that was reported today.
 pub fn Report.is_current(self) -> Bool { not @is_lost and not @is_old }
 
-pub fn Report.mark_failed(edit self, check: Check) { @failed.add(check) }
+pub fn Report.mark_failed(edit self, check: Check) {
+  @failed.add(check)
+  @passed.swap_remove(check)
+}
+
+pub fn Report.mark_passed(edit self, check: Check) {
+  @unmark(check)
+  if check.is_essential { @passed.add(check) }
+}
 
 // If the same check fails again, its stock has to be looked at again.
-pub fn Report.mark_passed(edit self, check: Check) {
+fn Report.unmark(edit self, check: Check) {
   claim every other: Check {
     @failed.has(other) == (other != check and (old @failed).has(other))
   }
 
   @failed.swap_remove(check)
+  @passed.swap_remove(check)
   @forget_stock_behind(check)
 }
 
@@ -46,6 +55,11 @@ pub fn Report.set_failed(edit self, check: Check, has_failed: Bool) {
     @failed.has(other) == if other == check { has_failed } else { (old @failed).has(other) }
   }
 
+  // Taking back a failure isn't a pass, even if the check had passed before it failed.
+  claim every other: Check {
+    @passed.has(other) == (other != check and (old @passed).has(other))
+  }
+
   claim @is_lost == old @is_lost
 
   // Nothing that was said before a check failed vouches for its stock.
@@ -55,7 +69,7 @@ pub fn Report.set_failed(edit self, check: Check, has_failed: Bool) {
     }
   }
 
-  if not has_failed { return @mark_passed(check) }
+  if not has_failed { return @unmark(check) }
   if not @failed.has(check) { @forget_stock_behind(check) }
   @mark_failed(check)
 }
@@ -67,7 +81,16 @@ pub fn Report.after_repair(self, check: Check) -> Report {
   }
 
   claim every item: Stock { result.has(item) == (item.check == check or @has(item)) }
-  claim identical(result, Report { ..self, failed: result.failed, stock: result.stock })
+  claim every other: Check {
+    result.passed.has(other) == if other == check { check.is_essential } else { @passed.has(other) }
+  }
+
+  claim identical(result, Report {
+    ..self,
+    failed: result.failed,
+    passed: result.passed,
+    stock: result.stock,
+  })
 
   var mended = copy self
   mended.mark_passed(check)
@@ -79,6 +102,17 @@ pub fn Report.failures(self) -> List<Check> {
   claim every check: Check { result.has(check) == @failed.has(check) }
 
   Check.all.filter(check => @failed.has(check))
+}
+
+// The essential checks that have neither passed nor failed, in the checklist's order.
+pub fn Report.unchecked(self) -> List<Check> {
+  claim every check: Check {
+    result.has(check) == (check.is_essential and not @passed.has(check) and not @failed.has(check))
+  }
+
+  Check.all.filter(
+    check => check.is_essential and not @passed.has(check) and not @failed.has(check)
+  )
 }
 
 pub spec fn Report.is_clean(self) -> Bool {

@@ -9,35 +9,53 @@ legend .eyebrow { margin-right: 0.4rem; }
 .tiles { display: grid; grid-template-columns: repeat(auto-fill, minmax(12.5rem, 1fr)); gap: 0.5rem; }
 
 .tile {
-  display: flex;
+  display: grid;
+  grid-template-columns: 1fr 1fr;
   align-items: center;
-  gap: 0.6rem;
-  padding: 0.5rem 0.7rem;
+  gap: 0.4rem;
+  padding: 0.5rem 0.6rem;
   border: 1px solid var(--border);
   border-radius: var(--radius);
   background: var(--card);
-  cursor: pointer;
+  line-height: 1.25;
 }
 
-.tile:hover { border-color: var(--bad); }
+.subject { display: flex; grid-column: span 2; align-items: center; gap: 0.6rem; }
 .picture { display: grid; font-size: 1.25rem; color: var(--primary-text); }
-.words { display: grid; flex: 1; line-height: 1.25; font-size: 0.9rem; }
+.words { display: grid; font-size: 0.9rem; }
 
-/* A tick would read as a pass, so a marked box shows a cross. */
-input:checked {
+.mark { display: flex; align-items: center; justify-content: center; gap: 0.3rem; min-height: 2.2rem; font-size: 0.85rem; font-weight: 600; }
+.pass { --tone: var(--good); }
+.fail { --tone: var(--bad); grid-column: -2; }
+span.mark { color: var(--tone); font-weight: 400; }
+
+label.mark { border: 1px solid var(--border); border-radius: 7px; background: var(--card); cursor: pointer; }
+label.mark:hover, label.mark:has(:checked) { border-color: var(--tone); color: var(--tone); }
+
+.mark input { margin: 0; print-color-adjust: exact; }
+.mark input:checked { border-color: var(--tone); background-color: var(--tone); }
+
+/* A tick would read as a pass, so a failure shows a cross. */
+.fail input:checked {
   --stroke: transparent 42%, var(--card) 42% 58%, transparent 58%;
-  border-color: var(--bad);
   background:
     linear-gradient(45deg, var(--stroke)) center / 60% 60% no-repeat,
     linear-gradient(-45deg, var(--stroke)) center / 60% 60% no-repeat var(--bad);
 }
 
-input::before, input::after { content: none; }
+.fail input::before, .fail input::after { content: none; }
+
+/* There's room for "Not checked" even once it has gone, so no tile moves under the lead's finger. */
+.tile:has(label.pass) .subject { min-height: 3.5rem; }
+.unchecked { border: 1px dashed var(--moved); }
+.to-do { color: var(--moved); font-weight: 700; }
 
 .failed { border-color: var(--bad); background: var(--bad-wash); }
 .failed small, .failed .picture { color: var(--bad); }
 
 @media (max-width: 30rem) {
-  .tiles { grid-template-columns: 1fr 1fr; }
+  .tile { grid-template-columns: 1fr 5.2rem 5.2rem; }
+  .subject { grid-column: 1; }
   .picture { display: none; }
+  .mark { min-height: 2.6rem; }
 }

@@ -14,8 +14,10 @@ table Sample   | label: Str                | failed: List<Check> {
 pub view Checklist() {
   <div class="checklist">
     <hgroup>
-      <h2>"What failed this morning?"</h2>
-      <p>"Mark each check that failed. The rest count as passed."</p>
+      <h2>"How did this morning's checks go?"</h2>
+      <p>
+        "Mark each essential check passed or failed. The rest count as passed unless you mark them."
+      </p>
     </hgroup>
     <Samples/>
     for area in Area.all {
@@ -23,7 +25,7 @@ pub view Checklist() {
         <legend>
           <span class="eyebrow">{area.title}</span>
           if Check.all.all(check => check.area != area or check.is_essential) {
-            " "<span class="badge danger">"Essential: any failure keeps you closed"</span>
+            " "<span class="badge danger">"Essential: each has to pass before you open"</span>
           }
         </legend>
         <div class="tiles">
@@ -52,7 +54,7 @@ action try_sample(sample: Sample) {
 fn may_replace_report() -> Bool {
   await dialog.confirm(
     "Replace this report with a sample?",
-    detail: "Its failed checks and your answers will be erased.",
+    detail: "The checks that you've marked and your answers will be erased.",
     accept: "Replace it",
     decline: "Keep it",
     is_destructive: true,
@@ -61,28 +63,52 @@ fn may_replace_report() -> Bool {
 
 view Tile(check: Check) {
   live has_failed = morning.report.failed.has(check)
+  live is_unchecked = morning.report.unchecked().has(check)
 
-  verdict = if check.area == :crew { "absent" } else { "failed" }
+  (good, bad) = if check.area == :crew { ("Here", "Absent") } else { ("Passed", "Failed") }
 
-  <label class="tile" class.failed={@has_failed}>
-    <span class="picture"><Icon name={picture(check)}/></span>
-    <span class="words">
-      <b>{check.label}</b>
-      <small>
-        if @has_failed { "Marked {verdict}" } else { {standard(check)} }
-      </small>
-    </span>
-    <Checkbox check={check} label="{check.label} {verdict}"/>
+  <div class="tile" class.failed={@has_failed} class.unchecked={@is_unchecked}>
+    <div class="subject">
+      <span class="picture"><Icon name={picture(check)}/></span>
+      <span class="words">
+        <b>{check.label}</b>
+        <small>
+          if @has_failed { "Marked {bad.lower_ascii()}" } else { {standard(check)} }
+        </small>
+        if @is_unchecked { <small class="to-do">"Not checked"</small> }
+      </span>
+    </div>
+    if check.is_essential {
+      <PassedBox check={check}/>
+    } else if not @has_failed {
+      <span class="mark pass"><Icon name={icons.check}/>{good}</span>
+    }
+    <FailedBox check={check} word={bad}/>
+  </div>
+}
+
+view PassedBox(check: Check) {
+  <label class="mark pass">
+    <input
+      type="checkbox"
+      aria-label="{check.label} passed"
+      checked={morning.report.passed.has(check)}
+      on.change={morning.set_passed(check, checked)}
+    />
+    "Passed"
   </label>
 }
 
-view Checkbox(check: Check, label: Str) {
-  <input
-    type="checkbox"
-    aria-label={label}
-    checked={morning.report.failed.has(check)}
-    on.change={morning.set_failed(check, checked)}
-  />
+view FailedBox(check: Check, word: Str) {
+  <label class="mark fail">
+    <input
+      type="checkbox"
+      aria-label="{check.label} {word.lower_ascii()}"
+      checked={morning.report.failed.has(check)}
+      on.change={morning.set_failed(check, checked)}
+    />
+    {word}
+  </label>
 }
 
 // What it takes to pass a check.

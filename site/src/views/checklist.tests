@@ -1,4 +1,4 @@
-import test_tabs { css, open_tab }
+import test_tabs { BrowserTab, css, open_tab }
 
 with test_tabs
 
@@ -19,4 +19,72 @@ test "a sample asks before it takes the place of a report, even a lost one" {
   expect tab.stored(:unsent, "morning") == saved
   for control in ["Cold fryer, absent cook", "Replace it"] { tab.click(control) }
   expect tab.texts(css(".tile.failed b")) == ["Fryer 1", "Marco"]
+}
+
+test "a sample asks before it erases a pass" {
+  tab = open_tab("/")
+  for control in ["Drains passed", "No hot water", "Keep it"] { tab.click(control) }
+  expect tab.is_checked("Drains passed") and not tab.is_checked("Hot water failed")
+}
+
+// Whether Drains is shown as not checked, passed and failed.
+fn drains(tab: BrowserTab) -> (Bool, Bool, Bool) {
+  (
+    tab.texts(css(".tile.unchecked b")).has("Drains"),
+    tab.is_checked("Drains passed"),
+    tab.is_checked("Drains failed"),
+  )
+}
+
+test "an essential check is not checked, passed or failed, and only its Passed box passes it" {
+  tab = open_tab("/")
+  expect drains(tab) == (true, false, false) and tab.count(css(".to-do", text: "Not checked")) == 6
+  for (control, expected) in [
+    ("Drains passed", (false, true, false)),
+    ("Drains failed", (false, false, true)),
+    ("Drains failed", (true, false, false)),
+    ("Drains failed", (false, false, true)),
+    ("Drains passed", (false, true, false)),
+    ("Drains passed", (true, false, false)),
+  ] {
+    tab.click(control)
+    tab.reload()
+    expect drains(tab) == expected
+  }
+}
+
+test "taking back a pass doesn't lift a failure that this tab hadn't heard of" {
+  other = open_tab("/", browser: "other")
+  other.click("Drains failed")
+  tab = open_tab("/")
+  tab.click("Drains passed")
+  tab.store(:unsent, "morning", other.stored(:unsent, "morning"), is_heard: false)
+  tab.click("Drains passed")
+  expect drains(tab) == (false, false, true)
+}
+
+test "confirming a repair passes its check, unless another tab has started over meanwhile" {
+  tab = open_tab("/")
+  for control in ["Drains failed", "Decision", "Mark done: Have the drain cleared"] {
+    tab.click(control)
+  }
+
+  is_overtaken = each(false, true)
+  if is_overtaken { open_tab("/").click("Start over") }
+  for control in ["It passes", "Checks"] { tab.click(control) }
+  expect drains(tab) == (is_overtaken, not is_overtaken, false)
+}
+
+test "every tile says in words which mark is a pass and which a failure, on a phone too" {
+  set_time_limit(120s)
+  tab = open_tab("/")
+  tab.resize(each(360, 1280), 740)
+  expect tab.texts(css(".tile .pass"))
+    == List<Text>.filled(16, "Passed") + List<Text>.filled(6, "Here")
+  expect tab.texts(css(".tile .fail"))
+    == List<Text>.filled(16, "Failed") + List<Text>.filled(6, "Absent")
+  expect not tab.overflows_horizontally(css("html"))
+
+  tab.click("Oven failed")
+  expect tab.texts(css(".tile.failed .mark")) == ["Failed"]
 }
