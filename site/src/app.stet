@@ -118,7 +118,7 @@ view Interview(next: Step, children: view()) {
       </footer>
     </div>
     <aside aria-label="The plan so far">
-      <Sign decision={morning.plan.decision}/>
+      <Sign plan={morning.plan}/>
       <small class="caveat">
         if morning.unanswered.is_empty() {
           "As long as nothing else has failed."

@@ -1,19 +1,48 @@
 import test_tabs { BrowserTab, css, open_blank_tab, open_tab, wait }
 import ./franchise/checks { Check }
+import ./views/helpers { essentials, passing_all_but }
 
 with test_tabs
 
-test "an essential check turns the sign, and unticking it turns it back" {
-  tab = open_tab("/")
+const unfinished = "Wait the checks aren't finished"
+
+const none_checked =
+  "Not checked: Hot water, Walk-in cooler, Hood system, Pest check, Drains and Other hazards."
+
+test "an essential check turns the sign, and only a pass turns it back" {
+  tab = passing_all_but([])
   expect tab.texts(css(".sign")) == ["Open with the full menu"]
   tab.click("Hot water failed")
   expect tab.texts(css(".sign")) == ["Wait an essential check failed"]
   tab.click("Hot water failed")
+  expect tab.texts(css(".sign")) == [unfinished]
+  tab.click("Hot water passed")
+  expect tab.texts(css(".sign")) == ["Open with the full menu"]
+}
+
+test "the doors open once the last essential check passes, and shut again on a fresh start" {
+  expect open_tab("/").texts(css(".sign")) == [unfinished]
+  tab = passing_all_but(["Drains"])
+  for step in ["Next: Follow-ups", "Next: Decision", "Copy a summary", "Checks"] {
+    tab.click(step)
+    expect tab.texts(css(".sign")) == [unfinished] and tab.is_visible("Not checked: Drains.")
+  }
+
+  expect (tab.copied() else "").lines().has("Not checked: Drains.")
+  tab.click("Drains passed")
+  tab.reload()
+  tab.click("Decision")
+  expect tab.texts(css(".sign")) == ["Open with the full menu"] and tab.count(css(".left")) == 0
+  expect tab.is_visible("$1,637 of $1,637 an hour")
+
+  tab.click("Start over")
+  expect tab.texts(css(".sign")) == [unfinished] and tab.is_visible(none_checked)
+  tab.click("Undo")
   expect tab.texts(css(".sign")) == ["Open with the full menu"]
 }
 
 test "two tabs add to one report, which outlasts a reload" {
-  (first, second) = (open_tab("/"), open_tab("/"))
+  (first, second) = (passing_all_but([]), open_tab("/"))
   first.click("June absent")
   second.click("Sam absent")
   expect first.texts(css(".sign")) == ["Wait nobody's at the counter"]
@@ -153,11 +182,12 @@ test "a damaged report keeps the doors shut, whatever is pressed, until the chec
   tab.click("Copy a summary")
   expect tab.copied() == """
     Keep the doors closed for now. The saved report couldn't be read, so an essential check may have failed. Start the checks again.
+    {none_checked}
     Failed: The oven won't heat.
     """
 
   tab.click("Start today's checks")
-  expect tab.texts(css(".sign")) == ["Open with the full menu"] and tab.count(css(".notice")) == 0
+  expect tab.texts(css(".sign")) == [unfinished] and tab.count(css(".notice")) == 0
   tab.click("Undo")
   expect_a_lost_report(tab)
 }
@@ -236,9 +266,22 @@ test "a report that an earlier release left in :local counts until it's replaced
   tab.click("Oven failed")
   tab.reload()
   expect tab.texts(css(".tile.failed b")) == ["Pest check", "Oven"]
+  expect tab.texts(css(".tile.unchecked b")) == essentials.filter(name => name != "Pest check")
   tab.click("Start over")
   tab.reload()
-  expect tab.texts(css(".sign")) == ["Open with the full menu"]
+  expect tab.texts(css(".sign")) == [unfinished] and tab.count(css(".tile.failed")) == 0
+}
+
+test "a report that said Open in the last release has its essential checks still to make" {
+  tab = open_tab("/")
+  tab.store(
+    :unsent,
+    "morning",
+    `{"began_at":"2027-03-01T09:00:00Z","opens_at":"2027-03-01T09:40:00Z","report":{"failed":["oven"],"stock":[],"training":[],"spares":[],"is_lost":false},"marks":1}`,
+  )
+  tab.reload()
+  expect tab.texts(css(".sign")) == [unfinished] and tab.is_visible(none_checked)
+  expect tab.texts(css(".tile.failed b")) == ["Oven"]
 }
 
 test "a morning on which everything fails still gets an answer" {
@@ -273,15 +316,17 @@ test "no run of clicks breaks the page, or shows a sign that the saved report do
     if tab.is_visible("Copper Hen's rules") { continue }
     expect tab.count(css(".sign")) == 1
     expect (tab.texts(css(".sign")) == ["Wait an essential check failed"]) == is_unsafe
+    if essentials_in(saved, "passed") < 6 { expect tab.texts(css(".sign strong")) == ["Wait"] }
   }
 }
 
 test "yesterday's pests don't turn into Open with one click" {
-  yesterday = open_tab("/")
+  yesterday = passing_all_but(["Pest check"])
   yesterday.click("Pest check failed")
   yesterday.close()
   wait(13h)
   tab = open_tab("/")
   tab.click("Start today's checks")
-  expect tab.texts(css(".sign strong")) == ["Wait"]
+  expect tab.texts(css(".sign")) == [unfinished]
+    and tab.texts(css(".tile.unchecked b")) == essentials
 }

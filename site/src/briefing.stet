@@ -1,5 +1,5 @@
 // What the crew has to do differently today, and a summary to send to a manager.
-import ./explanations { grounds, headline, meal_note, stale_warning }
+import ./explanations { grounds, headline, meal_note, stale_warning, unchecked_note }
 import ./franchise/fixes { fix_for }
 import ./franchise/kitchen { Machine }
 import ./franchise/menu { Dish, Meal }
@@ -53,6 +53,7 @@ pub fn summary(plan: Plan, unanswered: Int) -> Text {
   var lines = List<Text>()
   if plan.lineup.report.is_old { lines.push("{stale_warning} Don't open on it.") }
   lines.push("{headline(plan.decision)}. {grounds(plan)}")
+  if unchecked_note(plan.lineup.report) is some(note) { lines.push(note) }
   if unanswered > 0 { lines.push("Follow-ups still to answer: {unanswered}.") }
   lines += plan.lineup.report.failures().map(check => "Failed: {check.failure}.")
   lines += repair_lines(Advice(plan.lineup.report))

@@ -4,6 +4,7 @@ import ./franchise/policy { least_percent, stand_in }
 import ./rules/lineup { Lineup }
 import ./rules/plan { Decision, Plan }
 import ./rules/repairs { essential_failures }
+import ./rules/report { Report }
 import ./rules/sales { lost_parts, meal_price, percent_of_usual }
 import ./words { capitalized, dish_names, listed, stock_names, the }
 
@@ -30,9 +31,16 @@ pub fn grounds(plan: Plan) -> Text {
     :wait(:lost_report) => "The saved report couldn't be read, so an essential check may have failed. Start the checks again."
     :wait(:old_report) =>
       "Anything may have failed or run out since these checks were made. Start the checks again."
+    :wait(:unchecked) => "Nothing is sold until every essential check passes."
     :wait(:empty_counter) => "Nobody here is confirmed as trained for the counter."
     :wait(:thin_menu) => "What you can make would earn {percent_of_usual(plan.sales)}% of usual sales, and it takes {least_percent}% to open."
   }
+}
+
+// Names the essential checks that are left to make, whatever the reason for waiting is.
+pub fn unchecked_note(report: Report) -> Text? {
+  names = report.unchecked().map(check => "{check.label}")
+  if names.is_empty() { none } else { "Not checked: {listed(names)}." }
 }
 
 // It's none for a dish that's made as usual.

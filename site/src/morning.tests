@@ -1,5 +1,6 @@
 import random
 import test_tabs { BrowserTab, css, open_tab, wait }
+import ./views/helpers { essentials }
 
 with test_tabs
 
@@ -13,6 +14,8 @@ table Mark  | title: Str      | label: Str {
 
 type Move =
   | toggle(Mark)
+  | toggle_drains_pass
+  | pass_the_rest
   | repair_heater(is_confirmed: Bool)
   | begin_again(is_undone: Bool)
   | answer
@@ -25,22 +28,42 @@ type Move =
 const moves: List<Move> = [
   :toggle(:hot_water), :toggle(:drains), :toggle(:shakes), :toggle(:sam),
   :repair_heater(true), :repair_heater(false), :begin_again(true), :begin_again(false),
-  :answer, :delay, :look_around, :reload, :damage, :erase,
+  :toggle_drains_pass, :pass_the_rest, :pass_the_rest, :answer, :delay, :look_around, :reload,
+  :damage, :erase,
 ]
 
-data Model { marks: Set<Mark> = Set(), is_lost: Bool = false }
+data Model { marks: Set<Mark> = Set(), passes: Set<Text> = Set(), is_lost: Bool = false }
+
+fn Model.unchecked(self) -> List<Text> {
+  essentials.filter(name => not @passes.has(name) and not @marks.any(mark => mark.title == name))
+}
 
 fn Model.sign(self) -> Text {
   if @marks.has(:hot_water) or @marks.has(:drains) { return "Wait an essential check failed" }
   if @is_lost { return "Wait the checks need redoing" }
+  if @passes.size < 6 { return "Wait the checks aren't finished" }
   if @marks.has(:shakes) { "Open with a shorter menu" } else { "Open with the full menu" }
 }
 
 fn Model.follow(edit self, move: Move) {
   match move {
-    :toggle(mark) => if @marks.has(mark) { @marks.swap_remove(mark) } else { @marks.add(mark) }
-    :repair_heater(true) => @marks.swap_remove(:hot_water)
-    :repair_heater(false) => @marks.add(:hot_water)
+    :toggle(mark) => {
+      if @marks.has(mark) { @marks.swap_remove(mark) } else { @marks.add(mark) }
+      @passes.swap_remove(mark.title)
+    }
+    :toggle_drains_pass => {
+      if @passes.has("Drains") { @passes.swap_remove("Drains") } else { @passes.add("Drains") }
+      @marks.swap_remove(:drains)
+    }
+    :pass_the_rest => for name in @unchecked() { @passes.add(name) }
+    :repair_heater(true) => {
+      @marks.swap_remove(:hot_water)
+      @passes.add("Hot water")
+    }
+    :repair_heater(false) => {
+      @marks.add(:hot_water)
+      @passes.swap_remove("Hot water")
+    }
     :begin_again(false) => self = Model {}
     :damage | :erase => self = Model { is_lost: true }
     else => {}
@@ -51,6 +74,8 @@ fn Model.follow(edit self, move: Move) {
 fn make(tab: BrowserTab, move: Move) {
   match move {
     :toggle(mark) => tab.click(mark.label)
+    :toggle_drains_pass => tab.click("Drains passed")
+    :pass_the_rest => for name in tab.texts(css(".tile.unchecked b")) { tab.click("{name} passed") }
     :repair_heater(is_confirmed) => {
       if not tab.is_checked("Hot water failed") { tab.click("Hot water failed") }
       tab.click("Decision")
@@ -80,7 +105,7 @@ fn make(tab: BrowserTab, move: Move) {
 }
 
 // Loading a page is slow, so this has a few long sessions in place of many generated ones.
-test "after each random move in two tabs, both signs agree with a plain list of failures" {
+test "after each random move in two tabs, both signs agree with a plain list of marks" {
   set_time_limit(120s)
   var rng = random.new(each(0..6))
   (first, second) = (open_tab("/"), open_tab("/"))
@@ -93,6 +118,7 @@ test "after each random move in two tabs, both signs agree with a plain list of 
     for tab in [first, second] {
       expect tab.texts(css(".sign")) == [model.sign()]
       expect Set.of(tab.texts(css(".tile.failed b"))) == marked
+      expect tab.texts(css(".tile.unchecked b")) == model.unchecked()
     }
   }
 }

@@ -31,3 +31,5 @@ pub table Check | area: Area | is_essential: Bool | label: Str       | failure: 
   june          | :crew      | false              | "June"           | "June is absent"
   sam           | :crew      | false              | "Sam"            | "Sam is absent"
 }
+
+pub const essential_checks = Check.all.filter(check => check.is_essential)

@@ -7,7 +7,7 @@ import ./sales { usual_sales }
 
 pub type Advice {
   pub readonly essentials: List<Check>,
-  // The plan once the essentials are fixed, which the other repairs are measured against.
+  // The plan once the essentials have passed, which the other repairs are measured against.
   pub readonly baseline: Plan,
   pub readonly others: List<Repair> = [],
   pub readonly best: Repair? = none,
@@ -20,7 +20,8 @@ pub fn Advice.new(report: Report) -> Advice {
     result.essentials.has(check) == (report.failed.has(check) and check.is_essential)
   }
 
-  // Every other failure is ranked as if those were fixed, unless the report is lost or old.
+  // Every other failure is ranked as if all the essentials had passed, unless the report is lost or
+  // old.
   claim identical(result.baseline, Plan(with_essentials_fixed(report)))
   claim not report.is_current() or result.others == ranked_repairs(with_essentials_fixed(report))
   claim every check: Check {

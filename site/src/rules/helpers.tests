@@ -1,11 +1,17 @@
-import ../franchise/checks { Check }
+import ../franchise/checks { Check, essential_checks }
 import ../franchise/kitchen { Machine, Person, Station, Stock }
 import ./backups { best_lineup }
 import ./crew { Crew }
 import ./lineup { Lineup }
 import ./report { Report }
 
-pub fn failing(checks: [Check]) -> Report { Report { failed: Set.of(checks) } }
+// The lead has passed every essential check that isn't among these.
+pub fn failing(checks: [Check]) -> Report {
+  Report {
+    failed: Set.of(checks),
+    passed: Set.of(essential_checks.filter(check => not checks.has(check))),
+  }
+}
 
 // The best lineup if everyone who came in stays at their usual station.
 pub fn with_usual_crew(report: Report) -> Lineup {
@@ -25,9 +31,9 @@ pub type Statement =
   | trained(Person, Station)
   | spare_takes(Machine, u8)
 
-// This starts from a full storeroom whose spares all work.
+// This starts from passed checks, and a full storeroom whose spares all work.
 pub fn morning(statements: [Statement]) -> Report {
-  var report = Report { stock: Map.of(Stock.all, item => (item, true)) }
+  var report = Report { ..failing([]), stock: Map.of(Stock.all, item => (item, true)) }
   for machine in Machine.all {
     if machine.is_spare() { report.spares[machine] = machine.rating }
   }

@@ -8,7 +8,14 @@ import ./lineup { Lineup }
 import ./report { Report }
 import ./sales { earns, hourly_sales, only_the_full_menu_sells_as_usual, usual_sales }
 
-pub type Obstacle = essential_check | lost_report | old_report | empty_counter | thin_menu
+pub type Obstacle =
+  | essential_check
+  | lost_report
+  | old_report
+  | unchecked
+  | empty_counter
+  | thin_menu
+
 pub type Decision = open_fully | open_shorter | wait(Obstacle)
 
 pub type Plan {
@@ -53,7 +60,7 @@ pub fn Plan.new(report: Report) -> Plan {
     }
   }
 
-  // Whatever answers are left over from earlier, a morning with no failures is a usual one.
+  // Whatever answers are left over from earlier, a morning on which all passed is a usual one.
   claim if report.is_clean() {
     result.decision == :open_fully and result.sales == usual_sales
   }
@@ -101,9 +108,8 @@ fn merit(lineup: Lineup) -> (Bool, Int, Int) {
 }
 
 fn decide(lineup: Lineup, sales: Int) -> Decision {
-  spec is_safe = not lineup.report.is_lost
-    and not lineup.report.is_old
-    and every check: Check { not (check.is_essential and lineup.report.failed.has(check)) }
+  spec is_safe =
+    not lineup.report.is_lost and not lineup.report.is_old and lineup.report.has_passed_essentials()
   spec may_open = is_safe and lineup.crew.covers(:counter) and sales * 2 >= usual_sales
   claim (result is not :wait(_)) == may_open
   claim (result == :open_fully) == (may_open and every dish: Dish { lineup.serves(dish) })
@@ -111,6 +117,7 @@ fn decide(lineup: Lineup, sales: Int) -> Decision {
   if lineup.report.failed.any(check => check.is_essential) { return :wait(:essential_check) }
   if lineup.report.is_lost { return :wait(:lost_report) }
   if lineup.report.is_old { return :wait(:old_report) }
+  if not lineup.report.unchecked().is_empty() { return :wait(:unchecked) }
   if not lineup.crew.covers(:counter) { return :wait(:empty_counter) }
   if sales * 100 < usual_sales * least_percent { return :wait(:thin_menu) }
   if Dish.all.all(dish => lineup.serves(dish)) { :open_fully } else { :open_shorter }

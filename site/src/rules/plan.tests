@@ -15,6 +15,20 @@ test "each safety check closes a kitchen that's otherwise perfect" {
   expect plan.decision == :wait(:essential_check) and plan.takings() == 0
 }
 
+test "a check that's left comes after a failure, a loss and age as a reason, and before the rest" {
+  var report = Report { ..failing([:june, :sam, :pests]), is_lost: true, is_old: true }
+  report.passed.swap_remove(:drains)
+  expect Plan(report).decision == :wait(:essential_check)
+  report.mark_passed(:pests)
+  expect Plan(report).decision == :wait(:lost_report)
+  report.is_lost = false
+  expect Plan(report).decision == :wait(:old_report)
+  report.is_old = false
+  expect Plan(report).decision == :wait(:unchecked)
+  report.mark_passed(:drains)
+  expect Plan(report).decision == :wait(:empty_counter)
+}
+
 test "a cold fryer and an absent cook cost only the onion rings" {
   plan = Plan(cold_fryer_morning())
   expect plan.decision == :open_shorter

@@ -24,7 +24,7 @@ test "someone who's absent is asked about only for a gap that would outlast thei
 
 // Answers each question from what the lead knows, until there are no more.
 fn interview(known: Report) -> Report {
-  var report = Report { failed: known.failed }
+  var report = Report { failed: known.failed, passed: known.passed }
   while questions_for(report).first_where(question => not question.is_answered(report))
       is some(question) {
     match question {

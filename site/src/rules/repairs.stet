@@ -1,5 +1,5 @@
 // What each repair is worth, found by planning the morning again as if it were done.
-import ../franchise/checks { Check }
+import ../franchise/checks { Check, essential_checks }
 import ../franchise/fixes { fix_for }
 import ./plan { Decision, Plan }
 import ./report { Report }
@@ -19,16 +19,18 @@ pub fn essential_failures(report: Report) -> List<Check> {
   report.failures().filter(check => check.is_essential)
 }
 
-// The essential checks have to be fixed whatever they're worth, and no other repair earns anything
+// The essential checks have to pass whatever they're worth, and no other repair earns anything
 // before then. So the others are ranked on this report.
 pub fn with_essentials_fixed(take report: Report) -> Report {
   claim every check: Check {
     result.failed.has(check) == ((old report).failed.has(check) and not check.is_essential)
   }
 
-  claim identical(result, Report { ..old report, failed: result.failed })
+  claim result.has_passed_essentials()
+  claim identical(result, Report { ..old report, failed: result.failed, passed: result.passed })
 
   report.failed.retain(check => not check.is_essential)
+  report.passed = Set.of(essential_checks)
   report
 }
 

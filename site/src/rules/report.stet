@@ -115,8 +115,14 @@ pub fn Report.unchecked(self) -> List<Check> {
   )
 }
 
+pub spec fn Report.has_passed_essentials(self) -> Bool {
+  every check: Check {
+    if check.is_essential { @passed.has(check) and not @failed.has(check) }
+  }
+}
+
 pub spec fn Report.is_clean(self) -> Bool {
-  @is_current() and every check: Check { not @failed.has(check) }
+  @is_current() and @has_passed_essentials() and every check: Check { not @failed.has(check) }
 }
 
 pub fn Report.is_vouched_for(self, item: Stock) -> Bool {

@@ -1,7 +1,21 @@
 import test_tabs { BrowserTab, open_tab }
 
-pub fn follow_ups_after(marks: [Str]) -> BrowserTab {
+pub const essentials: List<Text> = [
+  "Hot water", "Walk-in cooler", "Hood system", "Pest check", "Drains", "Other hazards",
+]
+
+// A first visit, on which the lead passes every essential check but these.
+pub fn passing_all_but(left: [Str]) -> BrowserTab {
   tab = open_tab("/")
+  for name in essentials {
+    if not left.has(name) { tab.click("{name} passed") }
+  }
+
+  tab
+}
+
+pub fn follow_ups_after(marks: [Str]) -> BrowserTab {
+  tab = passing_all_but([])
   for mark in marks { tab.click(mark) }
   tab.click("Next: Follow-ups")
   tab

@@ -87,8 +87,10 @@ test "a printout keeps every warning" {
   set_time_limit(120s)
   decision_after(["Hot water failed", "Marco absent"]).close()
   wait(23h)
-  tab = decision_after([])
+  tab = open_tab("/")
+  for control in ["Drains passed", "Decision"] { tab.click(control) }
   tab.set_printing(true)
+  expect tab.is_visible("Not checked: Drains.")
   expect tab.texts(css(".notice p")) == [
     "This report is from an earlier shift.",
     "With 2 follow-ups still to answer, this counts only on what you've confirmed.",

@@ -19,12 +19,16 @@ pub view RepairList(report: Report) {
         <Job check={check} worth="{check.failure}." tone="essential"/>
       }
     }
-    if not @advice.others.is_empty() { <Ranking advice={@advice}/> }
+    if not @advice.others.is_empty() {
+      <Ranking advice={@advice} has_unchecked={not report.unchecked().is_empty()}/>
+    }
   </section>
 }
 
-view Ranking(advice: Advice) {
-  <h2 class="eyebrow">{title(not advice.essentials.is_empty(), advice.best is not none)}</h2>
+view Ranking(advice: Advice, has_unchecked: Bool) {
+  <h2 class="eyebrow">
+    {title(has_unchecked, not advice.essentials.is_empty(), advice.best is not none)}
+  </h2>
   for repair in advice.others {
     <Job
       check={repair.check}
@@ -37,10 +41,11 @@ view Ranking(advice: Advice) {
   }
 }
 
-table title(comes_second: Bool, has_best: Bool) -> Str {
-  true  | _     => "After that"
-  false | true  => "Repair this first"
-  false | false => "No single repair adds sales"
+table title(has_unchecked: Bool, comes_second: Bool, has_best: Bool) -> Str {
+  true  | _     | _     => "Once every essential check passes"
+  false | true  | _     => "After that"
+  false | false | true  => "Repair this first"
+  false | false | false => "No single repair adds sales"
 }
 
 view Job(check: Check, worth: Str, tone: Literal) {

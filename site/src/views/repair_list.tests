@@ -1,6 +1,6 @@
 import test_tabs { css, in_row }
 import ../rules/helpers as mornings
-import ./helpers { cold_fryer_decision, decision_after, follow_ups_after }
+import ./helpers { cold_fryer_decision, decision_after, follow_ups_after, passing_all_but }
 
 expect timing_text(35, 35) == "About 35 min, in time for opening if it starts now"
 expect timing_text(35, -3) == "About 35 min"
@@ -31,6 +31,23 @@ test "the doors stay shut until the last essential check passes" with test_tabs 
   tab.click("Mark done: Get the water heater running")
   tab.click("It passes")
   expect tab.texts(css(".sign")) == ["Open with a shorter menu"]
+}
+
+test "confirming the repair of the one essential check that's left opens the doors" with test_tabs {
+  tab = passing_all_but(["Hot water"])
+  for control in ["Hot water failed", "Fryer 1 failed", "Decision"] { tab.click(control) }
+  expect tab.is_visible("There's no hot water. Nothing is sold until every essential check passes.")
+  for control in ["Mark done: Get the water heater running", "It passes"] { tab.click(control) }
+  expect tab.texts(css(".sign")) == ["Open with a shorter menu"]
+}
+
+test "while a check is left, the repairs are ranked but nothing is on sale" with test_tabs {
+  tab = passing_all_but(["Drains"])
+  for control in ["Oven failed", "Decision"] { tab.click(control) }
+  expect tab.texts(css(".repairs h2")) == ["Once every essential check passes"]
+  expect tab.texts(css(".best .worth")) == ["Restores $96 an hour and the full menu."]
+  expect tab.count(css(".huddle li")) == 0 and tab.count(css(".figures")) == 0
+  expect tab.is_visible("Not on sale: what the kitchen could make")
 }
 
 test "a repair that opens the doors comes before one that only adds dishes" with test_tabs {

@@ -1,5 +1,5 @@
 // The sample franchise's rules, so that a shift lead can check any answer by hand.
-import ../franchise/checks { Check }
+import ../franchise/checks { essential_checks }
 import ../franchise/policy { least_percent, swap_discount }
 import ../words { listed }
 import ./rule_tables { DishTable, MachineTable, MealTable }
@@ -20,11 +20,11 @@ pub view Rulebook() {
 }
 
 view Policies() {
-  essentials = Check.all.filter(check => check.is_essential).map(check => check.label.lower_ascii())
+  essentials = essential_checks.map(check => check.label.lower_ascii())
 
   <dl>
     <Policy title="Safety comes first">
-      "The doors stay closed while any essential check fails. Those are {listed(essentials)}."
+      "The doors stay closed until you have passed every essential check. Those are {listed(essentials)}."
     </Policy>
     <Policy title="A dish needs three things">
       "It needs its ingredients, a working machine, and a trained person at that machine's station. Nobody covers two stations."

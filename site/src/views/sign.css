@@ -23,6 +23,8 @@ span { font-weight: 600; }
 .shorter { background: #f2b53c; color: #33210a; }
 .shut { background: #b3261e; color: #fff8ec; }
 
+.left { max-width: 19rem; margin: 1rem auto 0; color: var(--bad); font-weight: 600; text-align: center; }
+
 @media (prefers-reduced-motion: no-preference) {
   .hanger { animation: swing 0.9s ease-out; }
 }

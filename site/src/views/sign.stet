@@ -1,5 +1,6 @@
 // The sign on the door.
-import ../rules/plan { Decision }
+import ../explanations { unchecked_note }
+import ../rules/plan { Decision, Plan }
 
 table face(decision: Decision) -> (Literal, Str, Str) {
   :open_fully             => ("full", "Open", "with the full menu")
@@ -7,12 +8,13 @@ table face(decision: Decision) -> (Literal, Str, Str) {
   :wait(:essential_check) => ("shut", "Wait", "an essential check failed")
   :wait(:lost_report)     => ("shut", "Wait", "the checks need redoing")
   :wait(:old_report)      => ("shut", "Wait", "the checks are out of date")
+  :wait(:unchecked)       => ("shut", "Wait", "the checks aren't finished")
   :wait(:empty_counter)   => ("shut", "Wait", "nobody's at the counter")
   :wait(:thin_menu)       => ("shut", "Wait", "too little to sell")
 }
 
-pub view Sign(decision: Decision) {
-  (tone, word, detail) = face(decision)
+pub view Sign(plan: Plan) {
+  (tone, word, detail) = face(plan.decision)
 
   <div role="status">
     // A new key hangs the sign afresh, so that it swings when the decision changes.
@@ -23,5 +25,6 @@ pub view Sign(decision: Decision) {
       </svg>
       <p class="sign {tone}"><strong>{word}</strong>" "<span>{detail}</span></p>
     </div>
+    if unchecked_note(plan.lineup.report) is some(note) { <p class="left">{note}</p> }
   </div>
 }

@@ -8,11 +8,11 @@ import ./sign { Sign }
 
 pub view Verdict(plan: Plan) {
   <section class="verdict">
-    <Sign decision={plan.decision}/>
+    <Sign plan={plan}/>
     <div class="stack">
       <hgroup><h2>{headline(plan.decision)}</h2><p id="grounds">{grounds(plan)}</p></hgroup>
       // While an essential check may be failing, a full bar would look like leave to open.
-      if plan.decision is not :wait(:essential_check | :lost_report | :old_report) {
+      if plan.decision is not :wait(:essential_check | :lost_report | :old_report | :unchecked) {
         <Figures plan={plan}/>
       }
     </div>

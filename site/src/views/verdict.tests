@@ -12,10 +12,12 @@ with test_tabs
 test "the decision shows the plan's menu, and the repairs that are worth the most" (
   statements: List<Statement>,
   has_pests: Bool,
+  skips_drains: Bool,
 ) {
   set_time_limit(120s)
   var report = morning(statements)
   if has_pests { report.mark_failed(:pests) }
+  if skips_drains { report.passed.swap_remove(:drains) }
 
   tab = open_tab("/")
   tab.store(:unsent, "morning", json.encode(Morning { ..Morning(Clock.now(), []), report }))
@@ -31,6 +33,8 @@ fn expect_decision(tab: BrowserTab, report: Report) {
   expect tab.texts(css(".sign strong")) == [if is_open { "Open" } else { "Wait" }]
   expect (tab.copied() else "").starts_with(if is_open { "Open with" } else { "Keep the doors" })
   expect tab.is_visible("Today's menu") == is_open
+  expect copied_after(tab, "Not checked: ")
+    == if report.passed.has(:drains) or report.failed.has(:drains) { [] } else { ["Drains."] }
   expect copied_after(tab, "- ") == tab.texts(css(".huddle li"))
   if not is_open { expect copied_after(tab, "- ") == [] }
 }
@@ -81,7 +85,7 @@ fn expect_repairs(tab: BrowserTab, report: Report) {
 }
 
 fn with_only(report: Report, failed: [Check]) -> Plan {
-  Plan(Report { ..report, failed: Set.of(failed) })
+  Plan(Report { ..report, failed: Set.of(failed), passed: morning([]).passed })
 }
 
 fn jobs(checks: [Check], ending: Str = "") -> List<Text> {
