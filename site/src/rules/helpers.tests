@@ -60,6 +60,12 @@ pub fn cold_fryer_morning() -> Report {
   morning([:broken(:fryer_1), :absent(:marco), :trained(:priya, :fry), :trained(:sam, :salads)])
 }
 
+// Nobody can work the fryers or the drinks, and no spare can be used. All the stock is good.
+pub fn short_handed_morning() -> Report {
+  report = morning([:absent(:marco), :absent(:theo), :failed(:freezer), :failed(:prep)])
+  Report { ..report, spares: Map() }
+}
+
 // The oven has none of its own dishes to make, and has taken the tenders and the wings.
 pub fn crowded_oven_morning() -> Report {
   morning([:out_of(:pastry), :out_of(:macaroni), :absent(:marco)])

@@ -1,6 +1,6 @@
 import ../franchise/kitchen { Machine, Person, Station, Stock }
 import ../franchise/menu { Meal }
-import ./helpers { Statement, cold_fryer_morning, failing, morning }
+import ./helpers { Statement, cold_fryer_morning, failing, morning, short_handed_morning }
 
 expect Plan(failing([])).decision == :open_fully
 expect Plan(failing([:sam])).decision == :open_fully
@@ -45,6 +45,30 @@ test "the counter is covered even if that shuts a station" {
 test "nobody is moved to a station that has nothing to make" {
   report = morning([:absent(:priya), :broken(:cold_table), :out_of(:ice), :trained(:sam, :salads)])
   expect Plan(report).lineup.crew.moves() == 0
+}
+
+fn dishes_off(plan: Plan) -> List<Dish> { Dish.all.filter(dish => not plan.lineup.serves(dish)) }
+
+fn made_on(plan: Plan, machine: Machine) -> List<Dish> {
+  Dish.all.filter(dish => plan.lineup.machines.get(dish) == machine)
+}
+
+test "having pastry or macaroni doesn't shut the doors" {
+  var report = short_handed_morning()
+  report.stock[:pastry] = each(false, true)
+  report.stock[:macaroni] = each(false, true)
+  plan = Plan(report)
+  expect (plan.decision, plan.sales) == (:open_shorter, 835)
+  expect made_on(plan, :oven) == [:tenders, :wings]
+  expect dishes_off(plan).has(:mac) and dishes_off(plan).has(:cobbler)
+}
+
+test "with one fryer cold, the other gives up its own dishes for the fries" {
+  plan = Plan(failing([:fryer_1]))
+  expect (plan.decision, plan.sales) == (:open_shorter, 1265)
+  expect made_on(plan, :fryer_2) == [:crispy_sandwich, :fries]
+  expect made_on(plan, :oven) == [:tenders, :sweet_fries, :cobbler]
+  expect dishes_off(plan) == [:wings, :onion_rings, :mac, :apple_pie]
 }
 
 // The rest is a slow model, which tries every posting of the crew and every machine for every dish.
