@@ -53,11 +53,9 @@ pub fn Plan.new(report: Report) -> Plan {
     if check.is_essential and report.failed.has(check) { not result.is_open() }
   }
 
-  // No other posting of the crew, and no other use of the backups, does better.
+  // No other posting of the crew, and no other use of the machines, does better.
   claim every rival: Lineup {
-    if identical(rival.report, report) and rival.keeps_own_dishes() {
-      not beats(rival, result.lineup)
-    }
+    if identical(rival.report, report) { not beats(rival, result.lineup) }
   }
 
   // Whatever answers are left over from earlier, a morning on which all passed is a usual one.
@@ -92,6 +90,13 @@ pub fn Plan.new(report: Report) -> Plan {
   proof only_the_full_menu_sells_as_usual(best)
   sales = hourly_sales(best)
   Plan { decision: decide(best, sales), lineup: best, sales }
+}
+
+// No repair, and no more stock, training or spare capacity, lowers the takings or shuts the doors.
+pub proof fn having_more_never_hurts(less: Report, more: Report) {
+  require more.has_all_of(less)
+  claim Plan(more).takings() >= Plan(less).takings()
+  claim if Plan(less).is_open() { Plan(more).is_open() }
 }
 
 spec fn beats(rival: Lineup, chosen: Lineup) -> Bool {

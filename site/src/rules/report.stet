@@ -125,6 +125,17 @@ pub spec fn Report.is_clean(self) -> Bool {
   @is_current() and @has_passed_essentials() and every check: Check { not @failed.has(check) }
 }
 
+// Whether this is the same morning as `other`, or one with repairs made, or with more stock,
+// training or spare capacity.
+pub spec fn Report.has_all_of(self, other: Report) -> Bool {
+  (every check in @failed { other.failed.has(check) })
+    and (every check in other.passed { @passed.has(check) or not check.is_essential })
+    and (every item: Stock { @has(item) or not other.has(item) })
+    and (every post, is_trained in other.training { @training.get(post) == true or not is_trained })
+    and (every spare, portions in other.spares { (@spares.get(spare) else 0) >= portions })
+    and (@is_current() or not other.is_current())
+}
+
 pub fn Report.is_vouched_for(self, item: Stock) -> Bool {
   item.check is some(check) and not @failed.has(check)
 }
