@@ -54,7 +54,10 @@ fn why_dropped(lineup: Lineup, dish: Dish) -> Text {
   if not missing.is_empty() { return "No {stock_names(missing, last_joint: "or")}" }
 
   home = dish.home()
-  if lineup.report.capacity(home) > 0 { return "Nobody is on {home.station.label}" }
+  if lineup.report.capacity(home) > 0 {
+    if not lineup.crew.covers(home.station) { return "Nobody is on {home.station.label}" }
+    return "Off to make room for better sellers"
+  }
 
   working = dish.backups().filter(machine => lineup.report.capacity(machine) > 0)
   staffed = working.filter(machine => lineup.crew.covers(machine.station))

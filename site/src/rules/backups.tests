@@ -8,16 +8,14 @@ fn with_spare_fryer(take report: Report, portions: u8) -> Report {
 
 test "a cold fryer's dishes are spread over the backups while their room lasts" {
   lineup = with_usual_crew(with_spare_fryer(failing([:fryer_1]), 60))
-  expect lineup.machines.get(:fries) == :spare_fryer
-  expect lineup.machines.get(:sweet_fries) == :fryer_2
-  expect lineup.machines.get(:apple_pie) == :oven
-  expect Dish.all.filter(dish => not lineup.serves(dish)) == [:onion_rings]
+  expect Dish.all.filter(dish => not lineup.serves(dish)) == [:apple_pie]
+  expect [Machine.fryer_2, :spare_fryer, :oven].map(machine => lineup.load(machine)) == [80, 54, 36]
 }
 
-test "a working machine never gives up its own dishes for a better seller" {
+test "a working machine gives up its own dishes for better sellers" {
   lineup = with_usual_crew(failing([:fryer_2]))
-  expect lineup.serves(:mac) and lineup.serves(:cobbler)
-  expect lineup.machines.get(:wings) == :oven and not lineup.serves(:tenders)
+  expect not lineup.serves(:mac) and not lineup.serves(:cobbler)
+  expect lineup.machines.get(:wings) == :oven and lineup.machines.get(:tenders) == :oven
 }
 
 test "two dishes get the room if together they outsell the best seller" {

@@ -18,7 +18,7 @@ pub fn with_usual_crew(report: Report) -> Lineup {
   present = Person.all.filter(person => report.is_present(person))
   crew = Crew { posts: Map.of(present, person => (person, person.station)) }
   if not crew.is_trained(report) { panic("everyone can work their usual station") }
-  best_lineup(report, crew)
+  best_lineup(report, [crew])
 }
 
 // A generated Report is mostly empty answers. A list of these gives mornings on which several

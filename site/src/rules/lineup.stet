@@ -62,6 +62,13 @@ pub fn Lineup.load(self, machine: Machine) -> Int {
 
 pub fn Lineup.room(self, machine: Machine) -> Int { @report.capacity(machine) - @load(machine) }
 
+// How many dishes are made away from their usual machines.
+pub fn Lineup.moves(self) -> Int { Dish.all.count(dish => @has_moved(dish)) }
+
+pub fn Lineup.has_moved(self, dish: Dish) -> Bool {
+  @machines.get(dish) is some(machine) and machine != dish.home()
+}
+
 // Puts a dish on the menu, or returns false if it's there already or the machine can't make it.
 pub fn Lineup.place(edit self, dish: Dish, machine: Machine) -> Bool {
   claim identical(@report, old @report) and identical(@crew, old @crew)
@@ -113,30 +120,26 @@ pub spec fn Lineup.would_take(self, dish: Dish, machine: Machine) -> Bool {
     and every item in dish.ingredients() { @report.has(item) }
 }
 
-// Each dish that's in stock is on its own machine, if that passed its check and has someone there.
-pub spec fn Lineup.keeps_own_dishes(self) -> Bool {
-  every dish: Dish {
-    if @is_ready_at_home(dish) { @machines.get(dish) == dish.home() }
-  }
-}
-
-pub spec fn Lineup.is_ready_at_home(self, dish: Dish) -> Bool {
-  dish.home().check is some(check)
-    and not @report.failed.has(check)
-    and @crew.covers(dish.home().station)
-    and every item in dish.ingredients() { @report.has(item) }
-}
-
-// A dish that's in stock is off only if each of its backups has nobody there, or too little room.
+// A dish that's in stock is off only if each machine for it has nobody there, or too little room.
 pub spec fn Lineup.wastes_no_room(self) -> Bool {
   every dish: Dish {
-    if not @machines.has(dish) and dish.ingredients().all(item => @report.has(item)) {
-      every backup in dish.backups() {
-        not @crew.covers(backup.station)
-          or load_on(backup, @machines) + dish.portions > @report.capacity(backup)
-      }
-    }
+    every machine: Machine { not @would_take(dish, machine) }
   }
+}
+
+// Whatever the kitchen could do with less, it can still do with more.
+pub proof fn is_still_possible(lineup: Lineup, more: Report) {
+  require more.has_all_of(lineup.report)
+  claim any rival: Lineup {
+    identical(rival.report, more)
+      and identical(rival.crew, lineup.crew)
+      and identical(rival.machines, lineup.machines)
+  }
+
+  rival = Lineup { ..lineup, report: more }
+  prove identical(rival.report, more)
+    and identical(rival.crew, lineup.crew)
+    and identical(rival.machines, lineup.machines)
 }
 
 // These say the same in the shift lead's own terms, without the helpers that the code shares.

@@ -2,11 +2,13 @@
 import ../franchise/checks { Check }
 import ../franchise/menu { Dish }
 import ../franchise/policy { least_percent }
-import ./backups { best_lineup, is_open_to }
+import ./backups { a_clean_morning_sells_as_usual, best_lineup, best_wastes_no_room }
 import ./crew { possible_crews, usual_crew, usual_crew_will_do }
-import ./lineup { Lineup }
+import ./lineup { Lineup, is_still_possible }
 import ./report { Report }
-import ./sales { earns, hourly_sales, only_the_full_menu_sells_as_usual, usual_sales }
+import ./sales {
+  earns, hourly_sales, more_stock_sells_no_less, only_the_full_menu_sells_as_usual, usual_sales,
+}
 
 pub type Obstacle =
   | essential_check
@@ -38,11 +40,9 @@ pub type Plan {
   claim if @decision == :open_fully {
     every dish: Dish { @lineup.machines.has(dish) }
   }
-  // Everyone who came in has a station, and a working, staffed machine keeps its own stocked
-  // dishes.
+  // Everyone who came in has a station.
   claim @lineup.crew.has_everyone(@lineup.report)
-  claim @lineup.keeps_own_dishes()
-  // A stocked dish comes off only when no staffed backup has room for it.
+  // A stocked dish comes off only when no staffed machine has room for it.
   claim @lineup.wastes_no_room()
 
 pub fn Plan.new(report: Report) -> Plan {
@@ -64,29 +64,9 @@ pub fn Plan.new(report: Report) -> Plan {
   }
 
   proof usual_crew_will_do(report)
-  crews = possible_crews(report)
-  var best = best_lineup(report, crews[0])
-  for at in 1..crews.size {
-    invariant identical(best.report, report)
-      and best.crew.has_everyone(report)
-      and best.keeps_own_dishes()
-      and best.wastes_no_room()
-    invariant every done in 0..at {
-      every rival: Lineup {
-        if is_open_to(rival, report, crews[done]) { not beats(rival, best) }
-      }
-    }
-
-    invariant every done in 0..at {
-      if report.is_clean() and crews[done].covers_all_of(usual_crew) {
-        best.crew.covers(:counter) and earns(best) >= usual_sales
-      }
-    }
-
-    lineup = best_lineup(report, crews[at])
-    if merit(lineup) > merit(best) { best = lineup }
-  }
-
+  best = best_lineup(report, possible_crews(report))
+  proof if report.is_clean() { a_clean_morning_sells_as_usual(report, usual_crew) }
+  proof best_wastes_no_room(best)
   proof only_the_full_menu_sells_as_usual(best)
   sales = hourly_sales(best)
   Plan { decision: decide(best, sales), lineup: best, sales }
@@ -97,6 +77,13 @@ pub proof fn having_more_never_hurts(less: Report, more: Report) {
   require more.has_all_of(less)
   claim Plan(more).takings() >= Plan(less).takings()
   claim if Plan(less).is_open() { Plan(more).is_open() }
+
+  lineup = Plan(less).lineup
+  is_still_possible(lineup, more)
+  more_stock_sells_no_less(lineup.machines.keys(), less, more)
+  prove if lineup.crew.covers(:counter) {
+    Plan(more).lineup.crew.covers(:counter) and Plan(more).sales >= Plan(less).sales
+  }
 }
 
 spec fn beats(rival: Lineup, chosen: Lineup) -> Bool {
@@ -105,11 +92,6 @@ spec fn beats(rival: Lineup, chosen: Lineup) -> Bool {
   } else {
     rival.crew.covers(:counter)
   }
-}
-
-// Nothing is sold without someone at the counter, so that comes before any dish.
-fn merit(lineup: Lineup) -> (Bool, Int, Int) {
-  (lineup.crew.covers(:counter), hourly_sales(lineup), -lineup.crew.moves())
 }
 
 fn decide(lineup: Lineup, sales: Int) -> Decision {

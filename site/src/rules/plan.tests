@@ -29,12 +29,12 @@ test "a check that's left comes after a failure, a loss and age as a reason, and
   expect Plan(report).decision == :wait(:empty_counter)
 }
 
-test "a cold fryer and an absent cook cost only the onion rings" {
+test "a cold fryer and an absent cook cost only the fried apple pie" {
   plan = Plan(cold_fryer_morning())
   expect plan.decision == :open_shorter
 
-  // That's eight orders at $4, and a dollar off fourteen meals.
-  expect plan.sales == 1637 - 32 - 14
+  // That's twelve orders at $3.
+  expect plan.sales == 1637 - 36
 }
 
 test "the counter is covered even if that shuts a station" {
@@ -71,33 +71,77 @@ test "with one fryer cold, the other gives up its own dishes for the fries" {
   expect dishes_off(plan) == [:wings, :onion_rings, :mac, :apple_pie]
 }
 
+test "with only the oven down, nothing and nobody moves, however much else is on hand" {
+  trained = Person.all.flat_map(person => Station.all.map(post => Statement.trained(person, post)))
+  plan = Plan(each(failing([:oven]), morning(trained + [:broken(:oven)])))
+  expect (plan.decision, plan.sales, dishes_off(plan)) == (:open_shorter, 1541, [:mac, :cobbler])
+  expect plan.lineup.moves() == 0 and plan.lineup.crew.moves() == 0
+}
+
+test "the order in which things were reported doesn't change the plan" (
+  statements: List<Statement>,
+) {
+  report = morning(statements + [:broken(:fryer_1)])
+  backward = Report {
+    ..report,
+    failed: Set.of(report.failed.keys().reversed()),
+    stock: Map.of(report.stock.keys().reversed(), item => (item, report.stock[item])),
+    training: Map.of(report.training.keys().reversed(), post => (post, true)),
+    spares: Map.of(report.spares.keys().reversed(), spare => (spare, report.spares[spare])),
+  }
+
+  (first, second) = (Plan(report).lineup, Plan(backward).lineup)
+  expect first.machines == second.machines and first.crew == second.crew
+}
+
 // The rest is a slow model, which tries every posting of the crew and every machine for every dish.
-fn every_posting(report: Report) -> List<List<Station>> {
-  var postings: List<List<Station>> = [[]]
+type Posting = List<(Person, Station)>
+type Layout = List<(Dish, Machine)>
+
+// The sales, and then the people and the dishes that are moved, as negative numbers.
+type Score = (Int, Int, Int)
+
+fn every_posting(report: Report) -> List<Posting> {
+  var postings: List<Posting> = [[]]
   for person in Person.all {
     choices = Station.all.filter(station => report.can_work(person, station))
     if choices.is_empty() { continue }
-    postings = postings.flat_map(posting => choices.map(station => posting + [station]))
+    postings = postings.flat_map(posting => choices.map(station => posting + [(person, station)]))
   }
 
   postings
 }
 
-fn every_menu(report: Report, staffed: [Station]) -> List<List<Dish>> {
-  var layouts: List<List<(Dish, Machine)>> = [[]]
-  for dish in Dish.all {
-    if dish.ingredients().any(item => not report.has(item)) { continue }
-    if staffed.has(dish.home().station) and report.capacity(dish.home()) > 0 {
-      for edit layout in layouts { layout.push((dish, dish.home())) }
-    } else {
-      choices = dish.backups().filter(machine => staffed.has(machine.station))
-      layouts += layouts.flat_map(layout => choices.map(machine => layout + [(dish, machine)]))
-    }
+fn people_moved(posting: Posting) -> Int {
+  posting.count(((person, post)) => post != person.station)
+}
 
-    layouts.retain(layout => fits(layout, report))
+fn dishes_moved(layout: Layout) -> Int { layout.count(((dish, machine)) => machine != dish.home()) }
+
+// There are millions of layouts, so this drops one as soon as it's sure to score less than `least`.
+fn scores(report: Report, staffed: [Station], people: Int, least: Score) -> List<Score> {
+  places = Map.of(Dish.all, dish => (dish, places_for(dish, report, staffed)))
+  dishes = Dish.all.filter(dish => not places[dish].is_empty())
+  var layouts: List<Layout> = [[]]
+  for at, dish in dishes {
+    layouts += layouts.flat_map(layout => places[dish].map(machine => layout + [(dish, machine)]))
+    layouts.retain(
+      layout => fits(layout, report) and score(layout, dishes[at + 1..], people, report) >= least
+    )
   }
 
-  layouts.map(layout => layout.map(((dish, _)) => dish))
+  layouts.map(layout => score(layout, [], people, report))
+}
+
+fn places_for(dish: Dish, report: Report, staffed: [Station]) -> List<Machine> {
+  if dish.ingredients().any(item => not report.has(item)) { return [] }
+  ([dish.home()] + dish.backups()).filter(
+    machine => staffed.has(machine.station) and report.capacity(machine) >= dish.portions
+  )
+}
+
+fn score(layout: Layout, to_come: [Dish], people: Int, report: Report) -> Score {
+  (worth(layout.map(((dish, _)) => dish) + to_come, report), -people, -dishes_moved(layout))
 }
 
 fn fits(layout: [(Dish, Machine)], report: Report) -> Bool {
@@ -118,21 +162,38 @@ fn worth(menu: [Dish], report: Report) -> Int {
   total
 }
 
-fn most_sales(report: Report) -> Int? {
+fn expect_the_best_plan(report: Report) {
   var postings = every_posting(report)
-  if postings.any(posting => posting.has(:counter)) {
-    postings.retain(posting => posting.has(:counter))
+  if postings.any(posting => posting.any(((_, post)) => post == :counter)) {
+    postings.retain(posting => posting.any(((_, post)) => post == :counter))
   }
 
-  staffings = Set.of(postings.map(posting => Station.all.filter(station => posting.has(station))))
-  menus = staffings.keys().flat_map(staffed => every_menu(report, staffed))
-  menus.map(menu => worth(menu, report)).max()
+  staffings = Set.of(
+    postings.map(
+      posting => (
+        Station.all.filter(station => posting.any(((_, post)) => post == station)),
+        people_moved(posting),
+      )
+    )
+  )
+  plan = Plan(report)
+  chosen = (
+    plan.sales,
+    -people_moved(plan.lineup.crew.posts.map((person, post) => (person, post))),
+    -dishes_moved(plan.lineup.machines.map((dish, machine) => (dish, machine))),
+  )
+  expect staffings.keys()
+      .flat_map(((staffed, people)) => scores(report, staffed, people, chosen))
+      .max()
+    == chosen
 }
 
-test "no other plan sells more" (statements: List<Statement>, broken: (Machine, Machine)) {
+test "no other plan sells more, or as much with fewer moves" (
+  statements: List<Statement>,
+  broken: (Machine, Machine),
+) {
   set_time_limit(120s)
-  report = morning(statements + [:broken(broken.0), :broken(broken.1)])
-  expect most_sales(report) == Plan(report).sales
+  expect_the_best_plan(morning(statements + [:broken(broken.0), :broken(broken.1)]))
 }
 
 test "nor when fryers and the flat-top compete for the same backups" {
@@ -144,7 +205,7 @@ test "nor when fryers and the flat-top compete for the same backups" {
     :spare_takes(:spare_fryer, each(u8(14), u8(32), u8(60))),
     :out_of(each(Stock.chips, Stock.bottles)),
   ])
-  expect most_sales(report) == Plan(report).sales
+  expect_the_best_plan(report)
 }
 
 test "everyone who came in has a station" (statements: List<Statement>) {

@@ -5,8 +5,7 @@ import ./plan { Decision, Plan }
 import ./report { Report }
 
 // `restores` is the rise in hourly takings. That's zero if the doors would still be shut, so
-// `adds_to_menu` says how much closer the repair would bring them to opening. Both can be negative,
-// since a dish that comes back reclaims its own machine from any that had moved there.
+// `adds_to_menu` says how much closer the repair would bring them to opening.
 pub data Repair { key check: Check, restores: Int, adds_to_menu: Int, decision: Decision }
 
 pub fn Repair.helps(self) -> Bool { @restores > 0 or (@restores == 0 and @adds_to_menu > 0) }

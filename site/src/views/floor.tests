@@ -6,12 +6,13 @@ test "the kitchen shows where a cold fryer's dishes went, and how full that leav
   tab = open_tab("/")
   expect tab.texts(css("#station-fry .load")) == ["96 / 110", "62 / 80", "In the storeroom"]
   tab.click("Fryer 1 failed")
-  expect tab.texts(css("#station-fry .load")) == ["Out of order", "74 / 80", "In the storeroom"]
-  expect tab.texts(css("#machine-fryer_2 .arrival")) == ["+ Sweet potato fries"]
-  expect tab.texts(css("#machine-oven .arrival")) == ["+ Fried apple pie"]
+  expect tab.texts(css("#station-fry .load")) == ["Out of order", "80 / 80", "In the storeroom"]
+  expect tab.texts(css("#machine-fryer_2 .arrival")) == ["+ Fries"]
+  expect tab.texts(css("#machine-oven .arrival")) == ["+ Tenders", "+ Sweet potato fries"]
+  expect tab.texts(css("#machine-oven .load")) == ["40 / 40"]
 
-  // The pies take 12 of the oven's 40 portions.
-  expect (tab.attribute(css("#machine-oven .guest"), "style") else "").contains("width: 30")
+  // The fries take 50 of the fryer's 80 portions.
+  expect (tab.attribute(css("#machine-fryer_2 .guest"), "style") else "").contains("width: 62.5")
 }
 
 test "an absent cook leaves a station empty and its machines idle" {

@@ -1,5 +1,5 @@
 import test_tabs { css, open_tab }
-import ./helpers { cold_fryer_interview, follow_ups_after }
+import ./helpers { cold_fryer_interview, follow_ups_after, slow_spare_interview }
 
 with test_tabs
 
@@ -8,7 +8,7 @@ test "the answers turn a wait into an opening" {
   expect tab.texts(css(".answer")) == ["Priya", "Sam", "Yes, for 60 portions an hour", "Yes", "Yes"]
   expect tab.texts(css(".sign")) == ["Open with a shorter menu"]
   expect tab.texts(css(".person")) == ["Priya", "Dana", "Sam", "Theo", "June"]
-  expect tab.texts(css("#station-fry .load")) == ["Out of order", "74 / 80", "50 / 60"]
+  expect tab.texts(css("#station-fry .load")) == ["Out of order", "80 / 80", "54 / 60"]
   expect tab.is_focused(css("#next"))
 }
 
@@ -39,12 +39,9 @@ test "a capacity that's blank, not a number or above the rating is refused" {
   expect tab.texts(css("#question")) == ["Do you have kettle chips?"]
 }
 
-test "a lower capacity takes the fries off the spare, and no oil takes everything off it" {
-  tab = cold_fryer_interview()
-  tab.click("Change: Can you use the countertop fryer?")
-  tab.type(css(".capacity input"), "49")
-  tab.click("Yes, it works")
-  expect tab.texts(css("#machine-spare_fryer .load")) == ["34 / 49"]
+test "a lower capacity takes the onion rings off the spare, and no oil takes everything off it" {
+  tab = slow_spare_interview()
+  expect tab.texts(css("#machine-spare_fryer .load")) == ["44 / 49"]
   tab.click("Change: Do you have spare fryer oil?")
   tab.click("No, we're out")
   expect tab.texts(css("#machine-spare_fryer .load")) == ["Needs spare fryer oil"]

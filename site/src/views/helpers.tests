@@ -1,4 +1,4 @@
-import test_tabs { BrowserTab, open_tab }
+import test_tabs { BrowserTab, css, open_tab }
 
 pub const essentials: List<Text> = [
   "Hot water", "Walk-in cooler", "Hood system", "Pest check", "Drains", "Other hazards",
@@ -33,6 +33,15 @@ pub fn cold_fryer_interview() -> BrowserTab {
   tab
 }
 
+// The same morning with less room on the spare, which costs the onion rings and changes two meals.
+pub fn slow_spare_interview() -> BrowserTab {
+  tab = cold_fryer_interview()
+  tab.click("Change: Can you use the countertop fryer?")
+  tab.type(css(".capacity input"), "49")
+  tab.click("Yes, it works")
+  tab
+}
+
 pub fn decision_after(marks: [Str]) -> BrowserTab {
   tab = follow_ups_after(marks)
   tab.click("Next: Decision")
@@ -41,6 +50,12 @@ pub fn decision_after(marks: [Str]) -> BrowserTab {
 
 pub fn cold_fryer_decision() -> BrowserTab {
   tab = cold_fryer_interview()
+  tab.click("Next: Decision")
+  tab
+}
+
+pub fn slow_spare_decision() -> BrowserTab {
+  tab = slow_spare_interview()
   tab.click("Next: Decision")
   tab
 }

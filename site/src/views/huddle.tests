@@ -1,14 +1,14 @@
 import test_tabs { css, open_tab, wait }
-import ./helpers { cold_fryer_decision, decision_after }
+import ./helpers { decision_after, slow_spare_decision }
 
 with test_tabs
 
 test "the crew is told of every change" {
-  expect cold_fryer_decision().texts(css(".huddle li")) == [
+  expect slow_spare_decision().texts(css(".huddle li")) == [
     "Move Priya from Salads to Fry.",
     "Move Sam from Counter to Salads.",
-    "Move the sweet potato fries to Fryer 2.",
-    "Set up the countertop fryer, with the spare fryer oil, for the fries.",
+    "Move the fries to Fryer 2.",
+    "Set up the countertop fryer, with the spare fryer oil, for the tenders, hot wings and sweet potato fries.",
     "Move the fried apple pie to the oven.",
     "Take the onion rings off the menu.",
     "Sell the Wing Basket at $12, with kettle chips instead of onion rings.",
@@ -68,7 +68,7 @@ test "the print button asks for one printout" with Printer = FakePrinter {} {
 
 test "a printout has all of the plan and none of the controls, and fits the paper" {
   set_time_limit(120s)
-  tab = cold_fryer_decision()
+  tab = slow_spare_decision()
   parts = [
     ".sign", "#grounds", ".figures li", ".job h3", ".worth", ".huddle li", ".load", ".board li",
   ]

@@ -1,10 +1,10 @@
-import test_tabs { css, open_tab, wait }
-import ./helpers { cold_fryer_decision, decision_after, follow_ups_after }
+import test_tabs { css, in_row, open_tab, wait }
+import ./helpers { decision_after, follow_ups_after, slow_spare_decision }
 
 with test_tabs
 
-test "a cold fryer and an absent cook give a shorter menu, on which two meals change" {
-  tab = cold_fryer_decision()
+test "a cold fryer and a slow spare give a shorter menu, on which two meals change" {
+  tab = slow_spare_decision()
   expect tab.texts(css("#grounds")) == ["You can make everything except the onion rings."]
   expect tab.texts(css(".figures li"))
     == ["17 of 18 dishes", "6 of 6 meals", "$1,591 of $1,637 an hour", "97% of usual sales"]
@@ -12,9 +12,9 @@ test "a cold fryer and an absent cook give a shorter menu, on which two meals ch
   expect tab.texts(css(".off .name")) == ["Onion rings"]
   expect tab.texts(css("#course-side .price")) == ["$3", "Off", "$4", "$4", "$3"]
   expect tab.texts(css("#course-side small")) == [
-    "Moved to the countertop fryer",
-    "No room on Fryer 2 or the countertop fryer",
     "Moved to Fryer 2",
+    "No room on Fryer 2 or the countertop fryer",
+    "Moved to the countertop fryer",
   ]
   expect tab.texts(css("#meals .price")) == ["$12", "$12", "$11", "$12", "$14", "$13"]
   expect tab.texts(css("#meals .changed .name")) == ["Wing Basket", "Diner Special"]
@@ -22,14 +22,53 @@ test "a cold fryer and an absent cook give a shorter menu, on which two meals ch
   expect tab.is_visible("Today's menu") and tab.count(css(".notice")) == 0
 }
 
+test "with one fryer cold, the page shows each move, and which dishes made room" {
+  tab = decision_after(["Fryer 1 failed"])
+  expect tab.texts(css(".sign")) == ["Open with a shorter menu"]
+  expect tab.is_visible("$1,265 of $1,637 an hour")
+  expect tab.texts(css(".worth")) == ["Restores $372 an hour and the full menu."]
+  expect tab.texts(css(".huddle li")) == [
+    "Move the fries to Fryer 2.",
+    "Move the tenders and sweet potato fries to the oven.",
+    "Take the hot wings, onion rings, mac and cheese and fried apple pie off the menu.",
+    "Stop selling the Wing Basket and Diner Special.",
+  ]
+  expect tab.texts(css("#course-main small"))
+    == ["Moved to the oven", "Off to make room for better sellers"]
+}
+
+test "with two cooks out and all the stock good, the oven's own dishes make room" {
+  tab = follow_ups_after([
+    "Marco absent",
+    "Theo absent",
+    "Frozen stock failed",
+    "Dairy and prep failed",
+  ])
+  for control in [
+    "Tick all", "We have these", "Tick all", "We have these", "Priya is trained",
+    "Nobody is trained", "June is trained", "Nobody is trained", "Yes, we do", "Yes, we do",
+    "Next: Decision",
+  ] {
+    tab.click(control)
+  }
+
+  expect tab.texts(css(".sign")) == ["Open with a shorter menu"]
+  expect tab.is_visible("$835 of $1,637 an hour")
+  expect tab.texts(css("#machine-oven .arrival")) == ["+ Tenders", "+ Hot wings"]
+  for dish in ["Mac and cheese", "Peach cobbler"] {
+    expect tab.texts(in_row(dish, css("small"))) == ["Off to make room for better sellers"]
+  }
+}
+
 test "skipping the follow-ups gives the cautious answer, and a way back to them" {
   tab = decision_after(["Marco absent"])
 
-  // The sweet potato fries move to the oven, which leaves $569 of dishes and $52 of Garden Meals.
+  // The oven takes the tenders and the sweet potato fries in place of the mac and cheese. That
+  // leaves $569 of dishes, $110 of Tender Boxes and $52 of Garden Meals.
   expect tab.texts(css(".figures li"))
-    == ["12 of 18 dishes", "1 of 6 meals", "$621 of $1,637 an hour", "37% of usual sales"]
+    == ["12 of 18 dishes", "2 of 6 meals", "$731 of $1,637 an hour", "44% of usual sales"]
   expect tab.is_visible(
-    "What you can make would earn 37% of usual sales, and it takes 50% to open."
+    "What you can make would earn 44% of usual sales, and it takes 50% to open."
   )
   expect tab.texts(css("#meals small")).first() == "Loses its crispy sandwich and fries"
   expect tab.has_text(css(".notice"), "With 2 follow-ups still to answer")

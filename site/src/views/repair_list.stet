@@ -93,16 +93,7 @@ fn worth_text(repair: Repair, today: Plan) -> Text {
     return if repair.decision == :open_fully { "{amount} and the full menu." } else { "{amount}." }
   }
 
-  if today.is_open() and repair.decision is :wait(_) {
-    return "Would leave too little to open by itself, as what it brings back crowds out better sellers."
-  }
-
   if repair.adds_to_menu == 0 { return "Adds no sales by itself." }
-  if repair.adds_to_menu < 0 {
-    loss = (-repair.adds_to_menu).with_commas()
-    return "Loses ${loss} an hour by itself, as what it brings back crowds out better sellers."
-  }
-
   "Adds ${repair.adds_to_menu.with_commas()} an hour to the menu, but isn't enough to open."
 }
 

@@ -10,7 +10,7 @@ test "the fryer is worth more than the cook, and repairing it brings back the fu
   tab = cold_fryer_decision()
   expect tab.texts(css(".best h3")) == ["Repair Fryer 1"]
   expect tab.texts(css(".worth"))
-    == ["Restores $46 an hour and the full menu.", "Adds no sales by itself."]
+    == ["Restores $36 an hour and the full menu.", "Adds no sales by itself."]
   expect tab.is_visible("About 60 min, which is 20 min past opening if it starts now")
   tab.click("Mark done: Repair Fryer 1")
   tab.click("It passes")
@@ -74,7 +74,7 @@ test "calling someone in is valued with their training, and restores what it pro
     tab.click(control)
   }
 
-  expect tab.is_visible("$973 of $1,637 an hour")
+  expect tab.is_visible("$1,043 of $1,637 an hour")
   expect tab.is_visible("That may rise once you've answered about Priya's training.")
 
   tab.click("Answer now")
@@ -86,24 +86,17 @@ test "calling someone in is valued with their training, and restores what it pro
 
   tab.click("Next: Decision")
   expect tab.texts(in_row("Call Priya in", css(".worth")))
-    == ["Restores $664 an hour and the full menu."]
+    == ["Restores $594 an hour and the full menu."]
   expect tab.count(css(".doubt")) == 0
   tab.click("Mark done: Call Priya in")
   tab.click("It passes")
   expect tab.is_visible("$1,637 of $1,637 an hour") and tab.count(css(".notice")) == 0
 }
 
-test "a repair that would lower sales says so" {
-  report = mornings.crowded_oven_morning()
-  expect worth_text(Advice(report).others[2], Plan(report))
-    == "Loses $74 an hour by itself, as what it brings back crowds out better sellers."
-}
-
-test "so does one that would shut the doors" {
+test "restocking dishes that would find no room is said to add nothing" {
   var report = mornings.crowded_oven_morning()
-  report.mark_failed(:theo)
-  worst = Advice(report).others.last() else panic("four checks failed")
-  expect Plan(report).is_open() and worst.decision == :wait(:thin_menu)
-  expect worth_text(worst, Plan(report))
-    == "Would leave too little to open by itself, as what it brings back crowds out better sellers."
+  if each(false, true) { report.mark_failed(:theo) }
+  last = Advice(report).others.last() else panic("several checks failed")
+  expect last.check == :freezer and last.decision == :open_shorter
+  expect worth_text(last, Plan(report)) == "Adds no sales by itself."
 }

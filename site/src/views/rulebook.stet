@@ -30,7 +30,7 @@ view Policies() {
       "It needs its ingredients, a working machine, and a trained person at that machine's station. Nobody covers two stations."
     </Policy>
     <Policy title="Backups have limits">
-      "A working machine keeps its own dishes. Another dish moves to it only if all its portions fit, and the room goes to whatever sells the most."
+      "A dish moves to a backup only if all its portions fit. The room goes to whatever sells the most, even if a machine has to give up its own dishes."
     </Policy>
     <Policy title="Meals can bend">
       "Kettle chips can replace a side, and bottled tea a drink, for ${swap_discount} less each. A meal that loses its main is off."

@@ -25,6 +25,7 @@ test "the decision shows the plan's menu, and the repairs that are worth the mos
   tab.click("Copy a summary")
   expect_decision(tab, report)
   expect_menu(tab, Plan(report))
+  expect_moves(tab, Plan(report))
   expect_repairs(tab, report)
 }
 
@@ -46,6 +47,18 @@ fn expect_menu(tab: BrowserTab, plan: Plan) {
   expect tab.texts(css(".board .name")) == items.map(((name, _)) => "{name}")
   expect tab.texts(css(".board .price"))
     == items.map(((_, price)) => price.map(dollars => "${dollars}") else "Off")
+}
+
+fn expect_moves(tab: BrowserTab, plan: Plan) {
+  moved = plan.lineup.machines.filter((dish, machine) => machine != dish.home())
+  expect tab.count(css(".arrival")) == moved.size
+  crew_jobs = tab.texts(css(".huddle li")).map(job => job.lower_ascii())
+  for dish, machine in moved {
+    expect tab.texts(css("#machine-{machine.name} .arrival")).has("+ {dish.label}")
+    expect plan.is_open() == crew_jobs.any(
+      job => job.contains(dish.label.lower_ascii()) and job.contains(machine.label.lower_ascii())
+    )
+  }
 }
 
 // This plans each repaired morning for itself, and shares nothing with the ranking.

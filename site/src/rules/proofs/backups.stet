@@ -18,13 +18,20 @@ spec fn usual_share(dish: Dish, machine: Machine) -> Int {
   if dish.home() == machine { dish.portions } else { 0 }
 }
 
+spec fn improves_on(after: Best, before: Best, lineup: Lineup) -> Bool {
+  after.merit >= before.merit
+    and identical(after.lineup.report, lineup.report)
+    and (identical(after.lineup.crew, before.lineup.crew)
+      or identical(after.lineup.crew, lineup.crew))
+}
+
 // The search could still add all the dishes that only `rival` has, each on the machine it has
-// there.
+// there, and it has moved no dish that `rival` hasn't.
 spec fn can_reach(lineup: Lineup, waiting: [Dish], rival: Lineup) -> Bool {
   (every dish, machine in rival.machines {
-    lineup.serves(dish)
-      or (waiting.has(dish) and dish.backups().has(machine) and lineup.crew.covers(machine.station))
+    lineup.serves(dish) or (waiting.has(dish) and lineup.crew.covers(machine.station))
   })
+    and (every dish: Dish { rival.has_moved(dish) or not lineup.has_moved(dish) })
     and identical(rival.report, lineup.report)
     and every machine: Machine {
       joint_load(lineup, rival, machine) <= lineup.report.capacity(machine)
@@ -66,13 +73,14 @@ proof fn reachable_dish_fits(
 proof fn hopes_are_a_bound(lineup: Lineup, waiting: [Dish], hopeful: [Dish], rival: Lineup) {
   require can_reach(lineup, waiting, rival)
   require every dish in waiting {
-    every machine in dish.backups() {
+    every machine: Machine {
       if lineup.would_take(dish, machine) { hopeful.has(dish) }
     }
   }
 
   claim can_reach(lineup, hopeful, rival)
   claim earns(rival) <= worth(lineup.machines.keys() + hopeful, lineup.report)
+  claim rival.moves() >= lineup.moves()
 
   prove every dish, machine in rival.machines { lineup.serves(dish) or hopeful.has(dish) } by {
     reachable_dish_fits(lineup, waiting, rival, dish, machine)
@@ -103,39 +111,71 @@ proof fn reach_after_move(lineup: Lineup, moved: Lineup, hopeful: [Dish], rival:
   }
 }
 
-// A machine that the rival staffs has no more than the rival gives it, and any other has only its
-// own dishes.
+// A backup has no more than the rival gives it, and any other machine has only its own dishes.
 proof fn reach_from_home(home: Lineup, rival: Lineup) {
-  require home.keeps_own_dishes() and is_open_to(rival, home.report, home.crew)
-  require every dish, machine in home.machines { machine == dish.home() }
-  claim can_reach(home, Dish.all, rival)
+  require is_open_to(rival, home.report, home.crew)
+  require every dish, machine in home.machines {
+    settled_dishes.has(dish) and machine == dish.home()
+  }
+
+  claim can_reach(home, best_sellers_first, rival)
 
   prove every machine: Machine {
     joint_load(home, rival, machine) <= home.report.capacity(machine)
   } by {
-    if rival.crew.covers(machine.station) {
+    if is_backup(machine) or home.report.capacity(machine) == 0 {
       sum_le(
         Dish.all,
         dish => joint_share(home, rival, machine, dish),
         dish => share(dish, machine, rival.machines),
       )
     } else {
+      usual_load_fits(machine)
       sum_le(
         Dish.all,
         dish => joint_share(home, rival, machine, dish),
-        dish => share(dish, machine, home.machines),
+        dish => usual_share(dish, machine),
       )
     }
   }
 }
 
-// If one more dish fitted, the lineup with that dish would sell more.
-proof fn best_wastes_no_room(best: Lineup) {
-  require best.keeps_own_dishes()
-  require every rival: Lineup {
-    if is_open_to(rival, best.report, best.crew) { earns(rival) <= earns(best) }
+pub proof fn a_clean_morning_sells_as_usual(report: Report, crew: Crew) {
+  require report.is_clean() and crew.is_trained(report)
+  require every station: Station { crew.covers(station) }
+  claim any rival: Lineup {
+    is_open_to(rival, report, crew) and earns(rival) == usual_sales
   }
 
+  usual = usual_lineup(report, crew)
+  only_the_full_menu_sells_as_usual(usual)
+  prove is_open_to(usual, report, crew) and earns(usual) == usual_sales
+}
+
+fn usual_lineup(report: Report, crew: Crew) -> Lineup {
+  proved require report.is_clean() and crew.is_trained(report)
+  proved require every station: Station { crew.covers(station) }
+  claim identical(result.report, report) and identical(result.crew, crew)
+  claim every dish: Dish { result.serves(dish) }
+
+  var lineup = Lineup(report, crew)
+  for at, dish in Dish.all {
+    invariant identical(lineup.report, report) and identical(lineup.crew, crew)
+    invariant lineup.machines.size <= at
+    invariant every each: Dish {
+      lineup.machines.get(each) == if Int(each) < at { some(each.home()) } else { none }
+    }
+
+    proof home_has_room(lineup, dish)
+    lineup.add(dish, dish.home())
+  }
+
+  lineup
+}
+
+// If one more dish fitted, the lineup with that dish would sell more.
+pub proof fn best_wastes_no_room(best: Lineup) {
+  require is_unbeaten(best, best.crew)
   claim best.wastes_no_room()
 
   prove every dish: Dish {
@@ -146,7 +186,7 @@ proof fn best_wastes_no_room(best: Lineup) {
 }
 
 proof fn spare_room_would_sell(lineup: Lineup, dish: Dish, machine: Machine) {
-  require lineup.keeps_own_dishes() and lineup.would_take(dish, machine)
+  require lineup.would_take(dish, machine)
   claim any rival: Lineup {
     is_open_to(rival, lineup.report, lineup.crew) and earns(rival) > earns(lineup)
   }
