@@ -22,7 +22,11 @@ pub fn Crew.people_at(self, station: Station) -> List<Person> {
 }
 
 // How many people are away from their usual station.
-pub fn Crew.moves(self) -> Int { @posts.count((person, post) => post != person.station) }
+pub fn Crew.moves(self) -> Int { Person.all.count(person => @has_moved(person)) }
+
+fn Crew.has_moved(self, person: Person) -> Bool {
+  @posts.get(person) is some(post) and post != person.station
+}
 
 pub fn Crew.is_trained(self, report: Report) -> Bool {
   @posts.all((person, post) => report.can_work(person, post))
@@ -46,10 +50,10 @@ pub fn possible_crews(report: Report) -> List<Crew> {
   claim not result.is_empty()
   claim every crew in result { crew.is_trained(report) and crew.has_everyone(report) }
 
-  // Whatever stations today's people could cover, one of these covers them.
+  // Whatever stations today's people could cover, one of these covers them with no more moves.
   claim every rival: Crew {
     if rival.is_trained(report) {
-      any crew in result { crew.covers_all_of(rival) }
+      any crew in result { crew.is_as_good_as(rival) }
     }
   }
 
@@ -75,7 +79,16 @@ pub fn possible_crews(report: Report) -> List<Crew> {
     }
   }
 
-  unbeaten(crews)
+  kept = unbeaten(crews)
+  prove every rival: Crew {
+    if rival.is_trained(report) {
+      any crew in kept { crew.is_as_good_as(rival) }
+    }
+  } by {
+    one_is_as_good(crews, kept, rival)
+  }
+
+  kept
 }
 
 fn unbeaten(crews: [Crew]) -> List<Crew> {
@@ -130,6 +143,15 @@ fn with_person(crews: [Crew], person: Person, report: Report) -> List<Crew> {
         )
       }
 
+      prove larger.moves() == moves_with(crew, person, station) by {
+        count_differs_at(
+          Person.all,
+          Int(person),
+          each => larger.has_moved(each),
+          each => crew.has_moved(each),
+        )
+      }
+
       if best.get(covered) is some(rival) and rival.moves() <= larger.moves() { continue }
       best[covered] = larger
     }
@@ -138,7 +160,7 @@ fn with_person(crews: [Crew], person: Person, report: Report) -> List<Crew> {
   prove every crew in crews {
     every station: Station {
       if report.can_work(person, station) {
-        any larger in best.values() { larger.extends(crew, station) }
+        any larger in best.values() { larger.extends(crew, person, station) }
       }
     }
   } by {

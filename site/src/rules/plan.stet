@@ -58,6 +58,13 @@ pub fn Plan.new(report: Report) -> Plan {
     if identical(rival.report, report) { not beats(rival, result.lineup) }
   }
 
+  // Of those that do as well, none moves fewer people, or as many people and fewer dishes.
+  claim every rival: Lineup {
+    if identical(rival.report, report) and ties_with(rival, result.lineup) {
+      (rival.crew.moves(), rival.moves()) >= (result.lineup.crew.moves(), result.lineup.moves())
+    }
+  }
+
   // Whatever answers are left over from earlier, a morning on which all passed is a usual one.
   claim if report.is_clean() {
     result.decision == :open_fully and result.sales == usual_sales
@@ -92,6 +99,10 @@ spec fn beats(rival: Lineup, chosen: Lineup) -> Bool {
   } else {
     rival.crew.covers(:counter)
   }
+}
+
+spec fn ties_with(rival: Lineup, chosen: Lineup) -> Bool {
+  rival.crew.covers(:counter) == chosen.crew.covers(:counter) and earns(rival) == earns(chosen)
 }
 
 fn decide(lineup: Lineup, sales: Int) -> Decision {

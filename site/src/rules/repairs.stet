@@ -1,7 +1,7 @@
 // What each repair is worth, found by planning the morning again as if it were done.
 import ../franchise/checks { Check, essential_checks }
 import ../franchise/fixes { fix_for }
-import ./plan { Decision, Plan }
+import ./plan { Decision, Plan, having_more_never_hurts }
 import ./report { Report }
 
 // `restores` is the rise in hourly takings. That's zero if the doors would still be shut, so
@@ -42,6 +42,7 @@ pub fn ranked_repairs(report: Report) -> List<Repair> {
 
   claim every repair in result { is_rightly_valued(repair, report) }
   claim every repair in result { repair.restores <= result[0].restores }
+  claim every repair in result { repair.restores >= 0 }
   claim result.size == report.failures().size and is_in_order(result)
 
   best_first(appraise_each(report.failures(), report))
@@ -81,14 +82,15 @@ fn plan_after(report: Report, repaired: Check) -> Plan { Plan(report.after_repai
 fn appraise_each(checks: [Check], report: Report) -> List<Repair> {
   claim result.size == checks.size
   claim every at, check in checks { result[at].check == check }
-  claim every repair in result { is_rightly_valued(repair, report) }
+  claim every repair in result { is_rightly_valued(repair, report) and repair.restores >= 0 }
 
   today = Plan(report)
   var repairs = List<Repair>()
   for at, check in checks {
     invariant repairs.size == at and every done in 0..at { repairs[done].check == checks[done] }
-    invariant every repair in repairs { is_rightly_valued(repair, report) }
+    invariant every repair in repairs { is_rightly_valued(repair, report) and repair.restores >= 0 }
 
+    proof having_more_never_hurts(report, report.after_repair(check))
     repairs.push(appraise(check, today, plan_after(report, check)))
   }
 

@@ -92,6 +92,8 @@ pub fn Report.after_repair(self, check: Check) -> Report {
     stock: result.stock,
   })
 
+  claim result.has_all_of(self)
+
   var mended = copy self
   mended.mark_passed(check)
   mended
