@@ -1,5 +1,6 @@
-import test_tabs { css, open_tab, wait }
-import ./helpers { decision_after, slow_spare_decision }
+import test_tabs { css, open_blank_tab, open_tab, wait }
+import time
+import ./helpers { decision_after, essentials, slow_spare_decision }
 
 with test_tabs
 
@@ -52,6 +53,34 @@ test "a report grows old in a tab that's left open" {
   wait(2m)
   tab.click("Copy a summary")
   expect (tab.copied() else "").starts_with("This report is from an earlier shift.")
+}
+
+test "a sample's summary and printout say that it's a sample" {
+  set_time_limit(120s)
+  tab = open_tab("/")
+  for control in ["No hot water", "Decision", "Copy a summary"] { tab.click(control) }
+  expect (tab.copied() else "").starts_with("Sample")
+  tab.set_printing(true)
+  expect tab.screen().contains("Sample")
+}
+
+test "a real summary and printout give the local time at which the report was begun" {
+  set_time_limit(120s)
+  tab = open_blank_tab()
+  tab.set_time_zone("Pacific/Auckland")
+
+  // A test's clock starts in March 2027. This is 10:20 am on the next 8 January in Auckland, when
+  // it's still the 7th in UTC.
+  wait((time.parse("2028-01-07T21:20:00Z") else panic("that's a time")) - Clock.now())
+  tab.visit("/")
+  for name in essentials { tab.click("{name} passed") }
+  wait(30m)
+  for control in ["Oven failed", "Decision", "Copy a summary"] { tab.click(control) }
+  tab.set_printing(true)
+  for text in [tab.copied() else "", tab.screen()] {
+    expect text.contains("Open with a shorter menu") and text.contains("8 January 2028 at 10:20")
+    expect not text.lower_ascii().contains("sample")
+  }
 }
 
 type FakePrinter {}
