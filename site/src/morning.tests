@@ -9,6 +9,7 @@ table Mark  | title: Str      | label: Str {
   hot_water | "Hot water"     | "Hot water failed"
   drains    | "Drains"        | "Drains failed"
   shakes    | "Shake machine" | "Shake machine failed"
+  oven      | "Oven"          | "Oven failed"
   sam       | "Sam"           | "Sam absent"
 }
 
@@ -18,6 +19,7 @@ type Move =
   | pass_the_rest
   | repair_heater(is_confirmed: Bool)
   | begin_again(is_undone: Bool)
+  | try_sample(is_undone: Bool)
   | answer
   | delay
   | look_around
@@ -29,10 +31,15 @@ const moves: List<Move> = [
   :toggle(:hot_water), :toggle(:drains), :toggle(:shakes), :toggle(:sam),
   :repair_heater(true), :repair_heater(false), :begin_again(true), :begin_again(false),
   :toggle_drains_pass, :pass_the_rest, :pass_the_rest, :answer, :delay, :look_around, :reload,
-  :damage, :erase,
+  :damage, :erase, :try_sample(true), :try_sample(false),
 ]
 
-data Model { marks: Set<Mark> = Set(), passes: Set<Text> = Set(), is_lost: Bool = false }
+data Model {
+  marks: Set<Mark> = Set(),
+  passes: Set<Text> = Set(),
+  is_lost: Bool = false,
+  is_sample: Bool = false,
+}
 
 fn Model.unchecked(self) -> List<Text> {
   essentials.filter(name => not @passes.has(name) and not @marks.any(mark => mark.title == name))
@@ -42,7 +49,11 @@ fn Model.sign(self) -> Text {
   if @marks.has(:hot_water) or @marks.has(:drains) { return "Wait an essential check failed" }
   if @is_lost { return "Wait the checks need redoing" }
   if @passes.size < 6 { return "Wait the checks aren't finished" }
-  if @marks.has(:shakes) { "Open with a shorter menu" } else { "Open with the full menu" }
+  if @marks.has(:shakes) or @marks.has(:oven) {
+    "Open with a shorter menu"
+  } else {
+    "Open with the full menu"
+  }
 }
 
 fn Model.follow(edit self, move: Move) {
@@ -65,6 +76,12 @@ fn Model.follow(edit self, move: Move) {
       @passes.swap_remove("Hot water")
     }
     :begin_again(false) => self = Model {}
+    :try_sample(true) => @marks.add(:sam)
+    :try_sample(false) => self = Model {
+      marks: Set.of([Mark.hot_water, :oven]),
+      passes: Set.of(essentials[1..]),
+      is_sample: true,
+    }
     :damage | :erase => self = Model { is_lost: true }
     else => {}
   }
@@ -86,6 +103,13 @@ fn make(tab: BrowserTab, move: Move) {
       tab.click("Start over")
       if is_undone and tab.is_visible("Undo") { tab.click("Undo") }
       wait(12s)  // The offer to undo runs out.
+    }
+    :try_sample(is_undone) => {
+      // Now there's a report to replace.
+      if not tab.is_checked("Sam absent") { tab.click("Sam absent") }
+      for control in ["No hot water", "Replace it"] { tab.click(control) }
+      if is_undone { tab.click("Undo") }
+      wait(12s)
     }
     :answer => {
       tab.click("Next: Follow-ups")
@@ -119,6 +143,7 @@ test "after each random move in two tabs, both signs agree with a plain list of 
       expect tab.texts(css(".sign")) == [model.sign()]
       expect Set.of(tab.texts(css(".tile.failed b"))) == marked
       expect tab.texts(css(".tile.unchecked b")) == model.unchecked()
+      expect tab.is_visible(css(".hanger .sample", text: "Sample")) == model.is_sample
     }
   }
 }
