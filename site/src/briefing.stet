@@ -58,6 +58,7 @@ pub fn summary(plan: Plan, unanswered: Int) -> Text {
   lines += plan.lineup.report.failures().map(check => "Failed: {check.failure}.")
   lines += repair_lines(Advice(plan.lineup.report))
   lines += crew_jobs(plan).map(job => "- {job}")
+  if plan.lineup.report.is_sample { lines[0] = "Sample. {lines[0]}" }
   lines.join("\n")
 }
 

@@ -74,7 +74,7 @@ pub fn mark_repaired(check: Check) { @saved.change(it => it.mark_repaired(check)
 
 pub fn is_blank() -> Bool { @saved.value.report == Report {} }
 
-// Begins a new morning on which these checks have failed.
+// Begins a new morning. If any checks are given, it's a sample on which those have failed.
 pub action start_over(failed: List<Check>) {
   overlap if running
 

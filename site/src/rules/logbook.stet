@@ -1,6 +1,6 @@
 // What's saved of a morning, and each way in which it can change.
 import json { Json }
-import ../franchise/checks { Check }
+import ../franchise/checks { Check, essential_checks }
 import ../franchise/kitchen { Machine, Person, Station, Stock }
 import ./plan { Plan }
 import ./report { Portions, Report }
@@ -19,14 +19,16 @@ pub data Morning {
 
 pub Morning is Json
 
+// Only a sample begins with failures. Its other essential checks come passed.
 pub fn Morning.new(now: Moment, failed: [Check]) -> Morning {
   claim every check: Check { result.report.failed.has(check) == failed.has(check) }
-  claim result.report.passed.is_empty()
 
+  is_sample = not failed.is_empty()
+  passed = essential_checks.filter(check => is_sample and not failed.has(check))
   Morning {
     began_at: now,
     opens_at: now + time_to_prepare,
-    report: Report { failed: Set.of(failed) },
+    report: Report { failed: Set.of(failed), passed: Set.of(passed), is_sample },
   }
 }
 
@@ -58,6 +60,9 @@ pub fn read_morning(text: Str, now: Moment) -> Morning? {
   // A list that was cut out of the text would otherwise be read as empty.
   lists = [`"failed":`, `"stock":`, `"training":`, `"spares":`]
   if not lists.all(name => text.contains(name)) { return lost }
+
+  // Earlier releases saved neither of these. Passes without the other could be a sample's.
+  if text.contains(`"passed":`) and not text.contains(`"is_sample":`) { return lost }
   json.decode_strict<Morning>(text) catch _ { lost }
 }
 
@@ -69,9 +74,9 @@ pub type Entry =
   | spare(Machine, Portions)
 
 pub fn Morning.record(edit self, entry: Entry) {
-  // No entry lifts a failed check, passes one, or makes up for a lost report.
+  // No entry lifts a failed check, passes one, makes up for a lost report or unlabels a sample.
   claim identical(@report.failed, old @report.failed) and @report.is_lost == old @report.is_lost
-  claim identical(@report.passed, old @report.passed)
+  claim identical(@report.passed, old @report.passed) and @report.is_sample == old @report.is_sample
 
   // Working on an old report doesn't make it today's.
   claim @began_at == old @began_at
@@ -174,10 +179,11 @@ pub fn Morning.mark_repaired(edit self, check: Check) {
   if @report.failed.has(check) { @set_passed(check, true) }
 }
 
-// Marking one check marks no other, and doesn't make a lost or old report good.
+// Marking one check marks no other, and doesn't make a lost or old report good, or a sample real.
 spec fn differ_only_in(check: Check, after: Morning, before: Morning) -> Bool {
   after.began_at == before.began_at
     and after.report.is_lost == before.report.is_lost
+    and after.report.is_sample == before.report.is_sample
     and every other: Check {
       other == check
         or (after.report.failed.has(other) == before.report.failed.has(other)
@@ -190,9 +196,21 @@ pub data Start { fresh: Morning, previous: Morning }
 
 pub fn Morning.start_over(edit self, now: Moment, failed: [Check]) -> Start {
   claim identical(result.previous, old self) and identical(result.fresh, self)
-  claim identical(@report, Report { failed: @report.failed }) and @began_at == now
+  claim identical(@report, Report {
+    failed: @report.failed,
+    passed: @report.passed,
+    is_sample: not failed.is_empty(),
+  })
+
+  claim @began_at == now
   claim every check: Check { @report.failed.has(check) == failed.has(check) }
   claim @marks == old @marks
+
+  // No check begins as passed, except in a sample.
+  claim every check: Check {
+    @report.passed.has(check)
+      == (@report.is_sample and check.is_essential and not failed.has(check))
+  }
 
   fresh = Morning { ..Morning(now, failed), marks: @marks }
   previous = replace(edit self, copy fresh)

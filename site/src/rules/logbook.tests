@@ -34,6 +34,18 @@ test "a failure isn't lifted by cutting out or overwriting a stretch of the text
   }
 }
 
+test "nor does a sample lose its label that way, and keep its passes" {
+  sample = json.encode(Morning(Clock.now(), [:oven]))
+  for from in 0..sample.size {
+    for to in from..=sample.size {
+      for filler in ["", "x", `"`, ",", "]", "}"] {
+        report = report_in("{sample[..from]}{filler}{sample[to..]}")
+        expect report.is_sample or report.passed.is_empty()
+      }
+    }
+  }
+}
+
 test "a report is stale once the clock is twelve hours from it, either way" {
   now = Clock.now()
   ages = [-24h * 3650, -12h, -1m, 0s, 12h - 1s, 12h]

@@ -16,6 +16,9 @@ pub data Report {
   spares: Map<Machine, Portions> = Map(),
   // What was saved earlier couldn't be read, so any check may have failed.
   is_lost: Bool = false,
+  // It began as a sample, so its marks may be made up. This is saved last, so that no cut in the
+  // text can give it another field's `false`.
+  is_sample: Bool = false,
   // It was made for another shift. That depends on the clock, so it isn't saved.
   is_old: Bool = false,
 }
@@ -60,7 +63,7 @@ pub fn Report.set_failed(edit self, check: Check, has_failed: Bool) {
     @passed.has(other) == (other != check and (old @passed).has(other))
   }
 
-  claim @is_lost == old @is_lost
+  claim @is_lost == old @is_lost and @is_sample == old @is_sample
 
   // Nothing that was said before a check failed vouches for its stock.
   claim if has_failed and not (old @failed).has(check) {

@@ -1,4 +1,4 @@
-import test_tabs { BrowserTab, css, open_tab }
+import test_tabs { BrowserTab, css, open_tab, wait }
 
 with test_tabs
 
@@ -25,6 +25,42 @@ test "a sample asks before it erases a pass" {
   tab = open_tab("/")
   for control in ["Drains passed", "No hot water", "Keep it"] { tab.click(control) }
   expect tab.is_checked("Drains passed") and not tab.is_checked("Hot water failed")
+}
+
+test "a sample is ready to try, and is labelled until the lead starts over" {
+  tab = open_tab("/")
+  for control in [
+    "Cold fryer, absent cook", "Next: Follow-ups", "Confirm training", "Confirm training",
+    "Yes, it works", "Yes, we do", "Yes, we do", "Next: Decision",
+  ] {
+    tab.click(control)
+  }
+
+  expect tab.texts(css(".sign")) == ["Open with a shorter menu"]
+  expect tab.is_visible("$1,601 of $1,637 an hour")
+  expect tab.texts(css(".off .name")) == ["Fried apple pie"]
+  expect tab.texts(css(".best .worth")) == ["Restores $36 an hour and the full menu."]
+  expect_label(tab, true)
+  tab.reload()
+  expect_label(tab, true)
+  tab.click("Oven failed")
+  expect_label(tab, true)
+  tab.click("Start over")
+  expect_label(tab, false)
+  expect tab.texts(css(".sign strong")) == ["Wait"]
+  tab.click("Undo")
+  expect_label(tab, true)
+  wait(13h)
+  expect_label(tab, true)
+}
+
+fn expect_label(tab: BrowserTab, is_sample: Bool) {
+  for control in ["Decision", "Copy a summary", "Checks"] {
+    tab.click(control)
+    expect tab.is_visible(css(".hanger .sample", text: "Sample")) == is_sample
+  }
+
+  expect (tab.copied() else "").starts_with("Sample. ") == is_sample
 }
 
 // Whether Drains is shown as not checked, passed and failed.

@@ -23,6 +23,7 @@ span { font-weight: 600; }
 .shorter { background: #f2b53c; color: #33210a; }
 .shut { background: #b3261e; color: #fff8ec; }
 
+.sample { width: fit-content; margin: -0.6rem auto 0; padding: 0.15rem 1.1rem; border: 2px solid; border-radius: 7px; background: var(--card); font: 700 1.15rem var(--font-heading); position: relative; }
 .left { max-width: 19rem; margin: 1rem auto 0; color: var(--bad); font-weight: 600; text-align: center; }
 
 @media (prefers-reduced-motion: no-preference) {

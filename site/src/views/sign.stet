@@ -24,6 +24,7 @@ pub view Sign(plan: Plan) {
         <circle cx="80" cy="5" r="4"/>
       </svg>
       <p class="sign {tone}"><strong>{word}</strong>" "<span>{detail}</span></p>
+      if plan.lineup.report.is_sample { <p class="sample">"Sample"</p> }
     </div>
     if unchecked_note(plan.lineup.report) is some(note) { <p class="left">{note}</p> }
   </div>
