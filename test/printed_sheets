@@ -123,5 +123,8 @@ with tempfile.TemporaryDirectory(ignore_cleanup_errors=True) as profile:
         for control in ["Cold fryer, absent cook", "Replace it", "Oven failed"]:
             tab.click(control)
         check_every_step(tab, is_sample=True)
+
+        tab.click("No hot water")  # That leaves a question open over the page.
+        check_every_step(tab, is_sample=True)
     finally:
         tab.close()

@@ -14,6 +14,7 @@ import ./views/outcome { Outcome }
 import ./views/repair_list
 import ./views/rulebook { Rulebook }
 import ./views/sign { Sign }
+import ./views/stamp { Stamped }
 
 // A check is passed, or its failure lifted, only by its own checkboxes, by a repair that the lead
 // confirms, or by beginning a new report. Every other handler has to save through `record` or
@@ -60,23 +61,25 @@ fn go_to(next: Step) {
 }
 
 view Page() {
-  <div class="page">
-    <Masthead on.restart={go_to(:checks)}/>
-    <Steps/>
-    <main id="main" tabindex="-1">
-      <tabs.Panel id="steps">
-        match @step {
-          :checks => <Interview next={:follow_ups}><Checklist/></Interview>
-          :follow_ups => <Interview next={:decision}><FollowUps/></Interview>
-          :decision => <Outcome on.resume={go_to(:follow_ups)}/>
-          :rules => <Rulebook/>
-        }
-      </tabs.Panel>
-    </main>
-    <dialog.ConfirmDialog/>
-    <toasts.ToastList/>
-    <tooltips.Tooltips/>
-  </div>
+  <Stamped>
+    <div class="page">
+      <Masthead on.restart={go_to(:checks)}/>
+      <Steps/>
+      <main id="main" tabindex="-1">
+        <tabs.Panel id="steps">
+          match @step {
+            :checks => <Interview next={:follow_ups}><Checklist/></Interview>
+            :follow_ups => <Interview next={:decision}><FollowUps/></Interview>
+            :decision => <Outcome on.resume={go_to(:follow_ups)}/>
+            :rules => <Rulebook/>
+          }
+        </tabs.Panel>
+      </main>
+      <dialog.ConfirmDialog/>
+      <toasts.ToastList/>
+      <tooltips.Tooltips/>
+    </div>
+  </Stamped>
 }
 
 view Steps() {

@@ -182,6 +182,7 @@ test "a damaged report keeps the doors shut, whatever is pressed, until the chec
   tab.click("Copy a summary")
   expect tab.copied() == """
     Keep the doors closed for now. The saved report couldn't be read, so an essential check may have failed. Start the checks again.
+    Report begun on 1 March 2027 at 9:00 AM.
     {none_checked}
     Failed: The oven won't heat.
     """

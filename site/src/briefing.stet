@@ -49,10 +49,11 @@ fn menu_changes(lineup: Lineup) -> List<Text> {
   changes
 }
 
-pub fn summary(plan: Plan, unanswered: Int) -> Text {
+pub fn summary(plan: Plan, unanswered: Int, begun: Str) -> Text {
   var lines = List<Text>()
   if plan.lineup.report.is_old { lines.push("{stale_warning} Don't open on it.") }
   lines.push("{headline(plan.decision)}. {grounds(plan)}")
+  lines.push(begun)
   if unchecked_note(plan.lineup.report) is some(note) { lines.push(note) }
   if unanswered > 0 { lines.push("Follow-ups still to answer: {unanswered}.") }
   lines += plan.lineup.report.failures().map(check => "Failed: {check.failure}.")

@@ -1,8 +1,9 @@
 import ./rules/helpers { failing }
 
 test "a closed restaurant's summary gives the crew nothing to sell" {
-  expect summary(Plan(failing([:oven, :pests])), 0).lines() == [
+  expect summary(Plan(failing([:oven, :pests])), 0, "Begun today.").lines() == [
     "Keep the doors closed for now. There are signs of pests. Nothing is sold until every essential check passes.",
+    "Begun today.",
     "Failed: There are signs of pests.",
     "Failed: The oven won't heat.",
     "Before opening: Have pest control clear the kitchen.",

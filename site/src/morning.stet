@@ -16,6 +16,7 @@ var fallback = first_morning()
 live saved =
   storage.slot("morning", @fallback, from_text: read_morning(_, @fallback.began_at), area: :unsent)
 
+pub live began_at = @saved.value.began_at
 pub live minutes_left = (@saved.value.opens_at - @now).ms().ceil_div(60_000)
 
 // An old report is flagged and not cleared, since clearing it could lift an essential failure.
@@ -79,8 +80,8 @@ pub action start_over(failed: List<Check>) {
   overlap if running
 
   @now = Clock.now()
-  began_at = @now
-  start = @saved.change(it => it.start_over(began_at, failed))
+  moment = @now
+  start = @saved.change(it => it.start_over(moment, failed))
   if start.previous.report == Report {} or start.previous.report == start.fresh.report { return }
   if not await toasts.show_with_button("Started a new report.", "Undo") { return }
 

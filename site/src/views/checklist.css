@@ -59,3 +59,7 @@ label.mark:hover, label.mark:has(:checked) { border-color: var(--tone); color: v
   .picture { display: none; }
   .mark { min-height: 2.6rem; }
 }
+
+@media print {
+  .samples { display: none; }
+}

@@ -4,6 +4,7 @@ import widgets/toasts
 import ../briefing { crew_jobs, summary }
 import ../morning
 import ../printer { Printer }
+import ./stamp { begun_text }
 
 pub view Huddle() {
   live jobs = crew_jobs(morning.plan)
@@ -29,7 +30,8 @@ pub view Huddle() {
 action copy_summary() {
   skip if running
 
-  if await Clipboard.write(summary(morning.plan, morning.unanswered.size)) {
+  text = summary(morning.plan, morning.unanswered.size, begun_text(morning.began_at))
+  if await Clipboard.write(text) {
     toasts.show("Copied the summary.", kind: :success)
   } else {
     toasts.show("This browser wouldn't copy it.", kind: :error)

@@ -22,6 +22,7 @@ test "the summary that's copied has the decision, the best repair and the change
   tab.click("Copy a summary")
   expect tab.copied() == """
     Open with a shorter menu. You can make everything except the vanilla shake and malt shake.
+    Report begun on 1 March 2027 at 9:00 AM.
     Follow-ups still to answer: 2.
     Failed: The shake machine is down.
     Failed: Sam is absent.
@@ -42,6 +43,7 @@ test "an old report's summary begins with a warning, even after it's been worked
   expect tab.copied() == """
     This report is from an earlier shift. Don't open on it.
     Keep the doors closed for now. Anything may have failed or run out since these checks were made. Start the checks again.
+    Report begun on 1 March 2027 at 9:00 AM.
     """
 }
 
@@ -71,7 +73,7 @@ test "a real summary and printout give the local time at which the report was be
 
   // A test's clock starts in March 2027. This is 10:20 am on the next 8 January in Auckland, when
   // it's still the 7th in UTC.
-  wait((time.parse("2028-01-07T21:20:00Z") else panic("that's a time")) - Clock.now())
+  wait((time.parse("2028-01-07T21:20:30Z") else panic("that's a time")) - Clock.now())
   tab.visit("/")
   for name in essentials { tab.click("{name} passed") }
   wait(30m)

@@ -6,7 +6,7 @@ import ../morning
 pub view Masthead(on.restart) {
   <header>
     <span class="logo"><Icon name={icons.drumstick}/></span>
-    <hgroup><h1>"Can We Open Today?"</h1><p>"Copper Hen, a sample franchise"</p></hgroup>
+    <hgroup><h1>"Can We Open Today?"</h1><p>"Copper Hen, a made-up franchise"</p></hgroup>
     <Countdown/>
     <StartButton class="ghost" on.restart={on.restart()}>"Start over"</StartButton>
   </header>
