@@ -22,6 +22,8 @@ pub Morning is Json
 // Only a sample begins with failures. Its other essential checks come passed.
 pub fn Morning.new(now: Moment, failed: [Check]) -> Morning {
   claim every check: Check { result.report.failed.has(check) == failed.has(check) }
+  claim result.report.is_sample == not failed.is_empty()
+  claim result.report.is_sample or result.report.passed.is_empty()
 
   is_sample = not failed.is_empty()
   passed = essential_checks.filter(check => is_sample and not failed.has(check))
