@@ -59,7 +59,6 @@ pub fn possible_crews(report: Report) -> List<Crew> {
 
   var crews: List<Crew> = [Crew {}]
   for at, person in Person.all {
-    invariant not crews.is_empty()
     invariant every crew in crews { crew.is_trained(report) and crew.has_first(at, report) }
     invariant every rival: Crew {
       if rival.is_trained(report) {

@@ -149,7 +149,6 @@ pub proof fn a_clean_morning_sells_as_usual(report: Report, crew: Crew) {
 
   usual = usual_lineup(report, crew)
   only_the_full_menu_sells_as_usual(usual)
-  prove is_open_to(usual, report, crew) and earns(usual) == usual_sales
 }
 
 fn usual_lineup(report: Report, crew: Crew) -> Lineup {

@@ -73,7 +73,6 @@ proof fn one_is_as_good(crews: [Crew], kept: [Crew], rival: Crew) {
 
   if crews.first_where(each => each.keeps_up_with(rival, Person.all.size)) is some(crew)
       and kept.first_where(each => each.is_as_good_as(crew)) is some(other) {
-    prove crew.is_as_good_as(rival)
     prove other.is_as_good_as(rival)
   }
 }

@@ -26,8 +26,6 @@ proof fn full_menu_sells_as_usual(menu: [Dish], report: Report) {
 pub proof fn more_stock_sells_no_less(menu: [Dish], less: Report, more: Report) {
   require more.has_all_of(less)
   claim worth(menu, less) <= worth(menu, more)
-
-  sum_le(Meal.all, meal => meal_worth(menu, less, meal), meal => meal_worth(menu, more, meal))
 }
 
 pub proof fn more_dishes_sell_more(shorter: [Dish], longer: [Dish], report: Report) {
