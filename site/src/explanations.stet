@@ -66,6 +66,7 @@ fn why_dropped(lineup: Lineup, dish: Dish) -> Text {
   }
 
   trouble = "{capitalized(the(home))} is down"
+  if dish.backups().is_empty() { return trouble }
   idle = working.first() else return "{trouble}, with no backup ready"
   "{trouble}, and nobody is on {idle.station.label}"
 }

@@ -10,3 +10,5 @@ expect note([:fryer_1], :onion_rings) == "No room on Fryer 2"
 expect note([:fryer_1], :wings) == "Off to make room for better sellers"
 expect note([:flat_top], :cheeseburger) == "The flat-top is down, with no backup ready"
 expect note([:fryer_2, :dana], :wings) == "Fryer 2 is down, and nobody is on Grill"
+expect note([:oven], :mac) == "The oven is down"
+expect note([:fountain], :soda) == "The soda fountain is down"
