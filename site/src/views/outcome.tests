@@ -84,6 +84,14 @@ test "a failed essential check puts nothing on sale" {
   expect not tab.is_visible("Today's menu") and tab.count(css(".figures")) == 0
 }
 
+test "with nobody at the counter, no bar shows the sales as enough to open" {
+  tab = decision_after(["June absent", "Sam absent"])
+  expect tab.texts(css(".sign")) == ["Wait nobody's at the counter"]
+  expect tab.count(css(".meter")) == 0 and not tab.is_visible("50% needed to open")
+  for control in ["Mark done: Call June in", "It passes"] { tab.click(control) }
+  expect tab.count(css(".meter")) == 1 and tab.is_visible("50% needed to open")
+}
+
 test "yesterday's answers put nothing on sale today" {
   yesterday = follow_ups_after(["Daily delivery failed"])
   for control in ["Tick all", "We have these"] { yesterday.click(control) }
