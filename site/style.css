@@ -58,5 +58,5 @@ html { scroll-padding-bottom: 4.5rem; }
 
 @media print {
   :root { --font-size: 12px; }
-  nav, button, dialog, .countdown { display: none !important; }
+  nav, button, dialog, .opening-time, .countdown { display: none !important; }
 }

@@ -1,7 +1,9 @@
 // The page's state: one saved report, and all that follows from it.
 import storage
+import time { TimeOfDay }
 import widgets/toasts
 import ./franchise/checks { Check }
+import ./local_time { nearest }
 import ./rules/logbook { Entry, Morning, read_morning }
 import ./rules/plan { Plan }
 import ./rules/questions { questions_for }
@@ -17,7 +19,8 @@ live saved =
   storage.slot("morning", @fallback, from_text: read_morning(_, @fallback.began_at), area: :unsent)
 
 pub live began_at = @saved.value.began_at
-pub live minutes_left = (@saved.value.opens_at - @now).ms().ceil_div(60_000)
+pub live opens_at = @saved.value.opens_at.round_down(1m)
+pub live minutes_left = (@opens_at - @now.round_down(1m)) / 1m
 
 // An old report is flagged and not cleared, since clearing it could lift an essential failure.
 pub live report = @saved.value.report_at(@now)
@@ -25,9 +28,11 @@ pub live plan = Plan(@report)
 pub live questions = questions_for(@report)
 pub live unanswered = @questions.filter(question => not question.is_answered(@report))
 
+// One tick in four falls just as the minute changes.
 task keep_time {
   loop {
-    await sleep(15s)
+    moment = Clock.now()
+    await sleep(moment.round_down(15s) + 15s - moment)
     @now = Clock.now()
   }
 }
@@ -62,6 +67,11 @@ fn first_morning() -> Morning {
 }
 
 pub fn record(entry: Entry) { @saved.change(it => it.record(entry)) }
+
+pub fn open_at(wanted: TimeOfDay) {
+  @now = Clock.now()
+  record(:opening(nearest(wanted, @now.round_down(1m))))
+}
 
 pub fn set_failed(check: Check, has_failed: Bool) {
   @saved.change(it => it.set_failed(check, has_failed))

@@ -1,14 +1,17 @@
 // What the sample franchise does about each failed check, and how long that usually takes.
 import ./checks { Check }
 
-pub data Fix { job: Text, minutes: Int }
+pub const most_minutes = 720
+
+pub type Minutes = Int where 1 <= it <= most_minutes
+pub data Fix { job: Text, minutes: Minutes }
 
 pub fn fix_for(check: Check) -> Fix {
   (job, minutes) = job_and_minutes(check)
   Fix { job, minutes }
 }
 
-table job_and_minutes(check: Check) -> (Str, Int) {
+table job_and_minutes(check: Check) -> (Str, Minutes) {
   :hot_water     => ("Get the water heater running", 45)
   :walk_in       => ("Repair the walk-in and replace what spoiled", 180)
   :hood          => ("Have the hood and fire system serviced", 120)

@@ -4,6 +4,7 @@ import ../franchise/checks { Check, essential_checks }
 import ../franchise/kitchen { Machine, Person, Station, Stock }
 import ./plan { Plan }
 import ./report { Portions, Report }
+import ./schedule { Change, Schedule, Work }
 
 const time_to_prepare = 40m
 const longest_morning = 12h
@@ -12,9 +13,12 @@ pub data Morning {
   began_at: Moment,
   opens_at: Moment,
   report: Report,
-  // How many times a check has been marked or unmarked. Starting over doesn't reset this, so Undo
-  // can tell that one was, even if the report looks the same again.
+  // How many times a check has been marked or unmarked, or its repair changed. Starting over
+  // doesn't reset this, so Undo can tell that one was, even if the report looks the same again.
   marks: Int = 0,
+  // What the lead has said of the failed checks' repairs. It's kept out of the Report, which is all
+  // that a plan is made from.
+  repairs: Map<Check, Work> = Map(),
 }
 
 pub Morning is Json
@@ -51,6 +55,10 @@ pub fn Morning.report_at(self, now: Moment) -> Report {
   if @is_stale(now) { Report { ..@report, is_old: true } } else { @report }
 }
 
+pub fn Morning.schedule_at(self, now: Moment) -> Schedule {
+  Schedule { now: now.round_down(1m), repairs: @repairs }
+}
+
 // Text that can't be read gives a lost report, and never a clean one. So the loss is saved along
 // with the next change, and lasts until the lead starts over.
 pub fn read_morning(text: Str, now: Moment) -> Morning? {
@@ -68,9 +76,11 @@ pub fn read_morning(text: Str, now: Moment) -> Morning? {
   json.decode_strict<Morning>(text) catch _ { lost }
 }
 
-// All that the lead can tell the page, short of marking a check or starting over.
+// All that the lead can tell the page, short of marking a check, changing a repair or starting
+// over.
 pub type Entry =
   | delay(Duration)
+  | opening(Moment)
   | stock(Map<Stock, Bool>)
   | training(Station, Map<Person, Bool>)
   | spare(Machine, Portions)
@@ -82,7 +92,7 @@ pub fn Morning.record(edit self, entry: Entry) {
 
   // Working on an old report doesn't make it today's.
   claim @began_at == old @began_at
-  claim @marks == old @marks
+  claim @marks == old @marks and identical(@repairs, old @repairs)
 
   // The latest answer is the one that counts, and it's about nothing but what was asked.
   claim every item: Stock {
@@ -116,6 +126,7 @@ pub fn Morning.record(edit self, entry: Entry) {
 
   match entry {
     :delay(delay) => @opens_at += delay
+    :opening(at) => @opens_at = at
     :stock(answers) => for item, is_good in answers { @report.stock[item] = is_good }
     :training(station, answers) => for person, is_trained in answers {
       invariant every other: Person {
@@ -150,6 +161,11 @@ pub fn Morning.set_failed(edit self, check: Check, has_failed: Bool) {
   claim not @report.passed.has(check) and @marks > old @marks
   claim differ_only_in(check, self, old self)
 
+  // A repair is forgotten when its failure is lifted, and a new failure's is untouched.
+  claim @repairs.get(check)
+    == if has_failed and (old @report).failed.has(check) { (old @repairs).get(check) } else { none }
+
+  if not (has_failed and @report.failed.has(check)) { @repairs.swap_remove(check) }
   @report.set_failed(check, has_failed)
   @marks += 1
 }
@@ -160,8 +176,10 @@ pub fn Morning.set_passed(edit self, check: Check, has_passed: Bool) {
   claim @report.failed.has(check) == (not has_passed and (old @report).failed.has(check))
   claim @marks > old @marks
   claim differ_only_in(check, self, old self)
+  claim @repairs.get(check) == if has_passed { none } else { (old @repairs).get(check) }
 
   if has_passed { @report.mark_passed(check) } else { @report.passed.swap_remove(check) }
+  if has_passed { @repairs.swap_remove(check) }
   @marks += 1
 }
 
@@ -172,6 +190,7 @@ pub fn Morning.mark_repaired(edit self, check: Check) {
     not @report.failed.has(check)
       and @report.passed.has(check) == check.is_essential
       and @marks > old @marks
+      and not @repairs.has(check)
   } else {
     identical(self, old self)
   }
@@ -179,6 +198,24 @@ pub fn Morning.mark_repaired(edit self, check: Check) {
   claim differ_only_in(check, self, old self)
 
   if @report.failed.has(check) { @set_passed(check, true) }
+}
+
+// Another tab may have lifted the failure meanwhile, and then there's no repair to change.
+pub fn Morning.change_repair(edit self, check: Check, change: Change, now: Moment) {
+  // No start, estimate or due time lifts a failure, or changes anything else that a plan rests on.
+  claim identical(self, Morning { ..old self, repairs: @repairs, marks: @marks })
+  claim every other: Check {
+    other == check or @repairs.get(other) == (old @repairs).get(other)
+  }
+
+  // Undo treats a change as a mark.
+  claim identical(self, old self) or @marks > old @marks
+
+  schedule = @schedule_at(now)
+  work = schedule.changed(check, change)
+  if not @report.failed.has(check) or work == schedule.work(check) { return }
+  @repairs[check] = work
+  @marks += 1
 }
 
 // Marking one check marks no other, and doesn't make a lost or old report good, or a sample real.
@@ -189,7 +226,8 @@ spec fn differ_only_in(check: Check, after: Morning, before: Morning) -> Bool {
     and every other: Check {
       other == check
         or (after.report.failed.has(other) == before.report.failed.has(other)
-          and after.report.passed.has(other) == before.report.passed.has(other))
+          and after.report.passed.has(other) == before.report.passed.has(other)
+          and after.repairs.get(other) == before.repairs.get(other))
     }
 }
 
@@ -204,7 +242,7 @@ pub fn Morning.start_over(edit self, now: Moment, failed: [Check]) -> Start {
     is_sample: not failed.is_empty(),
   })
 
-  claim @began_at == now
+  claim @began_at == now and @repairs.is_empty()
   claim every check: Check { @report.failed.has(check) == failed.has(check) }
   claim @marks == old @marks
 

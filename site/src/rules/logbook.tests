@@ -9,8 +9,13 @@ test "a report from the first release is still read" {
   expect report_in(no_hot_water) == Report { failed: Set.of([Check.hot_water]) }
 }
 
-test "a morning reads back as it was saved" (report: Report) {
-  morning = Morning { ..Morning(Clock.now(), []), report }
+test "and has nothing started" {
+  expect read_morning(no_hot_water, Clock.now())?.repairs == Map<Check, Work>()
+}
+
+test "a morning reads back as it was saved" (report: Report, changes: List<(Check, Change)>) {
+  var morning = Morning { ..Morning(Clock.now(), []), report }
+  for (check, change) in changes { morning.change_repair(check, change, Clock.now()) }
   expect read_morning(json.encode(morning), Clock.now() + 1h)
     == Morning { ..morning, report: Report { ..report, is_old: false } }
 }
@@ -53,7 +58,31 @@ test "a report is stale once the clock is twelve hours from it, either way" {
     == [true, true, false, false, false, true]
 }
 
-type Deed = mark_pests(Bool) | pass_pests(Bool) | begin(has_pests: Bool) | undo(which: u8)
+test "a repair is forgotten however its failure is lifted, and kept until then" {
+  now = Clock.now()
+  var morning = Morning(now, [:pests, :oven])
+  for check in [Check.pests, :oven] { morning.change_repair(check, :estimate(5), now) }
+  morning.set_failed(:pests, true)
+  morning.set_passed(:pests, false)
+  expect morning.schedule_at(now).work(:pests).minutes == 5
+
+  match each(0..3) {
+    0 => morning.set_failed(:pests, false)
+    1 => morning.set_passed(:pests, true)
+    else => morning.mark_repaired(:pests)
+  }
+
+  morning.change_repair(:pests, :start, now)  // This is from a tab that hadn't heard.
+  expect morning.repairs.keys() == [:oven]
+}
+
+type Deed =
+  | mark_pests(Bool)
+  | pass_pests(Bool)
+  | change_oven(Change)
+  | begin(has_pests: Bool)
+  | undo(which: u8)
+
 data Offer { start: Start, is_overtaken: Bool = false }
 
 test "whatever else is done, Undo is refused once a check has been marked" (deeds: List<Deed>) {
@@ -66,6 +95,12 @@ test "whatever else is done, Undo is refused once a check has been marked" (deed
       }
       :pass_pests(has_passed) => {
         morning.set_passed(:pests, has_passed)
+        for edit offer in offers { offer.is_overtaken = true }
+      }
+      :change_oven(change) => {
+        before = copy morning.repairs
+        morning.change_repair(:oven, change, Clock.now())
+        if morning.repairs == before { continue }
         for edit offer in offers { offer.is_overtaken = true }
       }
       :begin(has_pests) => {

@@ -1,4 +1,5 @@
-import test_tabs { BrowserTab, css, open_tab }
+import test_tabs { BrowserTab, css, open_blank_tab, open_tab, wait }
+import time
 
 pub const essentials: List<Text> = [
   "Hot water", "Walk-in cooler", "Hood system", "Pest check", "Drains", "Other hazards",
@@ -12,6 +13,23 @@ pub fn passing_all_but(left: [Str]) -> BrowserTab {
   }
 
   tab
+}
+
+// A first visit at a moment that's given in UTC. A test's clock starts on 1 March 2027.
+pub fn visit_at(moment: Str, zone: Str) -> BrowserTab {
+  tab = open_blank_tab()
+  tab.set_time_zone(zone)
+  wait(((time.parse(moment) else panic("that's a time")) - Clock.now()).round_up(1ms))
+  tab.visit("/")
+  tab
+}
+
+// A first visit, partway through the minute of 10:20 am.
+pub fn visit_at_10_20() -> BrowserTab { visit_at("2027-03-01T16:20:31Z", "America/Chicago") }
+
+pub fn set_opening(tab: BrowserTab, typed: Str) {
+  tab.type("Opening time", typed)
+  tab.press("enter")
 }
 
 pub fn follow_ups_after(marks: [Str]) -> BrowserTab {

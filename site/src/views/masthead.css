@@ -14,5 +14,8 @@ h1 { font-size: clamp(1.3rem, 4vw, 1.7rem); }
   font-size: 1.5rem;
 }
 
+.opening-time { display: flex; align-items: center; gap: 0.5rem; font-weight: 600; white-space: nowrap; }
+.opening-time input { width: auto; background: var(--card); font-weight: 600; }
+
 .countdown { display: flex; align-items: center; gap: 0.25rem; border: 1px solid var(--border); border-radius: var(--radius); background: var(--card); font-weight: 600; font-variant-numeric: tabular-nums; }
 .late { color: var(--bad); }

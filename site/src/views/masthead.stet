@@ -1,12 +1,17 @@
-// The page's title, the time that's left, and a warning if the saved report can't be trusted.
+// The page's title, the opening time, and a warning if the saved report can't be trusted.
 import icons { Icon }
 import ../explanations { stale_warning }
+import ../local_time { time_of_day }
 import ../morning
 
 pub view Masthead(on.restart) {
   <header>
     <span class="logo"><Icon name={icons.drumstick}/></span>
     <hgroup><h1>"Can We Open Today?"</h1><p>"Copper Hen, a made-up franchise"</p></hgroup>
+    <label class="opening-time">
+      "Opening time"
+      <input type="time" value={time_of_day(morning.opens_at)} on.change={morning.open_at(value)}/>
+    </label>
     <Countdown/>
     <StartButton class="ghost" on.restart={on.restart()}>"Start over"</StartButton>
   </header>

@@ -1,0 +1,50 @@
+// Where each repair stands, and when it's due. No plan is made from any of this.
+import json { Json }
+import ../franchise/checks { Check }
+import ../franchise/fixes { Minutes, fix_for }
+
+pub type Progress = not_started | under_way(due: Moment) | not_today
+pub data Work { minutes: Minutes, progress: Progress }
+
+pub Progress is Json
+pub Work is Json
+
+pub type Change = reset | start | rule_out | estimate(Minutes)
+
+// The repairs as they stand in the minute that begins at `now`. One with no entry is untouched.
+pub data Schedule { now: Moment, repairs: Map<Check, Work> = Map() }
+
+pub fn Schedule.work(self, check: Check) -> Work {
+  @repairs.get(check) else Work { minutes: fix_for(check).minutes, progress: :not_started }
+}
+
+// It's none for a repair that's ruled out.
+pub fn Schedule.due(self, check: Check) -> Moment? {
+  work = @work(check)
+  match work.progress {
+    :not_started => @now + 1m * work.minutes
+    :under_way(due) => due
+    :not_today => none
+  }
+}
+
+pub fn Schedule.is_overdue(self, check: Check) -> Bool {
+  @work(check).progress is :under_way(due) and due < @now
+}
+
+pub fn Schedule.is_ruled_out(self, check: Check) -> Bool { @work(check).progress == :not_today }
+
+// What becomes of a repair if the lead makes this change now.
+pub fn Schedule.changed(self, check: Check, change: Change) -> Work {
+  work = @work(check)
+  minutes = if change is :estimate(given) { given } else { work.minutes }
+  from_now = Progress.under_way(@now + 1m * minutes)
+  progress = match (change, work.progress) {
+    (:reset, _) => Progress.not_started
+    (:rule_out, _) => :not_today
+    (:start, :not_started | :not_today) | (:estimate(_), :under_way(_)) => from_now
+    else => work.progress
+  }
+
+  Work { minutes, progress }
+}
