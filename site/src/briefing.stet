@@ -7,6 +7,7 @@ import ./rules/advice { Advice }
 import ./rules/lineup { Lineup }
 import ./rules/plan { Plan }
 import ./rules/sales { meal_price }
+import ./rules/schedule { Schedule }
 import ./words { dish_names, listed, the }
 
 // There are none while the doors are shut, so that nobody is told to sell anything.
@@ -49,7 +50,7 @@ fn menu_changes(lineup: Lineup) -> List<Text> {
   changes
 }
 
-pub fn summary(plan: Plan, unanswered: Int, begun: Str) -> Text {
+pub fn summary(plan: Plan, schedule: Schedule, unanswered: Int, begun: Str) -> Text {
   var lines = List<Text>()
   if plan.lineup.report.is_old { lines.push("{stale_warning} Don't open on it.") }
   lines.push("{headline(plan.decision)}. {grounds(plan)}")
@@ -57,7 +58,7 @@ pub fn summary(plan: Plan, unanswered: Int, begun: Str) -> Text {
   if unchecked_note(plan.lineup.report) is some(note) { lines.push(note) }
   if unanswered > 0 { lines.push("Follow-ups still to answer: {unanswered}.") }
   lines += plan.lineup.report.failures().map(check => "Failed: {check.failure}.")
-  lines += repair_lines(Advice(plan.lineup.report))
+  lines += repair_lines(Advice(plan.lineup.report, schedule))
   lines += crew_jobs(plan).map(job => "- {job}")
   if plan.lineup.report.is_sample { lines[0] = "Sample. {lines[0]}" }
   lines.join("\n")

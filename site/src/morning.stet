@@ -25,6 +25,7 @@ pub live minutes_left = (@opens_at - @now.round_down(1m)) / 1m
 // An old report is flagged and not cleared, since clearing it could lift an essential failure.
 pub live report = @saved.value.report_at(@now)
 pub live plan = Plan(@report)
+pub live schedule = @saved.value.schedule_at(@now)
 pub live questions = questions_for(@report)
 pub live unanswered = @questions.filter(question => not question.is_answered(@report))
 

@@ -1,12 +1,17 @@
 // What the page and the summary say to fix, and in what order.
 import ../franchise/checks { Check }
 import ./plan { Plan }
-import ./repairs { Repair, essential_failures, ranked_repairs, with_essentials_fixed }
+import ./repairs {
+  Repair, essential_failures, ranked_repairs, still_to_do, supposing, with_essentials_fixed,
+}
 import ./report { Report }
 import ./sales { usual_sales }
+import ./schedule { Schedule }
 
 pub type Advice {
   pub readonly essentials: List<Check>,
+  // The repairs that are set to Not today. An essential one is among `essentials` too.
+  pub readonly ruled_out: List<Check>,
   // The plan once the essentials have passed, which the other repairs are measured against.
   pub readonly baseline: Plan,
   pub readonly others: List<Repair> = [],
@@ -15,17 +20,28 @@ pub type Advice {
   pub readonly together: Int? = none,
 }
 
-pub fn Advice.new(report: Report) -> Advice {
+pub fn Advice.new(report: Report, schedule: Schedule) -> Advice {
   claim every check: Check {
     result.essentials.has(check) == (report.failed.has(check) and check.is_essential)
+  }
+
+  claim every check: Check {
+    result.ruled_out.has(check)
+      == (report.failed.has(check)
+        and schedule.is_ruled_out(check)
+        and (check.is_essential or report.is_current()))
   }
 
   // Every other failure is ranked as if all the essentials had passed, unless the report is lost or
   // old.
   claim identical(result.baseline, Plan(with_essentials_fixed(report)))
-  claim not report.is_current() or result.others == ranked_repairs(with_essentials_fixed(report))
+  claim not report.is_current()
+    or result.others == ranked_repairs(with_essentials_fixed(report), schedule)
   claim every check: Check {
-    (report.failed.has(check) and not check.is_essential and report.is_current())
+    (report.failed.has(check)
+        and not check.is_essential
+        and not schedule.is_ruled_out(check)
+        and report.is_current())
       == any repair in result.others { repair.check == check }
   }
 
@@ -41,22 +57,28 @@ pub fn Advice.new(report: Report) -> Advice {
     }
   }
 
-  // A clean report takes the usual sales, by the claim of `Plan.new`.
-  spec shortfall = usual_sales - Plan(with_essentials_fixed(report)).takings()
+  // The total counts on no repair that's ruled out. If none is, it brings back the usual sales.
+  spec safe_report = with_essentials_fixed(report)
+  spec most = Plan(supposing(safe_report, still_to_do(safe_report, schedule))).takings()
+  claim if report.is_current() and result.ruled_out.is_empty() { most == usual_sales }
+  spec shortfall = most - Plan(safe_report).takings()
   claim result.together is none or result.together == shortfall
   claim (result.together is none)
     == (result.others.is_empty() or any repair in result.others { repair.restores >= shortfall })
 
   essentials = essential_failures(report)
+  ruled_out = report.failures()
+    .filter(check => schedule.is_ruled_out(check) and (check.is_essential or report.is_current()))
   safe = with_essentials_fixed(report)
   baseline = Plan(safe)
-  if not report.is_current() { return Advice { essentials, baseline } }
+  if not report.is_current() { return Advice { essentials, ruled_out, baseline } }
 
-  others = ranked_repairs(safe)
-  first = others.first() else return Advice { essentials, baseline }
-  total = usual_sales - baseline.takings()
+  others = ranked_repairs(safe, schedule)
+  first = others.first() else return Advice { essentials, ruled_out, baseline }
+  total = Plan(supposing(safe, still_to_do(safe, schedule))).takings() - baseline.takings()
   Advice {
     essentials,
+    ruled_out,
     baseline,
     best: if first.helps() { first } else { none },
     together: if first.restores < total { total } else { none },

@@ -4,6 +4,16 @@ import ./backups { best_lineup }
 import ./crew { Crew }
 import ./lineup { Lineup }
 import ./report { Report }
+import ./schedule { Change, Schedule }
+
+pub const nothing_started = Schedule { now: Moment.epoch() }
+
+// Each change is made in the first minute.
+pub fn scheduled(changes: [(Check, Change)]) -> Schedule {
+  var schedule = copy nothing_started
+  for (check, change) in changes { schedule.repairs[check] = schedule.changed(check, change) }
+  schedule
+}
 
 // The lead has passed every essential check that isn't among these.
 pub fn failing(checks: [Check]) -> Report {

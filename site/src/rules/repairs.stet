@@ -1,8 +1,8 @@
 // What each repair is worth, found by planning the morning again as if it were done.
 import ../franchise/checks { Check, essential_checks }
-import ../franchise/fixes { fix_for }
 import ./plan { Decision, Plan, having_more_never_hurts }
 import ./report { Report }
+import ./schedule { Schedule }
 
 // `restores` is the rise in hourly takings. That's zero if the doors would still be shut, so
 // `adds_to_menu` says how much closer the repair would bring them to opening.
@@ -33,19 +33,46 @@ pub fn with_essentials_fixed(take report: Report) -> Report {
   report
 }
 
-// Every failed check's repair, with the best first. Of two that are worth the same, that's the
-// quicker.
-pub fn ranked_repairs(report: Report) -> List<Repair> {
+// The report as it would be with these repairs confirmed, and the checks that are left passed.
+pub fn supposing(report: Report, done: [Check]) -> Report {
   claim every check: Check {
-    report.failed.has(check) == any repair in result { repair.check == check }
+    result.failed.has(check) == (report.failed.has(check) and not done.has(check))
+      and result.passed.has(check) == (check.is_essential and not result.failed.has(check))
+  }
+
+  claim identical(result, Report { ..report, failed: result.failed, passed: result.passed })
+
+  failed = report.failed.filter(check => not done.has(check))
+  Report {
+    ..report,
+    failed,
+    passed: Set.of(essential_checks.filter(check => not failed.has(check))),
+  }
+}
+
+// The failed checks whose repairs haven't been ruled out.
+pub fn still_to_do(report: Report, schedule: Schedule) -> List<Check> {
+  claim every check: Check {
+    result.has(check) == (report.failed.has(check) and schedule.work(check).progress != :not_today)
+  }
+
+  report.failures().filter(check => not schedule.is_ruled_out(check))
+}
+
+// Every repair that's still to do, with the best first. Of two that are worth the same, that's the
+// one that's due first.
+pub fn ranked_repairs(report: Report, schedule: Schedule) -> List<Repair> {
+  claim every check: Check {
+    (report.failed.has(check) and not schedule.is_ruled_out(check))
+      == any repair in result { repair.check == check }
   }
 
   claim every repair in result { is_rightly_valued(repair, report) }
   claim every repair in result { repair.restores <= result[0].restores }
   claim every repair in result { repair.restores >= 0 }
-  claim result.size == report.failures().size and is_in_order(result)
+  claim result.size == still_to_do(report, schedule).size and is_in_order(result, schedule)
 
-  best_first(appraise_each(report.failures(), report))
+  best_first(appraise_each(still_to_do(report, schedule), report), schedule)
 }
 
 pub spec fn is_rightly_valued(repair: Repair, report: Report) -> Bool {
@@ -57,24 +84,22 @@ pub spec fn is_rightly_valued(repair: Repair, report: Report) -> Bool {
     and repair.decision == repaired.decision
 }
 
-pub spec fn is_in_order(repairs: [Repair]) -> Bool {
-  every at in 1..repairs.size { may_come_before(repairs[at - 1], repairs[at]) }
+pub spec fn is_in_order(repairs: [Repair], schedule: Schedule) -> Bool {
+  every at in 1..repairs.size { may_come_before(repairs[at - 1], repairs[at], schedule) }
 }
 
-spec fn may_come_before(earlier: Repair, later: Repair) -> Bool {
+spec fn may_come_before(earlier: Repair, later: Repair, schedule: Schedule) -> Bool {
   if earlier.restores != later.restores { return earlier.restores > later.restores }
   if earlier.adds_to_menu != later.adds_to_menu { return earlier.adds_to_menu > later.adds_to_menu }
-  fix_for(earlier.check).minutes <= fix_for(later.check).minutes
+  schedule.due(earlier.check) <= schedule.due(later.check)
 }
 
-fn best_first(repairs: [Repair]) -> List<Repair> {
+fn best_first(repairs: [Repair], schedule: Schedule) -> List<Repair> {
   claim is_permutation(result, repairs)
   claim every repair in result { repair.restores <= result[0].restores }
-  claim is_in_order(result)
+  claim is_in_order(result, schedule)
 
-  repairs.sorted_by(
-    repair => (-repair.restores, -repair.adds_to_menu, fix_for(repair.check).minutes)
-  )
+  repairs.sorted_by(repair => (-repair.restores, -repair.adds_to_menu, schedule.due(repair.check)))
 }
 
 fn plan_after(report: Report, repaired: Check) -> Plan { Plan(report.after_repair(repaired)) }

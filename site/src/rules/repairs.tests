@@ -1,7 +1,9 @@
-import ./helpers { Statement, cold_fryer_morning, crowded_oven_morning, failing, morning }
+import ./helpers {
+  Statement, cold_fryer_morning, crowded_oven_morning, failing, morning, nothing_started, scheduled,
+}
 
-fn ranking(report: Report) -> List<(Check, Int)> {
-  ranked_repairs(report).map(repair => (repair.check, repair.restores))
+fn ranking(report: Report, schedule: Schedule = nothing_started) -> List<(Check, Int)> {
+  ranked_repairs(report, schedule).map(repair => (repair.check, repair.restores))
 }
 
 expect ranking(failing([])) == []
@@ -18,6 +20,14 @@ test "of two repairs that are worth the same, the quicker comes first" {
   expect ranking(stocked) == [(:delivery, 0), (:sam, 0), (:freezer, 0)]
 }
 
+test "or rather the one that's due first, which a longer one may be if it's under way" {
+  report = failing([:june, :sam])
+  var schedule = scheduled([(:sam, :estimate(35)), (:sam, :start), (:june, :estimate(10))])
+  expect ranking(report, schedule: schedule) == [(:june, 1637), (:sam, 1637)]
+  schedule.now += 26m
+  expect ranking(report, schedule: schedule) == [(:sam, 1637), (:june, 1637)]
+}
+
 test "the other repairs are ranked as if the essential ones were done" {
   report = failing([:shake_machine, :pests, :hot_water])
   expect essential_failures(report) == [:hot_water, :pests]
@@ -31,6 +41,6 @@ test "restocking the oven's own dishes pushes out no better sellers" {
 
 test "no repair lowers the takings or the sales" (statements: List<Statement>) {
   set_time_limit(120s)
-  expect ranked_repairs(morning(statements))
+  expect ranked_repairs(morning(statements), nothing_started)
     .all(repair => repair.restores >= 0 and repair.adds_to_menu >= 0)
 }

@@ -18,14 +18,10 @@ pub fn Schedule.work(self, check: Check) -> Work {
   @repairs.get(check) else Work { minutes: fix_for(check).minutes, progress: :not_started }
 }
 
-// It's none for a repair that's ruled out.
-pub fn Schedule.due(self, check: Check) -> Moment? {
+// For a repair that's ruled out, this is when it would be due if it weren't.
+pub fn Schedule.due(self, check: Check) -> Moment {
   work = @work(check)
-  match work.progress {
-    :not_started => @now + 1m * work.minutes
-    :under_way(due) => due
-    :not_today => none
-  }
+  if work.progress is :under_way(due) { due } else { @now + 1m * work.minutes }
 }
 
 pub fn Schedule.is_overdue(self, check: Check) -> Bool {

@@ -8,8 +8,9 @@ fn heater(changes: [(Int, Change)], now: Int) -> (Int?, Bool) {
   }
 
   schedule.now = Moment.epoch() + 1m * now
+  due = (schedule.due(:hot_water) - Moment.epoch()) / 1m
   (
-    schedule.due(:hot_water).map(due => (due - Moment.epoch()) / 1m),
+    if schedule.is_ruled_out(:hot_water) { none } else { some(due) },
     schedule.is_overdue(:hot_water),
   )
 }

@@ -10,7 +10,7 @@ import ../rules/repairs { Repair }
 import ../rules/report { Report }
 
 pub view RepairList(report: Report) {
-  live advice = Advice(report)
+  live advice = Advice(report, morning.schedule)
 
   <section class="repairs" aria-label="Repairs" tabindex="-1">
     if not @advice.essentials.is_empty() {

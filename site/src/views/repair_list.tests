@@ -96,7 +96,7 @@ test "calling someone in is valued with their training, and restores what it pro
 test "restocking dishes that would find no room is said to add nothing" {
   var report = mornings.crowded_oven_morning()
   if each(false, true) { report.mark_failed(:theo) }
-  last = Advice(report).others.last() else panic("several checks failed")
+  last = Advice(report, mornings.nothing_started).others.last() else panic("several checks failed")
   expect last.check == :freezer and last.decision == :open_shorter
   expect worth_text(last, Plan(report)) == "Adds no sales by itself."
 }
