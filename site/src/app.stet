@@ -17,10 +17,11 @@ import ./views/sign { Sign }
 import ./views/stamp { Stamped }
 
 // A check is passed, or its failure lifted, only by its own checkboxes, by a repair that the lead
-// confirms, or by beginning a new report. Every other handler has to save through `record` or
-// `save_loss`, which do neither.
+// confirms, or by beginning a new report. Every other handler has to save through `record`,
+// `change_repair` or `save_loss`, which do neither.
 claim never uses Storage.set except [
   morning.record,
+  morning.change_repair,
   morning.save_loss,
   morning.set_failed,
   morning.set_passed,

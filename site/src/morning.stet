@@ -8,6 +8,7 @@ import ./rules/logbook { Entry, Morning, read_morning }
 import ./rules/plan { Plan }
 import ./rules/questions { questions_for }
 import ./rules/report { Report }
+import ./rules/schedule { Change }
 
 var now = Clock.now()
 
@@ -84,6 +85,12 @@ pub fn set_passed(check: Check, has_passed: Bool) {
 
 pub fn mark_repaired(check: Check) { @saved.change(it => it.mark_repaired(check)) }
 
+pub fn change_repair(check: Check, change: Change) {
+  @now = Clock.now()
+  moment = @now
+  @saved.change(it => it.change_repair(check, change, moment))
+}
+
 pub fn is_blank() -> Bool { @saved.value.report == Report {} }
 
 // Begins a new morning. If any checks are given, it's a sample on which those have failed.
@@ -93,7 +100,8 @@ pub action start_over(failed: List<Check>) {
   @now = Clock.now()
   moment = @now
   start = @saved.change(it => it.start_over(moment, failed))
-  if start.previous.report == Report {} or start.previous.report == start.fresh.report { return }
+  is_the_same = start.previous.report == start.fresh.report and start.previous.repairs.is_empty()
+  if start.previous.report == Report {} or is_the_same { return }
   if not await toasts.show_with_button("Started a new report.", "Undo") { return }
 
   // Undo mustn't erase a failure that was reported meanwhile, here or in another tab.

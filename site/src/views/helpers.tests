@@ -77,3 +77,21 @@ pub fn slow_spare_decision() -> BrowserTab {
   tab.click("Next: Decision")
   tab
 }
+
+pub fn clicking(tab: BrowserTab, controls: [Str]) {
+  for control in controls { tab.click(control) }
+}
+
+// A sample's Decision, in the minute of 10:20 am.
+pub fn sample_decision(sample: Str) -> BrowserTab {
+  tab = visit_at_10_20()
+  clicking(tab, [sample, "Decision"])
+  tab
+}
+
+pub fn set_minutes(tab: BrowserTab, job: Str, typed: Str) {
+  tab.type("Minutes: {job}", typed)
+  tab.click("Set minutes: {job}")
+}
+
+pub fn confirm(tab: BrowserTab, job: Str) { clicking(tab, ["Mark done: {job}", "It passes"]) }

@@ -1,10 +1,11 @@
 .repairs { display: grid; gap: 0.5rem; outline: none; }
-.job + h2 { margin-top: 0.75rem; }
+.job + h2, .together + h2 { margin-top: 0.75rem; }
 
 .job {
   display: flex;
+  flex-wrap: wrap;
   align-items: center;
-  gap: 0.75rem;
+  gap: 0.5rem 0.75rem;
   padding: 0.7rem 1rem;
   border: 1px solid var(--border);
   border-radius: var(--radius);
@@ -12,11 +13,13 @@
   break-inside: avoid;
 }
 
-.job div { display: grid; flex: 1; gap: 0.15rem; }
+.words { display: grid; flex: 1; gap: 0.15rem; }
 h3, p { margin: 0; }
+.progress { font-weight: 600; }
 .timing { color: var(--muted-foreground); }
 
 .best { padding-block: 1rem; border: 2px solid var(--primary); }
 .best .worth { color: var(--good); font-weight: 700; }
 .best h3, .essential h3 { font: 700 1.2rem / 1.3 var(--font-heading); }
 .essential { border: 2px solid var(--bad); background: var(--bad-wash); }
+.ruled-out { border-style: dashed; background: none; }

@@ -1,4 +1,5 @@
 // What to fix: the essential checks, and then the rest in order of the sales that they restore.
+// Those that are ruled out for today come last.
 import widgets/dialog
 import ../franchise/checks { Check }
 import ../franchise/fixes { fix_for }
@@ -8,26 +9,34 @@ import ../rules/plan { Plan }
 import ../rules/questions { awaits_training }
 import ../rules/repairs { Repair }
 import ../rules/report { Report }
+import ../timings { progress_text }
+import ./repair_controls { RepairControls }
 
 pub view RepairList(report: Report) {
   live advice = Advice(report, morning.schedule)
+  live to_fix = @advice.essentials.filter(check => not @advice.ruled_out.has(check))
 
   <section class="repairs" aria-label="Repairs" tabindex="-1">
-    if not @advice.essentials.is_empty() {
+    if not @to_fix.is_empty() {
       <h2 class="eyebrow">"Must be fixed before you open"</h2>
-      for check in @advice.essentials {
+      for check in @to_fix {
         <Job check={check} worth="{check.failure}." tone="essential"/>
       }
     }
     if not @advice.others.is_empty() {
-      <Ranking advice={@advice} has_unchecked={not report.unchecked().is_empty()}/>
+      <Ranking
+        advice={@advice}
+        is_held_up={not report.unchecked().is_empty() or @to_fix != @advice.essentials}
+      />
     }
+    if not @advice.ruled_out.is_empty() { <RuledOut checks={@advice.ruled_out}/> }
   </section>
 }
 
-view Ranking(advice: Advice, has_unchecked: Bool) {
+// It's held up by an essential check that isn't listed above it.
+view Ranking(advice: Advice, is_held_up: Bool) {
   <h2 class="eyebrow">
-    {title(has_unchecked, not advice.essentials.is_empty(), advice.best is not none)}
+    {title(is_held_up, not advice.essentials.is_empty(), advice.best is not none)}
   </h2>
   for repair in advice.others {
     <Job
@@ -41,30 +50,45 @@ view Ranking(advice: Advice, has_unchecked: Bool) {
   }
 }
 
-table title(has_unchecked: Bool, comes_second: Bool, has_best: Bool) -> Str {
+table title(is_held_up: Bool, comes_second: Bool, has_best: Bool) -> Str {
   true  | _     | _     => "Once every essential check passes"
   false | true  | _     => "After that"
   false | false | true  => "Repair this first"
   false | false | false => "No single repair adds sales"
 }
 
+view RuledOut(checks: [Check]) {
+  <h2 class="eyebrow">"Not today"</h2>
+  for check in checks {
+    warning = if check.is_essential { " The doors stay shut until that's fixed." } else { "" }
+    <Job check={check} worth="{check.failure}.{warning}" tone="ruled-out"/>
+  }
+}
+
 view Job(check: Check, worth: Str, tone: Literal) {
   fix = fix_for(check)
+  work = morning.schedule.work(check)
 
   <article class="job {tone}">
-    <div>
+    <div class="words">
       <h3>{fix.job}</h3>
       <p class="worth">{worth}</p>
-      if awaits_training(morning.report, check) {
+      if work.progress != :not_today and awaits_training(morning.report, check) {
         <small class="doubt">
           "That may rise once you've answered about {check.label}'s training."
         </small>
       }
-      <small class="timing">{timing_text(fix.minutes, morning.minutes_left)}</small>
+      <small class="progress" class.danger={morning.schedule.is_overdue(check)}>
+        {progress_text(check, morning.report, morning.schedule)}
+      </small>
+      if work.progress == :not_started {
+        <small class="timing">{timing_text(work.minutes, morning.minutes_left)}</small>
+      }
     </div>
     <button class="small" aria-label="Mark done: {fix.job}" on.click={mark_done(check)}>
       "Mark done"
     </button>
+    <RepairControls check={check}/>
   </article>
 }
 
