@@ -20,13 +20,12 @@ live saved =
   storage.slot("morning", @fallback, from_text: read_morning(_, @fallback.began_at), area: :unsent)
 
 pub live began_at = @saved.value.began_at
-pub live opens_at = @saved.value.opens_at.round_down(1m)
-pub live minutes_left = (@opens_at - @now.round_down(1m)) / 1m
+pub live schedule = @saved.value.schedule_at(@now)
+pub live minutes_left = (@schedule.opens_at - @schedule.now) / 1m
 
 // An old report is flagged and not cleared, since clearing it could lift an essential failure.
 pub live report = @saved.value.report_at(@now)
 pub live plan = Plan(@report)
-pub live schedule = @saved.value.schedule_at(@now)
 pub live questions = questions_for(@report)
 pub live unanswered = @questions.filter(question => not question.is_answered(@report))
 

@@ -6,12 +6,28 @@ import ./lineup { Lineup }
 import ./report { Report }
 import ./schedule { Change, Schedule }
 
-pub const nothing_started = Schedule { now: Moment.epoch() }
+pub const nothing_started = Schedule { now: Moment.epoch(), opens_at: Moment.epoch() + 40m, old_at: Moment.epoch() + 12h }
 
 // Each change is made in the first minute.
 pub fn scheduled(changes: [(Check, Change)]) -> Schedule {
   var schedule = copy nothing_started
   for (check, change) in changes { schedule.repairs[check] = schedule.changed(check, change) }
+  schedule
+}
+
+// A change to the repair of one of the failed checks, and the minutes that then go by.
+pub data Update { which: u8, change: Change, pause: u8 }
+
+pub fn updated(report: Report, updates: [Update]) -> Schedule {
+  failures = report.failures()
+  var schedule = copy nothing_started
+  for update in updates {
+    if failures.is_empty() { continue }
+    check = failures[Int(update.which) % failures.size]
+    schedule.repairs[check] = schedule.changed(check, update.change)
+    schedule.now += 1m * Int(update.pause % 16)
+  }
+
   schedule
 }
 

@@ -11,8 +11,18 @@ pub Work is Json
 
 pub type Change = reset | start | rule_out | estimate(Minutes)
 
-// The repairs as they stand in the minute that begins at `now`. One with no entry is untouched.
-pub data Schedule { now: Moment, repairs: Map<Check, Work> = Map() }
+// The morning's times, in whole minutes.
+pub data Schedule {
+  now: Moment,
+  opens_at: Moment,
+  // The minute in which the report grows old.
+  old_at: Moment,
+  // A repair with no entry is untouched.
+  repairs: Map<Check, Work> = Map(),
+}
+
+// The soonest that the doors could open, and so where a forecast begins.
+pub fn Schedule.first_minute(self) -> Moment { max(@opens_at, @now) }
 
 pub fn Schedule.work(self, check: Check) -> Work {
   @repairs.get(check) else Work { minutes: fix_for(check).minutes, progress: :not_started }
@@ -29,6 +39,10 @@ pub fn Schedule.is_overdue(self, check: Check) -> Bool {
 }
 
 pub fn Schedule.is_ruled_out(self, check: Check) -> Bool { @work(check).progress == :not_today }
+
+pub fn Schedule.counts_on(self, check: Check) -> Bool {
+  not @is_ruled_out(check) and not @is_overdue(check) and @due(check) < @old_at
+}
 
 // What becomes of a repair if the lead makes this change now.
 pub fn Schedule.changed(self, check: Check, change: Change) -> Work {

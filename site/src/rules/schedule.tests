@@ -1,7 +1,9 @@
+import ./helpers { nothing_started }
+
 // The water heater takes 45 minutes. Each change is made at a number of minutes into the morning,
 // and this gives how the repair stands at minute `now`: when it's due, and whether it's overdue.
 fn heater(changes: [(Int, Change)], now: Int) -> (Int?, Bool) {
-  var schedule = Schedule { now: Moment.epoch() }
+  var schedule = copy nothing_started
   for (minute, change) in changes {
     schedule.now = Moment.epoch() + 1m * minute
     schedule.repairs[:hot_water] = schedule.changed(:hot_water, change)
