@@ -34,6 +34,8 @@ pub fn Schedule.due(self, check: Check) -> Moment {
   if work.progress is :under_way(due) { due } else { @now + 1m * work.minutes }
 }
 
+pub fn Schedule.is_under_way(self, check: Check) -> Bool { @work(check).progress is :under_way(_) }
+
 pub fn Schedule.is_overdue(self, check: Check) -> Bool {
   @work(check).progress is :under_way(due) and due < @now
 }
