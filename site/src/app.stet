@@ -11,6 +11,7 @@ import ./views/floor { Floor }
 import ./views/follow_ups { FollowUps }
 import ./views/masthead { Masthead }
 import ./views/outcome { Outcome }
+import ./views/outlook { Outlook }
 import ./views/repair_list
 import ./views/rulebook { Rulebook }
 import ./views/sign { Sign }
@@ -123,6 +124,7 @@ view Interview(next: Step, children: view()) {
     </div>
     <aside aria-label="The plan so far">
       <Sign plan={morning.plan}/>
+      <Outlook/>
       <small class="caveat">
         if morning.unanswered.is_empty() {
           "As long as nothing else has failed."

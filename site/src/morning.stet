@@ -5,6 +5,7 @@ import widgets/toasts
 import ./franchise/checks { Check }
 import ./local_time { nearest }
 import ./rules/logbook { Entry, Morning, read_morning }
+import ./rules/opening { soonest_opening }
 import ./rules/plan { Plan }
 import ./rules/questions { questions_for }
 import ./rules/report { Report }
@@ -26,6 +27,7 @@ pub live minutes_left = (@schedule.opens_at - @schedule.now) / 1m
 // An old report is flagged and not cleared, since clearing it could lift an essential failure.
 pub live report = @saved.value.report_at(@now)
 pub live plan = Plan(@report)
+pub live opening = soonest_opening(@report, @schedule)
 pub live questions = questions_for(@report)
 pub live unanswered = @questions.filter(question => not question.is_answered(@report))
 

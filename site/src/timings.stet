@@ -1,8 +1,12 @@
-// The repairs' times in words.
+// The repairs' times and the forecast, in words.
 import ./franchise/checks { Check }
+import ./franchise/fixes { fix_for }
 import ./local_time { time_text }
+import ./rules/opening { Opening }
 import ./rules/report { Report }
 import ./rules/schedule { Schedule }
+import ./rules/timeline { uncounted }
+import ./words { listed }
 
 pub fn progress_text(check: Check, report: Report, schedule: Schedule) -> Text {
   due = time_text(schedule.due(check))
@@ -11,5 +15,70 @@ pub fn progress_text(check: Check, report: Report, schedule: Schedule) -> Text {
     :under_way(_) if schedule.is_overdue(check) => "Under way, and overdue since {due}"
     :under_way(_) => "Under way, due at {due}"
     :not_today => "Not today"
+  }
+}
+
+pub fn made_text(schedule: Schedule) -> Text {
+  "Forecast made at {time_text(schedule.now)}, for opening at {time_text(schedule.opens_at)}."
+}
+
+// When the doors can open and what that needs, or else what stands in the way.
+pub data Prospect { headline: Text, lead_in: Text, repairs: List<Text> }
+
+pub fn prospect(opening: Opening?, report: Report, schedule: Schedule) -> Prospect {
+  found = opening else return no_prospect(report, schedule)
+  when = "{time_text(found.at)}, {lateness((found.at - schedule.opens_at) / 1m)}"
+  condition = passing(report).map(checks => ", if {checks}") else ""
+  Prospect {
+    headline: "The doors can open at {when}{condition}.",
+    lead_in: "That needs:",
+    repairs: found.needs.map(
+      check => "{fix_for(check).job} ({deadline(check, found.at, schedule)})"
+    ),
+  }
+}
+
+fn no_prospect(report: Report, schedule: Schedule) -> Prospect {
+  limit = if schedule.first_minute() < schedule.old_at { "" } else { " before this report is old" }
+  condition = passing(report).map(checks => ", even if {checks}") else ""
+  Prospect {
+    headline: "No opening is in sight{limit}{condition}.",
+    lead_in: "The forecast can't count on:",
+    repairs: uncounted(report, schedule)
+      .map(check => "{fix_for(check).job} ({doubt(check, schedule)})"),
+  }
+}
+
+fn lateness(minutes: Int) -> Text {
+  if minutes == 0 { return "on time" }
+  parts = [(minutes / 60, "hour"), (minutes % 60, "minute")].filter(part => part.0 > 0)
+  "{parts.map(((count, unit)) => count.with_noun(unit, "{unit}s")).join(" ")} late"
+}
+
+expect [1, 59, 60, 679].map(lateness)
+  == ["1 minute late", "59 minutes late", "1 hour late", "11 hours 19 minutes late"]
+
+// What the forecast supposes of the essential checks that are left, if there are any.
+fn passing(report: Report) -> Text? {
+  names = report.unchecked().map(check => "{check.label}")
+  match names.size {
+    0 => none
+    1 => "{names[0]} passes"
+    2 | 3 => "{listed(names)} pass"
+    else => "the {names.size} checks that are left pass"
+  }
+}
+
+fn deadline(check: Check, opens_at: Moment, schedule: Schedule) -> Text {
+  if schedule.is_under_way(check) { return "under way, due at {time_text(schedule.due(check))}" }
+  "start by {time_text(schedule.latest_start(check, opens_at))}"
+}
+
+fn doubt(check: Check, schedule: Schedule) -> Text {
+  if schedule.is_ruled_out(check) { return "not today" }
+  if schedule.is_overdue(check) {
+    "overdue"
+  } else {
+    "this report would be old by the time it's due"
   }
 }

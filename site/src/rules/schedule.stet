@@ -42,6 +42,10 @@ pub fn Schedule.is_overdue(self, check: Check) -> Bool {
 
 pub fn Schedule.is_ruled_out(self, check: Check) -> Bool { @work(check).progress == :not_today }
 
+pub fn Schedule.latest_start(self, check: Check, needed_at: Moment) -> Moment {
+  needed_at - 1m * @work(check).minutes
+}
+
 pub fn Schedule.counts_on(self, check: Check) -> Bool {
   not @is_ruled_out(check) and not @is_overdue(check) and @due(check) < @old_at
 }

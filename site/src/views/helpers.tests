@@ -95,3 +95,17 @@ pub fn set_minutes(tab: BrowserTab, job: Str, typed: Str) {
 }
 
 pub fn confirm(tab: BrowserTab, job: Str) { clicking(tab, ["Mark done: {job}", "It passes"]) }
+
+// The Decision in the minute of 10:20 am, with these marks and the other essential checks passed.
+pub fn decision_at_10_20(marks: [Str], left: [Str] = []) -> BrowserTab {
+  tab = visit_at_10_20()
+  for name in essentials {
+    if not left.has(name) { tab.click("{name} passed") }
+  }
+
+  clicking(tab, marks)
+  tab.click("Decision")
+  tab
+}
+
+pub fn outlook(tab: BrowserTab) -> List<Text> { tab.texts(css(".outlook .when, .outlook li")) }

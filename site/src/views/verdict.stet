@@ -4,6 +4,7 @@ import ../franchise/menu { Dish, Meal }
 import ../franchise/policy { least_percent }
 import ../rules/plan { Plan }
 import ../rules/sales { meal_price, percent_of_usual, usual_sales }
+import ./outlook { Outlook }
 import ./sign { Sign }
 
 pub view Verdict(plan: Plan) {
@@ -13,6 +14,7 @@ pub view Verdict(plan: Plan) {
       <hgroup><h2>{headline(plan.decision)}</h2><p id="grounds">{grounds(plan)}</p></hgroup>
       // While anything but the sales keeps the doors shut, a full bar would look like leave to open.
       if plan.is_open() or plan.decision == :wait(:thin_menu) { <Figures plan={plan}/> }
+      <Outlook/>
     </div>
   </section>
 }
