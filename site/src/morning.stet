@@ -10,6 +10,7 @@ import ./rules/plan { Plan }
 import ./rules/questions { questions_for }
 import ./rules/report { Report }
 import ./rules/schedule { Change }
+import ./rules/timeline { timeline }
 
 var now = Clock.now()
 
@@ -27,6 +28,7 @@ pub live minutes_left = (@schedule.opens_at - @schedule.now) / 1m
 // An old report is flagged and not cleared, since clearing it could lift an essential failure.
 pub live report = @saved.value.report_at(@now)
 pub live plan = Plan(@report)
+pub live lines = timeline(@report, @schedule)
 pub live opening = soonest_opening(@report, @schedule)
 pub live questions = questions_for(@report)
 pub live unanswered = @questions.filter(question => not question.is_answered(@report))

@@ -1,11 +1,12 @@
 // The repairs' times and the forecast, in words.
+import ./explanations { headline }
 import ./franchise/checks { Check }
 import ./franchise/fixes { fix_for }
 import ./local_time { time_text }
 import ./rules/opening { Opening }
 import ./rules/report { Report }
 import ./rules/schedule { Schedule }
-import ./rules/timeline { uncounted }
+import ./rules/timeline { Line, uncounted }
 import ./words { listed }
 
 pub fn progress_text(check: Check, report: Report, schedule: Schedule) -> Text {
@@ -20,6 +21,35 @@ pub fn progress_text(check: Check, report: Report, schedule: Schedule) -> Text {
 
 pub fn made_text(schedule: Schedule) -> Text {
   "Forecast made at {time_text(schedule.now)}, for opening at {time_text(schedule.opens_at)}."
+}
+
+pub fn has_timeline(report: Report) -> Bool { report.is_current() and not report.failed.is_empty() }
+
+// What the timeline takes for granted, or why it has no lines.
+pub fn basis_text(report: Report, schedule: Schedule) -> Text {
+  if schedule.first_minute() >= schedule.old_at {
+    return "Nothing is forecast for a time at which this report will be old."
+  }
+
+  condition = passing(report).map(checks => ", and {checks}") else ""
+  exception = if uncounted(report, schedule).is_empty() {
+    ""
+  } else {
+    " It leaves out any that's overdue, ruled out or not due until this report is old."
+  }
+
+  "This is what to expect on the answers so far, if each repair is done when it's due{condition}.{exception}"
+}
+
+pub fn decision_text(line: Line) -> Text {
+  if line.decision is :wait(_) { "Wait" } else { headline(line.decision) }
+}
+
+pub fn takings_text(line: Line) -> Text { "${line.takings.with_commas()} an hour" }
+
+pub fn came_due_text(line: Line) -> Text? {
+  jobs = line.repairs.map(check => fix_for(check).job)
+  if jobs.is_empty() { none } else { "Due by then: {jobs.join("; ")}." }
 }
 
 // When the doors can open and what that needs, or else what stands in the way.

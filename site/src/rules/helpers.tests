@@ -6,7 +6,11 @@ import ./lineup { Lineup }
 import ./report { Report }
 import ./schedule { Change, Schedule }
 
-pub const nothing_started = Schedule { now: Moment.epoch(), opens_at: Moment.epoch() + 40m, old_at: Moment.epoch() + 12h }
+pub const nothing_started = Schedule {
+  now: Moment.epoch(),
+  opens_at: Moment.epoch() + 40m,
+  old_at: Moment.epoch() + 12h,
+}
 
 // Each change is made in the first minute.
 pub fn scheduled(changes: [(Check, Change)]) -> Schedule {

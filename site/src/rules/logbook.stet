@@ -56,7 +56,12 @@ pub fn Morning.report_at(self, now: Moment) -> Report {
 }
 
 pub fn Morning.schedule_at(self, now: Moment) -> Schedule {
-  Schedule { now: now.round_down(1m), opens_at: @opens_at.round_down(1m), old_at: (@began_at + longest_morning).round_down(1m), repairs: @repairs }
+  Schedule {
+    now: now.round_down(1m),
+    opens_at: @opens_at.round_down(1m),
+    old_at: (@began_at + longest_morning).round_down(1m),
+    repairs: @repairs,
+  }
 }
 
 // Text that can't be read gives a lost report, and never a clean one. So the loss is saved along

@@ -109,3 +109,9 @@ pub fn decision_at_10_20(marks: [Str], left: [Str] = []) -> BrowserTab {
 }
 
 pub fn outlook(tab: BrowserTab) -> List<Text> { tab.texts(css(".outlook .when, .outlook li")) }
+
+// Each line of the timeline, without the repairs that it names.
+pub fn forecast(tab: BrowserTab) -> List<Text> {
+  parts = tab.texts(css(".timeline .at, .timeline .decision, .timeline .takings"))
+  parts.chunks(3).map(line => line.join(", "))
+}

@@ -10,7 +10,11 @@ pub view Masthead(on.restart) {
     <hgroup><h1>"Can We Open Today?"</h1><p>"Copper Hen, a made-up franchise"</p></hgroup>
     <label class="opening-time">
       "Opening time"
-      <input type="time" value={time_of_day(morning.schedule.opens_at)} on.change={morning.open_at(value)}/>
+      <input
+        type="time"
+        value={time_of_day(morning.schedule.opens_at)}
+        on.change={morning.open_at(value)}
+      />
     </label>
     <Countdown/>
     <StartButton class="ghost" on.restart={on.restart()}>"Start over"</StartButton>

@@ -1,6 +1,8 @@
 // The last step, which gives the decision and all that goes with it.
 import ../morning
+import ../timings { has_timeline }
 import ./floor { Floor }
+import ./forecast { Forecast }
 import ./huddle { Huddle }
 import ./menu_board { MenuBoard }
 import ./repair_list { RepairList }
@@ -18,6 +20,7 @@ pub view Outcome(on.resume) {
       </div>
     }
     <Verdict plan={morning.plan}/>
+    if has_timeline(morning.report) { <Forecast/> }
     <div class="work">
       <div class="jobs">
         if not morning.report.failed.is_empty() { <RepairList report={morning.report}/> }

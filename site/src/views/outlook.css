@@ -2,4 +2,4 @@
 
 p, ul, li { max-width: none; margin: 0; }
 ul { padding-left: 1.2rem; }
-.when { font: 700 1.15rem / 1.3 var(--font-heading); }
+.when { font: 700 1.15rem / 1.3 var(--font-heading); text-wrap: balance; }

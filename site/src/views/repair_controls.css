@@ -8,6 +8,7 @@ input { width: 4rem; text-align: right; }
 @media (max-width: 30rem) {
   .segmented { display: flex; flex: 1 0 100%; }
   .segmented button { flex: 1; padding-inline: 0.25rem; }
+  button, input { min-height: 2.5rem; }
 }
 
 @media print {

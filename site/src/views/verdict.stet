@@ -12,9 +12,10 @@ pub view Verdict(plan: Plan) {
     <Sign plan={plan}/>
     <div class="stack">
       <hgroup><h2>{headline(plan.decision)}</h2><p id="grounds">{grounds(plan)}</p></hgroup>
-      // While anything but the sales keeps the doors shut, a full bar would look like leave to open.
-      if plan.is_open() or plan.decision == :wait(:thin_menu) { <Figures plan={plan}/> }
       <Outlook/>
+      // While anything but the sales keeps the doors shut, a full bar would look like leave to
+      // open.
+      if plan.is_open() or plan.decision == :wait(:thin_menu) { <Figures plan={plan}/> }
     </div>
   </section>
 }
