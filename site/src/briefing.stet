@@ -3,11 +3,19 @@ import ./explanations { grounds, headline, meal_note, stale_warning, unchecked_n
 import ./franchise/fixes { fix_for }
 import ./franchise/kitchen { Machine }
 import ./franchise/menu { Dish, Meal }
+import ./local_time { time_text }
 import ./rules/advice { Advice }
 import ./rules/lineup { Lineup }
+import ./rules/opening { soonest_opening }
 import ./rules/plan { Plan }
+import ./rules/report { Report }
 import ./rules/sales { meal_price }
 import ./rules/schedule { Schedule }
+import ./rules/timeline { timeline }
+import ./timings {
+  basis_text, came_due_text, decision_text, has_prospect, has_timeline, made_text, progress_text,
+  prospect, takings_text,
+}
 import ./words { dish_names, listed, the }
 
 // There are none while the doors are shut, so that nobody is told to sell anything.
@@ -58,17 +66,47 @@ pub fn summary(plan: Plan, schedule: Schedule, unanswered: Int, begun: Str) -> T
   if unchecked_note(plan.lineup.report) is some(note) { lines.push(note) }
   if unanswered > 0 { lines.push("Follow-ups still to answer: {unanswered}.") }
   lines += plan.lineup.report.failures().map(check => "Failed: {check.failure}.")
-  lines += repair_lines(Advice(plan.lineup.report, schedule))
+  lines += repair_lines(plan.lineup.report, schedule)
   lines += crew_jobs(plan).map(job => "- {job}")
+  lines += forecast_lines(plan, schedule)
   if plan.lineup.report.is_sample { lines[0] = "Sample. {lines[0]}" }
   lines.join("\n")
 }
 
-fn repair_lines(advice: Advice) -> List<Text> {
+fn repair_lines(report: Report, schedule: Schedule) -> List<Text> {
+  advice = Advice(report, schedule)
+  checks = advice.essentials.filter(check => not advice.ruled_out.has(check))
+    + advice.others.map(repair => repair.check)
+    + advice.ruled_out
+  first_repairs(advice)
+    + checks.map(check => "{fix_for(check).job}: {progress_text(check, report, schedule)}.")
+}
+
+fn first_repairs(advice: Advice) -> List<Text> {
   if not advice.essentials.is_empty() {
     return advice.essentials.map(check => "Before opening: {fix_for(check).job}.")
   }
 
   best = advice.best else return []
   ["Best repair: {fix_for(best.check).job}."]
+}
+
+fn forecast_lines(plan: Plan, schedule: Schedule) -> List<Text> {
+  report = plan.lineup.report
+  var lines = List<Text>()
+  if has_prospect(plan) {
+    words = prospect(soonest_opening(report, schedule), report, schedule)
+    lines.push(words.headline)
+    if not words.repairs.is_empty() { lines.push("{words.lead_in} {words.repairs.join("; ")}.") }
+  }
+
+  if has_timeline(report) {
+    lines.push(basis_text(report, schedule))
+    for line in timeline(report, schedule) {
+      repairs = came_due_text(line).map(text => " {text}") else ""
+      lines.push("At {time_text(line.at)}: {decision_text(line)}, {takings_text(line)}.{repairs}")
+    }
+  }
+
+  if lines.is_empty() { [] } else { [made_text(schedule)] + lines }
 }

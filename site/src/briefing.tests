@@ -1,11 +1,25 @@
+import messages
 import ./rules/helpers { failing, nothing_started }
 
+with Intl = messages.English {}
+
 test "a closed restaurant's summary gives the crew nothing to sell" {
-  expect summary(Plan(failing([:oven, :pests])), nothing_started, 0, "Begun today.").lines() == [
+  text = summary(Plan(failing([:oven, :pests])), nothing_started, 0, "Begun today.")
+
+  // Outside a browser, each time comes with its zone.
+  expect text.replace(" UTC", "").lines() == [
     "Keep the doors closed for now. There are signs of pests. Nothing is sold until every essential check passes.",
     "Begun today.",
     "Failed: There are signs of pests.",
     "Failed: The oven won't heat.",
     "Before opening: Have pest control clear the kitchen.",
+    "Have pest control clear the kitchen: Not started, due at 4:00 AM.",
+    "Repair the oven: Not started, due at 1:15 AM.",
+    "Forecast made at 12:00 AM, for opening at 12:40 AM.",
+    "The doors can open at 4:00 AM, 3 hours 20 minutes late.",
+    "That needs: Have pest control clear the kitchen (start by 12:00 AM).",
+    "This is what to expect on the answers so far, if each repair is done when it's due.",
+    "At 12:40 AM: Wait, $0 an hour.",
+    "At 4:00 AM: Open with the full menu, $1,637 an hour. Due by then: Have pest control clear the kitchen; Repair the oven.",
   ]
 }

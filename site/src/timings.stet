@@ -4,6 +4,7 @@ import ./franchise/checks { Check }
 import ./franchise/fixes { fix_for }
 import ./local_time { time_text }
 import ./rules/opening { Opening }
+import ./rules/plan { Plan }
 import ./rules/report { Report }
 import ./rules/schedule { Schedule }
 import ./rules/timeline { Line, uncounted }
@@ -22,6 +23,8 @@ pub fn progress_text(check: Check, report: Report, schedule: Schedule) -> Text {
 pub fn made_text(schedule: Schedule) -> Text {
   "Forecast made at {time_text(schedule.now)}, for opening at {time_text(schedule.opens_at)}."
 }
+
+pub fn has_prospect(plan: Plan) -> Bool { plan.lineup.report.is_current() and not plan.is_open() }
 
 pub fn has_timeline(report: Report) -> Bool { report.is_current() and not report.failed.is_empty() }
 

@@ -1,6 +1,6 @@
 import test_tabs { css, open_blank_tab, open_tab, wait }
 import time
-import ./helpers { decision_after, essentials, slow_spare_decision }
+import ./helpers { clicking, decision_after, essentials, sample_decision, slow_spare_decision }
 
 with test_tabs
 
@@ -27,8 +27,48 @@ test "the summary that's copied has the decision, the best repair and the change
     Failed: The shake machine is down.
     Failed: Sam is absent.
     Best repair: Restart the shake machine.
+    Restart the shake machine: Not started, due at 10:30 AM.
+    Call Sam in: Not started, due at 9:50 AM.
     - Take the vanilla shake and malt shake off the menu.
     - Stop selling the Diner Special.
+    Forecast made at 9:00 AM, for opening at 9:40 AM.
+    This is what to expect on the answers so far, if each repair is done when it's due.
+    At 9:40 AM: Open with a shorter menu, $1,467 an hour.
+    At 10:30 AM: Open with the full menu, $1,637 an hour. Due by then: Restart the shake machine; Call Sam in.
+    """
+}
+
+test "a summary gives each repair's state, the forecast and when that was made" {
+  tab = sample_decision("No hot water")
+  tab.click("Under way: Get the water heater running")
+  wait(10m)
+  tab.reload()
+  clicking(tab, ["Decision", "Copy a summary"])
+  expect (tab.copied() else "").cut_text("Before opening: ").1 == """
+    Get the water heater running.
+    Get the water heater running: Under way, due at 11:05 AM.
+    Repair the oven: Not started, due at 11:45 AM.
+    Forecast made at 10:30 AM, for opening at 11:00 AM.
+    The doors can open at 11:05 AM, 5 minutes late.
+    That needs: Get the water heater running (under way, due at 11:05 AM).
+    This is what to expect on the answers so far, if each repair is done when it's due.
+    At 11:00 AM: Wait, $0 an hour.
+    At 11:05 AM: Open with a shorter menu, $1,541 an hour. Due by then: Get the water heater running.
+    At 11:45 AM: Open with the full menu, $1,637 an hour. Due by then: Repair the oven.
+    """
+
+  tab.click("Not today: Repair the oven")
+  wait(36m)
+  tab.click("Copy a summary")
+  expect (tab.copied() else "").cut_text("Before opening: ").1 == """
+    Get the water heater running.
+    Get the water heater running: Under way, and overdue since 11:05 AM.
+    Repair the oven: Not today.
+    Forecast made at 11:06 AM, for opening at 11:00 AM.
+    No opening is in sight.
+    The forecast can't count on: Get the water heater running (overdue); Repair the oven (not today).
+    This is what to expect on the answers so far, if each repair is done when it's due. It leaves out any that's overdue, ruled out or not due until this report is old.
+    At 11:06 AM: Wait, $0 an hour.
     """
 }
 
@@ -48,6 +88,7 @@ test "an old report's summary begins with a warning, even after it's been worked
 }
 
 test "a report grows old in a tab that's left open" {
+  set_time_limit(120s)
   tab = decision_after(["Sam absent"])
   wait(12h - 1m)
   tab.click("Copy a summary")
@@ -111,6 +152,21 @@ test "a printout has all of the plan and none of the controls, and fits the pape
   tab.set_printing(true)
   expect parts.map(part => tab.texts(css(part))) == on_screen
   expect not tab.is_visible(css("button")) and not tab.is_visible("40 min to opening")
+  expect not tab.overflows_horizontally(css("html"))
+}
+
+test "a printout has the forecast and each repair's state, and no fields" {
+  set_time_limit(120s)
+  tab = sample_decision("A rough Monday")
+  clicking(tab, ["Under way: Call Theo in", "Not today: Repair the flat-top"])
+  parts = [".outlook", ".forecast", ".progress"]
+  on_screen = parts.map(part => tab.texts(css(part)))
+  expect on_screen.map(texts => texts.size) == [1, 1, 4] and tab.is_visible(css("input"))
+
+  tab.resize(700, 960)
+  tab.set_printing(true)
+  expect parts.map(part => tab.texts(css(part))) == on_screen and not tab.is_visible(css("input"))
+  expect tab.is_visible("Forecast made at 10:20 AM, for opening at 11:00 AM.")
   expect not tab.overflows_horizontally(css("html"))
 }
 

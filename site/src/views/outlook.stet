@@ -1,9 +1,9 @@
 // Beside a sign that says Wait, this says until when.
 import ../morning
-import ../timings { made_text, prospect }
+import ../timings { has_prospect, made_text, prospect }
 
 pub view Outlook() {
-  if not morning.plan.is_open() and morning.report.is_current() {
+  if has_prospect(morning.plan) {
     words = prospect(morning.opening, morning.report, morning.schedule)
     <section class="outlook" aria-label="When the doors can open">
       <p class="when">{words.headline}</p>

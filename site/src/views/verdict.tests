@@ -1,32 +1,48 @@
 // Generated mornings are put in storage, and what the page says of each is read back.
 import json
+import messages
 import test_tabs { BrowserTab, css, open_tab }
 import ../franchise/checks { Check }
 import ../franchise/fixes { fix_for }
+import ../local_time { time_text }
 import ../rules/helpers { Statement, morning }
 import ../rules/logbook { Morning }
+import ../rules/opening { soonest_opening }
 import ../rules/report { Report }
+import ../rules/schedule { Change, Schedule }
+import ../rules/timeline { timeline }
 
 with test_tabs
+with Intl = messages.English {}
 
 test "the decision shows the plan's menu, and the repairs that are worth the most" (
   statements: List<Statement>,
   has_pests: Bool,
   skips_drains: Bool,
+  changes: List<Change>,
 ) {
   set_time_limit(120s)
   var report = morning(statements)
   if has_pests { report.mark_failed(:pests) }
   if skips_drains { report.passed.swap_remove(:drains) }
 
+  // The changes were made half an hour ago, so a quick repair that was started is overdue.
+  var saved = Morning { ..Morning(Clock.now(), []), report }
+  failures = report.failures()
+  for at, change in changes {
+    if failures.is_empty() { continue }
+    saved.change_repair(failures[at % failures.size], change, Clock.now() - 30m)
+  }
+
   tab = open_tab("/")
-  tab.store(:unsent, "morning", json.encode(Morning { ..Morning(Clock.now(), []), report }))
+  tab.store(:unsent, "morning", json.encode(saved))
   tab.click("Decision")
   tab.click("Copy a summary")
   expect_decision(tab, report)
   expect_menu(tab, Plan(report))
   expect_moves(tab, Plan(report))
-  expect_repairs(tab, report)
+  expect_repairs(tab, report, saved.schedule_at(Clock.now()))
+  expect_forecast(tab, report, saved.schedule_at(Clock.now()))
 }
 
 fn expect_decision(tab: BrowserTab, report: Report) {
@@ -62,20 +78,23 @@ fn expect_moves(tab: BrowserTab, plan: Plan) {
 }
 
 // This plans each repaired morning for itself, and shares nothing with the ranking.
-fn expect_repairs(tab: BrowserTab, report: Report) {
+fn expect_repairs(tab: BrowserTab, report: Report, schedule: Schedule) {
   essentials = Check.all.filter(check => report.failed.has(check) and check.is_essential)
+  ruled_out = report.failures().filter(check => schedule.work(check).progress == :not_today)
+  to_fix = essentials.filter(check => not ruled_out.has(check))
   others = Check.all.filter(check => report.failed.has(check) and not check.is_essential)
   today = with_only(report, others)
   ranking = others
+    .filter(check => not ruled_out.has(check))
     .map(check => {
       repaired = with_only(report, others.filter(other => other != check))
       (check, (repaired.takings() - today.takings(), repaired.sales - today.sales))
     })
-    .sorted_by(((check, gain)) => (-gain.0, -gain.1, fix_for(check).minutes))
+    .sorted_by(((check, gain)) => (-gain.0, -gain.1, schedule.due(check)))
   best = ranking[..min(ranking.size, 1)].filter(((_, gain)) => gain > (0, 0)).map(pair => pair.0)
 
-  expect tab.texts(css(".job h3")) == jobs(essentials + ranking.map(pair => pair.0))
-  expect tab.texts(css(".essential h3")) == jobs(essentials)
+  expect tab.texts(css(".job h3")) == jobs(to_fix + ranking.map(pair => pair.0) + ruled_out)
+  expect tab.texts(css(".essential h3")) == jobs(to_fix)
   expect tab.texts(css(".best h3")) == jobs(best)
   expect copied_after(tab, "Before opening: ") == jobs(essentials, ending: ".")
   expect copied_after(tab, "Best repair: ")
@@ -83,12 +102,13 @@ fn expect_repairs(tab: BrowserTab, report: Report) {
 
   worths = tab.texts(css(".worth"))
   for at, (_, gain) in ranking {
-    expect worths[essentials.size + at].starts_with("Restores ${gain.0.with_commas()} an hour")
+    expect worths[to_fix.size + at].starts_with("Restores ${gain.0.with_commas()} an hour")
       == (gain.0 > 0)
   }
 
-  total = with_only(report, []).takings() - today.takings()
-  is_more_together = not others.is_empty() and ranking.all(((_, gain)) => gain.0 < total)
+  total =
+    with_only(report, others.filter(check => ruled_out.has(check))).takings() - today.takings()
+  is_more_together = not ranking.is_empty() and ranking.all(((_, gain)) => gain.0 < total)
   expect tab.texts(css(".together")).first()
     == if is_more_together {
       "Together, these restore ${total.with_commas()} an hour."
@@ -96,6 +116,29 @@ fn expect_repairs(tab: BrowserTab, report: Report) {
       none
     }
 }
+
+fn expect_forecast(tab: BrowserTab, report: Report, schedule: Schedule) {
+  lines = if report.failed.is_empty() { [] } else { timeline(report, schedule) }
+  expect tab.texts(css(".timeline .at")) == lines.map(line => clock_text(line.at))
+  expect tab.texts(css(".timeline .takings"))
+    == lines.map(line => "${line.takings.with_commas()} an hour")
+  expect copied_after(tab, "At ").size == lines.size
+
+  shown = tab.texts(css(".outlook .when"))
+  expect shown.is_empty() == Plan(report).is_open()
+  headline = shown.first() else return
+  expect (tab.copied() else "").lines().has(headline)
+  opening = soonest_opening(report, schedule) else {
+    expect headline.starts_with("No opening is in sight")
+    return
+  }
+
+  expect headline.starts_with("The doors can open at {clock_text(opening.at)}, ")
+  expect tab.texts(css(".outlook li")).map(item => "{item.cut_text(" (").0}") == jobs(opening.needs)
+}
+
+// Outside a browser, each time comes with its zone.
+fn clock_text(at: Moment) -> Text { time_text(at).replace(" UTC", "") }
 
 fn with_only(report: Report, failed: [Check]) -> Plan {
   Plan(Report { ..report, failed: Set.of(failed), passed: morning([]).passed })
