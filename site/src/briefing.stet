@@ -8,7 +8,7 @@ import ./rules/advice { Advice }
 import ./rules/lineup { Lineup }
 import ./rules/opening { soonest_opening }
 import ./rules/plan { Plan }
-import ./rules/report { Report }
+import ./rules/repairs { Appraisal }
 import ./rules/sales { meal_price }
 import ./rules/schedule { Schedule }
 import ./rules/timeline { timeline }
@@ -58,7 +58,13 @@ fn menu_changes(lineup: Lineup) -> List<Text> {
   changes
 }
 
-pub fn summary(plan: Plan, schedule: Schedule, unanswered: Int, begun: Str) -> Text {
+pub fn summary(
+  plan: Plan,
+  appraisal: Appraisal,
+  schedule: Schedule,
+  unanswered: Int,
+  begun: Str,
+) -> Text {
   var lines = List<Text>()
   if plan.lineup.report.is_old { lines.push("{stale_warning} Don't open on it.") }
   lines.push("{headline(plan.decision)}. {grounds(plan)}")
@@ -66,20 +72,21 @@ pub fn summary(plan: Plan, schedule: Schedule, unanswered: Int, begun: Str) -> T
   if unchecked_note(plan.lineup.report) is some(note) { lines.push(note) }
   if unanswered > 0 { lines.push("Follow-ups still to answer: {unanswered}.") }
   lines += plan.lineup.report.failures().map(check => "Failed: {check.failure}.")
-  lines += repair_lines(plan.lineup.report, schedule)
+  lines += repair_lines(appraisal, schedule)
   lines += crew_jobs(plan).map(job => "- {job}")
   lines += forecast_lines(plan, schedule)
   if plan.lineup.report.is_sample { lines[0] = "Sample. {lines[0]}" }
   lines.join("\n")
 }
 
-fn repair_lines(report: Report, schedule: Schedule) -> List<Text> {
-  advice = Advice(report, schedule)
+fn repair_lines(appraisal: Appraisal, schedule: Schedule) -> List<Text> {
+  advice = Advice(appraisal, schedule)
   checks = advice.essentials.filter(check => not advice.ruled_out.has(check))
     + advice.others.map(repair => repair.check)
     + advice.ruled_out
-  first_repairs(advice)
-    + checks.map(check => "{fix_for(check).job}: {progress_text(check, report, schedule)}.")
+  first_repairs(advice) + checks.map(
+    check => "{fix_for(check).job}: {progress_text(check, appraisal.report, schedule)}."
+  )
 }
 
 fn first_repairs(advice: Advice) -> List<Text> {

@@ -4,7 +4,8 @@ import ./rules/helpers { failing, nothing_started }
 with Intl = messages.English {}
 
 test "a closed restaurant's summary gives the crew nothing to sell" {
-  text = summary(Plan(failing([:oven, :pests])), nothing_started, 0, "Begun today.")
+  report = failing([:oven, :pests])
+  text = summary(Plan(report), Appraisal(report), nothing_started, 0, "Begun today.")
 
   // Outside a browser, each time comes with its zone.
   expect text.replace(" UTC", "").lines() == [

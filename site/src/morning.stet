@@ -8,6 +8,7 @@ import ./rules/logbook { Entry, Morning, read_morning }
 import ./rules/opening { soonest_opening }
 import ./rules/plan { Plan }
 import ./rules/questions { questions_for }
+import ./rules/repairs { Appraisal }
 import ./rules/report { Report }
 import ./rules/schedule { Change }
 import ./rules/timeline { timeline }
@@ -28,6 +29,7 @@ pub live minutes_left = (@schedule.opens_at - @schedule.now) / 1m
 // An old report is flagged and not cleared, since clearing it could lift an essential failure.
 pub live report = @saved.value.report_at(@now)
 pub live plan = Plan(@report)
+pub live appraisal = Appraisal(@report)
 pub live lines = timeline(@report, @schedule)
 pub live opening = soonest_opening(@report, @schedule)
 pub live questions = questions_for(@report)

@@ -2,9 +2,9 @@
 import ../franchise/checks { Check }
 import ./plan { Plan }
 import ./repairs {
-  Repair, essential_failures, ranked_repairs, still_to_do, supposing, with_essentials_fixed,
+  Appraisal, Repair, essential_failures, ranked_repairs, still_to_do, supposing,
+  with_essentials_fixed,
 }
-import ./report { Report }
 import ./sales { usual_sales }
 import ./schedule { Schedule }
 
@@ -20,28 +20,28 @@ pub type Advice {
   pub readonly together: Int? = none,
 }
 
-pub fn Advice.new(report: Report, schedule: Schedule) -> Advice {
+pub fn Advice.new(appraisal: Appraisal, schedule: Schedule) -> Advice {
+  spec given = appraisal.report
   claim every check: Check {
-    result.essentials.has(check) == (report.failed.has(check) and check.is_essential)
+    result.essentials.has(check) == (given.failed.has(check) and check.is_essential)
   }
 
   claim every check: Check {
     result.ruled_out.has(check)
-      == (report.failed.has(check)
+      == (given.failed.has(check)
         and schedule.is_ruled_out(check)
-        and (check.is_essential or report.is_current()))
+        and (check.is_essential or given.is_current()))
   }
 
   // Every other failure is ranked as if all the essentials had passed, unless the report is lost or
   // old.
-  claim identical(result.baseline, Plan(with_essentials_fixed(report)))
-  claim not report.is_current()
-    or result.others == ranked_repairs(with_essentials_fixed(report), schedule)
+  claim identical(result.baseline, Plan(with_essentials_fixed(given)))
+  claim result.others == ranked_repairs(appraisal, schedule)
   claim every check: Check {
-    (report.failed.has(check)
+    (given.failed.has(check)
         and not check.is_essential
         and not schedule.is_ruled_out(check)
-        and report.is_current())
+        and given.is_current())
       == any repair in result.others { repair.check == check }
   }
 
@@ -58,22 +58,21 @@ pub fn Advice.new(report: Report, schedule: Schedule) -> Advice {
   }
 
   // The total counts on no repair that's ruled out. If none is, it brings back the usual sales.
-  spec safe_report = with_essentials_fixed(report)
+  spec safe_report = with_essentials_fixed(given)
   spec most = Plan(supposing(safe_report, still_to_do(safe_report, schedule))).takings()
-  claim if report.is_current() and result.ruled_out.is_empty() { most == usual_sales }
+  claim if given.is_current() and result.ruled_out.is_empty() { most == usual_sales }
   spec shortfall = most - Plan(safe_report).takings()
   claim result.together is none or result.together == shortfall
   claim (result.together is none)
     == (result.others.is_empty() or any repair in result.others { repair.restores >= shortfall })
 
+  report = appraisal.report
   essentials = essential_failures(report)
   ruled_out = report.failures()
     .filter(check => schedule.is_ruled_out(check) and (check.is_essential or report.is_current()))
   safe = with_essentials_fixed(report)
   baseline = Plan(safe)
-  if not report.is_current() { return Advice { essentials, ruled_out, baseline } }
-
-  others = ranked_repairs(safe, schedule)
+  others = ranked_repairs(appraisal, schedule)
   first = others.first() else return Advice { essentials, ruled_out, baseline }
   total = Plan(supposing(safe, still_to_do(safe, schedule))).takings() - baseline.takings()
   Advice {

@@ -1,10 +1,8 @@
 // When the doors can open, and which repairs that takes.
 import ../franchise/checks { Check }
-import ./plan { Plan }
-import ./repairs { supposing }
 import ./report { Report }
 import ./schedule { Schedule }
-import ./timeline { due_by, next_due }
+import ./timeline { due_by, next_due, outcome }
 
 pub data Opening { at: Moment, needs: List<Check> }
 
@@ -23,20 +21,24 @@ pub fn soonest_opening(report: Report, schedule: Schedule) -> Opening? {
 // Drops each repair that the doors can open without. Those that aren't started are tried first, and
 // the latest first among them, so that what's left asks the least of the lead.
 fn needed_of(enough: [Check], report: Report, schedule: Schedule) -> List<Check> {
-  latest_first = enough.sorted_by(check => schedule.now - schedule.due(check))
+  latest_first = enough
+    .filter(check => not check.is_essential)
+    .sorted_by(check => schedule.now - schedule.due(check))
   not_started = latest_first.filter(check => not schedule.is_under_way(check))
   under_way = latest_first.filter(check => schedule.is_under_way(check))
   without_spare(without_spare(enough, not_started, report), under_way, report)
 }
 
+// Each try costs a plan, and most repairs aren't needed, so this tries to drop many at once.
 fn without_spare(enough: [Check], candidates: [Check], report: Report) -> List<Check> {
-  var kept = enough.list()
-  for candidate in candidates {
-    fewer = kept.filter(check => check != candidate)
-    if would_open(report, fewer) { kept = fewer }
-  }
+  fewer = enough.filter(check => not candidates.has(check))
+  if candidates.is_empty() or would_open(report, fewer) { return fewer }
+  if candidates.size == 1 { return enough.list() }
 
-  kept
+  half = candidates.size / 2
+  without_spare(without_spare(enough, candidates[..half], report), candidates[half..], report)
 }
 
-fn would_open(report: Report, done: [Check]) -> Bool { Plan(supposing(report, done)).is_open() }
+fn would_open(report: Report, done: [Check]) -> Bool {
+  outcome(report, done).decision is not :wait(_)
+}

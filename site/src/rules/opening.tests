@@ -2,6 +2,7 @@ import ../franchise/fixes { Minutes }
 import ./helpers { Statement, Update, failing, morning, nothing_started, scheduled, updated }
 import ./logbook { Morning }
 import ./timeline { timeline }
+import ./plan { Plan }
 
 // Times are in minutes from the start of the morning, which opens at 40.
 fn brief(report: Report, schedule: Schedule) -> (Int, List<Check>)? {

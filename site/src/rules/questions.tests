@@ -1,6 +1,6 @@
 import ./helpers { Statement, cold_fryer_morning, failing, morning, nothing_started }
 import ./plan { Plan }
-import ./repairs { ranked_repairs, with_essentials_fixed }
+import ./repairs { Appraisal, ranked_repairs }
 
 expect questions_for(failing([])) == []
 expect questions_for(failing([:hot_water, :sam])) == []
@@ -47,8 +47,8 @@ fn expect_enough_questions(known: Report) {
   asked = interview(known)
   (plan, ideal) = (Plan(asked), Plan(known))
   expect plan.sales == ideal.sales and plan.decision == ideal.decision
-  expect ranked_repairs(with_essentials_fixed(asked), nothing_started)
-    == ranked_repairs(with_essentials_fixed(known), nothing_started)
+  expect ranked_repairs(Appraisal(asked), nothing_started)
+    == ranked_repairs(Appraisal(known), nothing_started)
 }
 
 test "nothing that's left unasked would have changed the plan or the repairs" (

@@ -59,20 +59,44 @@ pub fn still_to_do(report: Report, schedule: Schedule) -> List<Check> {
   report.failures().filter(check => not schedule.is_ruled_out(check))
 }
 
-// Every repair that's still to do, with the best first. Of two that are worth the same, that's the
-// one that's due first.
-pub fn ranked_repairs(report: Report, schedule: Schedule) -> List<Repair> {
+// What each repair is worth once the essentials have passed. That takes a plan for each, so it's
+// kept apart from their order, which changes with the schedule and the clock.
+pub type Appraisal { pub readonly report: Report, repairs: List<Repair> }
   claim every check: Check {
-    (report.failed.has(check) and not schedule.is_ruled_out(check))
+    (@report.is_current() and @report.failed.has(check) and not check.is_essential)
+      == any repair in @repairs { repair.check == check }
+  }
+  claim @repairs.all_distinct(repair => repair.check)
+  claim every repair in @repairs {
+    is_rightly_valued(repair, with_essentials_fixed(@report)) and repair.restores >= 0
+  }
+
+pub fn Appraisal.new(report: Report) -> Appraisal {
+  claim identical(result.report, report)
+
+  if not report.is_current() { return Appraisal { report, repairs: [] } }
+  safe = with_essentials_fixed(report)
+  Appraisal { report, repairs: appraise_each(safe.failures(), safe) }
+}
+
+// Every repair that's still to do and isn't essential, with the best first. Of two that are worth
+// the same, that's the one that's due first.
+pub fn ranked_repairs(appraisal: Appraisal, schedule: Schedule) -> List<Repair> {
+  spec report = appraisal.report
+  claim every check: Check {
+    (report.is_current()
+        and report.failed.has(check)
+        and not check.is_essential
+        and not schedule.is_ruled_out(check))
       == any repair in result { repair.check == check }
   }
 
-  claim every repair in result { is_rightly_valued(repair, report) }
+  claim every repair in result { is_rightly_valued(repair, with_essentials_fixed(report)) }
   claim every repair in result { repair.restores <= result[0].restores }
   claim every repair in result { repair.restores >= 0 }
-  claim result.size == still_to_do(report, schedule).size and is_in_order(result, schedule)
+  claim result.all_distinct(repair => repair.check) and is_in_order(result, schedule)
 
-  best_first(appraise_each(still_to_do(report, schedule), report), schedule)
+  best_first(appraisal.repairs.filter(repair => not schedule.is_ruled_out(repair.check)), schedule)
 }
 
 pub spec fn is_rightly_valued(repair: Repair, report: Report) -> Bool {

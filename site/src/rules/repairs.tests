@@ -3,7 +3,7 @@ import ./helpers {
 }
 
 fn ranking(report: Report, schedule: Schedule = nothing_started) -> List<(Check, Int)> {
-  ranked_repairs(report, schedule).map(repair => (repair.check, repair.restores))
+  ranked_repairs(Appraisal(report), schedule).map(repair => (repair.check, repair.restores))
 }
 
 expect ranking(failing([])) == []
@@ -31,7 +31,7 @@ test "or rather the one that's due first, which a longer one may be if it's unde
 test "the other repairs are ranked as if the essential ones were done" {
   report = failing([:shake_machine, :pests, :hot_water])
   expect essential_failures(report) == [:hot_water, :pests]
-  expect ranking(with_essentials_fixed(report)) == [(:shake_machine, 170)]
+  expect ranking(report) == [(:shake_machine, 170)]
 }
 
 test "restocking the oven's own dishes pushes out no better sellers" {
@@ -41,6 +41,6 @@ test "restocking the oven's own dishes pushes out no better sellers" {
 
 test "no repair lowers the takings or the sales" (statements: List<Statement>) {
   set_time_limit(120s)
-  expect ranked_repairs(morning(statements), nothing_started)
+  expect ranked_repairs(Appraisal(morning(statements)), nothing_started)
     .all(repair => repair.restores >= 0 and repair.adds_to_menu >= 0)
 }

@@ -25,9 +25,22 @@ pub fn timeline(report: Report, schedule: Schedule) -> List<Line> {
 
 fn line_at(report: Report, schedule: Schedule, at: Moment, previous: Moment?) -> Line {
   done = due_by(report, schedule, at)
-  plan = Plan(supposing(report, done))
+  Outcome { decision, takings } = outcome(report, done)
   repairs = done.filter(check => not (previous is some(then) and schedule.due(check) <= then))
-  Line { at, decision: plan.decision, takings: plan.takings(), repairs }
+  Line { at, decision, takings, repairs }
+}
+
+pub data Outcome { decision: Decision, takings: Int }
+
+// What the sign would say with these repairs done. A failed essential check settles that without
+// the work of a plan.
+pub fn outcome(report: Report, done: [Check]) -> Outcome {
+  if report.failed.any(check => check.is_essential and not done.has(check)) {
+    return Outcome { decision: :wait(:essential_check), takings: 0 }
+  }
+
+  plan = Plan(supposing(report, done))
+  Outcome { decision: plan.decision, takings: plan.takings() }
 }
 
 // The counted repairs that are due by then, in the checklist's order.

@@ -31,7 +31,7 @@ action copy_summary() {
   skip if running
 
   text =
-    summary(morning.plan, morning.schedule, morning.unanswered.size, begun_text(morning.began_at))
+    summary(morning.plan, morning.appraisal, morning.schedule, morning.unanswered.size, begun_text(morning.began_at))
   if await Clipboard.write(text) {
     toasts.show("Copied the summary.", kind: :success)
   } else {

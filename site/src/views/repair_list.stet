@@ -13,7 +13,7 @@ import ../timings { progress_text }
 import ./repair_controls { RepairControls }
 
 pub view RepairList(report: Report) {
-  live advice = Advice(report, morning.schedule)
+  live advice = Advice(morning.appraisal, morning.schedule)
   live to_fix = @advice.essentials.filter(check => not @advice.ruled_out.has(check))
 
   <section class="repairs" aria-label="Repairs" tabindex="-1">

@@ -1,5 +1,6 @@
 import test_tabs { css, in_row }
 import ../rules/helpers as mornings
+import ../rules/repairs { Appraisal }
 import ./helpers { cold_fryer_decision, decision_after, follow_ups_after, passing_all_but }
 
 expect timing_text(35, 35) == "About 35 min, in time for opening if it starts now"
@@ -96,7 +97,8 @@ test "calling someone in is valued with their training, and restores what it pro
 test "restocking dishes that would find no room is said to add nothing" {
   var report = mornings.crowded_oven_morning()
   if each(false, true) { report.mark_failed(:theo) }
-  last = Advice(report, mornings.nothing_started).others.last() else panic("several checks failed")
+  last = Advice(Appraisal(report), mornings.nothing_started).others.last()
+    else panic("several checks failed")
   expect last.check == :freezer and last.decision == :open_shorter
   expect worth_text(last, Plan(report)) == "Adds no sales by itself."
 }
