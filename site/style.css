@@ -58,5 +58,6 @@ html { scroll-padding-bottom: 4.5rem; }
 
 @media print {
   :root { --font-size: 12px; }
+  h2 { break-after: avoid; }
   nav, button, dialog, .opening-time, .countdown { display: none !important; }
 }

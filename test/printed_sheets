@@ -7,7 +7,24 @@ from chromium import ESSENTIALS, open_page
 PAPERS = {"Letter": (8.5, 11), "A4 on its side": (11.7, 8.3)}
 
 
-# The text of each sheet, without its spaces. This reads only the PDFs that Chromium writes.
+# How far above the foot of a sheet its lowest text is, in inches.
+def room_left(contents):
+    stack, heights = [(1, 0)], []
+    for *numbers, operator in filter(None, map(str.split, contents.splitlines())):
+        scale, shift = stack[-1]
+        if operator == "q":
+            stack.append(stack[-1])
+        elif operator == "Q":
+            stack.pop()
+        elif operator == "cm":
+            stack[-1] = (scale * float(numbers[3]), shift + scale * float(numbers[5]))
+        elif operator == "Tm":
+            heights.append(shift + scale * float(numbers[5]))
+    return min(heights) / 72
+
+
+# The text of each sheet, without its spaces, and the room below it. This reads only the PDFs that
+# Chromium writes.
 def sheets_of(pdf):
     objects = dict(re.findall(rb"(\d+) 0 obj\n(.*?)\nendobj", pdf, re.S))
 
@@ -26,12 +43,12 @@ def sheets_of(pdf):
     for page in objects.values():
         if re.match(rb"<</Type /Page\b", page):
             fonts = {name.decode(): letters(font) for name, font in re.findall(rb"/(F\d+) (\d+) 0 R", page)}
-            text = ""
-            for name, glyphs in re.findall(r"/(F\d+) [\d.]+ Tf|<(\w+)> Tj", stream(rb"/Contents", page)):
+            text, contents = "", stream(rb"/Contents", page)
+            for name, glyphs in re.findall(r"/(F\d+) [\d.]+ Tf|<(\w+)> Tj", contents):
                 if name:
                     font = fonts[name]
                 text += "".join(font.get(int(glyph, 16), "?") for glyph in re.findall("....", glyphs))
-            yield "".join(text.split())
+            yield "".join(text.split()), room_left(contents)
 
 
 def check_every_step(tab, is_sample):
@@ -40,18 +57,25 @@ def check_every_step(tab, is_sample):
         tab.click(step)
         for paper, (width, height) in PAPERS.items():
             pdf = tab.call("Page.printToPDF", paperWidth=width, paperHeight=height)["data"]
-            for number, sheet in enumerate(sheets_of(base64.b64decode(pdf)), 1):
+            sheets = list(sheets_of(base64.b64decode(pdf)))
+            room = sheets[0][1]
+            assert len(sheets) == 1 or room < height / 4, f"{step} leaves {room:.1f} inches of its first sheet, on {paper}"
+            for number, (sheet, _) in enumerate(sheets, 1):
                 most_sheets = max(most_sheets, number)
                 where = f"sheet {number} of {step}, on {paper}"
                 assert "8January2027at10:20" in sheet, f"{where} has no date: {sheet}"
+                assert len(sheet) > len("Sample.Reportbegunon8January2027at10:20AM."), f"{where} is blank"
                 assert ("Sample" in sheet) == is_sample, f"{where} is wrongly labelled: {sheet}"
                 assert is_sample or "sample" not in sheet, f"{where} speaks of a sample: {sheet}"
     assert most_sheets > 1, "nothing ran on to a second sheet"
 
 
 with open_page() as tab:
-    for control in [f"{name} passed" for name in ESSENTIALS] + ["Oven failed"]:
+    for control in [f"{name} passed" for name in ESSENTIALS]:
         tab.click(control)
+    check_every_step(tab, is_sample=False)
+
+    tab.click("Oven failed")
     check_every_step(tab, is_sample=False)
 
     for control in ["Cold fryer, absent cook", "Replace it", "Oven failed"]:
@@ -59,4 +83,9 @@ with open_page() as tab:
     check_every_step(tab, is_sample=True)
 
     tab.click("No hot water")  # That leaves a question open over the page.
+    check_every_step(tab, is_sample=True)
+
+    # This has a long list of repairs that the doors are waiting for.
+    for control in ["Replace it"] + [f"{name} failed" for name in ESSENTIALS[1:]] + ["Daily delivery failed", "Theo absent"]:
+        tab.click(control)
     check_every_step(tab, is_sample=True)

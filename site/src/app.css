@@ -27,3 +27,8 @@ footer {
 @media (min-width: 62rem) and (min-height: 48rem) {
   aside { position: sticky; top: 0.5rem; }
 }
+
+@media print {
+  .page { display: block; padding: 0; }
+  main { margin-top: 1rem; }
+}

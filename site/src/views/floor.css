@@ -6,15 +6,15 @@
   background: repeating-conic-gradient(var(--card) 0 25%, var(--tile) 0 50%) 0 0 / 2rem 2rem;
   font-size: 0.85rem;
   line-height: 1.3;
-  break-inside: avoid;
   print-color-adjust: exact;
 }
 
-header { display: flex; flex-wrap: wrap; justify-content: space-between; gap: 0 1rem; padding-bottom: 0.6rem; }
+header { display: flex; flex-wrap: wrap; justify-content: space-between; gap: 0 1rem; padding-bottom: 0.6rem; break-after: avoid; }
 h3 { margin: 0; font-size: 0.95rem; }
 small { font-size: 0.78rem; color: var(--muted-foreground); }
 
-.station { display: grid; grid-template-columns: 4.8rem 1fr; gap: 0.5rem; padding: 0.55rem 0; border-top: 1px solid var(--border); }
+/* On paper the kitchen may run on between stations. Kept whole, it would leave a sheet half empty. */
+.station { display: grid; grid-template-columns: 4.8rem 1fr; gap: 0.5rem; padding: 0.55rem 0; border-top: 1px solid var(--border); break-inside: avoid; }
 .post { display: flex; flex-direction: column; align-items: start; gap: 0.25rem; }
 
 .person { display: flex; align-items: center; gap: 0.25rem; padding: 0.1rem 0.5rem; border-radius: 1rem; background: var(--muted); font-weight: 600; }

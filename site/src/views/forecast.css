@@ -32,3 +32,8 @@ li small { grid-column: 2 / -1; }
   .takings { grid-area: 1 / 2; }
   .decision, li small { grid-column: 1 / -1; }
 }
+
+@media print {
+  .forecast { display: block; margin-top: 1rem; }
+  .basis, .timeline { margin-block: 0.4rem; }
+}

@@ -30,8 +30,13 @@ pub view Huddle() {
 action copy_summary() {
   skip if running
 
-  text =
-    summary(morning.plan, morning.appraisal, morning.schedule, morning.unanswered.size, begun_text(morning.began_at))
+  text = summary(
+    morning.plan,
+    morning.appraisal,
+    morning.schedule,
+    morning.unanswered.size,
+    begun_text(morning.began_at),
+  )
   if await Clipboard.write(text) {
     toasts.show("Copied the summary.", kind: :success)
   } else {

@@ -26,7 +26,7 @@ pub view Outcome(on.resume) {
         if not morning.report.failed.is_empty() { <RepairList report={morning.report}/> }
         <Huddle/>
       </div>
-      <Floor lineup={morning.plan.lineup}/>
+      <div class="kitchen"><Floor lineup={morning.plan.lineup}/></div>
     </div>
     <MenuBoard plan={morning.plan}/>
   </div>

@@ -23,3 +23,8 @@ h3, p { margin: 0; }
 .best h3, .essential h3 { font: 700 1.2rem / 1.3 var(--font-heading); }
 .essential { border: 2px solid var(--bad); background: var(--bad-wash); }
 .ruled-out { border-style: dashed; background: none; }
+
+@media print {
+  .repairs { display: block; margin-bottom: 1rem; }
+  .job { margin-block: 0.5rem; }
+}
