@@ -60,7 +60,7 @@ pub fn Advice.new(appraisal: Appraisal, schedule: Schedule) -> Advice {
   // The total counts on no repair that's ruled out. If none is, it brings back the usual sales.
   spec safe_report = with_essentials_fixed(given)
   spec most = Plan(supposing(safe_report, still_to_do(safe_report, schedule))).takings()
-  claim if given.is_current() and result.ruled_out.is_empty() { most == usual_sales }
+  claim result.together is none or not result.ruled_out.is_empty() or most == usual_sales
   spec shortfall = most - Plan(safe_report).takings()
   claim result.together is none or result.together == shortfall
   claim (result.together is none)
@@ -74,6 +74,12 @@ pub fn Advice.new(appraisal: Appraisal, schedule: Schedule) -> Advice {
   baseline = Plan(safe)
   others = ranked_repairs(appraisal, schedule)
   first = others.first() else return Advice { essentials, ruled_out, baseline }
+  prove report.is_current() by { prove others.has(first) }
+  prove every check: Check {
+    not safe.failed.has(check) or ruled_out.has(check) or still_to_do(safe, schedule).has(check)
+  }
+
+  prove if ruled_out.is_empty() { supposing(safe, still_to_do(safe, schedule)).is_clean() }
   total = Plan(supposing(safe, still_to_do(safe, schedule))).takings() - baseline.takings()
   Advice {
     essentials,

@@ -56,6 +56,9 @@ pub fn Morning.report_at(self, now: Moment) -> Report {
 }
 
 pub fn Morning.schedule_at(self, now: Moment) -> Schedule {
+  // What's forecast is for a time before the report is twelve hours old.
+  claim result.old_at <= @began_at + 12h
+
   Schedule {
     now: now.round_down(1m),
     opens_at: @opens_at.round_down(1m),

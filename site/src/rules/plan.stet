@@ -93,6 +93,44 @@ pub proof fn having_more_never_hurts(less: Report, more: Report) {
   }
 }
 
+// Whether there's any way at all to open on this report.
+pub spec fn can_open(report: Report) -> Bool {
+  opaque
+
+  report.is_current()
+    and report.has_passed_essentials()
+    and any lineup: Lineup { is_worth_opening(lineup, report) }
+}
+
+spec fn is_worth_opening(lineup: Lineup, report: Report) -> Bool {
+  identical(lineup.report, report)
+    and lineup.crew.covers(:counter)
+    and earns(lineup) * 2 >= usual_sales
+}
+
+pub proof fn the_plan_opens_if_any_can(report: Report) {
+  claim Plan(report).is_open() == can_open(report)
+
+  prove if Plan(report).is_open() { is_worth_opening(Plan(report).lineup, report) }
+  prove every lineup: Lineup {
+    if is_worth_opening(lineup, report) { is_worth_opening(Plan(report).lineup, report) }
+  }
+}
+
+pub proof fn can_still_open(less: Report, more: Report) {
+  require more.has_all_of(less)
+  claim if can_open(less) { can_open(more) }
+
+  prove every lineup: Lineup {
+    if is_worth_opening(lineup, less) {
+      any rival: Lineup { is_worth_opening(rival, more) }
+    }
+  } by {
+    is_still_possible(lineup, more)
+    more_stock_sells_no_less(lineup.machines.keys(), less, more)
+  }
+}
+
 spec fn beats(rival: Lineup, chosen: Lineup) -> Bool {
   if rival.crew.covers(:counter) == chosen.crew.covers(:counter) {
     earns(rival) > earns(chosen)

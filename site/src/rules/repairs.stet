@@ -76,7 +76,13 @@ pub fn Appraisal.new(report: Report) -> Appraisal {
 
   if not report.is_current() { return Appraisal { report, repairs: [] } }
   safe = with_essentials_fixed(report)
-  Appraisal { report, repairs: appraise_each(safe.failures(), safe) }
+  repairs = appraise_each(safe.failures(), safe)
+  prove safe.failures().all_distinct(check => check)
+  prove every later in 0..repairs.size {
+    every earlier in 0..later { repairs[earlier].check != repairs[later].check }
+  }
+
+  Appraisal { report, repairs }
 }
 
 // Every repair that's still to do and isn't essential, with the best first. Of two that are worth
@@ -94,9 +100,17 @@ pub fn ranked_repairs(appraisal: Appraisal, schedule: Schedule) -> List<Repair> 
   claim every repair in result { is_rightly_valued(repair, with_essentials_fixed(report)) }
   claim every repair in result { repair.restores <= result[0].restores }
   claim every repair in result { repair.restores >= 0 }
+  claim every repair in result {
+    repair.restores < result[0].restores or repair.adds_to_menu <= result[0].adds_to_menu
+  }
+
   claim result.all_distinct(repair => repair.check) and is_in_order(result, schedule)
 
-  best_first(appraisal.repairs.filter(repair => not schedule.is_ruled_out(repair.check)), schedule)
+  to_do = appraisal.repairs.filter(repair => not schedule.is_ruled_out(repair.check))
+  prove to_do.all_distinct(repair => repair.check)
+  ranked = best_first(to_do, schedule)
+  proof permutation_distinct(ranked, to_do, repair => repair.check)
+  ranked
 }
 
 pub spec fn is_rightly_valued(repair: Repair, report: Report) -> Bool {
@@ -121,6 +135,10 @@ spec fn may_come_before(earlier: Repair, later: Repair, schedule: Schedule) -> B
 fn best_first(repairs: [Repair], schedule: Schedule) -> List<Repair> {
   claim is_permutation(result, repairs)
   claim every repair in result { repair.restores <= result[0].restores }
+  claim every repair in result {
+    repair.restores < result[0].restores or repair.adds_to_menu <= result[0].adds_to_menu
+  }
+
   claim is_in_order(result, schedule)
 
   repairs.sorted_by(repair => (-repair.restores, -repair.adds_to_menu, schedule.due(repair.check)))

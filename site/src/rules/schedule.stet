@@ -43,10 +43,21 @@ pub fn Schedule.is_overdue(self, check: Check) -> Bool {
 pub fn Schedule.is_ruled_out(self, check: Check) -> Bool { @work(check).progress == :not_today }
 
 pub fn Schedule.latest_start(self, check: Check, needed_at: Moment) -> Moment {
+  // For a repair that could be done by then, it hasn't gone by, and leaves just the time it takes.
+  claim if @work(check).progress == :not_started and @due(check) <= needed_at < @old_at {
+    result >= @now and needed_at - result == 1m * @work(check).minutes
+  }
+
   needed_at - 1m * @work(check).minutes
 }
 
 pub fn Schedule.counts_on(self, check: Check) -> Bool {
+  claim result == match @work(check).progress {
+    :not_started => @now + 1m * @work(check).minutes < @old_at
+    :under_way(due) => @now <= due < @old_at
+    :not_today => false
+  }
+
   not @is_ruled_out(check) and not @is_overdue(check) and @due(check) < @old_at
 }
 
