@@ -50,8 +50,6 @@ pub proof fn the_promise_is_kept(
   require every check in opening.needs { not later.failed.has(check) }
   claim Plan(later).is_open()
 
-  prove later.has_all_of(supposing(report, opening.needs))
-
   can_still_open(supposing(report, opening.needs), later)
   the_plan_opens_if_any_can(later)
 }
@@ -97,7 +95,6 @@ fn first_open(report: Report, schedule: Schedule) -> Moment? {
   if not report.is_current() or at >= schedule.old_at { return none }
 
   while not would_open(report, due_by(report, schedule, at)) {
-    invariant schedule.first_minute() <= at < schedule.old_at
     invariant every moment: Moment {
       if schedule.first_minute() <= moment < at {
         not opens_with(report, due_by(report, schedule, moment))

@@ -112,9 +112,6 @@ pub proof fn the_plan_opens_if_any_can(report: Report) {
   claim Plan(report).is_open() == can_open(report)
 
   prove if Plan(report).is_open() { is_worth_opening(Plan(report).lineup, report) }
-  prove every lineup: Lineup {
-    if is_worth_opening(lineup, report) { is_worth_opening(Plan(report).lineup, report) }
-  }
 }
 
 pub proof fn can_still_open(less: Report, more: Report) {

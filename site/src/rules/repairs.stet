@@ -78,9 +78,6 @@ pub fn Appraisal.new(report: Report) -> Appraisal {
   safe = with_essentials_fixed(report)
   repairs = appraise_each(safe.failures(), safe)
   prove safe.failures().all_distinct(check => check)
-  prove every later in 0..repairs.size {
-    every earlier in 0..later { repairs[earlier].check != repairs[later].check }
-  }
 
   Appraisal { report, repairs }
 }

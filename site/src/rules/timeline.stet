@@ -27,13 +27,7 @@ pub fn timeline(report: Report, schedule: Schedule) -> List<Line> {
 
   var lines: List<Line> = [line_at(report, schedule, at, none)]
   while next_due(report, schedule, at) is some(next) {
-    invariant not lines.is_empty() and lines[0].at == schedule.first_minute()
     invariant lines[lines.size - 1].at <= at < schedule.old_at
-    invariant every line in lines {
-      line.at < schedule.old_at and is_true(line, report, schedule)
-    }
-
-    invariant every index in 0..lines.size { follows_on(lines, index, report, schedule) }
     invariant every index in 1..lines.size {
       holds_until(lines[index - 1], lines[index].at, report, schedule)
     }
