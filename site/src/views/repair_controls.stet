@@ -18,7 +18,6 @@ table state_of(progress: Progress) -> State {
 
 fn read_minutes(typed: Str) -> Minutes? { Minutes.of(try typed.trim().to_int()) }
 
-// Another repair may slide under the pointer after a click, so a double click counts only once.
 pub view RepairControls(check: Check) {
   // What has been typed and not yet set.
   var draft: Text? = none
@@ -48,7 +47,7 @@ pub view RepairControls(check: Check) {
           class="small"
           aria-label="{state.label}: {job}"
           aria-pressed={state == state_of(@work.progress)}
-          on.click={if event.click_count < 2 { choose(state) }}
+          on.click={choose(state)}
         >
           {state.label}
         </button>
@@ -66,12 +65,7 @@ pub view RepairControls(check: Check) {
           on.input={@draft = value}
         />
       </label>
-      <button
-        class="small"
-        class.primary={@draft is not none}
-        aria-label="Set minutes: {job}"
-        on.click={if event.click_count >= 2 { event.prevent_default() }}
-      >
+      <button class="small" class.primary={@draft is not none} aria-label="Set minutes: {job}">
         "Set"
       </button>
     </div>

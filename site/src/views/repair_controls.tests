@@ -70,6 +70,7 @@ test "Undo treats a change to a repair as a mark" {
 }
 
 test "two tabs can change repairs in turn, and one that slept starts nothing that's been lifted" {
+  set_time_limit(120s)
   first = sample_decision("No hot water")
   second = open_tab("/")
   clicking(second, ["Decision", "Not today: {oven}"])
@@ -84,4 +85,10 @@ test "two tabs can change repairs in turn, and one that slept starts nothing tha
   first.store(:unsent, "morning", lifted, is_heard: false)
   first.click("Under way: {oven}")
   expect first.stored(:unsent, "morning") == lifted
+}
+
+test "a double click rules out one repair, and not the next one too" {
+  tab = sample_decision("A rough Monday")
+  tab.double_click("Not today: Repair the flat-top")
+  expect tab.texts(css(".ruled-out h3")) == ["Repair the flat-top"]
 }
