@@ -1,6 +1,6 @@
 import random
 import test_tabs { BrowserTab, css, open_tab, wait }
-import ./views/helpers { essentials }
+import ./views/helpers { essentials, set_minutes }
 
 with test_tabs
 
@@ -21,6 +21,7 @@ type Move =
   | begin_again(is_undone: Bool)
   | try_sample(is_undone: Bool)
   | answer
+  | hurry_repair
   | delay
   | look_around
   | reload
@@ -31,7 +32,7 @@ const moves: List<Move> = [
   :toggle(:hot_water), :toggle(:drains), :toggle(:shakes), :toggle(:sam),
   :repair_heater(true), :repair_heater(false), :begin_again(true), :begin_again(false),
   :toggle_drains_pass, :pass_the_rest, :pass_the_rest, :answer, :delay, :look_around, :reload,
-  :damage, :erase, :try_sample(true), :try_sample(false),
+  :damage, :erase, :try_sample(true), :try_sample(false), :hurry_repair,
 ]
 
 data Model {
@@ -114,6 +115,14 @@ fn make(tab: BrowserTab, move: Move) {
     :answer => {
       tab.click("Next: Follow-ups")
       if tab.is_visible(css(".current")) { tab.click(css(".current .primary")) }
+    }
+    :hurry_repair => {
+      tab.click("Decision")
+      if tab.texts(css(".job h3")).first() is some(job) {
+        set_minutes(tab, job, "1")
+        tab.click("Under way: {job}")
+        wait(1m)  // Now it's due.
+      }
     }
     :delay => tab.click("Open 5 minutes later")
     :look_around => for control in ["Rules", "Decision", "Copy a summary"] { tab.click(control) }

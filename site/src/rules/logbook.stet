@@ -56,8 +56,8 @@ pub fn Morning.report_at(self, now: Moment) -> Report {
 }
 
 pub fn Morning.schedule_at(self, now: Moment) -> Schedule {
-  // What's forecast is for a time before the report is twelve hours old.
-  claim result.old_at <= @began_at + 12h
+  claim is_minute_of(result.now, now) and is_minute_of(result.opens_at, @opens_at)
+  claim is_minute_of(result.old_at, @began_at + 12h) and identical(result.repairs, @repairs)
 
   Schedule {
     now: now.round_down(1m),
@@ -66,6 +66,8 @@ pub fn Morning.schedule_at(self, now: Moment) -> Schedule {
     repairs: @repairs,
   }
 }
+
+spec fn is_minute_of(minute: Moment, moment: Moment) -> Bool { 0s <= moment - minute < 1m }
 
 // Text that can't be read gives a lost report, and never a clean one. So the loss is saved along
 // with the next change, and lasts until the lead starts over.
