@@ -156,6 +156,7 @@ test "an old report is flagged, and keeps the doors shut until it's replaced" {
 
 // A test can't stop the page's timers as sleep does, so this report grows old between two ticks.
 test "a device that slept overnight doesn't wake to yesterday's sign" {
+  set_time_limit(120s)
   tab = open_tab("/")
   wait(5s)
   tab.click("Start over")

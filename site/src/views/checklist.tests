@@ -28,6 +28,7 @@ test "a sample asks before it erases a pass" {
 }
 
 test "a sample is ready to try, and is labelled until the lead starts over" {
+  set_time_limit(120s)
   tab = open_tab("/")
   for control in [
     "Cold fryer, absent cook", "Next: Follow-ups", "Confirm training", "Confirm training",

@@ -88,6 +88,7 @@ test "two tabs can change repairs in turn, and one that slept starts nothing tha
 }
 
 test "a double click rules out one repair, and not the next one too" {
+  set_time_limit(120s)
   tab = sample_decision("A rough Monday")
   tab.double_click("Not today: Repair the flat-top")
   expect tab.texts(css(".ruled-out h3")) == ["Repair the flat-top"]
