@@ -19,6 +19,8 @@ pub data Morning {
   // What the lead has said of the failed checks' repairs. It's kept out of the Report, which is all
   // that a plan is made from.
   repairs: Map<Check, Work> = Map(),
+  // When the report just before was begun, if this one was filled in from it.
+  carried_from: Moment? = none,
 }
 
 pub Morning is Json
@@ -101,7 +103,7 @@ pub fn Morning.record(edit self, entry: Entry) {
   claim identical(@report.passed, old @report.passed) and @report.is_sample == old @report.is_sample
 
   // Working on an old report doesn't make it today's.
-  claim @began_at == old @began_at
+  claim @began_at == old @began_at and @carried_from == old @carried_from
   claim @marks == old @marks and identical(@repairs, old @repairs)
 
   // The latest answer is the one that counts, and it's about nothing but what was asked.
@@ -231,6 +233,7 @@ pub fn Morning.change_repair(edit self, check: Check, change: Change, now: Momen
 // Marking one check marks no other, and doesn't make a lost or old report good, or a sample real.
 spec fn differ_only_in(check: Check, after: Morning, before: Morning) -> Bool {
   after.began_at == before.began_at
+    and after.carried_from == before.carried_from
     and after.report.is_lost == before.report.is_lost
     and after.report.is_sample == before.report.is_sample
     and every other: Check {
@@ -252,7 +255,7 @@ pub fn Morning.start_over(edit self, now: Moment, failed: [Check]) -> Start {
     is_sample: not failed.is_empty(),
   })
 
-  claim @began_at == now and @repairs.is_empty()
+  claim @began_at == now and @repairs.is_empty() and @carried_from is none
   claim every check: Check { @report.failed.has(check) == failed.has(check) }
   claim @marks == old @marks
 
@@ -263,6 +266,47 @@ pub fn Morning.start_over(edit self, now: Moment, failed: [Check]) -> Start {
   }
 
   fresh = Morning { ..Morning(now, failed), marks: @marks }
+  previous = replace(edit self, copy fresh)
+  Start { fresh, previous }
+}
+
+pub fn Morning.can_carry_over(self, now: Moment) -> Bool { @is_stale(now) and not @report.is_lost }
+
+// Begins a new morning that's filled in from this old one. It's refused if this one is lost or
+// isn't old, as when another tab has already begun today's.
+pub fn Morning.carry_over(edit self, now: Moment, opens_at: Moment) -> Start? {
+  spec before = old self
+  claim (result is none) == (-12h < now - before.began_at < 12h or before.report.is_lost)
+  claim match result {
+    some(start) => identical(start.previous, before) and identical(start.fresh, self)
+    none => identical(self, before)
+  }
+
+  // Every failure and answer is kept, and so is a sample's label. No pass or repair is.
+  claim if result is not none {
+    identical(@report, Report { ..before.report, passed: @report.passed, is_old: false })
+      and @report.passed.is_empty()
+      and @repairs.is_empty()
+      and @began_at == now
+      and @opens_at == opens_at
+      and @carried_from == before.began_at
+  }
+
+  claim @marks == before.marks
+
+  // No failure is lifted, and the doors never open on what passed for another shift.
+  claim every check in before.report.failed { @report.failed.has(check) }
+  claim result is none or not Plan(@report).is_open()
+
+  if not @can_carry_over(now) { return none }
+  fresh = Morning {
+    began_at: now,
+    opens_at,
+    report: Report { ..@report, passed: Set(), is_old: false },
+    marks: @marks,
+    carried_from: @began_at,
+  }
+
   previous = replace(edit self, copy fresh)
   Start { fresh, previous }
 }

@@ -13,8 +13,17 @@ test "and has nothing started" {
   expect read_morning(no_hot_water, Clock.now())?.repairs == Map<Check, Work>()
 }
 
-test "a morning reads back as it was saved" (report: Report, changes: List<(Check, Change)>) {
-  var morning = Morning { ..Morning(Clock.now(), []), report }
+test "and wasn't carried over" {
+  expect read_morning(no_hot_water, Clock.now()) is some(Morning { carried_from: none, .. })
+}
+
+test "a morning reads back as it was saved" (
+  report: Report,
+  changes: List<(Check, Change)>,
+  is_carried: Bool,
+) {
+  carried_from = if is_carried { some(Clock.now() - 24h) } else { none }
+  var morning = Morning { ..Morning(Clock.now(), []), report, carried_from }
   for (check, change) in changes { morning.change_repair(check, change, Clock.now()) }
   expect read_morning(json.encode(morning), Clock.now() + 1h)
     == Morning { ..morning, report: Report { ..report, is_old: false } }
@@ -74,6 +83,44 @@ test "a repair is forgotten however its failure is lifted, and kept until then" 
 
   morning.change_repair(:pests, :start, now)  // This is from a tab that hadn't heard.
   expect morning.repairs.keys() == [:oven]
+}
+
+test "carrying over keeps every failure and answer, and no pass or repair" (
+  given: Report,
+  changes: List<(Check, Change)>,
+) {
+  (yesterday, now) = (Clock.now() - 23h, Clock.now())
+  var morning = Morning { ..Morning(yesterday, []), report: Report { ..given, is_lost: false } }
+  for (check, change) in changes { morning.change_repair(check, change, yesterday) }
+  before = copy morning
+  start = morning.carry_over(now, now + 90m) else panic("that report is old")
+  expect morning == Morning {
+    began_at: now,
+    opens_at: now + 90m,
+    report: Report {
+      failed: given.failed,
+      stock: given.stock,
+      training: given.training,
+      spares: given.spares,
+      is_sample: given.is_sample,
+    },
+    marks: before.marks,
+    carried_from: yesterday,
+  }
+
+  expect morning.undo(start) and morning == before
+}
+
+test "only a report that's old and isn't lost is carried over" {
+  now = Clock.now()
+  (age, is_old) =
+    each((-12h, true), (-1m, false), (12h - 1s, false), (12h, true), (24h * 400, true))
+  var morning = Morning(now - age, [:oven])
+  morning.report.is_lost = each(false, true)
+  before = copy morning
+  is_carried = morning.carry_over(now, now) is not none
+  expect is_carried == (is_old and not before.report.is_lost)
+  expect is_carried or morning == before
 }
 
 type Deed =
