@@ -19,11 +19,12 @@ import ./views/stamp { Stamped }
 
 // A check is passed, or its failure lifted, only by its own checkboxes, by a repair that the lead
 // confirms, or by beginning a new report. Every other handler has to save through `record`,
-// `change_repair` or `save_loss`, which do neither.
+// `change_repair`, `save_loss` or `carry_over`, which do neither.
 claim never uses Storage.set except [
   morning.record,
   morning.change_repair,
   morning.save_loss,
+  morning.carry_over,
   morning.set_failed,
   morning.set_passed,
   morning.mark_repaired,
@@ -33,6 +34,7 @@ claim never uses Storage.set except [
 claim never uses morning.set_failed except [checklist.FailedBox]
 claim never uses morning.set_passed except [checklist.PassedBox]
 claim never uses morning.start_over except [masthead.StartButton, checklist.try_sample]
+claim never uses morning.carry_over except [masthead.CarryButton]
 
 claim before morning.mark_repaired(check) {
   repair_list.is_confirmed(check) returned true and dialog.confirm returned true

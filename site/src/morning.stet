@@ -3,8 +3,8 @@ import storage
 import time { TimeOfDay }
 import widgets/toasts
 import ./franchise/checks { Check }
-import ./local_time { nearest }
-import ./rules/logbook { Entry, Morning, read_morning }
+import ./local_time { nearest, time_of_day }
+import ./rules/logbook { Entry, Morning, Start, read_morning }
 import ./rules/opening { soonest_opening }
 import ./rules/plan { Plan }
 import ./rules/questions { questions_for }
@@ -23,6 +23,7 @@ live saved =
   storage.slot("morning", @fallback, from_text: read_morning(_, @fallback.began_at), area: :unsent)
 
 pub live began_at = @saved.value.began_at
+pub live can_carry_over = @saved.value.can_carry_over(@now)
 pub live schedule = @saved.value.schedule_at(@now)
 pub live minutes_left = (@schedule.opens_at - @schedule.now) / 1m
 
@@ -107,7 +108,26 @@ pub action start_over(failed: List<Check>) {
   start = @saved.change(it => it.start_over(moment, failed))
   is_the_same = start.previous.report == start.fresh.report and start.previous.repairs.is_empty()
   if start.previous.report == Report {} or is_the_same { return }
-  if not await toasts.show_with_button("Started a new report.", "Undo") { return }
+  await offer_undo(start, "Started a new report.")
+}
+
+// Begins a new morning from the old one. It goes by what's saved, since this tab may not have heard
+// that another has begun today's.
+pub action carry_over() {
+  overlap if running
+
+  @now = Clock.now()
+  moment = @now
+  carried = @saved.change(it => {
+    opens_at = nearest(time_of_day(it.opens_at.round_down(1m)), moment.round_down(1m))
+    it.carry_over(moment, opens_at)
+  })
+  start = carried else return toasts.show("The report has changed, so nothing was carried over.")
+  await offer_undo(start, "Started a new report from the last one.")
+}
+
+fn offer_undo(start: Start, news: Str) {
+  if not await toasts.show_with_button(news, "Undo") { return }
 
   // Undo mustn't erase a failure that was reported meanwhile, here or in another tab.
   if not @saved.change(it => it.undo(start)) {

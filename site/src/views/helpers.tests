@@ -27,6 +27,21 @@ pub fn visit_at(moment: Str, zone: Str) -> BrowserTab {
 // A first visit, partway through the minute of 10:20 am.
 pub fn visit_at_10_20() -> BrowserTab { visit_at("2027-03-01T16:20:31Z", "America/Chicago") }
 
+// Closes the page, and opens it again at a moment that's given in UTC.
+pub fn come_back_at(tab: BrowserTab, moment: Str) -> BrowserTab {
+  tab.close()
+  visit_at(moment, "America/Chicago")
+}
+
+// The page at 9:30 am on 2 March, after these were pressed at 10:20 am on the day before.
+pub fn morning_after(controls: [Str]) -> BrowserTab {
+  tab = visit_at_10_20()
+  clicking(tab, controls)
+  next_morning(tab)
+}
+
+pub fn next_morning(tab: BrowserTab) -> BrowserTab { come_back_at(tab, "2027-03-02T15:30:00Z") }
+
 pub fn set_opening(tab: BrowserTab, typed: Str) {
   tab.type("Opening time", typed)
   tab.press("enter")

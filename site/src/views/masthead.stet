@@ -24,7 +24,10 @@ pub view Masthead(on.restart) {
       <p>
         if morning.report.is_lost { "The saved report couldn't be read." } else { {stale_warning} }
       </p>
-      <StartButton on.restart={on.restart()}>"Start today's checks"</StartButton>
+      <div class="row">
+        <StartButton on.restart={on.restart()}>"Start today's checks"</StartButton>
+        if morning.can_carry_over { <CarryButton on.restart={on.restart()}/> }
+      </div>
     </div>
   }
 }
@@ -38,6 +41,17 @@ view StartButton(children: view(), on.restart, ...button) {
     ...
   >
     children()
+  </button>
+}
+
+view CarryButton(on.restart) {
+  <button
+    on.click={
+      morning.carry_over()
+      on.restart()
+    }
+  >
+    "Same as last time"
   </button>
 }
 

@@ -1,0 +1,175 @@
+// "Same as last time", from the button to what's saved.
+import test_tabs { BrowserTab, css, wait }
+import ./helpers {
+  clicking, come_back_at, decision_at_10_20, essentials, morning_after, next_morning, outlook,
+  set_minutes, set_opening, visit_at, visit_at_10_20,
+}
+
+with test_tabs
+
+const same = "Same as last time"
+const blank = "Start today's checks"
+const old_warning = "This report is from an earlier shift."
+const refusal = "The report has changed, so nothing was carried over."
+const heater = "Get the water heater running"
+
+fn failures(tab: BrowserTab) -> List<Text> { tab.texts(css(".tile.failed b")) }
+fn offers(tab: BrowserTab) -> List<Text> { tab.texts(css(".notice[role=alert] button")) }
+
+fn pass_essentials(tab: BrowserTab) {
+  for name in essentials { tab.click("{name} passed") }
+}
+
+test "a cold flat-top and the press that stands in for it are carried over" {
+  tab = morning_after(["Flat-top failed", "Next: Follow-ups", "Yes, it works"])
+  clicking(tab, ["Rules", same])
+  for _ in 0..2 {
+    expect failures(tab) == ["Flat-top"] and tab.texts(css(".tally")) == ["1 failed · 0 to answer"]
+    expect tab.is_visible("90 min to opening") and tab.value("Opening time") == "11:00"
+    tab.reload()
+  }
+
+  pass_essentials(tab)
+  for _ in 0..2 {
+    tab.click("Decision")
+    expect tab.texts(css(".sign")) == ["Open with the full menu"]
+    expect tab.texts(css(".huddle li")).any(job => job.starts_with("Set up the panini press"))
+    tab.reload()
+  }
+
+  clicking(tab, ["Follow-ups", "Change: Can you use the panini press?", "No, we can't", "Decision"])
+  expect tab.texts(css(".sign")) == ["Open with a shorter menu"]
+  expect tab.is_visible("$1,299 of $1,637 an hour")
+}
+
+test "so are an absence and the training that covers it" {
+  tab = morning_after(["Marco absent", "Next: Follow-ups", "Confirm training", "Confirm training"])
+  tab.click(same)
+  pass_essentials(tab)
+  tab.click("Decision")
+  expect tab.texts(css(".sign")) == ["Open with the full menu"]
+  expect tab.texts(css(".huddle li"))
+    == ["Move Priya from Salads to Fry.", "Move Sam from Counter to Salads."]
+  clicking(tab, ["Checks", "Marco absent", "Decision"])
+  expect tab.is_visible("Nothing changes. Everyone who's here works their usual station.")
+}
+
+test "so is stock, until its check fails afresh" {
+  tab = morning_after(["Daily delivery failed", "Next: Follow-ups", "Tick all", "We have these"])
+  tab.click(same)
+  pass_essentials(tab)
+  expect tab.texts(css(".sign")) == ["Open with the full menu"]
+  clicking(tab, ["Daily delivery failed", "Daily delivery failed"])
+  expect tab.texts(css(".sign")) == ["Wait too little to sell"]
+}
+
+test "yesterday's passes aren't, so one click never opens the doors" {
+  yesterday = decision_at_10_20(["Oven failed"])
+  expect yesterday.texts(css(".sign")) == ["Open with a shorter menu"]
+  tab = next_morning(yesterday)
+  tab.click(same)
+  expect tab.texts(css(".sign")) == ["Wait the checks aren't finished"]
+  expect tab.texts(css(".tile.unchecked b")) == essentials
+}
+
+test "a sample that's carried over is still a sample, and has no passes either" {
+  tab = morning_after(["No hot water"])
+  tab.click(same)
+  expect failures(tab) == ["Hot water", "Oven"]
+  expect tab.texts(css(".tile.unchecked b")) == essentials[1..]
+  expect tab.is_visible(css(".hanger .sample", text: "Sample"))
+}
+
+test "every repair begins again as not started, with its usual minutes" {
+  yesterday = visit_at_10_20()
+  clicking(yesterday, ["Hot water failed", "Oven failed", "Decision"])
+  set_minutes(yesterday, heater, "200")
+  clicking(yesterday, ["Under way: {heater}", "Not today: Repair the oven"])
+  tab = next_morning(yesterday)
+  clicking(tab, [same, "Decision"])
+  expect tab.texts(css(".sign")) == ["Wait an essential check failed"]
+  expect tab.texts(css(".progress"))
+    == ["Not started, due at 10:15 AM", "Not started, due at 10:45 AM"]
+  expect outlook(tab) == [
+    "The doors can open at 11:00 AM, on time, if the 5 checks that are left pass.",
+    "{heater} (start by 10:15 AM)",
+  ]
+}
+
+test "the opening time keeps its time of day, and is the nearest such time" {
+  (moment, left) = each(
+    ("2027-03-02T18:00:00Z", "Past opening time"),   // It's noon.
+    ("2027-03-03T05:30:00Z", "705 min to opening"),  // It's 11:30 pm.
+    // It's 9:30 am, and the clocks have gone forward.
+    ("2027-03-14T14:30:00Z", "105 min to opening"),
+  )
+  yesterday = visit_at_10_20()
+  set_opening(yesterday, "11:15")
+  tab = come_back_at(yesterday, moment)
+  tab.click(same)
+  expect tab.value("Opening time") == "11:15" and tab.texts(css("[role=timer]")) == [left]
+}
+
+test "the new report grows old twelve hours after the button was pressed" {
+  today = morning_after(["Oven failed"])
+  today.click(same)
+  tab = come_back_at(today, "2027-03-03T03:29:00Z")
+  expect offers(tab) == []
+  wait(1m)
+  expect tab.is_visible(old_warning) and offers(tab) == [blank, same]
+  tab.click(blank)
+  expect failures(tab) == [] and offers(tab) == []
+}
+
+test "Undo brings the old report back, unless the new one has changed" {
+  tab = morning_after(["Oven failed"])
+  old_report = tab.stored(:unsent, "morning")
+  clicking(tab, [same, "Undo"])
+  expect tab.is_visible(old_warning) and tab.stored(:unsent, "morning") == old_report
+  wait(1s)
+  clicking(tab, [same, "Fryer 2 failed", "Undo"])
+  expect failures(tab) == ["Fryer 2", "Oven"] and offers(tab) == []
+  expect tab.is_visible("The new report has changed since then, so it was kept.")
+}
+
+test "another tab stops offering it once today's report is begun" {
+  first = morning_after(["Oven failed"])
+  second = visit_at("2027-03-02T15:31:00Z", "America/Chicago")
+  expect offers(second) == [blank, same]
+  clicking(first, [blank, "Drains failed"])
+  expect offers(second) == [] and failures(second) == ["Drains"]
+}
+
+test "a tab that slept through that still offers it, and replaces nothing" {
+  tab = morning_after(["Oven failed"])
+  old_report = tab.stored(:unsent, "morning")
+  clicking(tab, [blank, "Drains failed"])
+  todays = tab.stored(:unsent, "morning")
+  tab.store(:unsent, "morning", old_report)
+  tab.reload()
+  tab.store(:unsent, "morning", todays, is_heard: false)
+  tab.click(same)
+  expect tab.stored(:unsent, "morning") == todays and failures(tab) == ["Drains"]
+  expect tab.is_visible(refusal) and not tab.is_visible("Undo")
+}
+
+test "a failure that another tab added to the old report is carried over, even unheard" {
+  tab = morning_after(["Oven failed"])
+  oven_only = tab.stored(:unsent, "morning")
+  clicking(tab, ["Pest check failed", "Open 5 minutes later"])
+  with_pests = tab.stored(:unsent, "morning")
+  tab.store(:unsent, "morning", oven_only)
+  tab.store(:unsent, "morning", with_pests, is_heard: false)
+  tab.click(same)
+  expect failures(tab) == ["Pest check", "Oven"] and tab.value("Opening time") == "11:05"
+}
+
+test "a lost report can't be carried over, however old it grows" {
+  set_time_limit(120s)
+  tab = morning_after(["Oven failed"])
+  is_heard = each(true, false)
+  tab.store(:unsent, "morning", each(some("oops"), none), is_heard: is_heard)
+  tab.click(if is_heard { "Open 5 minutes later" } else { same })
+  expect offers(tab) == [blank] and tab.texts(css(".sign")) == ["Wait the checks need redoing"]
+  expect offers(come_back_at(tab, "2027-03-04T15:30:00Z")) == [blank]
+}
