@@ -3,6 +3,7 @@ import contextlib, functools, http.server, json, os, shutil, subprocess, sys, te
 
 ESSENTIALS = ["Hot water", "Walk-in cooler", "Hood system", "Pest check", "Drains", "Other hazards"]
 NOW_MS = 1799425200_000  # The page's clock stands at 10:20 am on 8 January 2027, in Chicago.
+DAY_MS = 24 * 60 * 60 * 1000
 
 
 class Tab:
@@ -43,6 +44,10 @@ class Tab:
                 return
             time.sleep(0.05)
         sys.exit(f"there's no {label} to click")
+
+    def reload_at(self, now_ms):
+        self.call("Page.addScriptToEvaluateOnNewDocument", source=f"Date.now = () => {now_ms}")
+        self.call("Page.navigate", url=self.run("location.href"))
 
     def close(self):
         self.session = {}

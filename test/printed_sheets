@@ -2,7 +2,7 @@
 # Prints each step of the built page in Chromium, and reads back every sheet. A page test can apply
 # the print styles, but can't break the page into sheets.
 import base64, re, zlib
-from chromium import ESSENTIALS, open_page
+from chromium import DAY_MS, ESSENTIALS, NOW_MS, open_page
 
 PAPERS = {"Letter": (8.5, 11), "A4 on its side": (11.7, 8.3)}
 
@@ -51,7 +51,7 @@ def sheets_of(pdf):
             yield "".join(text.split()), room_left(contents)
 
 
-def check_every_step(tab, is_sample):
+def check_every_step(tab, is_sample, dates="8January2027at10:20AM."):
     most_sheets = 0
     for step in ["Rules", "Decision", "Follow-ups", "Checks"]:
         tab.click(step)
@@ -63,8 +63,8 @@ def check_every_step(tab, is_sample):
             for number, (sheet, _) in enumerate(sheets, 1):
                 most_sheets = max(most_sheets, number)
                 where = f"sheet {number} of {step}, on {paper}"
-                assert "8January2027at10:20" in sheet, f"{where} has no date: {sheet}"
-                assert len(sheet) > len("Sample.Reportbegunon8January2027at10:20AM."), f"{where} is blank"
+                assert f"Reportbegunon{dates}" in sheet, f"{where} has no date: {sheet}"
+                assert len(sheet) > len(f"Sample.Reportbegunon{dates}"), f"{where} is blank"
                 assert ("Sample" in sheet) == is_sample, f"{where} is wrongly labelled: {sheet}"
                 assert is_sample or "sample" not in sheet, f"{where} speaks of a sample: {sheet}"
     assert most_sheets > 1, "nothing ran on to a second sheet"
@@ -89,3 +89,8 @@ with open_page() as tab:
     for control in ["Replace it"] + [f"{name} failed" for name in ESSENTIALS[1:]] + ["Daily delivery failed", "Theo absent"]:
         tab.click(control)
     check_every_step(tab, is_sample=True)
+
+    tab.reload_at(NOW_MS + DAY_MS)
+    tab.click("Same as last time")
+    dates = "9January2027at10:20AM,andcarriedoverfromtheonebegunon8January2027at10:20AM."
+    check_every_step(tab, is_sample=True, dates=dates)

@@ -23,6 +23,7 @@ live saved =
   storage.slot("morning", @fallback, from_text: read_morning(_, @fallback.began_at), area: :unsent)
 
 pub live began_at = @saved.value.began_at
+pub live carried_from = @saved.value.carried_from
 pub live can_carry_over = @saved.value.can_carry_over(@now)
 pub live schedule = @saved.value.schedule_at(@now)
 pub live minutes_left = (@schedule.opens_at - @schedule.now) / 1m
@@ -123,7 +124,7 @@ pub action carry_over() {
     it.carry_over(moment, opens_at)
   })
   start = carried else return toasts.show("The report has changed, so nothing was carried over.")
-  await offer_undo(start, "Started a new report from the last one.")
+  await offer_undo(start, "Started a new report from the last one, without its passes.")
 }
 
 fn offer_undo(start: Start, news: Str) {

@@ -121,6 +121,58 @@ test "the new report grows old twelve hours after the button was pressed" {
   expect failures(tab) == [] and offers(tab) == []
 }
 
+// What the page says, if anything, and then the summary's line.
+fn dates(tab: BrowserTab) -> List<Text> {
+  clicking(tab, ["Decision", "Copy a summary"])
+  copied = (tab.copied() else "").lines().filter(line => line.contains("begun"))
+  tab.texts(css(".carried")) + copied.map(line => "{line}")
+}
+
+fn carried(begun: Str, earlier: Str) -> List<Text> {
+  words = "Report begun on {begun}, and carried over from the one begun on {earlier}."
+  ["{words} Change any mark or answer that's different today.", words]
+}
+
+test "the page and the summary name the report just before, until the lead starts over" {
+  today = morning_after(["Oven failed"])
+  expect dates(today) == ["Report begun on 1 March 2027 at 10:20 AM."]
+  today.click(same)
+  for step in ["Follow-ups", "Rules", "Checks"] {
+    today.click(step)
+    expect today.is_visible(css(".carried"))
+  }
+
+  expect dates(today) == carried("2 March 2027 at 9:30 AM", "1 March 2027 at 10:20 AM")
+
+  tab = come_back_at(today, "2027-03-03T16:00:00Z")
+  tab.click(same)
+  expect failures(tab) == ["Oven"] and tab.value("Opening time") == "11:00"
+  clicking(tab, ["Drains passed", "Sam absent", "Open 5 minutes later"])
+  tab.reload()
+  expect dates(tab) == carried("3 March 2027 at 10:00 AM", "2 March 2027 at 9:30 AM")
+
+  tab.click("Start over")
+  expect failures(tab) == [] and dates(tab) == ["Report begun on 3 March 2027 at 10:00 AM."]
+}
+
+test "so does the printout, once" {
+  set_time_limit(120s)
+  tab = morning_after(["Oven failed"])
+  clicking(tab, [same, "Decision"])
+  tab.set_printing(true)
+  expect tab.texts(css(".stamp, .carried"))
+    == carried("2 March 2027 at 9:30 AM", "1 March 2027 at 10:20 AM")[1..]
+}
+
+test "both buttons and the dates fit a small phone" {
+  set_time_limit(120s)
+  today = morning_after(["Oven failed"])
+  today.click(same)
+  tab = come_back_at(today, "2027-03-03T16:00:00Z")
+  tab.resize(360, 740)
+  expect offers(tab) == [blank, same] and not tab.overflows_horizontally(css("html"))
+}
+
 test "Undo brings the old report back, unless the new one has changed" {
   tab = morning_after(["Oven failed"])
   old_report = tab.stored(:unsent, "morning")

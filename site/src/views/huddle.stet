@@ -35,7 +35,7 @@ action copy_summary() {
     morning.appraisal,
     morning.schedule,
     morning.unanswered.size,
-    begun_text(morning.began_at),
+    begun_text(morning.began_at, morning.carried_from),
   )
   if await Clipboard.write(text) {
     toasts.show("Copied the summary.", kind: :success)

@@ -19,3 +19,10 @@ h1 { font-size: clamp(1.3rem, 4vw, 1.7rem); }
 
 .countdown { display: flex; align-items: center; gap: 0.25rem; border: 1px solid var(--border); border-radius: var(--radius); background: var(--card); font-weight: 600; font-variant-numeric: tabular-nums; }
 .late { color: var(--bad); }
+
+.carried { max-width: none; margin: 0; padding-left: 0.75rem; border-left: 3px solid var(--moved); }
+
+/* On paper, the stamp at the top of each sheet says it. */
+@media print {
+  .carried { display: none; }
+}

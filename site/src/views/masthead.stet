@@ -1,8 +1,9 @@
-// The page's title, the opening time, and a warning if the saved report can't be trusted.
+// The page's title, the opening time, and word of a report that's carried over or can't be trusted.
 import icons { Icon }
 import ../explanations { stale_warning }
 import ../local_time { time_of_day }
 import ../morning
+import ./stamp { begun_text }
 
 pub view Masthead(on.restart) {
   <header>
@@ -19,6 +20,12 @@ pub view Masthead(on.restart) {
     <Countdown/>
     <StartButton class="ghost" on.restart={on.restart()}>"Start over"</StartButton>
   </header>
+  if morning.carried_from is not none {
+    <p class="carried">
+      {begun_text(morning.began_at, morning.carried_from)}
+      if morning.report.is_current() { " Change any mark or answer that's different today." }
+    </p>
+  }
   if not morning.report.is_current() {
     <div class="notice" role="alert">
       <p>
