@@ -107,6 +107,14 @@ fn deadline(check: Check, opens_at: Moment, schedule: Schedule) -> Text {
   "start by {time_text(schedule.latest_start(check, opens_at))}"
 }
 
+// What the list of repairs says of one that the opening needs. It's none for any other.
+pub fn need_text(check: Check, opening: Opening?, schedule: Schedule) -> Text? {
+  found = try opening
+  if not found.needs.has(check) { return none }
+  if schedule.is_under_way(check) { return "Needed to open." }
+  "Needed to open: {deadline(check, found.at, schedule)}."
+}
+
 fn doubt(check: Check, schedule: Schedule) -> Text {
   if schedule.is_ruled_out(check) { return "not today" }
   if schedule.is_overdue(check) {

@@ -15,6 +15,7 @@
 
 .words { display: grid; flex: 1; gap: 0.15rem; }
 h3, p { margin: 0; }
+.needed { color: var(--bad); font-weight: 700; }
 .progress { font-weight: 600; }
 .timing { color: var(--muted-foreground); }
 

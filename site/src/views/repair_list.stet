@@ -9,7 +9,7 @@ import ../rules/plan { Plan }
 import ../rules/questions { awaits_training }
 import ../rules/repairs { Repair }
 import ../rules/report { Report }
-import ../timings { progress_text }
+import ../timings { has_prospect, need_text, progress_text }
 import ./repair_controls { RepairControls }
 
 pub view RepairList(report: Report) {
@@ -68,10 +68,16 @@ view RuledOut(checks: [Check]) {
 view Job(check: Check, worth: Str, tone: Literal) {
   fix = fix_for(check)
   work = morning.schedule.work(check)
+  need = if has_prospect(morning.plan) {
+    need_text(check, morning.opening, morning.schedule)
+  } else {
+    none
+  }
 
   <article class="job {tone}">
     <div class="words">
       <h3>{fix.job}</h3>
+      if need is some(words) { <p class="needed">{words}</p> }
       <p class="worth">{worth}</p>
       if work.progress != :not_today and awaits_training(morning.report, check) {
         <small class="doubt">

@@ -1,7 +1,10 @@
 import test_tabs { css, in_row }
 import ../rules/helpers as mornings
 import ../rules/repairs { Appraisal }
-import ./helpers { cold_fryer_decision, decision_after, follow_ups_after, passing_all_but }
+import ./helpers {
+  cold_fryer_decision, confirm, decision_after, decision_at_10_20, follow_ups_after,
+  passing_all_but, sample_decision,
+}
 
 expect timing_text(35, 35) == "About 35 min, in time for opening if it starts now"
 expect timing_text(35, -3) == "About 35 min"
@@ -92,6 +95,30 @@ test "calling someone in is valued with their training, and restores what it pro
   tab.click("Mark done: Call Priya in")
   tab.click("It passes")
   expect tab.is_visible("$1,637 of $1,637 an hour") and tab.count(css(".notice")) == 0
+}
+
+test "a repair that the doors are waiting for says so, and keeps its place" with test_tabs {
+  delivery = "Make up the delivery from another store"
+  tab = sample_decision("A rough Monday")
+  expect tab.texts(css(".job h3, .needed")) == [
+    delivery, "Needed to open: start by 10:35 AM.",
+    "Repair the flat-top",
+    "Call Theo in", "Needed to open: start by 10:20 AM.",
+    "Restart the shake machine",
+  ]
+
+  tab.click("Under way: Call Theo in")
+  expect tab.texts(in_row("Call Theo in", css(".needed"))) == ["Needed to open."]
+  for job in [delivery, "Call Theo in"] { confirm(tab, job) }
+  expect tab.texts(css(".sign strong")) == ["Open"] and tab.count(css(".needed")) == 0
+}
+
+test "so does an essential one, but none does while no opening is in sight" with test_tabs {
+  tab = decision_at_10_20(["Hot water failed", "Drains failed"])
+  expect tab.texts(css(".essential .needed"))
+    == ["Needed to open: start by 11:05 AM.", "Needed to open: start by 10:20 AM."]
+  tab.click("Not today: Have the drain cleared")
+  expect tab.count(css(".needed")) == 0
 }
 
 test "restocking dishes that would find no room is said to add nothing" {

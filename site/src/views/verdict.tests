@@ -43,6 +43,7 @@ test "the decision shows the plan's menu, and the repairs that are worth the mos
   expect_moves(tab, Plan(report))
   expect_repairs(tab, report, saved.schedule_at(Clock.now()))
   expect_forecast(tab, report, saved.schedule_at(Clock.now()))
+  expect_needs(tab)
 }
 
 fn expect_decision(tab: BrowserTab, report: Report) {
@@ -135,6 +136,20 @@ fn expect_forecast(tab: BrowserTab, report: Report, schedule: Schedule) {
 
   expect headline.starts_with("The doors can open at {clock_text(opening.at)}, ")
   expect tab.texts(css(".outlook li")).map(item => "{item.cut_text(" (").0}") == jobs(opening.needs)
+}
+
+// The list calls needed just the repairs that are named so beside the sign, with the same times.
+fn expect_needs(tab: BrowserTab) {
+  is_in_sight = tab.texts(css(".outlook .when")).any(text => text.starts_with("The doors can open"))
+  named = if is_in_sight { tab.texts(css(".outlook li")) } else { [] }
+  listed = tab.texts(css(".job h3, .needed"))
+  expect listed.count(text => text.starts_with("Needed")) == named.size
+  for item in named {
+    (job, some(rest)) = item.cut_text(" (") else panic("each comes with its time")
+    at = listed.find_where(text => text == job) else panic("each is in the list")
+    deadline = if rest.starts_with("start by") { ": {rest.replace(")", "")}" } else { "" }
+    expect listed[at + 1] == "Needed to open{deadline}."
+  }
 }
 
 // Outside a browser, each time comes with its zone.
