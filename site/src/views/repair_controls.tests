@@ -23,6 +23,27 @@ test "a repair slips until it's started, and is overdue once its minute has pass
   expect progress(tab, heater) == "Under way, due at 11:51 AM"
 }
 
+test "an overdue repair says what to do about it, but only on the screen" {
+  set_time_limit(120s)
+  remedy = "Mark it done, or set its minutes again."
+  tab = sample_decision("No hot water")
+  tab.click("Under way: {heater}")
+  wait(45m)
+  expect tab.count(css(".remedy")) == 0
+  wait(29s)
+  expect tab.texts(css(".job h3, .remedy")) == [heater, remedy, oven]
+
+  tab.click("Copy a summary")
+  tab.set_printing(true)
+  for text in [tab.copied() else "", tab.screen()] {
+    expect text.contains("overdue since 11:05 AM") and not text.contains(remedy)
+  }
+
+  tab.set_printing(false)
+  set_minutes(tab, heater, "20")
+  expect progress(tab, heater) == "Under way, due at 11:26 AM" and tab.count(css(".remedy")) == 0
+}
+
 test "minutes that aren't a whole number from 1 to 720 are refused, and change nothing" {
   tab = sample_decision("No hot water")
   saved = tab.stored(:unsent, "morning")

@@ -28,4 +28,5 @@ h3, p { margin: 0; }
 @media print {
   .repairs { display: block; margin-bottom: 1rem; }
   .job { margin-block: 0.5rem; }
+  .remedy { display: none; }
 }

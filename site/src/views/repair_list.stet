@@ -87,6 +87,9 @@ view Job(check: Check, worth: Str, tone: Literal) {
       <small class="progress" class.danger={morning.schedule.is_overdue(check)}>
         {progress_text(check, morning.report, morning.schedule)}
       </small>
+      if morning.schedule.is_overdue(check) {
+        <small class="remedy">"Mark it done, or set its minutes again."</small>
+      }
       if work.progress == :not_started {
         <small class="timing">{timing_text(work.minutes, morning.minutes_left)}</small>
       }
