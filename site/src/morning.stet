@@ -123,6 +123,7 @@ pub action carry_over() {
     opens_at = nearest(time_of_day(it.opens_at.round_down(1m)), moment.round_down(1m))
     it.carry_over(moment, opens_at)
   })
+
   start = carried else return toasts.show("The report has changed, so nothing was carried over.")
   await offer_undo(start, "Started a new report from the last one, without its passes.")
 }

@@ -20,6 +20,7 @@ type Move =
   | repair_heater(is_confirmed: Bool)
   | begin_again(is_undone: Bool)
   | try_sample(is_undone: Bool)
+  | carry_over
   | answer
   | hurry_repair
   | delay
@@ -32,7 +33,7 @@ const moves: List<Move> = [
   :toggle(:hot_water), :toggle(:drains), :toggle(:shakes), :toggle(:sam),
   :repair_heater(true), :repair_heater(false), :begin_again(true), :begin_again(false),
   :toggle_drains_pass, :pass_the_rest, :pass_the_rest, :answer, :delay, :look_around, :reload,
-  :damage, :erase, :try_sample(true), :try_sample(false), :hurry_repair,
+  :damage, :erase, :try_sample(true), :try_sample(false), :hurry_repair, :carry_over, :carry_over,
 ]
 
 data Model {
@@ -83,6 +84,7 @@ fn Model.follow(edit self, move: Move) {
       passes: Set.of(essentials[1..]),
       is_sample: true,
     }
+    :carry_over => if not @is_lost { @passes = Set() }
     :damage | :erase => self = Model { is_lost: true }
     else => {}
   }
@@ -110,6 +112,13 @@ fn make(tab: BrowserTab, move: Move) {
       if not tab.is_checked("Sam absent") { tab.click("Sam absent") }
       for control in ["No hot water", "Replace it"] { tab.click(control) }
       if is_undone { tab.click("Undo") }
+      wait(12s)
+    }
+    :carry_over => {
+      tab.click("Open 5 minutes later")  // Now there's a report to make a year old.
+      text = tab.stored(:unsent, "morning") else panic("the time was saved")
+      tab.store(:unsent, "morning", text.replace(`"began_at":"2027`, `"began_at":"2026`))
+      if tab.is_visible("Same as last time") { tab.click("Same as last time") }
       wait(12s)
     }
     :answer => {
