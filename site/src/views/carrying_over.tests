@@ -54,13 +54,61 @@ test "so are an absence and the training that covers it" {
   expect tab.is_visible("Nothing changes. Everyone who's here works their usual station.")
 }
 
-test "so is stock, until its check fails afresh" {
-  tab = morning_after(["Daily delivery failed", "Next: Follow-ups", "Tick all", "We have these"])
+// The page at 9:30 am on 8 March, after these were pressed on 1 March.
+fn week_after(controls: [Str]) -> BrowserTab {
+  tab = visit_at_10_20()
+  clicking(tab, controls)
+  come_back_at(tab, "2027-03-08T15:30:00Z")
+}
+
+// The Decision's sign, and what its menu is worth.
+fn verdict(tab: BrowserTab) -> List<Text> {
+  tab.click("Decision")
+  tab.texts(css(".sign, .figures li:nth-child(3) b"))
+}
+
+test "last week's delivery is asked about again, with nothing ticked" {
+  tab = week_after(["Daily delivery failed", "Next: Follow-ups", "Tick all", "We have these"])
+  clicking(tab, [same, "Undo"])
+  expect tab.is_visible(old_warning) and tab.texts(css(".tally")) == ["1 failed · 0 to answer"]
+  wait(1s)
   tab.click(same)
   pass_essentials(tab)
-  expect tab.texts(css(".sign")) == ["Open with the full menu"]
-  clicking(tab, ["Daily delivery failed", "Daily delivery failed"])
+  expect failures(tab) == ["Daily delivery"]
+  expect verdict(tab) == ["Wait too little to sell", "$357"]
+  tab.click("Follow-ups")
+  expect tab.is_visible("We have none of these")
+  clicking(tab, ["Tick all", "We have these"])
+  expect verdict(tab) == ["Open with the full menu", "$1,637"]
+  clicking(tab, ["Checks", "Daily delivery failed", "Daily delivery failed"])
   expect tab.texts(css(".sign")) == ["Wait too little to sell"]
+}
+
+test "the spare oil is asked about again, but not the training or the spare fryer" {
+  tab = morning_after([
+    "Fryer 1 failed", "Marco absent", "Next: Follow-ups", "Confirm training", "Confirm training",
+    "Yes, it works", "Yes, we do",
+  ])
+  tab.click(same)
+  pass_essentials(tab)
+  expect verdict(tab) == ["Open with a shorter menu", "$1,265"]
+  tab.click("Follow-ups")
+  expect tab.texts(css(".answer")) == ["Priya", "Sam", "Yes, for 60 portions an hour"]
+  expect tab.texts(css("#question")) == ["Do you have spare fryer oil?"]
+  tab.click("Yes, we do")
+  expect verdict(tab) == ["Open with a shorter menu", "$1,601"]
+}
+
+test "last week's bottled tea doesn't count when the fountain fails again" {
+  fountain = "Soda fountain failed"
+  tab = week_after([fountain, "Next: Follow-ups", "Yes, we do", "Checks", fountain])
+  tab.click(same)
+  pass_essentials(tab)
+  tab.click(fountain)
+  expect tab.texts(css(".tally")) == ["1 failed · 1 to answer"]
+  expect verdict(tab) == ["Open with a shorter menu", "$901"]
+  clicking(tab, ["Follow-ups", "Yes, we do"])
+  expect verdict(tab) == ["Open with a shorter menu", "$1,497"]
 }
 
 test "yesterday's passes aren't, so one click never opens the doors" {
