@@ -230,12 +230,14 @@ pub fn Morning.change_repair(edit self, check: Check, change: Change, now: Momen
   @marks += 1
 }
 
-// Marking one check marks no other, and doesn't make a lost or old report good, or a sample real.
+// Marking one check marks no other and confirms no stock, and doesn't make a lost or old report
+// good, or a sample real.
 spec fn differ_only_in(check: Check, after: Morning, before: Morning) -> Bool {
   after.began_at == before.began_at
     and after.carried_from == before.carried_from
     and after.report.is_lost == before.report.is_lost
     and after.report.is_sample == before.report.is_sample
+    and (every item, is_good in after.report.stock { before.report.stock.get(item) == is_good })
     and every other: Check {
       other == check
         or (after.report.failed.has(other) == before.report.failed.has(other)
@@ -297,6 +299,9 @@ pub fn Morning.carry_over(edit self, now: Moment, opens_at: Moment) -> Start? {
   // No failure is lifted, and the doors never open on what passed for another shift.
   claim every check in before.report.failed { @report.failed.has(check) }
   claim result is none or not Plan(@report).is_open()
+
+  // Nothing is made from stock that's in doubt or in reserve, and that nobody has seen today.
+  claim result is none or every item: Stock { @report.has(item) == @report.is_vouched_for(item) }
 
   if not @can_carry_over(now) { return none }
   fresh = Morning {
