@@ -284,10 +284,17 @@ pub fn Morning.carry_over(edit self, now: Moment, opens_at: Moment) -> Start? {
     none => identical(self, before)
   }
 
-  // Every failure and answer is kept, and so is a sample's label. No pass or repair is.
+  // Every failure is kept, and so are a sample's label and the answers on training and spares. No
+  // pass, repair or answer about stock is.
   claim if result is not none {
-    identical(@report, Report { ..before.report, passed: @report.passed, is_old: false })
+    identical(@report, Report {
+      ..before.report,
+      passed: @report.passed,
+      stock: @report.stock,
+      is_old: false,
+    })
       and @report.passed.is_empty()
+      and @report.stock.is_empty()
       and @repairs.is_empty()
       and @began_at == now
       and @opens_at == opens_at
@@ -307,7 +314,7 @@ pub fn Morning.carry_over(edit self, now: Moment, opens_at: Moment) -> Start? {
   fresh = Morning {
     began_at: now,
     opens_at,
-    report: Report { ..@report, passed: Set(), is_old: false },
+    report: Report { ..@report, passed: Set(), stock: Map(), is_old: false },
     marks: @marks,
     carried_from: @began_at,
   }

@@ -85,7 +85,7 @@ test "a repair is forgotten however its failure is lifted, and kept until then" 
   expect morning.repairs.keys() == [:oven]
 }
 
-test "carrying over keeps every failure and answer, and no pass or repair" (
+test "carrying over keeps failures, training and spares, and no pass, stock or repair" (
   given: Report,
   changes: List<(Check, Change)>,
 ) {
@@ -99,7 +99,6 @@ test "carrying over keeps every failure and answer, and no pass or repair" (
     opens_at: now + 90m,
     report: Report {
       failed: given.failed,
-      stock: given.stock,
       training: given.training,
       spares: given.spares,
       is_sample: given.is_sample,

@@ -76,12 +76,23 @@ test "last week's delivery is asked about again, with nothing ticked" {
   pass_essentials(tab)
   expect failures(tab) == ["Daily delivery"]
   expect verdict(tab) == ["Wait too little to sell", "$357"]
-  tab.click("Follow-ups")
+  tab.click("Answer now")
   expect tab.is_visible("We have none of these")
   clicking(tab, ["Tick all", "We have these"])
   expect verdict(tab) == ["Open with the full menu", "$1,637"]
   clicking(tab, ["Checks", "Daily delivery failed", "Daily delivery failed"])
   expect tab.texts(css(".sign")) == ["Wait too little to sell"]
+}
+
+test "nor are its ticks left in a form that another tab has open" {
+  first = week_after(["Daily delivery failed", "Next: Follow-ups", "Tick all", "We have these"])
+  clicking(first, [
+    "Follow-ups",
+    "Change: Delivered stock is short or spoiled. What's good to use?",
+  ])
+  expect first.is_checked("Chicken breast")
+  visit_at("2027-03-08T15:31:00Z", "America/Chicago").click(same)
+  expect not first.is_checked("Chicken breast")
 }
 
 test "the spare oil is asked about again, but not the training or the spare fryer" {
@@ -92,7 +103,7 @@ test "the spare oil is asked about again, but not the training or the spare frye
   tab.click(same)
   pass_essentials(tab)
   expect verdict(tab) == ["Open with a shorter menu", "$1,265"]
-  tab.click("Follow-ups")
+  tab.click("Answer now")
   expect tab.texts(css(".answer")) == ["Priya", "Sam", "Yes, for 60 portions an hour"]
   expect tab.texts(css("#question")) == ["Do you have spare fryer oil?"]
   tab.click("Yes, we do")
@@ -107,7 +118,7 @@ test "last week's bottled tea doesn't count when the fountain fails again" {
   tab.click(fountain)
   expect tab.texts(css(".tally")) == ["1 failed · 1 to answer"]
   expect verdict(tab) == ["Open with a shorter menu", "$901"]
-  clicking(tab, ["Follow-ups", "Yes, we do"])
+  clicking(tab, ["Answer now", "Yes, we do"])
   expect verdict(tab) == ["Open with a shorter menu", "$1,497"]
 }
 
@@ -178,7 +189,8 @@ fn dates(tab: BrowserTab) -> List<Text> {
 
 fn carried(begun: Str, earlier: Str) -> List<Text> {
   words = "Report begun on {begun}, and carried over from the one begun on {earlier}."
-  ["{words} Change any mark or answer that's different today.", words]
+  advice = "Stock has to be confirmed again. Change any mark or answer that's different today."
+  ["{words} {advice}", words]
 }
 
 test "the page and the summary name the report just before, until the lead starts over" {

@@ -37,7 +37,8 @@ pub view FollowUps() {
               <h3 id="question" tabindex="-1">{prompt(question)}</h3>
               <p class="reason">{reason(question, morning.report)}</p>
             </hgroup>
-            <AnswerForm question={question} on.answer={move_on()}/>
+            // If another tab begins a new report, the old one's ticks go with it.
+            <AnswerForm key={morning.began_at} question={question} on.answer={move_on()}/>
           </li>
         } else {
           <Folded

@@ -23,7 +23,9 @@ pub view Masthead(on.restart) {
   if morning.carried_from is not none {
     <p class="carried">
       {begun_text(morning.began_at, morning.carried_from)}
-      if morning.report.is_current() { " Change any mark or answer that's different today." }
+      if morning.report.is_current() {
+        " Stock has to be confirmed again. Change any mark or answer that's different today."
+      }
     </p>
   }
   if not morning.report.is_current() {
