@@ -21,6 +21,9 @@ pub data Morning {
   repairs: Map<Check, Work> = Map(),
   // When the report just before was begun, if this one was filled in from it.
   carried_from: Moment? = none,
+  // It's true if the report was carried over without its stock, which an earlier release kept. It's
+  // optional so that no other report's text has it, and that release can still read those.
+  has_own_stock: Bool? = none,
 }
 
 pub Morning is Json
@@ -75,7 +78,7 @@ spec fn is_minute_of(minute: Moment, moment: Moment) -> Bool { 0s <= moment - mi
 // with the next change, and lasts until the lead starts over.
 pub fn read_morning(text: Str, now: Moment) -> Morning? {
   claim result is some(morning)
-    and (morning.report.is_lost or json.decode_strict<Morning>(text) == morning)
+    and (morning.report.is_lost or json.decode_strict<Morning>(text).with_own_stock() == morning)
 
   lost = Morning { ..Morning(now, []), report: Report { is_lost: true } }
 
@@ -85,7 +88,23 @@ pub fn read_morning(text: Str, now: Moment) -> Morning? {
 
   // Earlier releases saved neither of these. Passes without the other could be a sample's.
   if text.contains(`"passed":`) and not text.contains(`"is_sample":`) { return lost }
-  json.decode_strict<Morning>(text) catch _ { lost }
+  json.decode_strict<Morning>(text).with_own_stock() catch _ { lost }
+}
+
+// In a report that an earlier release carried over, any answer about stock may be another day's.
+fn Morning.with_own_stock(self) -> Morning {
+  claim if @carried_from is none or @has_own_stock == true {
+    identical(result, self)
+  } else {
+    result.report.stock.is_empty() and identical(result, Morning {
+      ..self,
+      report: Report { ..@report, stock: result.report.stock },
+      has_own_stock: true,
+    })
+  }
+
+  if @carried_from is none or @has_own_stock == true { return self }
+  Morning { ..self, report: Report { ..@report, stock: Map() }, has_own_stock: true }
 }
 
 // All that the lead can tell the page, short of marking a check, changing a repair or starting
@@ -317,6 +336,7 @@ pub fn Morning.carry_over(edit self, now: Moment, opens_at: Moment) -> Start? {
     report: Report { ..@report, passed: Set(), stock: Map(), is_old: false },
     marks: @marks,
     carried_from: @began_at,
+    has_own_stock: true,
   }
 
   previous = replace(edit self, copy fresh)

@@ -17,13 +17,24 @@ test "and wasn't carried over" {
   expect read_morning(no_hot_water, Clock.now()) is some(Morning { carried_from: none, .. })
 }
 
+test "a report that the last release carried over loses just its answers about stock" {
+  text = `{"began_at":"2027-03-01T09:00:00Z","opens_at":"2027-03-01T09:40:00Z","report":{"failed":["delivery"],"passed":["hood"],"stock":[["chicken",true]],"training":[],"spares":[["press",35]],"is_lost":false,"is_sample":false},"marks":2,"repairs":[],"carried_from":"2027-02-22T09:00:00Z"}`
+  var morning = read_morning(text, Clock.now()) else panic("any text gives a morning")
+  expect morning.report.stock.is_empty() and morning.report.spares.get(:press) == 35
+  expect morning.report.failed.keys() == [:delivery] and morning.report.passed.keys() == [:hood]
+  morning.record(:stock(Map.of_pairs([(Stock.chicken, true)])))
+  expect report_in(json.encode(morning)).has(:chicken)
+  expect report_in(text.replace(`,"carried_from":"2027-02-22T09:00:00Z"`, "")).has(:chicken)
+}
+
 test "a morning reads back as it was saved" (
   report: Report,
   changes: List<(Check, Change)>,
   is_carried: Bool,
 ) {
-  carried_from = if is_carried { some(Clock.now() - 24h) } else { none }
-  var morning = Morning { ..Morning(Clock.now(), []), report, carried_from }
+  var morning = Morning(Clock.now() - 24h, [])
+  if is_carried { _ = morning.carry_over(Clock.now(), Clock.now()) }
+  morning.report = copy report
   for (check, change) in changes { morning.change_repair(check, change, Clock.now()) }
   expect read_morning(json.encode(morning), Clock.now() + 1h)
     == Morning { ..morning, report: Report { ..report, is_old: false } }
@@ -105,6 +116,7 @@ test "carrying over keeps failures, training and spares, and no pass, stock or r
     },
     marks: before.marks,
     carried_from: yesterday,
+    has_own_stock: true,
   }
 
   expect morning.undo(start) and morning == before
