@@ -1,0 +1,55 @@
+// When a report grows old, on the lead's own clock.
+import test_tabs { BrowserTab, css, wait }
+import ./helpers { clicking, come_back_at, essentials, outlook, set_opening, visit_at }
+
+with test_tabs
+
+const out_of_date = "Wait the checks are out of date"
+
+// Chicago is six hours behind UTC.
+fn begun_at(moment: Str, mark: Str) -> BrowserTab {
+  tab = visit_at(moment, "America/Chicago")
+  for name in essentials { tab.click("{name} passed") }
+  clicking(tab, [mark, "Decision"])
+  tab
+}
+
+test "last night's passes open the doors until 4:00 am, and no later" {
+  night = come_back_at(begun_at("2027-03-02T04:30:00Z", "Oven failed"), "2027-03-02T09:59:00Z")
+  night.click("Decision")
+  expect night.texts(css(".sign")) == ["Open with a shorter menu"]
+  expect night.is_visible("$1,541 of $1,637 an hour") and not night.is_visible("Same as last time")
+  wait(1m)
+  expect night.texts(css(".sign")) == [out_of_date] and night.is_visible("Same as last time")
+
+  tab = come_back_at(night, "2027-03-02T15:30:00Z")
+  expect tab.texts(css(".sign")) == [out_of_date]
+  tab.click("Same as last time")
+  expect tab.texts(css(".tile.failed b")) == ["Oven"]
+  expect tab.texts(css(".tile.unchecked b")) == essentials
+}
+
+test "a report that's begun at 3:30 am or 10:20 am has its twelve hours" {
+  (begun, last_minute) = each(
+    ("2027-03-01T09:30:00Z", "2027-03-01T21:29:00Z"),
+    ("2027-03-01T16:20:00Z", "2027-03-02T04:19:00Z"),
+  )
+  tab = come_back_at(begun_at(begun, "Sam absent"), last_minute)
+  expect tab.texts(css(".sign")) == ["Open with the full menu"]
+  wait(75s)
+  expect tab.texts(css(".sign")) == [out_of_date]
+}
+
+test "the forecast doesn't count on a repair that's due at 4:00 am" {
+  tab = begun_at("2027-03-02T05:50:00Z", "Pest check failed")
+  set_opening(tab, "00:30")
+  expect outlook(tab) == [
+    "The doors can open at 3:50 AM, 3 hours 20 minutes late.",
+    "Have pest control clear the kitchen (start by 11:50 PM)",
+  ]
+  wait(10m)
+  expect outlook(tab) == [
+    "No opening is in sight.",
+    "Have pest control clear the kitchen (this report would be old by the time it's due)",
+  ]
+}
