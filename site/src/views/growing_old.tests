@@ -1,5 +1,7 @@
 // When a report grows old, on the lead's own clock.
+import random
 import test_tabs { BrowserTab, css, wait }
+import time
 import ./helpers { clicking, come_back_at, essentials, outlook, set_opening, visit_at }
 
 with test_tabs
@@ -52,4 +54,40 @@ test "the forecast doesn't count on a repair that's due at 4:00 am" {
     "No opening is in sight.",
     "Have pest control clear the kitchen (this report would be old by the time it's due)",
   ]
+}
+
+// When each zone's clocks show midnight and then 4:00 am, in UTC. These were worked out by hand.
+table Night      | zone: Str            | midnight: Str          | four_am: Str {
+  in_utc         | "UTC"                | "2027-03-03T00:00:00Z" | "2027-03-03T04:00:00Z"
+  ahead          | "Asia/Kathmandu"     | "2027-03-31T18:15:00Z" | "2027-03-31T22:15:00Z"
+  new_year       | "Pacific/Kiritimati" | "2027-12-31T10:00:00Z" | "2027-12-31T14:00:00Z"
+  leap_day       | "Pacific/Honolulu"   | "2028-02-29T10:00:00Z" | "2028-02-29T14:00:00Z"
+  clocks_forward | "America/Chicago"    | "2027-03-14T06:00:00Z" | "2027-03-14T09:00:00Z"
+  clocks_back    | "America/Chicago"    | "2027-11-07T05:00:00Z" | "2027-11-07T10:00:00Z"
+  back_at_four   | "Europe/Helsinki"    | "2027-10-30T21:00:00Z" | "2027-10-31T02:00:00Z"
+}
+
+fn moment(text: Str) -> Moment { time.parse(text) else panic("that's a time") }
+
+test "whenever and wherever it's begun, a report opens the doors for twelve hours or until 4:00 am" {
+  set_time_limit(120s)
+  night = Night.all[each(0..Night.all.size)]
+  (earliest, latest) = each((0, 1), (1, 6 * 60), (6 * 60, 20 * 60), (20 * 60, 24 * 60))
+  var rng = random.new(Int(night))
+  begun = moment(night.midnight) - 1m * (latest - rng.below(latest - earliest))
+  ends = min(begun + 12h, moment(night.four_am))
+
+  first = visit_at("{begun}", night.zone)
+  for name in essentials { first.click("{name} passed") }
+  first.close()
+  for (at, is_old) in [
+    (ends - 1m, false),
+    (ends + 1s, true),
+    (ends + 1m * (1 + rng.below(1440)), true),
+  ] {
+    tab = visit_at("{at}", night.zone)
+    expect tab.texts(css(".sign")) == [if is_old { out_of_date } else { "Open with the full menu" }]
+    expect tab.is_visible("Same as last time") == is_old
+    tab.close()
+  }
 }
