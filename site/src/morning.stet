@@ -3,7 +3,7 @@ import storage
 import time { TimeOfDay }
 import widgets/toasts
 import ./franchise/checks { Check }
-import ./local_time { nearest, time_of_day }
+import ./local_time { cutoff, nearest, time_of_day }
 import ./rules/logbook { Entry, Morning, Start, read_morning }
 import ./rules/opening { soonest_opening }
 import ./rules/plan { Plan }
@@ -24,12 +24,12 @@ live saved =
 
 pub live began_at = @saved.value.began_at
 pub live carried_from = @saved.value.carried_from
-pub live can_carry_over = @saved.value.can_carry_over(@now)
-pub live schedule = @saved.value.schedule_at(@now)
+pub live can_carry_over = @saved.value.can_carry_over(@now, cutoff(@began_at))
+pub live schedule = @saved.value.schedule_at(@now, cutoff(@began_at))
 pub live minutes_left = (@schedule.opens_at - @schedule.now) / 1m
 
 // An old report is flagged and not cleared, since clearing it could lift an essential failure.
-pub live report = @saved.value.report_at(@now)
+pub live report = @saved.value.report_at(@now, cutoff(@began_at))
 pub live plan = Plan(@report)
 pub live appraisal = Appraisal(@report)
 pub live lines = timeline(@report, @schedule)
@@ -95,7 +95,7 @@ pub fn mark_repaired(check: Check) { @saved.change(it => it.mark_repaired(check)
 pub fn change_repair(check: Check, change: Change) {
   @now = Clock.now()
   moment = @now
-  @saved.change(it => it.change_repair(check, change, moment))
+  @saved.change(it => it.change_repair(check, change, moment, cutoff(it.began_at)))
 }
 
 pub fn is_blank() -> Bool { @saved.value.report == Report {} }
@@ -121,7 +121,7 @@ pub action carry_over() {
   moment = @now
   carried = @saved.change(it => {
     opens_at = nearest(time_of_day(it.opens_at.round_down(1m)), moment.round_down(1m))
-    it.carry_over(moment, opens_at)
+    it.carry_over(moment, cutoff(it.began_at), opens_at)
   })
 
   start = carried else return toasts.show("The report has changed, so nothing was carried over.")

@@ -43,31 +43,40 @@ pub fn Morning.new(now: Moment, failed: [Check]) -> Morning {
   }
 }
 
+// Here and below, `cutoff` is 4:00 am on the day after the report was begun. That goes by the
+// lead's clock, which these rules can't read.
+fn Morning.old_at(self, cutoff: Moment) -> Moment { min(@began_at + longest_morning, cutoff) }
+
 // A report that seems to be from the future was made before the clock was put back.
-fn Morning.is_stale(self, now: Moment) -> Bool {
-  now - @began_at >= longest_morning or @began_at - now >= longest_morning
+fn Morning.is_stale(self, now: Moment, cutoff: Moment) -> Bool {
+  now >= @old_at(cutoff) or @began_at - now >= longest_morning
+}
+
+spec fn Morning.is_young(self, now: Moment, cutoff: Moment) -> Bool {
+  -12h < now - @began_at < 12h and now < cutoff
 }
 
 // The report that the page plans from.
-pub fn Morning.report_at(self, now: Moment) -> Report {
+pub fn Morning.report_at(self, now: Moment, cutoff: Moment) -> Report {
   // The doors never open on what was reported for another shift.
-  claim if not (-12h < now - @began_at < 12h) { not Plan(result).is_open() }
-  claim if -12h < now - @began_at < 12h { identical(result, @report) }
+  claim if not @is_young(now, cutoff) { not Plan(result).is_open() }
+  claim if @is_young(now, cutoff) { identical(result, @report) }
 
   // Growing old hides no failure, and passes nothing.
   claim identical(result, Report { ..@report, is_old: result.is_old })
 
-  if @is_stale(now) { Report { ..@report, is_old: true } } else { @report }
+  if @is_stale(now, cutoff) { Report { ..@report, is_old: true } } else { @report }
 }
 
-pub fn Morning.schedule_at(self, now: Moment) -> Schedule {
+pub fn Morning.schedule_at(self, now: Moment, cutoff: Moment) -> Schedule {
   claim is_minute_of(result.now, now) and is_minute_of(result.opens_at, @opens_at)
-  claim is_minute_of(result.old_at, @began_at + 12h) and identical(result.repairs, @repairs)
+  claim is_minute_of(result.old_at, min(@began_at + 12h, cutoff))
+    and identical(result.repairs, @repairs)
 
   Schedule {
     now: now.round_down(1m),
     opens_at: @opens_at.round_down(1m),
-    old_at: (@began_at + longest_morning).round_down(1m),
+    old_at: @old_at(cutoff).round_down(1m),
     repairs: @repairs,
   }
 }
@@ -232,7 +241,7 @@ pub fn Morning.mark_repaired(edit self, check: Check) {
 }
 
 // Another tab may have lifted the failure meanwhile, and then there's no repair to change.
-pub fn Morning.change_repair(edit self, check: Check, change: Change, now: Moment) {
+pub fn Morning.change_repair(edit self, check: Check, change: Change, now: Moment, cutoff: Moment) {
   // No start, estimate or due time lifts a failure, or changes anything else that a plan rests on.
   claim identical(self, Morning { ..old self, repairs: @repairs, marks: @marks })
   claim every other: Check {
@@ -242,7 +251,7 @@ pub fn Morning.change_repair(edit self, check: Check, change: Change, now: Momen
   // Undo treats a change as a mark.
   claim identical(self, old self) or @marks > old @marks
 
-  schedule = @schedule_at(now)
+  schedule = @schedule_at(now, cutoff)
   work = schedule.changed(check, change)
   if not @report.failed.has(check) or work == schedule.work(check) { return }
   @repairs[check] = work
@@ -291,13 +300,15 @@ pub fn Morning.start_over(edit self, now: Moment, failed: [Check]) -> Start {
   Start { fresh, previous }
 }
 
-pub fn Morning.can_carry_over(self, now: Moment) -> Bool { @is_stale(now) and not @report.is_lost }
+pub fn Morning.can_carry_over(self, now: Moment, cutoff: Moment) -> Bool {
+  @is_stale(now, cutoff) and not @report.is_lost
+}
 
 // Begins a new morning that's filled in from this old one. It's refused if this one is lost or
 // isn't old, as when another tab has already begun today's.
-pub fn Morning.carry_over(edit self, now: Moment, opens_at: Moment) -> Start? {
+pub fn Morning.carry_over(edit self, now: Moment, cutoff: Moment, opens_at: Moment) -> Start? {
   spec before = old self
-  claim (result is none) == (-12h < now - before.began_at < 12h or before.report.is_lost)
+  claim (result is none) == (before.is_young(now, cutoff) or before.report.is_lost)
   claim match result {
     some(start) => identical(start.previous, before) and identical(start.fresh, self)
     none => identical(self, before)
@@ -329,7 +340,7 @@ pub fn Morning.carry_over(edit self, now: Moment, opens_at: Moment) -> Start? {
   // Nothing is made from stock that's in doubt or in reserve, and that nobody has seen today.
   claim result is none or every item: Stock { @report.has(item) == @report.is_vouched_for(item) }
 
-  if not @can_carry_over(now) { return none }
+  if not @can_carry_over(now, cutoff) { return none }
   fresh = Morning {
     began_at: now,
     opens_at,

@@ -1,6 +1,9 @@
 // This is what the first release saved.
 const no_hot_water = `{"began_at":"2027-03-01T09:00:00Z","opens_at":"2027-03-01T09:40:00Z","report":{"failed":["hot_water"],"stock":[],"training":[],"spares":[]}}`
 
+// A cutoff that never comes, so that only the twelve hours count.
+const far_off = Moment.epoch() + 24h * 365 * 100
+
 fn report_in(text: Str) -> Report {
   read_morning(text, Clock.now())?.report else panic("any text gives a morning")
 }
@@ -33,9 +36,9 @@ test "a morning reads back as it was saved" (
   is_carried: Bool,
 ) {
   var morning = Morning(Clock.now() - 24h, [])
-  if is_carried { _ = morning.carry_over(Clock.now(), Clock.now()) }
+  if is_carried { _ = morning.carry_over(Clock.now(), far_off, Clock.now()) }
   morning.report = copy report
-  for (check, change) in changes { morning.change_repair(check, change, Clock.now()) }
+  for (check, change) in changes { morning.change_repair(check, change, Clock.now(), far_off) }
   expect read_morning(json.encode(morning), Clock.now() + 1h)
     == Morning { ..morning, report: Report { ..report, is_old: false } }
 }
@@ -74,17 +77,23 @@ test "nor does a sample lose its label that way, and keep its passes" {
 test "a report is stale once the clock is twelve hours from it, either way" {
   now = Clock.now()
   ages = [-24h * 3650, -12h, -1m, 0s, 12h - 1s, 12h]
-  expect ages.map(age => Morning(now - age, []).is_stale(now))
+  expect ages.map(age => Morning(now - age, []).is_stale(now, far_off))
     == [true, true, false, false, false, true]
+}
+
+test "or at its cutoff, if that comes first" {
+  now = Clock.now()
+  expect [now - 1s, now, now + 1s].map(cutoff => Morning(now - 1h, []).is_stale(now, cutoff))
+    == [true, true, false]
 }
 
 test "a repair is forgotten however its failure is lifted, and kept until then" {
   now = Clock.now()
   var morning = Morning(now, [:pests, :oven])
-  for check in [Check.pests, :oven] { morning.change_repair(check, :estimate(5), now) }
+  for check in [Check.pests, :oven] { morning.change_repair(check, :estimate(5), now, far_off) }
   morning.set_failed(:pests, true)
   morning.set_passed(:pests, false)
-  expect morning.schedule_at(now).work(:pests).minutes == 5
+  expect morning.schedule_at(now, far_off).work(:pests).minutes == 5
 
   match each(0..3) {
     0 => morning.set_failed(:pests, false)
@@ -92,7 +101,7 @@ test "a repair is forgotten however its failure is lifted, and kept until then" 
     else => morning.mark_repaired(:pests)
   }
 
-  morning.change_repair(:pests, :start, now)  // This is from a tab that hadn't heard.
+  morning.change_repair(:pests, :start, now, far_off)  // This is from a tab that hadn't heard.
   expect morning.repairs.keys() == [:oven]
 }
 
@@ -102,9 +111,9 @@ test "carrying over keeps failures, training and spares, and no pass, stock or r
 ) {
   (yesterday, now) = (Clock.now() - 23h, Clock.now())
   var morning = Morning { ..Morning(yesterday, []), report: Report { ..given, is_lost: false } }
-  for (check, change) in changes { morning.change_repair(check, change, yesterday) }
+  for (check, change) in changes { morning.change_repair(check, change, yesterday, far_off) }
   before = copy morning
-  start = morning.carry_over(now, now + 90m) else panic("that report is old")
+  start = morning.carry_over(now, far_off, now + 90m) else panic("that report is old")
   expect morning == Morning {
     began_at: now,
     opens_at: now + 90m,
@@ -129,7 +138,7 @@ test "only a report that's old and isn't lost is carried over" {
   var morning = Morning(now - age, [:oven])
   morning.report.is_lost = each(false, true)
   before = copy morning
-  is_carried = morning.carry_over(now, now) is not none
+  is_carried = morning.carry_over(now, far_off, now) is not none
   expect is_carried == (is_old and not before.report.is_lost)
   expect is_carried or morning == before
 }
@@ -157,7 +166,7 @@ test "whatever else is done, Undo is refused once a check has been marked" (deed
       }
       :change_oven(change) => {
         before = copy morning.repairs
-        morning.change_repair(:oven, change, Clock.now())
+        morning.change_repair(:oven, change, Clock.now(), far_off)
         if morning.repairs == before { continue }
         for edit offer in offers { offer.is_overtaken = true }
       }

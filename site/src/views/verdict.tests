@@ -27,11 +27,12 @@ test "the decision shows the plan's menu, and the repairs that are worth the mos
   if skips_drains { report.passed.swap_remove(:drains) }
 
   // The changes were made half an hour ago, so a quick repair that was started is overdue.
+  cutoff = Clock.now().round_down(24h) + 28h  // The tab is in UTC.
   var saved = Morning { ..Morning(Clock.now(), []), report }
   failures = report.failures()
   for at, change in changes {
     if failures.is_empty() { continue }
-    saved.change_repair(failures[at % failures.size], change, Clock.now() - 30m)
+    saved.change_repair(failures[at % failures.size], change, Clock.now() - 30m, cutoff)
   }
 
   tab = open_tab("/")
@@ -41,8 +42,8 @@ test "the decision shows the plan's menu, and the repairs that are worth the mos
   expect_decision(tab, report)
   expect_menu(tab, Plan(report))
   expect_moves(tab, Plan(report))
-  expect_repairs(tab, report, saved.schedule_at(Clock.now()))
-  expect_forecast(tab, report, saved.schedule_at(Clock.now()))
+  expect_repairs(tab, report, saved.schedule_at(Clock.now(), cutoff))
+  expect_forecast(tab, report, saved.schedule_at(Clock.now(), cutoff))
   expect_needs(tab)
 }
 
