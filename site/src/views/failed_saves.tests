@@ -1,6 +1,7 @@
 // What the page does when the browser won't save its report.
+import random
 import test_tabs { BrowserTab, css, open_tab, wait }
-import ./helpers { clicking, essentials, passing_all_but }
+import ./helpers { clicking, essentials, passing_all_but, set_minutes }
 
 with test_tabs
 
@@ -34,4 +35,52 @@ test "a tab that can never save still works through a morning" {
   wait(1m)
   expect tab.texts(css(".sign")) == ["Open with the full menu"]
   expect tab.texts(css(".huddle li")).any(job => job.starts_with("Set up the panini press"))
+}
+
+// Each of these changes the report, and starts and ends on the checklist.
+type Move = toggle_failure | toggle_pass | delay | answer | change_repair | start_over
+
+fn make(tab: BrowserTab, move: Move, edit rng: random.Rng) {
+  match move {
+    :toggle_failure => tab.click("{["Oven", "Drains", "Soda fountain"][rng.below(3)]} failed")
+    :toggle_pass => tab.click("{essentials[rng.below(6)]} passed")
+    :delay => tab.click("Open 5 minutes later")
+    :answer => {
+      if not tab.is_checked("Soda fountain failed") { tab.click("Soda fountain failed") }
+      tab.click("Next: Follow-ups")
+      if tab.is_visible("Yes, we do") {
+        tab.click("Yes, we do")
+      } else {
+        make(tab, :delay, edit rng)
+      }
+    }
+    :change_repair => {
+      if not tab.is_checked("Oven failed") { tab.click("Oven failed") }
+      tab.click("Decision")
+      set_minutes(tab, "Repair the oven", "{100 + rng.below(600)}")
+    }
+    :start_over => tab.click("Start over")
+  }
+
+  if tab.count(css(".checklist")) == 0 { tab.click("Checks") }
+}
+
+fn marks(tab: BrowserTab) -> List<Text> {
+  tab.texts(css(".sign, .tile.failed b, .tile.unchecked b, .tally")) + [tab.value("Opening time")]
+}
+
+test "after each random move, the report is either said not to be saved, or is" {
+  set_time_limit(120s)
+  var rng = random.new(each(0..3))
+  (tab, witness) = (passing_all_but([]), open_tab("/", browser: "witness"))
+  for _ in 0..30 {
+    is_full = rng.below(3) > 0
+    tab.set_storage_full(is_full)
+    make(tab, Move.all[rng.below(Move.all.size)], edit rng)
+    wait(11s)  // Any toast has gone.
+    expect tab.is_visible(not_saved) == is_full
+    if is_full { continue }
+    witness.store(:unsent, "morning", tab.stored(:unsent, "morning"))
+    expect marks(witness) == marks(tab)
+  }
 }
