@@ -56,6 +56,9 @@ h2 { font-size: 1.45rem; }
 .toasts { --toasts-inset: auto 1rem 4.5rem auto; }
 html { scroll-padding-bottom: 4.5rem; }
 
+/* The focus also stays clear of the warning that's pinned to the top while the report isn't saved. */
+html:has(.unsaved) { scroll-padding-top: 6rem; }
+
 @media print {
   :root { --font-size: 12px; }
   h2 { break-after: avoid; }

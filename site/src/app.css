@@ -1,4 +1,4 @@
-.page { display: grid; grid-template-columns: minmax(0, 1fr); gap: 1rem; max-width: 78rem; margin: auto; padding: 1.25rem clamp(1rem, 3vw, 2rem) 4rem; }
+.page { display: flex; flex-direction: column; gap: 1rem; max-width: 78rem; margin: auto; padding: 1.25rem clamp(1rem, 3vw, 2rem) 4rem; }
 
 .interview { display: grid; grid-template-columns: minmax(0, 1fr); gap: 2.5rem; align-items: start; }
 aside { display: grid; gap: 1rem; }

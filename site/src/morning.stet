@@ -20,8 +20,9 @@ var fallback = first_morning()
 
 // :unsent is the area that outlasts a killed browser.
 live saved =
-  storage.slot("morning", @fallback, from_text: read_morning(_, @fallback.began_at), area: :unsent)
+  storage.slot("morning", @fallback, from_text: read_morning(_, @fallback.began_at), area: :unsent, shows_notice: false)
 
+pub live is_saved = not @saved.has_failed
 pub live began_at = @saved.value.began_at
 pub live carried_from = @saved.value.carried_from
 pub live can_carry_over = @saved.value.can_carry_over(@now, cutoff(@began_at))

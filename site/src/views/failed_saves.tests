@@ -84,3 +84,13 @@ test "after each random move, the report is either said not to be saved, or is" 
     expect marks(witness) == marks(tab)
   }
 }
+
+test "the warning stays in view at the foot of a small phone's checklist" {
+  set_time_limit(120s)
+  tab = open_tab("/")
+  tab.resize(360, 740)
+  tab.set_storage_full(true)
+  tab.click("Sam absent")
+  expect tab.bounding_box(css("h1")).y < 0.0 and tab.bounding_box(css(".unsaved")).y == 0.0
+  expect not tab.overflows_horizontally(css("html"))
+}

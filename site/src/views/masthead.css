@@ -22,6 +22,10 @@ h1 { font-size: clamp(1.3rem, 4vw, 1.7rem); }
 
 .carried { max-width: none; margin: 0; padding-left: 0.75rem; border-left: 3px solid var(--moved); }
 
+/* It stays in view, since the change that wasn't saved may be far down the page. */
+.unsaved { position: sticky; top: 0; z-index: 2; border-color: var(--bad); background: var(--bad-wash); }
+.unsaved p { max-width: none; }
+
 /* On paper, the stamp at the top of each sheet says it. */
 @media print {
   .carried { display: none; }

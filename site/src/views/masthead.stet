@@ -1,4 +1,5 @@
-// The page's title, the opening time, and word of a report that's carried over or can't be trusted.
+// The page's title, the opening time, and word of a report that's carried over, isn't saved or can't
+// be trusted.
 import icons { Icon }
 import ../explanations { stale_warning }
 import ../local_time { time_of_day }
@@ -20,6 +21,15 @@ pub view Masthead(on.restart) {
     <Countdown/>
     <StartButton class="ghost" on.restart={on.restart()}>"Start over"</StartButton>
   </header>
+  if not morning.is_saved {
+    <div class="notice unsaved" role="alert">
+      <p>
+        <strong>"This report isn't saved."</strong>
+        " The browser's storage is full or turned off. Carry on in this tab, and don't close or "
+        "reload it."
+      </p>
+    </div>
+  }
   if morning.carried_from is not none {
     <p class="carried">
       {begun_text(morning.began_at, morning.carried_from)}
