@@ -37,6 +37,52 @@ test "a tab that can never save still works through a morning" {
   expect tab.texts(css(".huddle li")).any(job => job.starts_with("Set up the panini press"))
 }
 
+// A tab in which the six checks passed, and then Oven failed while storage was full.
+fn with_an_unsaved_oven() -> BrowserTab {
+  tab = passing_all_but([])
+  tab.set_storage_full(true)
+  tab.click("Oven failed")
+  tab.set_storage_full(false)
+  tab
+}
+
+test "a tab whose save failed takes in another's failure, and keeps its own" {
+  earlier = if each(true, false) { some(open_tab("/")) } else { none }
+  first = with_an_unsaved_oven()
+  second = earlier else open_tab("/")
+  second.click("Pest check failed")
+  wait(1m)
+  for tab in [first, second] {
+    expect failures(tab) == ["Pest check", "Oven"] and not tab.is_visible(not_saved)
+    clicking(tab, ["Decision", "Copy a summary"])
+    expect tab.texts(css(".sign")) == ["Wait an essential check failed"]
+    expect (tab.copied() else "").starts_with("Keep the doors closed for now. There are signs of")
+    expect tab.count(css(".huddle li")) == 0
+  }
+}
+
+test "and goes on saving" {
+  tab = with_an_unsaved_oven()
+  open_tab("/").click("Open 5 minutes later")
+  tab.click("Drains failed")
+  expect not tab.is_visible(not_saved)
+  tab.reload()
+  expect tab.texts(css(".sign")) == ["Wait an essential check failed"]
+  expect failures(tab) == ["Drains", "Oven"] and tab.value("Opening time") == "09:45"
+}
+
+test "and stops offering to carry over once today's report is begun" {
+  set_time_limit(120s)
+  first = with_an_unsaved_oven()
+  wait(24h)
+  expect first.is_visible("Same as last time")
+  second = open_tab("/")
+  clicking(second, ["Start today's checks", "Drains failed"])
+  wait(1m)
+  expect not first.is_visible("Same as last time")
+  expect first.is_checked("Drains failed") and second.is_checked("Drains failed")
+}
+
 // Each of these changes the report, and starts and ends on the checklist.
 type Move = toggle_failure | toggle_pass | delay | answer | change_repair | start_over
 
