@@ -140,3 +140,41 @@ test "the warning stays in view at the foot of a small phone's checklist" {
   expect tab.bounding_box(css("h1")).y < 0.0 and tab.bounding_box(css(".unsaved")).y == 0.0
   expect not tab.overflows_horizontally(css("html"))
 }
+
+// Fails a check, passes one or moves the opening time. It lifts no failure, and notes any new one.
+fn report_something(tab: BrowserTab, edit failed: Set<Text>, edit rng: random.Rng) {
+  names = ["Drains", "Fryer 2", "Oven", "Soda fountain", "Shake machine"]
+  name = names[rng.below(names.size)]
+  match rng.below(4) {
+    0 => tab.click("Open 5 minutes later")
+    1 => for left in tab.texts(css(".tile.unchecked b")) {
+      if not failed.has(left) { tab.click("{left} passed") }
+    }
+    else => if not tab.is_checked("{name} failed") {
+      tab.click("{name} failed")
+      failed.add(name)
+    }
+  }
+}
+
+test "whichever saves fail, two tabs come to one report, with every failure that either marked" {
+  set_time_limit(120s)
+  var rng = random.new(each(0..4))
+  tabs = [open_tab("/"), open_tab("/")]
+  for _ in 0..5 {
+    var failed = Set<Text>()
+    for _ in 0..6 {
+      tabs[0].set_storage_full(rng.below(2) == 0)
+      report_something(tabs[rng.below(2)], edit failed, edit rng)
+    }
+
+    tabs[0].set_storage_full(false)
+    wait(1m)
+    for tab in tabs {
+      expect Set.of(failures(tab)) == failed and not tab.is_visible(not_saved)
+    }
+
+    expect marks(tabs[0]) == marks(tabs[1])
+    tabs[0].click("Start over")
+  }
+}
