@@ -6,6 +6,7 @@ import widgets/toasts
 import widgets/tooltips
 import ./morning
 import ./printer { BrowserPrinter, Printer }
+import ./saving
 import ./views/checklist { Checklist }
 import ./views/floor { Floor }
 import ./views/follow_ups { FollowUps }
@@ -19,11 +20,11 @@ import ./views/stamp { Stamped }
 
 // A check is passed, or its failure lifted, only by its own checkboxes, by a repair that the lead
 // confirms, or by beginning a new report. Every other handler has to save through `record`,
-// `change_repair`, `save_loss` or `carry_over`, which do neither.
+// `change_repair`, `catch_up` or `carry_over`, which do neither.
 claim never uses Storage.set except [
   morning.record,
   morning.change_repair,
-  morning.save_loss,
+  saving.catch_up,
   morning.carry_over,
   morning.set_failed,
   morning.set_passed,

@@ -1,10 +1,9 @@
 // The page's state: one saved report, and all that follows from it.
-import storage
 import time { TimeOfDay }
 import widgets/toasts
 import ./franchise/checks { Check }
 import ./local_time { cutoff, nearest, time_of_day }
-import ./rules/logbook { Entry, Morning, Start, read_morning }
+import ./rules/logbook { Entry, Start }
 import ./rules/opening { soonest_opening }
 import ./rules/plan { Plan }
 import ./rules/questions { questions_for }
@@ -12,25 +11,18 @@ import ./rules/repairs { Appraisal }
 import ./rules/report { Report }
 import ./rules/schedule { Change }
 import ./rules/timeline { timeline }
+import ./saving
 
 var now = Clock.now()
 
-// This stands in while nothing is saved.
-var fallback = first_morning()
-
-// :unsent is the area that outlasts a killed browser.
-live saved =
-  storage.slot("morning", @fallback, from_text: read_morning(_, @fallback.began_at), area: :unsent, shows_notice: false)
-
-pub live is_saved = not @saved.has_failed
-pub live began_at = @saved.value.began_at
-pub live carried_from = @saved.value.carried_from
-pub live can_carry_over = @saved.value.can_carry_over(@now, cutoff(@began_at))
-pub live schedule = @saved.value.schedule_at(@now, cutoff(@began_at))
+pub live began_at = saving.latest.began_at
+pub live carried_from = saving.latest.carried_from
+pub live can_carry_over = saving.latest.can_carry_over(@now, cutoff(@began_at))
+pub live schedule = saving.latest.schedule_at(@now, cutoff(@began_at))
 pub live minutes_left = (@schedule.opens_at - @schedule.now) / 1m
 
 // An old report is flagged and not cleared, since clearing it could lift an essential failure.
-pub live report = @saved.value.report_at(@now, cutoff(@began_at))
+pub live report = saving.latest.report_at(@now, cutoff(@began_at))
 pub live plan = Plan(@report)
 pub live appraisal = Appraisal(@report)
 pub live lines = timeline(@report, @schedule)
@@ -44,39 +36,20 @@ task keep_time {
     moment = Clock.now()
     await sleep(moment.round_down(15s) + 15s - moment)
     @now = Clock.now()
+    saving.catch_up()
   }
 }
 
-// Timers stand still while a device sleeps.
+// Timers stand still while a device sleeps, and a tab that sleeps doesn't hear the others.
 task catch_up_on_waking {
   loop {
     await Window.wait_for(["visibilitychange", "pageshow", "focus"])
     @now = Clock.now()
+    saving.catch_up()
   }
 }
 
-// The page never removes a report, so one that has been saved and then vanishes is lost.
-task notice_erasure {
-  restart on @saved.found is none
-
-  if @saved.found is not none {
-    @fallback.report = Report { is_lost: true }
-  } else if @fallback.report.is_lost {
-    save_loss()
-  }
-}
-
-// Without this, a reload would look like a first visit.
-fn save_loss() { @saved.change(it => it.report.is_lost = true) }
-
-// Earlier releases kept the report in :local.
-fn first_morning() -> Morning {
-  blank = Morning(Clock.now(), [])
-  text = Storage.get(:local, "morning") else return blank
-  read_morning(text, blank.began_at) else panic("any text gives a morning")
-}
-
-pub fn record(entry: Entry) { @saved.change(it => it.record(entry)) }
+pub fn record(entry: Entry) { saving.change(it => it.record(entry)) }
 
 pub fn open_at(wanted: TimeOfDay) {
   @now = Clock.now()
@@ -84,22 +57,22 @@ pub fn open_at(wanted: TimeOfDay) {
 }
 
 pub fn set_failed(check: Check, has_failed: Bool) {
-  @saved.change(it => it.set_failed(check, has_failed))
+  saving.change(it => it.set_failed(check, has_failed))
 }
 
 pub fn set_passed(check: Check, has_passed: Bool) {
-  @saved.change(it => it.set_passed(check, has_passed))
+  saving.change(it => it.set_passed(check, has_passed))
 }
 
-pub fn mark_repaired(check: Check) { @saved.change(it => it.mark_repaired(check)) }
+pub fn mark_repaired(check: Check) { saving.change(it => it.mark_repaired(check)) }
 
 pub fn change_repair(check: Check, change: Change) {
   @now = Clock.now()
   moment = @now
-  @saved.change(it => it.change_repair(check, change, moment, cutoff(it.began_at)))
+  saving.change(it => it.change_repair(check, change, moment, cutoff(it.began_at)))
 }
 
-pub fn is_blank() -> Bool { @saved.value.report == Report {} }
+pub fn is_blank() -> Bool { saving.latest.report == Report {} }
 
 // Begins a new morning. If any checks are given, it's a sample on which those have failed.
 pub action start_over(failed: List<Check>) {
@@ -107,7 +80,7 @@ pub action start_over(failed: List<Check>) {
 
   @now = Clock.now()
   moment = @now
-  start = @saved.change(it => it.start_over(moment, failed))
+  start = saving.change(it => it.start_over(moment, failed))
   is_the_same = start.previous.report == start.fresh.report and start.previous.repairs.is_empty()
   if start.previous.report == Report {} or is_the_same { return }
   await offer_undo(start, "Started a new report.")
@@ -120,7 +93,7 @@ pub action carry_over() {
 
   @now = Clock.now()
   moment = @now
-  carried = @saved.change(it => {
+  carried = saving.change(it => {
     opens_at = nearest(time_of_day(it.opens_at.round_down(1m)), moment.round_down(1m))
     it.carry_over(moment, cutoff(it.began_at), opens_at)
   })
@@ -133,7 +106,7 @@ fn offer_undo(start: Start, news: Str) {
   if not await toasts.show_with_button(news, "Undo") { return }
 
   // Undo mustn't erase a failure that was reported meanwhile, here or in another tab.
-  if not @saved.change(it => it.undo(start)) {
+  if not saving.change(it => it.undo(start)) {
     toasts.show("The new report has changed since then, so it was kept.")
   }
 }

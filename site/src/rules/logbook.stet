@@ -26,7 +26,7 @@ pub data Morning {
   has_own_stock: Bool? = none,
 }
 
-pub Morning is Json
+pub Morning is Json { is_saved = true }
 
 // Only a sample begins with failures. Its other essential checks come passed.
 pub fn Morning.new(now: Moment, failed: [Check]) -> Morning {
@@ -367,4 +367,41 @@ pub fn Morning.undo(edit self, start: Start) -> Bool {
   if @marks != start.fresh.marks or @report != start.fresh.report { return false }
   self = copy start.previous
   true
+}
+
+// Another tab has saved `theirs` in place of `base`, while this one had changes that it couldn't
+// save. Of those, only the failures are sure to be safe in any report, so only they are added.
+pub fn Morning.joined(self, base: Morning, theirs: Morning) -> Morning {
+  claim every check: Check {
+    result.report.failed.has(check)
+      == (theirs.report.failed.has(check)
+        or (@report.failed.has(check)
+          and (@began_at != base.began_at or not base.report.failed.has(check))))
+  }
+
+  claim adds_only_failures(result, theirs)
+
+  unsaved = @report.failures()
+    .filter(check => @began_at != base.began_at or not base.report.failed.has(check))
+  var both = copy theirs
+  for at, check in unsaved {
+    invariant adds_only_failures(both, theirs)
+    invariant every other: Check {
+      both.report.failed.has(other) == (theirs.report.failed.has(other) or unsaved[..at].has(other))
+    }
+
+    both.set_failed(check, true)
+  }
+
+  both
+}
+
+// It passes no check and confirms no stock, and doesn't make a lost or old report good, or a sample
+// real.
+spec fn adds_only_failures(after: Morning, before: Morning) -> Bool {
+  after.began_at == before.began_at
+    and after.report.is_lost == before.report.is_lost
+    and after.report.is_sample == before.report.is_sample
+    and (every check in after.report.passed { before.report.passed.has(check) })
+    and (every item, is_good in after.report.stock { before.report.stock.get(item) == is_good })
 }

@@ -71,7 +71,29 @@ test "and goes on saving" {
   expect failures(tab) == ["Drains", "Oven"] and tab.value("Opening time") == "09:45"
 }
 
-test "and stops offering to carry over once today's report is begun" {
+test "a failure that both tabs had saved stays lifted, and what's dropped is owned up to" {
+  (first, second) = (passing_all_but(["Drains"]), open_tab("/"))
+  first.click("Oven failed")
+  first.set_storage_full(true)
+  first.click("Drains passed")
+  first.set_storage_full(false)
+  second.click("Oven failed")
+  wait(1m)
+  expect failures(first) == [] and first.texts(css(".tile.unchecked b")) == ["Drains"]
+  expect first.screen().contains("but not its other unsaved changes")
+  expect not second.screen().contains("unsaved")
+}
+
+test "a tab that slept through another's save takes it in within a minute" {
+  other = open_tab("/", browser: "other")
+  other.click("Pest check failed")
+  tab = if each(true, false) { with_an_unsaved_oven() } else { passing_all_but([]) }
+  tab.store(:unsent, "morning", other.stored(:unsent, "morning"), is_heard: false)
+  wait(1m)
+  expect tab.texts(css(".sign")) == ["Wait an essential check failed"]
+}
+
+test "a tab whose save failed stops offering to carry over once today's report is begun" {
   set_time_limit(120s)
   first = with_an_unsaved_oven()
   wait(24h)

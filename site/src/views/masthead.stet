@@ -1,9 +1,10 @@
-// The page's title, the opening time, and word of a report that's carried over, isn't saved or can't
-// be trusted.
+// The page's title, the opening time, and word of a report that's carried over, isn't saved or
+// can't be trusted.
 import icons { Icon }
 import ../explanations { stale_warning }
 import ../local_time { time_of_day }
 import ../morning
+import ../saving
 import ./stamp { begun_text }
 
 pub view Masthead(on.restart) {
@@ -21,7 +22,7 @@ pub view Masthead(on.restart) {
     <Countdown/>
     <StartButton class="ghost" on.restart={on.restart()}>"Start over"</StartButton>
   </header>
-  if not morning.is_saved {
+  if not saving.is_saved {
     <div class="notice unsaved" role="alert">
       <p>
         <strong>"This report isn't saved."</strong>

@@ -1,0 +1,78 @@
+// Keeps this tab's morning and the saved one the same, as far as the browser allows. It doesn't use
+// a `storage.slot`, since one whose save has failed no longer hears the other tabs.
+import json
+import storage
+import widgets/toasts
+import ./rules/logbook { Morning, read_morning }
+
+const key = "morning"
+
+var opened_at = Clock.now()
+
+// What this tab last read or wrote. :unsent is the area that outlasts a killed browser.
+var seen = Storage.get(:unsent, key)
+
+// Earlier releases kept the report in :local.
+pub var latest = match (@seen, Storage.get(:local, key)) {
+  (some(text), _) | (none, some(text)) => morning_in(text)
+  else => Morning(@opened_at, [])
+}
+
+// It's false while this tab has a change that the browser has refused.
+pub var is_saved = true
+
+live other_tabs = storage.watch(key, on.outside_change: catch_up())
+
+// Changes the newest morning, even if this tab hadn't heard of it, and saves that if it can.
+pub fn change<R: Owned>(make_change: fn(edit Morning) -> R) -> R {
+  take_in()
+  var changed = copy @latest
+  outcome = make_change(edit changed)
+  @latest = changed
+  save()
+  outcome
+}
+
+pub fn catch_up() {
+  take_in()
+  if not @is_saved { save() }
+}
+
+fn take_in() {
+  text = Storage.get(:unsent, key)
+  if text == @seen { return }
+  (base, theirs) = (morning_in(@seen), morning_in(text))
+  @seen = text
+
+  // Without this, a reload would take an erased report for a first visit.
+  if text is none { _ = write(json.encode(theirs)) }
+
+  if @is_saved {
+    @latest = theirs
+    return
+  }
+
+  if @latest.joined(base, base) != @latest {
+    toasts.show(
+      "The report changed in another tab. This tab's failures were kept, but not its other unsaved changes.",
+      kind: :warning,
+      duration: 0s,
+    )
+  }
+
+  @latest = @latest.joined(base, theirs)
+  @is_saved = @latest == theirs
+}
+
+fn save() { @is_saved = write(json.encode(@latest)) }
+
+fn write(text: Str) -> Bool {
+  if @seen != text and not Storage.set(:unsent, key, text) { return false }
+  @seen = text
+  true
+}
+
+// A report that has vanished is lost, like one that can't be read.
+fn morning_in(text: Str?) -> Morning {
+  read_morning(text else "", @opened_at) else panic("any text gives a morning")
+}
