@@ -13,8 +13,17 @@ class Tab:
             ["sh", "-c", command + " 3<&0 4>&1 </dev/null >/dev/null 2>&1", chromium, profile],
             stdin=subprocess.PIPE, stdout=subprocess.PIPE)
         self.calls, self.unread, self.session = 0, b"", {}
+
+    # Goes to a new tab of the same browser. To come back to it later, set `session` to the result.
+    def open(self, url):
+        self.session = {}
         target = self.call("Target.createTarget", url="about:blank")
         self.session = self.call("Target.attachToTarget", flatten=True, **target)
+        self.call("Page.enable")
+        self.call("Emulation.setTimezoneOverride", timezoneId="America/Chicago")
+        self.call("Page.addScriptToEvaluateOnNewDocument", source=f"Date.now = () => {NOW_MS}")
+        self.call("Page.navigate", url=url)
+        return self.session
 
     def call(self, method, **params):
         self.calls += 1
@@ -74,10 +83,7 @@ def open_page():
     with tempfile.TemporaryDirectory(ignore_cleanup_errors=True) as profile:
         tab = Tab(chromium, profile)
         try:
-            tab.call("Page.enable")
-            tab.call("Emulation.setTimezoneOverride", timezoneId="America/Chicago")
-            tab.call("Page.addScriptToEvaluateOnNewDocument", source=f"Date.now = () => {NOW_MS}")
-            tab.call("Page.navigate", url=f"http://127.0.0.1:{server.server_port}/")
+            tab.open(f"http://127.0.0.1:{server.server_port}/")
             yield tab
         finally:
             tab.close()

@@ -1,7 +1,7 @@
 // What the page does when the browser won't save its report.
 import random
 import test_tabs { BrowserTab, css, open_tab, wait }
-import ./helpers { clicking, essentials, passing_all_but, set_minutes }
+import ./helpers { clicking, essentials, morning_after, passing_all_but, set_minutes }
 
 with test_tabs
 
@@ -103,6 +103,32 @@ test "a tab whose save failed stops offering to carry over once today's report i
   wait(1m)
   expect not first.is_visible("Same as last time")
   expect first.is_checked("Drains failed") and second.is_checked("Drains failed")
+}
+
+test "a failure that wasn't saved doesn't turn back to Open, in another tab or after a reload" {
+  (tab, other) = (passing_all_but([]), open_tab("/"))
+  tab.set_storage_full(true)
+  tab.click(each("Pest check failed", "Oven failed"))
+  tab.reload()
+  expect tab.texts(css(".sign strong")) == ["Wait"]
+  expect other.texts(css(".sign")) == ["Wait the checks need redoing"]
+}
+
+test "a harmless change that wasn't saved costs the saved report nothing" {
+  tab = passing_all_but(["Drains"])
+  tab.click("Oven failed")
+  tab.set_storage_full(true)
+  clicking(tab, ["Drains passed", "Open 5 minutes later"])
+  tab.reload()
+  expect failures(tab) == ["Oven"] and tab.texts(css(".tile.unchecked b")) == ["Drains"]
+}
+
+test "nor does carrying it over" {
+  tab = morning_after(["Drains passed", "Oven failed"])
+  tab.set_storage_full(true)
+  tab.click("Same as last time")
+  tab.reload()
+  expect failures(tab) == ["Oven"] and tab.is_visible("Same as last time")
 }
 
 // Each of these changes the report, and starts and ends on the checklist.
