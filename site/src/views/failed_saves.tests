@@ -1,7 +1,9 @@
 // What the page does when the browser won't save its report.
 import random
 import test_tabs { BrowserTab, css, open_tab, wait }
-import ./helpers { clicking, essentials, morning_after, passing_all_but, set_minutes }
+import ./helpers {
+  clicking, cold_fryer_interview, essentials, morning_after, passing_all_but, set_minutes,
+}
 
 with test_tabs
 
@@ -224,5 +226,53 @@ test "whichever saves fail, two tabs come to one report, with every failure that
 
     expect marks(tabs[0]) == marks(tabs[1])
     tabs[0].click("Start over")
+  }
+}
+
+// Each of these starts on the checklist, and can be done on the brief's morning in any order.
+const news: List<List<Text>> = [
+  ["Oven failed"],
+  ["Drains failed"],
+  ["Sam absent"],
+  ["Hood system passed"],
+  ["Open 5 minutes later"],
+  ["Next: Follow-ups", "Change: Can you use the countertop fryer?", "No, we can't"],
+  ["Next: Follow-ups", "Change: Do you have spare fryer oil?", "No, we're out"],
+  [
+    "Next: Follow-ups",
+    "Change: Who here is trained for Fry?",
+    "Priya is trained",
+    "Nobody is trained",
+  ],
+  ["Start over"],
+]
+
+// What the Decision says can be sold in an hour, which is nothing while it says Wait.
+fn takings(tab: BrowserTab) -> Int {
+  tab.click("Decision")
+  if tab.texts(css(".sign strong")) == ["Wait"] { return 0 }
+  figure = tab.texts(css(".figures li:nth-child(3) b"))[0]
+  figure.replace("$", "").replace(",", "").to_int() else panic("that's a sum of dollars")
+}
+
+test "whatever isn't saved, no other tab and no reload opens on more than the lead last said" {
+  set_time_limit(120s)
+  first = each(0..news.size)
+  var rng = random.new(first)
+  (tab, other) = (cold_fryer_interview(), open_tab("/"))
+  expect takings(other) == 1601
+  tab.set_storage_full(true)
+  for controls in [news[first]] + rng.sample(news[..5], each(0, 2)) {
+    clicking(tab, ["Checks"] + controls)
+  }
+
+  tab.click("Checks")
+  (failed, most) = (failures(tab), takings(tab))
+  tab.reload()
+  for witness in [other, tab] {
+    sales = takings(witness)
+    witness.click("Checks")
+    expect sales <= most
+      and (sales == 0 or failed.all(name => witness.is_visible(css(".tile.failed b", text: name))))
   }
 }
