@@ -3,7 +3,8 @@
 import json
 import storage
 import widgets/toasts
-import ./rules/logbook { Morning, read_morning }
+import ./local_time { cutoff }
+import ./rules/logbook { Morning, lacks_bad_news, read_morning }
 
 const key = "morning"
 
@@ -30,12 +31,17 @@ pub fn change<R: Owned>(make_change: fn(edit Morning) -> R) -> R {
   outcome = make_change(edit changed)
   @latest = changed
   save()
+  if not @is_saved { withdraw() }
   outcome
 }
 
 pub fn catch_up() {
   take_in()
-  if not @is_saved { save() }
+  if @is_saved { return }
+  save()
+
+  // A lost report can stay, or two tabs would go on withdrawing each other's.
+  if not @is_saved and not morning_in(@seen).report.is_lost { withdraw() }
 }
 
 fn take_in() {
@@ -66,7 +72,20 @@ fn take_in() {
 
 fn save() { @is_saved = write(json.encode(@latest)) }
 
-fn write(text: Str) -> Bool {
+// Other tabs and a reload go by what's saved, so that mustn't open the doors if it lacks bad news.
+// Storage that's full usually takes a shorter text, and this leaves as much there as it will.
+fn withdraw() {
+  saved = morning_in(@seen)
+  if not lacks_bad_news(saved.report_at(Clock.now(), cutoff(saved.began_at)), @latest.report) {
+    return
+  }
+
+  // This reads as a lost report. It's new each time, so that a tab that left one hears of the next.
+  note = "unsaved {Random.below(1_000_000).zero_pad(6)}"
+  _ = write(json.encode(@latest.without_passes())) or write(note) or write(none)
+}
+
+fn write(text: Str?) -> Bool {
   if @seen != text and not Storage.set(:unsent, key, text) { return false }
   @seen = text
   true

@@ -41,9 +41,14 @@ pub view Masthead(on.restart) {
   }
   if not morning.report.is_current() {
     <div class="notice" role="alert">
-      <p>
-        if morning.report.is_lost { "The saved report couldn't be read." } else { {stale_warning} }
-      </p>
+      if morning.report.is_lost {
+        <div>
+          <p>"The saved report couldn't be read."</p>
+          <small>"It was damaged or erased, or the browser refused a change to it."</small>
+        </div>
+      } else {
+        <p>{stale_warning}</p>
+      }
       <div class="row">
         <StartButton on.restart={on.restart()}>"Start today's checks"</StartButton>
         if morning.can_carry_over { <CarryButton on.restart={on.restart()}/> }
