@@ -25,16 +25,15 @@ pub var is_saved = true
 live other_tabs = storage.watch(key, on.outside_change: catch_up())
 
 // Changes the newest morning, even if this tab hadn't heard of it, and saves that if it can.
-pub fn change<R: Owned>(make_change: fn(edit Morning) -> R) -> R {
+pub fn change<R: Owned>(make_change: pure fn(edit Morning) -> R) -> R {
   take_in()
-  var changed = copy @latest
-  outcome = make_change(edit changed)
-  @latest = changed
+  outcome = make_change(edit @latest)
   save()
   if not @is_saved { withdraw() }
   outcome
 }
 
+// Takes in what another tab has saved, and tries again to save whatever this one couldn't.
 pub fn catch_up() {
   take_in()
   if @is_saved { return }
@@ -58,9 +57,10 @@ fn take_in() {
     return
   }
 
-  if @latest.joined(base, base) != @latest {
+  has_only_new_failures = @latest.joined(base, base) == @latest
+  if not has_only_new_failures {
     toasts.show(
-      "The report changed in another tab. This tab's failures were kept, but not its other unsaved changes.",
+      "The report changed outside this tab. Your failures were kept, but not your other unsaved changes.",
       kind: :warning,
       duration: 0s,
     )

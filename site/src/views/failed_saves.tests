@@ -63,7 +63,7 @@ test "a tab whose save failed takes in another's failure, and keeps its own" {
   }
 }
 
-test "and goes on saving" {
+test "a tab whose save failed goes on saving after another tab has" {
   tab = with_an_unsaved_oven()
   open_tab("/").click("Open 5 minutes later")
   tab.click("Drains failed")
@@ -82,7 +82,7 @@ test "a failure that both tabs had saved stays lifted, and what's dropped is own
   second.click("Oven failed")
   wait(1m)
   expect failures(first) == [] and first.texts(css(".tile.unchecked b")) == ["Drains"]
-  expect first.screen().contains("but not its other unsaved changes")
+  expect first.screen().contains("but not your other unsaved changes")
   expect not second.screen().contains("unsaved")
 }
 
