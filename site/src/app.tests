@@ -1,6 +1,6 @@
 import test_tabs { BrowserTab, css, open_blank_tab, open_tab, wait }
 import ./franchise/checks { Check }
-import ./views/helpers { essentials, passing_all_but }
+import ./views/helpers { essentials, failures, passing_all_but, store_text, stored_text, unchecked }
 
 with test_tabs
 
@@ -95,7 +95,7 @@ test "nor a pass, even one that was taken back" {
 test "nor a failure from another tab, which this one slept through" {
   other = open_tab("/")
   other.click("Pest check failed")
-  with_pests = other.stored(:unsent, "morning")
+  with_pests = stored_text(other)
   other.close()
 
   tab = open_tab("/")
@@ -103,7 +103,7 @@ test "nor a failure from another tab, which this one slept through" {
   tab.click("Replace it")
   wait(1m)
   tab.click("Start over")
-  tab.store(:unsent, "morning", with_pests, is_heard: false)
+  store_text(tab, with_pests, is_heard: false)
   tab.click("Undo")
   tab.reload()
   expect tab.is_checked("Pest check failed")
@@ -117,7 +117,7 @@ test "nor one that a second Start over has put aside" {
   second.click("Start over")
   first.click("Undo")
   second.click("Undo")
-  expect first.texts(css(".tile.failed b")) == ["Pest check"]
+  expect failures(first) == ["Pest check"]
 }
 
 test "nor one that the sample had too" {
@@ -136,10 +136,10 @@ test "Undo brings back the report that was saved, even if this tab hadn't heard 
 
   tab = open_tab("/")
   tab.click("Oven failed")
-  tab.store(:unsent, "morning", other.stored(:unsent, "morning"), is_heard: false)
+  store_text(tab, stored_text(other), is_heard: false)
   tab.click("Start over")
   tab.click("Undo")
-  expect tab.texts(css(".tile.failed b")) == ["Pest check"]
+  expect failures(tab) == ["Pest check"]
 }
 
 test "an old report is flagged, and keeps the doors shut until it's replaced" {
@@ -169,7 +169,7 @@ test "a device that slept overnight doesn't wake to yesterday's sign" {
 test "a damaged report keeps the doors shut, whatever is pressed, until the checks start again" {
   tab = open_tab("/")
   tab.click("Hot water failed")
-  tab.store(:unsent, "morning", "oops")
+  store_text(tab, "oops")
   tab.reload()
   expect_a_lost_report(tab)
   for control in ["Open 5 minutes later", "Hot water failed", "Hot water failed", "Oven failed"] {
@@ -197,7 +197,7 @@ test "a damaged report keeps the doors shut, whatever is pressed, until the chec
 test "damage is noticed by a tab that's open, even one that slept through it" {
   tab = open_tab("/")
   tab.click("Hot water failed")
-  tab.store(:unsent, "morning", each("oops", ""), is_heard: each(true, false))
+  store_text(tab, each("oops", ""), is_heard: each(true, false))
   tab.click("Open 5 minutes later")
   expect_a_lost_report(tab)
 }
@@ -205,7 +205,7 @@ test "damage is noticed by a tab that's open, even one that slept through it" {
 test "a report that vanishes from under an open tab is lost, and not clean" {
   tab = open_tab("/")
   tab.click("Hot water failed")
-  tab.store(:unsent, "morning", none, is_heard: each(true, false))
+  store_text(tab, none, is_heard: each(true, false))
   tab.click("Open 5 minutes later")
   expect_a_lost_report(tab)
   tab.reload()
@@ -216,7 +216,7 @@ test "the loss is saved as soon as it's noticed" {
   tab = open_tab("/")
   tab.click("Hot water failed")
   tab.reload()
-  tab.store(:unsent, "morning", none)
+  store_text(tab, none)
   tab.reload()
   expect_a_lost_report(tab)
 }
@@ -267,8 +267,8 @@ test "a report that an earlier release left in :local counts until it's replaced
   expect tab.texts(css(".sign")) == ["Wait an essential check failed"]
   tab.click("Oven failed")
   tab.reload()
-  expect tab.texts(css(".tile.failed b")) == ["Pest check", "Oven"]
-  expect tab.texts(css(".tile.unchecked b")) == essentials.filter(name => name != "Pest check")
+  expect failures(tab) == ["Pest check", "Oven"]
+  expect unchecked(tab) == essentials.filter(name => name != "Pest check")
   tab.click("Start over")
   tab.reload()
   expect tab.texts(css(".sign")) == [unfinished] and tab.count(css(".tile.failed")) == 0
@@ -276,14 +276,13 @@ test "a report that an earlier release left in :local counts until it's replaced
 
 test "a report that said Open in the last release has its essential checks still to make" {
   tab = open_tab("/")
-  tab.store(
-    :unsent,
-    "morning",
+  store_text(
+    tab,
     `{"began_at":"2027-03-01T09:00:00Z","opens_at":"2027-03-01T09:40:00Z","report":{"failed":["oven"],"stock":[],"training":[],"spares":[],"is_lost":false},"marks":1}`,
   )
   tab.reload()
   expect tab.texts(css(".sign")) == [unfinished] and tab.is_visible(none_checked)
-  expect tab.texts(css(".tile.failed b")) == ["Oven"]
+  expect failures(tab) == ["Oven"]
 }
 
 test "a morning on which everything fails still gets an answer" {
@@ -311,7 +310,7 @@ test "no run of clicks breaks the page, or shows a sign that the saved report do
   tab.click(each("Next: Follow-ups", "Decision"))
   for _ in 0..25 {
     tab.run_random_steps(1)
-    saved = tab.stored(:unsent, "morning") else panic("the sample was saved")
+    saved = stored_text(tab) else panic("the sample was saved")
     is_unsafe = essentials_in(saved, "failed") > 0
 
     // Only the Rules have no sign.
@@ -329,6 +328,5 @@ test "yesterday's pests don't turn into Open with one click" {
   wait(13h)
   tab = open_tab("/")
   tab.click("Start today's checks")
-  expect tab.texts(css(".sign")) == [unfinished]
-    and tab.texts(css(".tile.unchecked b")) == essentials
+  expect tab.texts(css(".sign")) == [unfinished] and unchecked(tab) == essentials
 }

@@ -1,6 +1,8 @@
 import random
 import test_tabs { BrowserTab, css, open_tab, wait }
-import ./views/helpers { essentials, set_minutes }
+import ./views/helpers {
+  essentials, failures, heater, set_minutes, store_text, stored_text, unchecked,
+}
 
 with test_tabs
 
@@ -95,11 +97,11 @@ fn make(tab: BrowserTab, move: Move) {
   match move {
     :toggle(mark) => tab.click(mark.label)
     :toggle_drains_pass => tab.click("Drains passed")
-    :pass_the_rest => for name in tab.texts(css(".tile.unchecked b")) { tab.click("{name} passed") }
+    :pass_the_rest => for name in unchecked(tab) { tab.click("{name} passed") }
     :repair_heater(is_confirmed) => {
       if not tab.is_checked("Hot water failed") { tab.click("Hot water failed") }
       tab.click("Decision")
-      tab.click("Mark done: Get the water heater running")
+      tab.click("Mark done: {heater}")
       tab.click(if is_confirmed { "It passes" } else { "Not yet" })
     }
     :begin_again(is_undone) => {
@@ -116,8 +118,8 @@ fn make(tab: BrowserTab, move: Move) {
     }
     :carry_over => {
       tab.click("Open 5 minutes later")  // Now there's a report to make a year old.
-      text = tab.stored(:unsent, "morning") else panic("the time was saved")
-      tab.store(:unsent, "morning", text.replace(`"began_at":"2027`, `"began_at":"2026`))
+      text = stored_text(tab) else panic("the time was saved")
+      store_text(tab, text.replace(`"began_at":"2027`, `"began_at":"2026`))
       if tab.is_visible("Same as last time") { tab.click("Same as last time") }
       wait(12s)
     }
@@ -136,10 +138,10 @@ fn make(tab: BrowserTab, move: Move) {
     :delay => tab.click("Open 5 minutes later")
     :look_around => for control in ["Rules", "Decision", "Copy a summary"] { tab.click(control) }
     :reload => tab.reload()
-    :damage => tab.store(:unsent, "morning", "oops")
+    :damage => store_text(tab, "oops")
     :erase => {
       tab.click("Open 5 minutes later")  // Now there's a report to erase.
-      tab.store(:unsent, "morning", none)
+      store_text(tab, none)
     }
   }
 
@@ -159,8 +161,8 @@ test "after each random move in two tabs, both signs agree with a plain list of 
     marked = Set.of(model.marks.keys().map(mark => "{mark.title}"))
     for tab in [first, second] {
       expect tab.texts(css(".sign")) == [model.sign()]
-      expect Set.of(tab.texts(css(".tile.failed b"))) == marked
-      expect tab.texts(css(".tile.unchecked b")) == model.unchecked()
+      expect Set.of(failures(tab)) == marked
+      expect unchecked(tab) == model.unchecked()
       expect tab.is_visible(css(".hanger .sample", text: "Sample")) == model.is_sample
     }
   }

@@ -1,8 +1,9 @@
 // "Same as last time", from the button to what's saved.
 import test_tabs { BrowserTab, css, wait }
 import ./helpers {
-  clicking, come_back_at, decision_at_10_20, essentials, morning_after, next_morning, outlook,
-  set_minutes, set_opening, visit_at, visit_at_10_20,
+  clicking, come_back_at, decision_at_10_20, essentials, failures, heater, morning_after,
+  next_morning, outlook, pass_essentials, set_minutes, set_opening, store_text, stored_text,
+  unchecked, visit_at, visit_at_10_20,
 }
 
 with test_tabs
@@ -11,14 +12,8 @@ const same = "Same as last time"
 const blank = "Start today's checks"
 const old_warning = "This report is from an earlier shift."
 const refusal = "The report has changed, so nothing was carried over."
-const heater = "Get the water heater running"
 
-fn failures(tab: BrowserTab) -> List<Text> { tab.texts(css(".tile.failed b")) }
 fn offers(tab: BrowserTab) -> List<Text> { tab.texts(css(".notice[role=alert] button")) }
-
-fn pass_essentials(tab: BrowserTab) {
-  for name in essentials { tab.click("{name} passed") }
-}
 
 test "a cold flat-top and the press that stands in for it are carried over" {
   tab = morning_after(["Flat-top failed", "Next: Follow-ups", "Yes, it works"])
@@ -128,14 +123,14 @@ test "yesterday's passes aren't, so one click never opens the doors" {
   tab = next_morning(yesterday)
   tab.click(same)
   expect tab.texts(css(".sign")) == ["Wait the checks aren't finished"]
-  expect tab.texts(css(".tile.unchecked b")) == essentials
+  expect unchecked(tab) == essentials
 }
 
 test "a sample that's carried over is still a sample, and has no passes either" {
   tab = morning_after(["No hot water"])
   tab.click(same)
   expect failures(tab) == ["Hot water", "Oven"]
-  expect tab.texts(css(".tile.unchecked b")) == essentials[1..]
+  expect unchecked(tab) == essentials[1..]
   expect tab.is_visible(css(".hanger .sample", text: "Sample"))
 }
 
@@ -235,9 +230,9 @@ test "both buttons and the dates fit a small phone" {
 
 test "Undo brings the old report back, unless the new one has changed" {
   tab = morning_after(["Oven failed"])
-  old_report = tab.stored(:unsent, "morning")
+  old_report = stored_text(tab)
   clicking(tab, [same, "Undo"])
-  expect tab.is_visible(old_warning) and tab.stored(:unsent, "morning") == old_report
+  expect tab.is_visible(old_warning) and stored_text(tab) == old_report
   wait(1s)
   clicking(tab, [same, "Fryer 2 failed", "Undo"])
   expect failures(tab) == ["Fryer 2", "Oven"] and offers(tab) == []
@@ -254,24 +249,24 @@ test "another tab stops offering it once today's report is begun" {
 
 test "a tab that slept through that still offers it, and replaces nothing" {
   tab = morning_after(["Oven failed"])
-  old_report = tab.stored(:unsent, "morning")
+  old_report = stored_text(tab)
   clicking(tab, [blank, "Drains failed"])
-  todays = tab.stored(:unsent, "morning")
-  tab.store(:unsent, "morning", old_report)
+  todays = stored_text(tab)
+  store_text(tab, old_report)
   tab.reload()
-  tab.store(:unsent, "morning", todays, is_heard: false)
+  store_text(tab, todays, is_heard: false)
   tab.click(same)
-  expect tab.stored(:unsent, "morning") == todays and failures(tab) == ["Drains"]
+  expect stored_text(tab) == todays and failures(tab) == ["Drains"]
   expect tab.is_visible(refusal) and not tab.is_visible("Undo")
 }
 
 test "a failure that another tab added to the old report is carried over, even unheard" {
   tab = morning_after(["Oven failed"])
-  oven_only = tab.stored(:unsent, "morning")
+  oven_only = stored_text(tab)
   clicking(tab, ["Pest check failed", "Open 5 minutes later"])
-  with_pests = tab.stored(:unsent, "morning")
-  tab.store(:unsent, "morning", oven_only)
-  tab.store(:unsent, "morning", with_pests, is_heard: false)
+  with_pests = stored_text(tab)
+  store_text(tab, oven_only)
+  store_text(tab, with_pests, is_heard: false)
   tab.click(same)
   expect failures(tab) == ["Pest check", "Oven"] and tab.value("Opening time") == "11:05"
 }
@@ -280,7 +275,7 @@ test "a lost report can't be carried over, however old it grows" {
   set_time_limit(120s)
   tab = morning_after(["Oven failed"])
   is_heard = each(true, false)
-  tab.store(:unsent, "morning", each(some("oops"), none), is_heard: is_heard)
+  store_text(tab, each(some("oops"), none), is_heard: is_heard)
   tab.click(if is_heard { "Open 5 minutes later" } else { same })
   expect offers(tab) == [blank] and tab.texts(css(".sign")) == ["Wait the checks need redoing"]
   expect offers(come_back_at(tab, "2027-03-04T15:30:00Z")) == [blank]

@@ -1,4 +1,5 @@
 import test_tabs { BrowserTab, css, open_tab, wait }
+import ./helpers { failures, store_text, stored_text, unchecked }
 
 with test_tabs
 
@@ -7,18 +8,18 @@ test "a slip onto a sample doesn't erase the lead's report" {
   tab.click("Pest check failed")
   tab.click("Cold fryer, absent cook")
   tab.reload()
-  expect tab.texts(css(".tile.failed b")) == ["Pest check"]
+  expect failures(tab) == ["Pest check"]
 }
 
 test "a sample asks before it takes the place of a report, even a lost one" {
   tab = open_tab("/")
   tab.click("Oven failed")
-  if each(false, true) { tab.store(:unsent, "morning", "oops") }
-  saved = tab.stored(:unsent, "morning")
+  if each(false, true) { store_text(tab, "oops") }
+  saved = stored_text(tab)
   for control in ["Cold fryer, absent cook", "Keep it"] { tab.click(control) }
-  expect tab.stored(:unsent, "morning") == saved
+  expect stored_text(tab) == saved
   for control in ["Cold fryer, absent cook", "Replace it"] { tab.click(control) }
-  expect tab.texts(css(".tile.failed b")) == ["Fryer 1", "Marco"]
+  expect failures(tab) == ["Fryer 1", "Marco"]
 }
 
 test "a sample asks before it erases a pass" {
@@ -66,11 +67,7 @@ fn expect_label(tab: BrowserTab, is_sample: Bool) {
 
 // Whether Drains is shown as not checked, passed and failed.
 fn drains(tab: BrowserTab) -> (Bool, Bool, Bool) {
-  (
-    tab.texts(css(".tile.unchecked b")).has("Drains"),
-    tab.is_checked("Drains passed"),
-    tab.is_checked("Drains failed"),
-  )
+  (unchecked(tab).has("Drains"), tab.is_checked("Drains passed"), tab.is_checked("Drains failed"))
 }
 
 test "an essential check is not checked, passed or failed, and only its Passed box passes it" {
@@ -95,7 +92,7 @@ test "taking back a pass doesn't lift a failure that this tab hadn't heard of" {
   other.click("Drains failed")
   tab = open_tab("/")
   tab.click("Drains passed")
-  tab.store(:unsent, "morning", other.stored(:unsent, "morning"), is_heard: false)
+  store_text(tab, stored_text(other), is_heard: false)
   tab.click("Drains passed")
   expect drains(tab) == (false, false, true)
 }

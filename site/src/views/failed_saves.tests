@@ -2,14 +2,13 @@
 import random
 import test_tabs { BrowserTab, css, open_tab, wait }
 import ./helpers {
-  clicking, cold_fryer_interview, essentials, morning_after, passing_all_but, set_minutes,
+  clicking, cold_fryer_interview, essentials, failures, morning_after, pass_essentials,
+  passing_all_but, set_minutes, store_text, stored_text, unchecked,
 }
 
 with test_tabs
 
 const not_saved = "This report isn't saved."
-
-fn failures(tab: BrowserTab) -> List<Text> { tab.texts(css(".tile.failed b")) }
 
 test "every step says that the report isn't saved, until it is" {
   tab = passing_all_but([])
@@ -32,7 +31,7 @@ test "every step says that the report isn't saved, until it is" {
 test "a tab that can never save still works through a morning" {
   tab = open_tab("/")
   tab.set_storage_full(true)
-  for name in essentials { tab.click("{name} passed") }
+  pass_essentials(tab)
   clicking(tab, ["Flat-top failed", "Next: Follow-ups", "Yes, it works", "Decision"])
   wait(1m)
   expect tab.texts(css(".sign")) == ["Open with the full menu"]
@@ -81,7 +80,7 @@ test "a failure that both tabs had saved stays lifted, and what's dropped is own
   first.set_storage_full(false)
   second.click("Oven failed")
   wait(1m)
-  expect failures(first) == [] and first.texts(css(".tile.unchecked b")) == ["Drains"]
+  expect failures(first) == [] and unchecked(first) == ["Drains"]
   expect first.screen().contains("but not your other unsaved changes")
   expect not second.screen().contains("unsaved")
 }
@@ -90,7 +89,7 @@ test "a tab that slept through another's save takes it in within a minute" {
   other = open_tab("/", browser: "other")
   other.click("Pest check failed")
   tab = if each(true, false) { with_an_unsaved_oven() } else { passing_all_but([]) }
-  tab.store(:unsent, "morning", other.stored(:unsent, "morning"), is_heard: false)
+  store_text(tab, stored_text(other), is_heard: false)
   wait(1m)
   expect tab.texts(css(".sign")) == ["Wait an essential check failed"]
 }
@@ -122,7 +121,7 @@ test "a harmless change that wasn't saved costs the saved report nothing" {
   tab.set_storage_full(true)
   clicking(tab, ["Drains passed", "Open 5 minutes later"])
   tab.reload()
-  expect failures(tab) == ["Oven"] and tab.texts(css(".tile.unchecked b")) == ["Drains"]
+  expect failures(tab) == ["Oven"] and unchecked(tab) == ["Drains"]
 }
 
 test "nor does carrying it over" {
@@ -176,7 +175,7 @@ test "after each random move, the report is either said not to be saved, or is" 
     wait(11s)  // Any toast has gone.
     expect tab.is_visible(not_saved) == is_full
     if is_full { continue }
-    witness.store(:unsent, "morning", tab.stored(:unsent, "morning"))
+    store_text(witness, stored_text(tab))
     expect marks(witness) == marks(tab)
   }
 }
@@ -197,7 +196,7 @@ fn report_something(tab: BrowserTab, edit failed: Set<Text>, edit rng: random.Rn
   name = names[rng.below(names.size)]
   match rng.below(4) {
     0 => tab.click("Open 5 minutes later")
-    1 => for left in tab.texts(css(".tile.unchecked b")) {
+    1 => for left in unchecked(tab) {
       if not failed.has(left) { tab.click("{left} passed") }
     }
     else => if not tab.is_checked("{name} failed") {

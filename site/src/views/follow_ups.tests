@@ -1,5 +1,7 @@
 import test_tabs { css, open_tab }
-import ./helpers { cold_fryer_interview, follow_ups_after, slow_spare_interview }
+import ./helpers {
+  cold_fryer_interview, follow_ups_after, slow_spare_interview, store_text, stored_text,
+}
 
 with test_tabs
 
@@ -69,12 +71,12 @@ test "someone who's marked absent in another tab drops out of an open question" 
 
 test "an answer that arrives after its check has passed doesn't vouch for the next failure" {
   tab = follow_ups_after(["Sam absent"])
-  without_failure = tab.stored(:unsent, "morning")
+  without_failure = stored_text(tab)
   for control in ["Checks", "Daily delivery failed", "Next: Follow-ups", "Tick all"] {
     tab.click(control)
   }
 
-  tab.store(:unsent, "morning", without_failure, is_heard: false)
+  store_text(tab, without_failure, is_heard: false)
   for control in ["We have these", "Checks", "Daily delivery failed"] { tab.click(control) }
   expect tab.texts(css(".sign")) == ["Wait too little to sell"]
 }

@@ -1,13 +1,12 @@
 // The ticket's eight cases.
 import test_tabs { css, in_row, wait }
 import ./helpers {
-  clicking, confirm, decision_at_10_20, forecast, outlook, sample_decision, set_minutes,
+  clicking, confirm, decision_at_10_20, forecast, heater, outlook, sample_decision, set_minutes,
   set_opening,
 }
 
 with test_tabs
 
-const heater = "Get the water heater running"
 const delivery = "Make up the delivery from another store"
 
 const waiting = "11:00 AM, Wait, $0 an hour"

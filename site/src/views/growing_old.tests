@@ -2,7 +2,10 @@
 import random
 import test_tabs { BrowserTab, css, wait }
 import time
-import ./helpers { clicking, come_back_at, essentials, outlook, set_opening, visit_at }
+import ./helpers {
+  clicking, come_back_at, essentials, failures, outlook, pass_essentials, set_opening, unchecked,
+  visit_at,
+}
 
 with test_tabs
 
@@ -11,7 +14,7 @@ const out_of_date = "Wait the checks are out of date"
 // Chicago is six hours behind UTC.
 fn begun_at(moment: Str, mark: Str) -> BrowserTab {
   tab = visit_at(moment, "America/Chicago")
-  for name in essentials { tab.click("{name} passed") }
+  pass_essentials(tab)
   clicking(tab, [mark, "Decision"])
   tab
 }
@@ -27,8 +30,8 @@ test "last night's passes open the doors until 4:00 am, and no later" {
   tab = come_back_at(night, "2027-03-02T15:30:00Z")
   expect tab.texts(css(".sign")) == [out_of_date]
   tab.click("Same as last time")
-  expect tab.texts(css(".tile.failed b")) == ["Oven"]
-  expect tab.texts(css(".tile.unchecked b")) == essentials
+  expect failures(tab) == ["Oven"]
+  expect unchecked(tab) == essentials
 }
 
 test "a report that's begun at 3:30 am or 10:20 am has its twelve hours" {
@@ -78,7 +81,7 @@ test "whenever and wherever it's begun, a report opens the doors for twelve hour
   ends = min(begun + 12h, moment(night.four_am))
 
   first = visit_at("{begun}", night.zone)
-  for name in essentials { first.click("{name} passed") }
+  pass_essentials(first)
   first.close()
   for (at, is_old) in [
     (ends - 1m, false),

@@ -5,13 +5,18 @@ pub const essentials: List<Text> = [
   "Hot water", "Walk-in cooler", "Hood system", "Pest check", "Drains", "Other hazards",
 ]
 
-// A first visit, on which the lead passes every essential check but these.
-pub fn passing_all_but(left: [Str]) -> BrowserTab {
-  tab = open_tab("/")
+pub const heater = "Get the water heater running"
+
+pub fn pass_essentials(tab: BrowserTab, left: [Str] = []) {
   for name in essentials {
     if not left.has(name) { tab.click("{name} passed") }
   }
+}
 
+// A first visit, on which the lead passes every essential check but these.
+pub fn passing_all_but(left: [Str]) -> BrowserTab {
+  tab = open_tab("/")
+  pass_essentials(tab, left: left)
   tab
 }
 
@@ -114,15 +119,22 @@ pub fn confirm(tab: BrowserTab, job: Str) { clicking(tab, ["Mark done: {job}", "
 // The Decision in the minute of 10:20 am, with these marks and the other essential checks passed.
 pub fn decision_at_10_20(marks: [Str], left: [Str] = []) -> BrowserTab {
   tab = visit_at_10_20()
-  for name in essentials {
-    if not left.has(name) { tab.click("{name} passed") }
-  }
-
+  pass_essentials(tab, left: left)
   clicking(tab, marks)
   tab.click("Decision")
   tab
 }
 
+// What the browser has saved of the report.
+pub fn stored_text(tab: BrowserTab) -> Text? { tab.stored(:unsent, "morning") }
+
+// Changes that from outside the page. A tab that's asleep doesn't hear of it.
+pub fn store_text(tab: BrowserTab, text: Str?, is_heard: Bool = true) {
+  tab.store(:unsent, "morning", text, is_heard: is_heard)
+}
+
+pub fn failures(tab: BrowserTab) -> List<Text> { tab.texts(css(".tile.failed b")) }
+pub fn unchecked(tab: BrowserTab) -> List<Text> { tab.texts(css(".tile.unchecked b")) }
 pub fn outlook(tab: BrowserTab) -> List<Text> { tab.texts(css(".outlook .when, .outlook li")) }
 
 // Each line of the timeline, without the repairs that it names.

@@ -1,6 +1,9 @@
 import test_tabs { css, open_blank_tab, open_tab, wait }
 import time
-import ./helpers { clicking, decision_after, essentials, sample_decision, slow_spare_decision }
+import ./helpers {
+  clicking, decision_after, heater, pass_essentials, sample_decision, slow_spare_decision,
+  store_text,
+}
 
 with test_tabs
 
@@ -40,7 +43,7 @@ test "the summary that's copied has the decision, the best repair and the change
 
 test "a summary gives each repair's state, the forecast and when that was made" {
   tab = sample_decision("No hot water")
-  tab.click("Under way: Get the water heater running")
+  tab.click("Under way: {heater}")
   wait(10m)
   tab.reload()
   clicking(tab, ["Decision", "Copy a summary"])
@@ -116,7 +119,7 @@ test "a real summary and printout give the local time at which the report was be
   // it's still the 7th in UTC.
   wait((time.parse("2028-01-07T21:20:30Z") else panic("that's a time")) - Clock.now())
   tab.visit("/")
-  for name in essentials { tab.click("{name} passed") }
+  pass_essentials(tab)
   wait(30m)
   for control in ["Oven failed", "Decision", "Copy a summary"] { tab.click(control) }
   tab.set_printing(true)
@@ -183,10 +186,10 @@ test "a printout keeps every warning" {
     "With 2 follow-ups still to answer, this counts only on what you've confirmed.",
   ]
   expect tab.texts(css(".sign span")) == ["an essential check failed"]
-  expect tab.texts(css(".essential h3")) == ["Get the water heater running"]
+  expect tab.texts(css(".essential h3")) == [heater]
   expect tab.is_visible("Not on sale: what the kitchen could make")
 
-  tab.store(:unsent, "morning", "oops")
+  store_text(tab, "oops")
   expect tab.texts(css(".notice p")) == ["The saved report couldn't be read."]
   expect tab.is_visible("Keep the doors closed for now")
 }

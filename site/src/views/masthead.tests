@@ -1,10 +1,10 @@
 import test_tabs { BrowserTab, css, wait }
-import ./helpers { set_opening, visit_at, visit_at_10_20 }
+import ./helpers { set_opening, stored_text, visit_at, visit_at_10_20 }
 
 with test_tabs
 
 fn saved_opening(tab: BrowserTab) -> Text {
-  saved = tab.stored(:unsent, "morning") else panic("the time was saved")
+  saved = stored_text(tab) else panic("the time was saved")
   rest = saved.cut_text(`"opens_at":"`).1 else panic("a morning has an opening time")
   rest.first_bytes("2027-03-01T09:00".size)
 }

@@ -1,7 +1,7 @@
 import test_tabs { css, wait }
 import ./helpers {
   clicking, confirm, decision_at_10_20, outlook, sample_decision, set_minutes, set_opening,
-  visit_at_10_20,
+  store_text, visit_at_10_20,
 }
 
 with test_tabs
@@ -59,6 +59,6 @@ test "nor is there one if the report will be old by opening time" {
 test "a lost report has no forecast" {
   tab = sample_decision("No hot water")
   expect tab.count(css(".outlook")) == 1
-  tab.store(:unsent, "morning", "oops")
+  store_text(tab, "oops")
   expect tab.count(css(".outlook")) == 0
 }

@@ -1,9 +1,10 @@
 import test_tabs { BrowserTab, css, in_row, open_tab, wait }
-import ./helpers { clicking, confirm, sample_decision, set_minutes }
+import ./helpers {
+  clicking, confirm, heater, sample_decision, set_minutes, store_text, stored_text,
+}
 
 with test_tabs
 
-const heater = "Get the water heater running"
 const oven = "Repair the oven"
 
 fn progress(tab: BrowserTab, job: Str) -> Text { tab.texts(in_row(job, css(".progress"))).join("") }
@@ -46,12 +47,12 @@ test "an overdue repair says what to do about it, but only on the screen" {
 
 test "minutes that aren't a whole number from 1 to 720 are refused, and change nothing" {
   tab = sample_decision("No hot water")
-  saved = tab.stored(:unsent, "morning")
+  saved = stored_text(tab)
   for typed in ["0", "721", "2.5", "", "-5", "1e2", "soon", "99999999999999999999"] {
     set_minutes(tab, heater, typed)
     expect tab.texts(css("[role=alert].danger"))
       == ["Not changed. Minutes have to be a whole number from 1 to 720."]
-    expect tab.stored(:unsent, "morning") == saved
+    expect stored_text(tab) == saved
   }
 
   for (typed, due) in [("1", "10:21 AM"), (" 720 ", "10:20 PM")] {
@@ -102,10 +103,10 @@ test "two tabs can change repairs in turn, and one that slept starts nothing tha
 
   elsewhere = open_tab("/", browser: "other")
   elsewhere.click("Drains failed")
-  lifted = elsewhere.stored(:unsent, "morning")
-  first.store(:unsent, "morning", lifted, is_heard: false)
+  lifted = stored_text(elsewhere)
+  store_text(first, lifted, is_heard: false)
   first.click("Under way: {oven}")
-  expect first.stored(:unsent, "morning") == lifted
+  expect stored_text(first) == lifted
 }
 
 test "a double click rules out one repair, and not the next one too" {

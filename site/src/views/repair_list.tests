@@ -2,7 +2,7 @@ import test_tabs { css, in_row }
 import ../rules/helpers as mornings
 import ../rules/repairs { Appraisal }
 import ./helpers {
-  cold_fryer_decision, confirm, decision_after, decision_at_10_20, follow_ups_after,
+  cold_fryer_decision, confirm, decision_after, decision_at_10_20, follow_ups_after, heater,
   passing_all_but, sample_decision,
 }
 
@@ -24,15 +24,14 @@ test "the fryer is worth more than the cook, and repairing it brings back the fu
 
 test "the doors stay shut until the last essential check passes" with test_tabs {
   tab = decision_after(["Oven failed", "Drains failed", "Hot water failed"])
-  expect tab.texts(css(".essential h3"))
-    == ["Get the water heater running", "Have the drain cleared"]
+  expect tab.texts(css(".essential h3")) == [heater, "Have the drain cleared"]
   expect tab.texts(css(".best .worth")) == ["Restores $96 an hour and the full menu."]
   tab.click("Mark done: Have the drain cleared")
   tab.click("It passes")
-  tab.click("Mark done: Get the water heater running")
+  tab.click("Mark done: {heater}")
   tab.click("Not yet")
   expect tab.texts(css(".sign")) == ["Wait an essential check failed"]
-  tab.click("Mark done: Get the water heater running")
+  tab.click("Mark done: {heater}")
   tab.click("It passes")
   expect tab.texts(css(".sign")) == ["Open with a shorter menu"]
 }
@@ -41,7 +40,7 @@ test "confirming the repair of the one essential check that's left opens the doo
   tab = passing_all_but(["Hot water"])
   for control in ["Hot water failed", "Fryer 1 failed", "Decision"] { tab.click(control) }
   expect tab.is_visible("There's no hot water. Nothing is sold until every essential check passes.")
-  for control in ["Mark done: Get the water heater running", "It passes"] { tab.click(control) }
+  for control in ["Mark done: {heater}", "It passes"] { tab.click(control) }
   expect tab.texts(css(".sign")) == ["Open with a shorter menu"]
 }
 

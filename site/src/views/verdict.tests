@@ -5,12 +5,13 @@ import test_tabs { BrowserTab, css, open_tab }
 import ../franchise/checks { Check }
 import ../franchise/fixes { fix_for }
 import ../local_time { time_text }
-import ../rules/helpers { Statement, morning }
+import ../rules/helpers as reports { Statement, morning }
 import ../rules/logbook { Morning }
 import ../rules/opening { soonest_opening }
 import ../rules/report { Report }
 import ../rules/schedule { Change, Schedule }
 import ../rules/timeline { timeline }
+import ./helpers { store_text }
 
 with test_tabs
 with Intl = messages.English {}
@@ -29,14 +30,14 @@ test "the decision shows the plan's menu, and the repairs that are worth the mos
   // The changes were made half an hour ago, so a quick repair that was started is overdue.
   cutoff = Clock.now().round_down(24h) + 28h  // The tab is in UTC.
   var saved = Morning { ..Morning(Clock.now(), []), report }
-  failures = report.failures()
+  failed = report.failures()
   for at, change in changes {
-    if failures.is_empty() { continue }
-    saved.change_repair(failures[at % failures.size], change, Clock.now() - 30m, cutoff)
+    if failed.is_empty() { continue }
+    saved.change_repair(failed[at % failed.size], change, Clock.now() - 30m, cutoff)
   }
 
   tab = open_tab("/")
-  tab.store(:unsent, "morning", json.encode(saved))
+  store_text(tab, json.encode(saved))
   tab.click("Decision")
   tab.click("Copy a summary")
   expect_decision(tab, report)
