@@ -1,6 +1,8 @@
 import test_tabs { BrowserTab, css, open_blank_tab, open_tab, wait }
 import ./franchise/checks { Check }
-import ./views/helpers { essentials, failures, passing_all_but, store_text, stored_text, unchecked }
+import ./views/helpers {
+  checks_after, clicking, essentials, failures, store_text, stored_text, unchecked,
+}
 
 with test_tabs
 
@@ -10,7 +12,7 @@ const none_checked =
   "Not checked: Hot water, Walk-in cooler, Hood system, Pest check, Drains and Other hazards."
 
 test "an essential check turns the sign, and only a pass turns it back" {
-  tab = passing_all_but([])
+  tab = checks_after([])
   expect tab.texts(css(".sign")) == ["Open with the full menu"]
   tab.click("Hot water failed")
   expect tab.texts(css(".sign")) == ["Wait an essential check failed"]
@@ -22,7 +24,7 @@ test "an essential check turns the sign, and only a pass turns it back" {
 
 test "the doors open once the last essential check passes, and shut again on a fresh start" {
   expect open_tab("/").texts(css(".sign")) == [unfinished]
-  tab = passing_all_but(["Drains"])
+  tab = checks_after([], left: ["Drains"])
   for step in ["Next: Follow-ups", "Next: Decision", "Copy a summary", "Checks"] {
     tab.click(step)
     expect tab.texts(css(".sign")) == [unfinished] and tab.is_visible("Not checked: Drains.")
@@ -42,7 +44,7 @@ test "the doors open once the last essential check passes, and shut again on a f
 }
 
 test "two tabs add to one report, which outlasts a reload" {
-  (first, second) = (passing_all_but([]), open_tab("/"))
+  (first, second) = (checks_after([]), open_tab("/"))
   first.click("June absent")
   second.click("Sam absent")
   expect first.texts(css(".sign")) == ["Wait nobody's at the counter"]
@@ -85,7 +87,7 @@ test "Undo doesn't erase a failure that was reported afterward" {
 
 test "nor a pass, even one that was taken back" {
   tab = open_tab("/")
-  for control in ["Oven failed", "Start over", "Drains passed"] { tab.click(control) }
+  clicking(tab, ["Oven failed", "Start over", "Drains passed"])
   is_kept = each(true, false)
   if not is_kept { tab.click("Drains passed") }
   tab.click("Undo")
@@ -123,9 +125,7 @@ test "nor one that a second Start over has put aside" {
 test "nor one that the sample had too" {
   tab = open_tab("/")
   tab.click("Sam absent")
-  for control in ["No hot water", "Replace it", "Hot water failed", "Hot water failed", "Undo"] {
-    tab.click(control)
-  }
+  clicking(tab, ["No hot water", "Replace it", "Hot water failed", "Hot water failed", "Undo"])
 
   expect tab.is_checked("Hot water failed")
 }
@@ -172,9 +172,7 @@ test "a damaged report keeps the doors shut, whatever is pressed, until the chec
   store_text(tab, "oops")
   tab.reload()
   expect_a_lost_report(tab)
-  for control in ["Open 5 minutes later", "Hot water failed", "Hot water failed", "Oven failed"] {
-    tab.click(control)
-  }
+  clicking(tab, ["Open 5 minutes later", "Hot water failed", "Hot water failed", "Oven failed"])
 
   tab.reload()
   tab.click("Decision")
@@ -322,8 +320,7 @@ test "no run of clicks breaks the page, or shows a sign that the saved report do
 }
 
 test "yesterday's pests don't turn into Open with one click" {
-  yesterday = passing_all_but(["Pest check"])
-  yesterday.click("Pest check failed")
+  yesterday = checks_after(["Pest check failed"], left: ["Pest check"])
   yesterday.close()
   wait(13h)
   tab = open_tab("/")

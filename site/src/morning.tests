@@ -1,7 +1,7 @@
 import random
 import test_tabs { BrowserTab, css, open_tab, wait }
 import ./views/helpers {
-  essentials, failures, heater, set_minutes, store_text, stored_text, unchecked,
+  clicking, essentials, failures, heater, set_minutes, store_text, stored_text, unchecked,
 }
 
 with test_tabs
@@ -112,7 +112,7 @@ fn make(tab: BrowserTab, move: Move) {
     :try_sample(is_undone) => {
       // Now there's a report to replace.
       if not tab.is_checked("Sam absent") { tab.click("Sam absent") }
-      for control in ["No hot water", "Replace it"] { tab.click(control) }
+      clicking(tab, ["No hot water", "Replace it"])
       if is_undone { tab.click("Undo") }
       wait(12s)
     }
@@ -136,7 +136,7 @@ fn make(tab: BrowserTab, move: Move) {
       }
     }
     :delay => tab.click("Open 5 minutes later")
-    :look_around => for control in ["Rules", "Decision", "Copy a summary"] { tab.click(control) }
+    :look_around => clicking(tab, ["Rules", "Decision", "Copy a summary"])
     :reload => tab.reload()
     :damage => store_text(tab, "oops")
     :erase => {

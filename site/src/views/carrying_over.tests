@@ -1,9 +1,9 @@
 // "Same as last time", from the button to what's saved.
 import test_tabs { BrowserTab, css, wait }
 import ./helpers {
-  clicking, come_back_at, decision_at_10_20, essentials, failures, heater, morning_after,
+  at_10_20, clicking, come_back_at, decision_after, essentials, failures, heater, morning_after,
   next_morning, outlook, pass_essentials, set_minutes, set_opening, store_text, stored_text,
-  unchecked, visit_at, visit_at_10_20,
+  unchecked, visit_at,
 }
 
 with test_tabs
@@ -49,13 +49,6 @@ test "so are an absence and the training that covers it" {
   expect tab.is_visible("Nothing changes. Everyone who's here works their usual station.")
 }
 
-// The page at 9:30 am on 8 March, after these were pressed on 1 March.
-fn week_after(controls: [Str]) -> BrowserTab {
-  tab = visit_at_10_20()
-  clicking(tab, controls)
-  come_back_at(tab, "2027-03-08T15:30:00Z")
-}
-
 // The Decision's sign, and what its menu is worth.
 fn verdict(tab: BrowserTab) -> List<Text> {
   tab.click("Decision")
@@ -63,7 +56,10 @@ fn verdict(tab: BrowserTab) -> List<Text> {
 }
 
 test "last week's delivery is asked about again, with nothing ticked" {
-  tab = week_after(["Daily delivery failed", "Next: Follow-ups", "Tick all", "We have these"])
+  tab = morning_after(
+    ["Daily delivery failed", "Next: Follow-ups", "Tick all", "We have these"],
+    days: 7,
+  )
   clicking(tab, [same, "Undo"])
   expect tab.is_visible(old_warning) and tab.texts(css(".tally")) == ["1 failed · 0 to answer"]
   wait(1s)
@@ -80,13 +76,16 @@ test "last week's delivery is asked about again, with nothing ticked" {
 }
 
 test "nor are its ticks left in a form that another tab has open" {
-  first = week_after(["Daily delivery failed", "Next: Follow-ups", "Tick all", "We have these"])
+  first = morning_after(
+    ["Daily delivery failed", "Next: Follow-ups", "Tick all", "We have these"],
+    days: 7,
+  )
   clicking(first, [
     "Follow-ups",
     "Change: Delivered stock is short or spoiled. What's good to use?",
   ])
   expect first.is_checked("Chicken breast")
-  visit_at("2027-03-08T15:31:00Z", "America/Chicago").click(same)
+  visit_at("2027-03-08T15:31:00Z").click(same)
   expect not first.is_checked("Chicken breast")
 }
 
@@ -107,7 +106,7 @@ test "the spare oil is asked about again, but not the training or the spare frye
 
 test "last week's bottled tea doesn't count when the fountain fails again" {
   fountain = "Soda fountain failed"
-  tab = week_after([fountain, "Next: Follow-ups", "Yes, we do", "Checks", fountain])
+  tab = morning_after([fountain, "Next: Follow-ups", "Yes, we do", "Checks", fountain], days: 7)
   tab.click(same)
   pass_essentials(tab)
   tab.click(fountain)
@@ -118,7 +117,7 @@ test "last week's bottled tea doesn't count when the fountain fails again" {
 }
 
 test "yesterday's passes aren't, so one click never opens the doors" {
-  yesterday = decision_at_10_20(["Oven failed"])
+  yesterday = decision_after(["Oven failed"], at: at_10_20)
   expect yesterday.texts(css(".sign")) == ["Open with a shorter menu"]
   tab = next_morning(yesterday)
   tab.click(same)
@@ -135,7 +134,7 @@ test "a sample that's carried over is still a sample, and has no passes either" 
 }
 
 test "every repair begins again as not started, with its usual minutes" {
-  yesterday = visit_at_10_20()
+  yesterday = visit_at(at_10_20)
   clicking(yesterday, ["Hot water failed", "Oven failed", "Decision"])
   set_minutes(yesterday, heater, "200")
   clicking(yesterday, ["Under way: {heater}", "Not today: Repair the oven"])
@@ -157,7 +156,7 @@ test "the opening time keeps its time of day, and is the nearest such time" {
     // It's 9:30 am, and the clocks have gone forward.
     ("2027-03-14T14:30:00Z", "105 min to opening"),
   )
-  yesterday = visit_at_10_20()
+  yesterday = visit_at(at_10_20)
   set_opening(yesterday, "11:15")
   tab = come_back_at(yesterday, moment)
   tab.click(same)
@@ -241,7 +240,7 @@ test "Undo brings the old report back, unless the new one has changed" {
 
 test "another tab stops offering it once today's report is begun" {
   first = morning_after(["Oven failed"])
-  second = visit_at("2027-03-02T15:31:00Z", "America/Chicago")
+  second = visit_at("2027-03-02T15:31:00Z")
   expect offers(second) == [blank, same]
   clicking(first, [blank, "Drains failed"])
   expect offers(second) == [] and failures(second) == ["Drains"]

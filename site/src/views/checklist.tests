@@ -1,5 +1,5 @@
 import test_tabs { BrowserTab, css, open_tab, wait }
-import ./helpers { failures, store_text, stored_text, unchecked }
+import ./helpers { clicking, failures, store_text, stored_text, unchecked }
 
 with test_tabs
 
@@ -16,27 +16,25 @@ test "a sample asks before it takes the place of a report, even a lost one" {
   tab.click("Oven failed")
   if each(false, true) { store_text(tab, "oops") }
   saved = stored_text(tab)
-  for control in ["Cold fryer, absent cook", "Keep it"] { tab.click(control) }
+  clicking(tab, ["Cold fryer, absent cook", "Keep it"])
   expect stored_text(tab) == saved
-  for control in ["Cold fryer, absent cook", "Replace it"] { tab.click(control) }
+  clicking(tab, ["Cold fryer, absent cook", "Replace it"])
   expect failures(tab) == ["Fryer 1", "Marco"]
 }
 
 test "a sample asks before it erases a pass" {
   tab = open_tab("/")
-  for control in ["Drains passed", "No hot water", "Keep it"] { tab.click(control) }
+  clicking(tab, ["Drains passed", "No hot water", "Keep it"])
   expect tab.is_checked("Drains passed") and not tab.is_checked("Hot water failed")
 }
 
 test "a sample is ready to try, and is labelled until the lead starts over" {
   set_time_limit(120s)
   tab = open_tab("/")
-  for control in [
+  clicking(tab, [
     "Cold fryer, absent cook", "Next: Follow-ups", "Confirm training", "Confirm training",
     "Yes, it works", "Yes, we do", "Yes, we do", "Next: Decision",
-  ] {
-    tab.click(control)
-  }
+  ])
 
   expect tab.texts(css(".sign")) == ["Open with a shorter menu"]
   expect tab.is_visible("$1,601 of $1,637 an hour")
@@ -99,13 +97,11 @@ test "taking back a pass doesn't lift a failure that this tab hadn't heard of" {
 
 test "confirming a repair passes its check, unless another tab has started over meanwhile" {
   tab = open_tab("/")
-  for control in ["Drains failed", "Decision", "Mark done: Have the drain cleared"] {
-    tab.click(control)
-  }
+  clicking(tab, ["Drains failed", "Decision", "Mark done: Have the drain cleared"])
 
   is_overtaken = each(false, true)
   if is_overtaken { open_tab("/").click("Start over") }
-  for control in ["It passes", "Checks"] { tab.click(control) }
+  clicking(tab, ["It passes", "Checks"])
   expect drains(tab) == (is_overtaken, not is_overtaken, false)
 }
 

@@ -2,8 +2,8 @@
 import random
 import test_tabs { BrowserTab, css, open_tab, wait }
 import ./helpers {
-  clicking, cold_fryer_interview, essentials, failures, morning_after, pass_essentials,
-  passing_all_but, set_minutes, store_text, stored_text, unchecked,
+  checks_after, clicking, cold_fryer_interview, essentials, failures, morning_after,
+  pass_essentials, set_minutes, store_text, stored_text, unchecked,
 }
 
 with test_tabs
@@ -11,7 +11,7 @@ with test_tabs
 const not_saved = "This report isn't saved."
 
 test "every step says that the report isn't saved, until it is" {
-  tab = passing_all_but([])
+  tab = checks_after([])
   tab.set_storage_full(true)
   tab.click("Oven failed")
   while tab.is_visible("Dismiss") { tab.click("Dismiss") }
@@ -40,7 +40,7 @@ test "a tab that can never save still works through a morning" {
 
 // A tab in which the six checks passed, and then Oven failed while storage was full.
 fn with_an_unsaved_oven() -> BrowserTab {
-  tab = passing_all_but([])
+  tab = checks_after([])
   tab.set_storage_full(true)
   tab.click("Oven failed")
   tab.set_storage_full(false)
@@ -73,7 +73,7 @@ test "a tab whose save failed goes on saving after another tab has" {
 }
 
 test "a failure that both tabs had saved stays lifted, and what's dropped is owned up to" {
-  (first, second) = (passing_all_but(["Drains"]), open_tab("/"))
+  (first, second) = (checks_after([], left: ["Drains"]), open_tab("/"))
   first.click("Oven failed")
   first.set_storage_full(true)
   first.click("Drains passed")
@@ -88,7 +88,7 @@ test "a failure that both tabs had saved stays lifted, and what's dropped is own
 test "a tab that slept through another's save takes it in within a minute" {
   other = open_tab("/", browser: "other")
   other.click("Pest check failed")
-  tab = if each(true, false) { with_an_unsaved_oven() } else { passing_all_but([]) }
+  tab = if each(true, false) { with_an_unsaved_oven() } else { checks_after([]) }
   store_text(tab, stored_text(other), is_heard: false)
   wait(1m)
   expect tab.texts(css(".sign")) == ["Wait an essential check failed"]
@@ -107,7 +107,7 @@ test "a tab whose save failed stops offering to carry over once today's report i
 }
 
 test "a failure that wasn't saved doesn't turn back to Open, in another tab or after a reload" {
-  (tab, other) = (passing_all_but([]), open_tab("/"))
+  (tab, other) = (checks_after([]), open_tab("/"))
   tab.set_storage_full(true)
   tab.click(each("Pest check failed", "Oven failed"))
   tab.reload()
@@ -116,8 +116,7 @@ test "a failure that wasn't saved doesn't turn back to Open, in another tab or a
 }
 
 test "a harmless change that wasn't saved costs the saved report nothing" {
-  tab = passing_all_but(["Drains"])
-  tab.click("Oven failed")
+  tab = checks_after(["Oven failed"], left: ["Drains"])
   tab.set_storage_full(true)
   clicking(tab, ["Drains passed", "Open 5 minutes later"])
   tab.reload()
@@ -167,7 +166,7 @@ fn marks(tab: BrowserTab) -> List<Text> {
 test "after each random move, the report is either said not to be saved, or is" {
   set_time_limit(120s)
   var rng = random.new(each(0..3))
-  (tab, witness) = (passing_all_but([]), open_tab("/", browser: "witness"))
+  (tab, witness) = (checks_after([]), open_tab("/", browser: "witness"))
   for _ in 0..30 {
     is_full = rng.below(3) > 0
     tab.set_storage_full(is_full)

@@ -1,6 +1,6 @@
 import test_tabs { css, open_tab }
 import ./helpers {
-  cold_fryer_interview, follow_ups_after, slow_spare_interview, store_text, stored_text,
+  clicking, cold_fryer_interview, follow_ups_after, slow_spare_interview, store_text, stored_text,
 }
 
 with test_tabs
@@ -72,11 +72,9 @@ test "someone who's marked absent in another tab drops out of an open question" 
 test "an answer that arrives after its check has passed doesn't vouch for the next failure" {
   tab = follow_ups_after(["Sam absent"])
   without_failure = stored_text(tab)
-  for control in ["Checks", "Daily delivery failed", "Next: Follow-ups", "Tick all"] {
-    tab.click(control)
-  }
+  clicking(tab, ["Checks", "Daily delivery failed", "Next: Follow-ups", "Tick all"])
 
   store_text(tab, without_failure, is_heard: false)
-  for control in ["We have these", "Checks", "Daily delivery failed"] { tab.click(control) }
+  clicking(tab, ["We have these", "Checks", "Daily delivery failed"])
   expect tab.texts(css(".sign")) == ["Wait too little to sell"]
 }

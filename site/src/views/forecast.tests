@@ -1,8 +1,8 @@
 // The ticket's eight cases.
 import test_tabs { css, in_row, wait }
 import ./helpers {
-  clicking, confirm, decision_at_10_20, forecast, heater, outlook, sample_decision, set_minutes,
-  set_opening,
+  at_10_20, clicking, confirm, decision_after, forecast, heater, outlook, sample_decision,
+  set_minutes, set_opening,
 }
 
 with test_tabs
@@ -106,7 +106,7 @@ test "with Marco ruled out, training opens the doors, and a later opening change
 }
 
 test "Sam is needed since he's on his way, though June is due first" {
-  tab = decision_at_10_20(["June absent", "Sam absent"], left: ["Drains"])
+  tab = decision_after(["June absent", "Sam absent"], left: ["Drains"], at: at_10_20)
   set_minutes(tab, "Call Sam in", "35")
   tab.click("Under way: Call Sam in")
   set_minutes(tab, "Call June in", "10")
@@ -123,7 +123,7 @@ test "Sam is needed since he's on his way, though June is due first" {
 }
 
 test "with Fryer 1 ruled out, the fountain opens the doors on time" {
-  tab = decision_at_10_20(["Fryer 1 failed", "Oven failed", "Soda fountain failed"])
+  tab = decision_after(["Fryer 1 failed", "Oven failed", "Soda fountain failed"], at: at_10_20)
   tab.click("Not today: Repair Fryer 1")
   expect tab.texts(css(".best h3, .best .worth"))
     == ["Get the soda fountain pouring", "Restores $1,007 an hour, and lets you open."]
@@ -139,7 +139,7 @@ test "with Fryer 1 ruled out, the fountain opens the doors on time" {
 
 test "nothing is forecast for a time at which the report will be old" {
   set_time_limit(120s)
-  tab = decision_at_10_20(["Pest check failed"])
+  tab = decision_after(["Pest check failed"], at: at_10_20)
   job = "Have pest control clear the kitchen"
   set_minutes(tab, job, "719")
   expect outlook(tab)[0] == "The doors can open at 10:19 PM, 11 hours 19 minutes late."
@@ -153,5 +153,5 @@ test "nothing is forecast for a time at which the report will be old" {
 }
 
 test "with nothing failed, there's no timeline" {
-  expect decision_at_10_20([], left: ["Drains"]).count(css(".forecast")) == 0
+  expect decision_after([], left: ["Drains"], at: at_10_20).count(css(".forecast")) == 0
 }

@@ -1,26 +1,22 @@
-// When a report grows old, on the lead's own clock.
+// When a report grows old, on the lead's own clock. Moments are in UTC, and Chicago is six hours
+// behind that.
 import random
-import test_tabs { BrowserTab, css, wait }
+import test_tabs { css, wait }
 import time
 import ./helpers {
-  clicking, come_back_at, essentials, failures, outlook, pass_essentials, set_opening, unchecked,
-  visit_at,
+  come_back_at, decision_after, essentials, failures, outlook, pass_essentials, set_opening,
+  unchecked, visit_at,
 }
 
 with test_tabs
 
 const out_of_date = "Wait the checks are out of date"
 
-// Chicago is six hours behind UTC.
-fn begun_at(moment: Str, mark: Str) -> BrowserTab {
-  tab = visit_at(moment, "America/Chicago")
-  pass_essentials(tab)
-  clicking(tab, [mark, "Decision"])
-  tab
-}
-
 test "last night's passes open the doors until 4:00 am, and no later" {
-  night = come_back_at(begun_at("2027-03-02T04:30:00Z", "Oven failed"), "2027-03-02T09:59:00Z")
+  night = come_back_at(
+    decision_after(["Oven failed"], at: "2027-03-02T04:30:00Z"),
+    "2027-03-02T09:59:00Z",
+  )
   night.click("Decision")
   expect night.texts(css(".sign")) == ["Open with a shorter menu"]
   expect night.is_visible("$1,541 of $1,637 an hour") and not night.is_visible("Same as last time")
@@ -39,14 +35,14 @@ test "a report that's begun at 3:30 am or 10:20 am has its twelve hours" {
     ("2027-03-01T09:30:00Z", "2027-03-01T21:29:00Z"),
     ("2027-03-01T16:20:00Z", "2027-03-02T04:19:00Z"),
   )
-  tab = come_back_at(begun_at(begun, "Sam absent"), last_minute)
+  tab = come_back_at(decision_after(["Sam absent"], at: begun), last_minute)
   expect tab.texts(css(".sign")) == ["Open with the full menu"]
   wait(75s)
   expect tab.texts(css(".sign")) == [out_of_date]
 }
 
 test "the forecast doesn't count on a repair that's due at 4:00 am" {
-  tab = begun_at("2027-03-02T05:50:00Z", "Pest check failed")
+  tab = decision_after(["Pest check failed"], at: "2027-03-02T05:50:00Z")
   set_opening(tab, "00:30")
   expect outlook(tab) == [
     "The doors can open at 3:50 AM, 3 hours 20 minutes late.",
@@ -80,7 +76,7 @@ test "whenever and wherever it's begun, a report opens the doors for twelve hour
   begun = moment(night.midnight) - 1m * (latest - rng.below(latest - earliest))
   ends = min(begun + 12h, moment(night.four_am))
 
-  first = visit_at("{begun}", night.zone)
+  first = visit_at("{begun}", zone: night.zone)
   pass_essentials(first)
   first.close()
   for (at, is_old) in [
@@ -88,7 +84,7 @@ test "whenever and wherever it's begun, a report opens the doors for twelve hour
     (ends + 1s, true),
     (ends + 1m * (1 + rng.below(1440)), true),
   ] {
-    tab = visit_at("{at}", night.zone)
+    tab = visit_at("{at}", zone: night.zone)
     expect tab.texts(css(".sign")) == [if is_old { out_of_date } else { "Open with the full menu" }]
     expect tab.is_visible("Same as last time") == is_old
     tab.close()

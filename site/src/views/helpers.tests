@@ -7,21 +7,33 @@ pub const essentials: List<Text> = [
 
 pub const heater = "Get the water heater running"
 
+// Partway through the minute of 10:20 am on 1 March, in Chicago.
+pub const at_10_20 = "2027-03-01T16:20:31Z"
+
+pub fn clicking(tab: BrowserTab, controls: [Str]) {
+  for control in controls { tab.click(control) }
+}
+
 pub fn pass_essentials(tab: BrowserTab, left: [Str] = []) {
   for name in essentials {
     if not left.has(name) { tab.click("{name} passed") }
   }
 }
 
-// A first visit, on which the lead passes every essential check but these.
-pub fn passing_all_but(left: [Str]) -> BrowserTab {
-  tab = open_tab("/")
-  pass_essentials(tab, left: left)
-  tab
+pub fn set_opening(tab: BrowserTab, typed: Str) {
+  tab.type("Opening time", typed)
+  tab.press("enter")
 }
 
-// A first visit at a moment that's given in UTC. A test's clock starts on 1 March 2027.
-pub fn visit_at(moment: Str, zone: Str) -> BrowserTab {
+pub fn set_minutes(tab: BrowserTab, job: Str, typed: Str) {
+  tab.type("Minutes: {job}", typed)
+  tab.click("Set minutes: {job}")
+}
+
+pub fn confirm(tab: BrowserTab, job: Str) { clicking(tab, ["Mark done: {job}", "It passes"]) }
+
+// A visit at a moment that's given in UTC. A test's clock starts at 9:00 am on 1 March 2027.
+pub fn visit_at(moment: Str, zone: Str = "America/Chicago") -> BrowserTab {
   tab = open_blank_tab()
   tab.set_time_zone(zone)
   wait(((time.parse(moment) else panic("that's a time")) - Clock.now()).round_up(1ms))
@@ -29,45 +41,55 @@ pub fn visit_at(moment: Str, zone: Str) -> BrowserTab {
   tab
 }
 
-// A first visit, partway through the minute of 10:20 am.
-pub fn visit_at_10_20() -> BrowserTab { visit_at("2027-03-01T16:20:31Z", "America/Chicago") }
-
 // Closes the page, and opens it again at a moment that's given in UTC.
 pub fn come_back_at(tab: BrowserTab, moment: Str) -> BrowserTab {
   tab.close()
-  visit_at(moment, "America/Chicago")
+  visit_at(moment)
 }
 
-// The page at 9:30 am on 2 March, after these were pressed at 10:20 am on the day before.
-pub fn morning_after(controls: [Str]) -> BrowserTab {
-  tab = visit_at_10_20()
+// Comes back at 9:30 am, some days after 1 March.
+pub fn next_morning(tab: BrowserTab, days: Int = 1) -> BrowserTab {
+  come_back_at(tab, "2027-03-{(1 + days).zero_pad(2)}T15:30:00Z")
+}
+
+// The page on a later morning, after these were pressed at 10:20 am on 1 March.
+pub fn morning_after(controls: [Str], days: Int = 1) -> BrowserTab {
+  tab = visit_at(at_10_20)
   clicking(tab, controls)
-  next_morning(tab)
+  next_morning(tab, days: days)
 }
 
-pub fn next_morning(tab: BrowserTab) -> BrowserTab { come_back_at(tab, "2027-03-02T15:30:00Z") }
-
-pub fn set_opening(tab: BrowserTab, typed: Str) {
-  tab.type("Opening time", typed)
-  tab.press("enter")
+// A first visit, on which the lead passes every essential check but those that are left, and then
+// makes these marks. Unless it's given a moment, it's at 9:00 am in UTC.
+pub fn checks_after(marks: [Str], left: [Str] = [], at: Str? = none) -> BrowserTab {
+  tab = if at is some(moment) { visit_at(moment) } else { open_tab("/") }
+  pass_essentials(tab, left: left)
+  clicking(tab, marks)
+  tab
 }
 
+// These two go on from there to the later steps, and answer nothing.
 pub fn follow_ups_after(marks: [Str]) -> BrowserTab {
-  tab = passing_all_but([])
-  for mark in marks { tab.click(mark) }
-  tab.click("Next: Follow-ups")
+  checks_after(marks.list() + ["Next: Follow-ups"])
+}
+
+pub fn decision_after(marks: [Str], left: [Str] = [], at: Str? = none) -> BrowserTab {
+  checks_after(marks.list() + ["Next: Follow-ups", "Next: Decision"], left: left, at: at)
+}
+
+// A sample's Decision, in the minute of 10:20 am.
+pub fn sample_decision(sample: Str) -> BrowserTab {
+  tab = visit_at(at_10_20)
+  clicking(tab, [sample, "Decision"])
   tab
 }
 
 // The brief's morning, with every follow-up answered as the page suggests.
 pub fn cold_fryer_interview() -> BrowserTab {
   tab = follow_ups_after(["Fryer 1 failed", "Marco absent"])
-  for answer in [
+  clicking(tab, [
     "Confirm training", "Confirm training", "Yes, it works", "Yes, we do", "Yes, we do",
-  ] {
-    tab.click(answer)
-  }
-
+  ])
   tab
 }
 
@@ -80,12 +102,6 @@ pub fn slow_spare_interview() -> BrowserTab {
   tab
 }
 
-pub fn decision_after(marks: [Str]) -> BrowserTab {
-  tab = follow_ups_after(marks)
-  tab.click("Next: Decision")
-  tab
-}
-
 pub fn cold_fryer_decision() -> BrowserTab {
   tab = cold_fryer_interview()
   tab.click("Next: Decision")
@@ -95,33 +111,6 @@ pub fn cold_fryer_decision() -> BrowserTab {
 pub fn slow_spare_decision() -> BrowserTab {
   tab = slow_spare_interview()
   tab.click("Next: Decision")
-  tab
-}
-
-pub fn clicking(tab: BrowserTab, controls: [Str]) {
-  for control in controls { tab.click(control) }
-}
-
-// A sample's Decision, in the minute of 10:20 am.
-pub fn sample_decision(sample: Str) -> BrowserTab {
-  tab = visit_at_10_20()
-  clicking(tab, [sample, "Decision"])
-  tab
-}
-
-pub fn set_minutes(tab: BrowserTab, job: Str, typed: Str) {
-  tab.type("Minutes: {job}", typed)
-  tab.click("Set minutes: {job}")
-}
-
-pub fn confirm(tab: BrowserTab, job: Str) { clicking(tab, ["Mark done: {job}", "It passes"]) }
-
-// The Decision in the minute of 10:20 am, with these marks and the other essential checks passed.
-pub fn decision_at_10_20(marks: [Str], left: [Str] = []) -> BrowserTab {
-  tab = visit_at_10_20()
-  pass_essentials(tab, left: left)
-  clicking(tab, marks)
-  tab.click("Decision")
   tab
 }
 

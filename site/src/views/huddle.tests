@@ -79,9 +79,7 @@ test "an old report's summary begins with a warning, even after it's been worked
   decision_after(["Sam absent"]).close()
   wait(23h)
   tab = open_tab("/")
-  for control in ["Open 5 minutes later", "Sam absent", "Decision", "Copy a summary"] {
-    tab.click(control)
-  }
+  clicking(tab, ["Open 5 minutes later", "Sam absent", "Decision", "Copy a summary"])
 
   expect tab.copied() == """
     This report is from an earlier shift. Don't open on it.
@@ -104,7 +102,7 @@ test "a report grows old in a tab that's left open" {
 test "a sample's summary and printout say that it's a sample" {
   set_time_limit(120s)
   tab = open_tab("/")
-  for control in ["No hot water", "Decision", "Copy a summary"] { tab.click(control) }
+  clicking(tab, ["No hot water", "Decision", "Copy a summary"])
   expect (tab.copied() else "").starts_with("Sample")
   tab.set_printing(true)
   expect tab.screen().contains("Sample")
@@ -121,7 +119,7 @@ test "a real summary and printout give the local time at which the report was be
   tab.visit("/")
   pass_essentials(tab)
   wait(30m)
-  for control in ["Oven failed", "Decision", "Copy a summary"] { tab.click(control) }
+  clicking(tab, ["Oven failed", "Decision", "Copy a summary"])
   tab.set_printing(true)
   for text in [tab.copied() else "", tab.screen()] {
     expect text.contains("Open with a shorter menu") and text.contains("8 January 2028 at 10:20")
@@ -178,7 +176,7 @@ test "a printout keeps every warning" {
   decision_after(["Hot water failed", "Marco absent"]).close()
   wait(23h)
   tab = open_tab("/")
-  for control in ["Drains passed", "Decision"] { tab.click(control) }
+  clicking(tab, ["Drains passed", "Decision"])
   tab.set_printing(true)
   expect tab.is_visible("Not checked: Drains.")
   expect tab.texts(css(".notice p")) == [

@@ -1,5 +1,5 @@
 import test_tabs { BrowserTab, css, wait }
-import ./helpers { set_opening, stored_text, visit_at, visit_at_10_20 }
+import ./helpers { at_10_20, set_opening, stored_text, visit_at }
 
 with test_tabs
 
@@ -10,7 +10,7 @@ fn saved_opening(tab: BrowserTab) -> Text {
 }
 
 test "the opening time is shown, can be typed or nudged, and outlasts a reload" {
-  tab = visit_at_10_20()
+  tab = visit_at(at_10_20)
   expect tab.value("Opening time") == "11:00"
   set_opening(tab, "11:30")
   expect tab.texts(css("[role=timer]")) == ["70 min to opening"]
@@ -20,7 +20,7 @@ test "the opening time is shown, can be typed or nudged, and outlasts a reload" 
 }
 
 test "the countdown drops as the clock's minute changes" {
-  tab = visit_at_10_20()
+  tab = visit_at(at_10_20)
   wait(28s)
   expect tab.is_visible("40 min to opening")
   wait(1s)
@@ -28,7 +28,7 @@ test "the countdown drops as the clock's minute changes" {
 }
 
 test "a typed time is the nearest such time to now, and the later of two" {
-  tab = visit_at_10_20()
+  tab = visit_at(at_10_20)
 
   // Chicago is six hours behind UTC.
   for (typed, meant) in [
@@ -43,7 +43,7 @@ test "a typed time is the nearest such time to now, and the later of two" {
 }
 
 test "late at night, an early time is tomorrow's" {
-  tab = visit_at("2027-03-02T05:50:00Z", "America/Chicago")
+  tab = visit_at("2027-03-02T05:50:00Z")
   set_opening(tab, "00:15")
   expect tab.is_visible("25 min to opening")
 }
@@ -54,7 +54,7 @@ test "a typed time allows for a change of the clocks" {
     ("2027-11-07T06:10:00Z", "01:30", 20),  // It's 1:10, for the first time that night.
     ("2027-11-07T07:10:00Z", "01:30", 20),  // It's 1:10 again.
   )
-  tab = visit_at(moment, "America/Chicago")
+  tab = visit_at(moment)
   set_opening(tab, typed)
   expect tab.is_visible("{left} min to opening")
 }

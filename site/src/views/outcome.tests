@@ -1,5 +1,5 @@
 import test_tabs { css, in_row, open_tab, wait }
-import ./helpers { decision_after, follow_ups_after, slow_spare_decision }
+import ./helpers { clicking, decision_after, follow_ups_after, slow_spare_decision }
 
 with test_tabs
 
@@ -44,13 +44,11 @@ test "with two cooks out and all the stock good, the oven's own dishes make room
     "Frozen stock failed",
     "Dairy and prep failed",
   ])
-  for control in [
+  clicking(tab, [
     "Tick all", "We have these", "Tick all", "We have these", "Priya is trained",
     "Nobody is trained", "June is trained", "Nobody is trained", "Yes, we do", "Yes, we do",
     "Next: Decision",
-  ] {
-    tab.click(control)
-  }
+  ])
 
   expect tab.texts(css(".sign")) == ["Open with a shorter menu"]
   expect tab.is_visible("$835 of $1,637 an hour")
@@ -88,13 +86,13 @@ test "with nobody at the counter, no bar shows the sales as enough to open" {
   tab = decision_after(["June absent", "Sam absent"])
   expect tab.texts(css(".sign")) == ["Wait nobody's at the counter"]
   expect tab.count(css(".meter")) == 0 and not tab.is_visible("50% needed to open")
-  for control in ["Mark done: Call June in", "It passes"] { tab.click(control) }
+  clicking(tab, ["Mark done: Call June in", "It passes"])
   expect tab.count(css(".meter")) == 1 and tab.is_visible("50% needed to open")
 }
 
 test "yesterday's answers put nothing on sale today" {
   yesterday = follow_ups_after(["Daily delivery failed"])
-  for control in ["Tick all", "We have these"] { yesterday.click(control) }
+  clicking(yesterday, ["Tick all", "We have these"])
   expect yesterday.texts(css(".sign")) == ["Open with the full menu"]
   yesterday.close()
   wait(24h)

@@ -1,7 +1,7 @@
 import test_tabs { css, wait }
 import ./helpers {
-  clicking, confirm, decision_at_10_20, outlook, sample_decision, set_minutes, set_opening,
-  store_text, visit_at_10_20,
+  at_10_20, clicking, confirm, decision_after, outlook, sample_decision, set_minutes, set_opening,
+  store_text, visit_at,
 }
 
 with test_tabs
@@ -20,7 +20,7 @@ test "every step that has a sign says beside it when the doors can open, until t
 }
 
 test "the checks that are left are taken as passing, and it says so" {
-  tab = visit_at_10_20()
+  tab = visit_at(at_10_20)
   expect outlook(tab)
     == ["The doors can open at 11:00 AM, on time, if the 6 checks that are left pass."]
   clicking(tab, ["Hot water passed", "Hood system passed", "Pest check passed", "Drains passed"])
@@ -30,9 +30,10 @@ test "the checks that are left are taken as passing, and it says so" {
 }
 
 test "with no opening in sight, it says why each repair wasn't counted on" {
-  tab = decision_at_10_20(
+  tab = decision_after(
     ["Pest check failed", "Oven failed", "Soda fountain failed", "Sam absent"],
     left: ["Drains"],
+    at: at_10_20,
   )
   clicking(tab, ["Not today: Repair the oven", "Under way: Get the soda fountain pouring"])
   wait(16m)

@@ -2,8 +2,8 @@ import test_tabs { css, in_row }
 import ../rules/helpers as mornings
 import ../rules/repairs { Appraisal }
 import ./helpers {
-  cold_fryer_decision, confirm, decision_after, decision_at_10_20, follow_ups_after, heater,
-  passing_all_but, sample_decision,
+  at_10_20, clicking, cold_fryer_decision, confirm, decision_after, follow_ups_after, heater,
+  sample_decision,
 }
 
 expect timing_text(35, 35) == "About 35 min, in time for opening if it starts now"
@@ -37,16 +37,14 @@ test "the doors stay shut until the last essential check passes" with test_tabs 
 }
 
 test "confirming the repair of the one essential check that's left opens the doors" with test_tabs {
-  tab = passing_all_but(["Hot water"])
-  for control in ["Hot water failed", "Fryer 1 failed", "Decision"] { tab.click(control) }
+  tab = decision_after(["Hot water failed", "Fryer 1 failed"], left: ["Hot water"])
   expect tab.is_visible("There's no hot water. Nothing is sold until every essential check passes.")
-  for control in ["Mark done: {heater}", "It passes"] { tab.click(control) }
+  clicking(tab, ["Mark done: {heater}", "It passes"])
   expect tab.texts(css(".sign")) == ["Open with a shorter menu"]
 }
 
 test "while a check is left, the repairs are ranked but nothing is on sale" with test_tabs {
-  tab = passing_all_but(["Drains"])
-  for control in ["Oven failed", "Decision"] { tab.click(control) }
+  tab = decision_after(["Oven failed"], left: ["Drains"])
   expect tab.texts(css(".repairs h2")) == ["Once every essential check passes"]
   expect tab.texts(css(".best .worth")) == ["Restores $96 an hour and the full menu."]
   expect tab.count(css(".huddle li")) == 0 and tab.count(css(".figures")) == 0
@@ -73,9 +71,7 @@ test "two repairs that only help together are valued together" with test_tabs {
 test "calling someone in is valued with their training, and restores what it promised"
     with test_tabs {
   tab = follow_ups_after(["Marco absent", "Priya absent"])
-  for control in ["Nobody is trained", "Confirm training", "Yes, we do", "Next: Decision"] {
-    tab.click(control)
-  }
+  clicking(tab, ["Nobody is trained", "Confirm training", "Yes, we do", "Next: Decision"])
 
   expect tab.is_visible("$1,043 of $1,637 an hour")
   expect tab.is_visible("That may rise once you've answered about Priya's training.")
@@ -113,7 +109,7 @@ test "a repair that the doors are waiting for says so, and keeps its place" with
 }
 
 test "so does an essential one, but none does while no opening is in sight" with test_tabs {
-  tab = decision_at_10_20(["Hot water failed", "Drains failed"])
+  tab = decision_after(["Hot water failed", "Drains failed"], at: at_10_20)
   expect tab.texts(css(".essential .needed"))
     == ["Needed to open: start by 11:05 AM.", "Needed to open: start by 10:20 AM."]
   tab.click("Not today: Have the drain cleared")
