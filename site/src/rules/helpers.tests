@@ -62,7 +62,7 @@ pub type Statement =
   | spare_takes(Machine, u8)
 
 // This starts from passed checks, and a full storeroom whose spares all work.
-pub fn morning(statements: [Statement]) -> Report {
+pub fn report_of(statements: [Statement]) -> Report {
   var report = Report { ..failing([]), stock: Map.of(Stock.all, item => (item, true)) }
   for machine in Machine.all {
     if machine.is_spare() { report.spares[machine] = machine.rating }
@@ -86,17 +86,17 @@ pub fn morning(statements: [Statement]) -> Report {
 }
 
 // The brief's morning: one fryer is cold, and a cook is absent.
-pub fn cold_fryer_morning() -> Report {
-  morning([:broken(:fryer_1), :absent(:marco), :trained(:priya, :fry), :trained(:sam, :salads)])
+pub fn cold_fryer_report() -> Report {
+  report_of([:broken(:fryer_1), :absent(:marco), :trained(:priya, :fry), :trained(:sam, :salads)])
 }
 
 // Nobody can work the fryers or the drinks, and no spare can be used. All the stock is good.
-pub fn short_handed_morning() -> Report {
-  report = morning([:absent(:marco), :absent(:theo), :failed(:freezer), :failed(:prep)])
+pub fn short_handed_report() -> Report {
+  report = report_of([:absent(:marco), :absent(:theo), :failed(:freezer), :failed(:prep)])
   Report { ..report, spares: Map() }
 }
 
 // The oven has none of its own dishes to make, and has taken the tenders and the wings.
-pub fn crowded_oven_morning() -> Report {
-  morning([:out_of(:pastry), :out_of(:macaroni), :absent(:marco)])
+pub fn crowded_oven_report() -> Report {
+  report_of([:out_of(:pastry), :out_of(:macaroni), :absent(:marco)])
 }

@@ -1,5 +1,5 @@
 import ../franchise/fixes { Minutes }
-import ./helpers { Statement, Update, failing, morning, nothing_started, scheduled, updated }
+import ./helpers { Statement, Update, failing, nothing_started, report_of, scheduled, updated }
 import ./logbook { Morning }
 import ./timeline { timeline }
 import ./plan { Plan }
@@ -48,7 +48,7 @@ test "the opening is the timeline's first, and the repairs that it names are jus
   skips_drains: Bool,
 ) {
   set_time_limit(120s)
-  var report = morning(statements)
+  var report = report_of(statements)
   if skips_drains { report.passed.swap_remove(:drains) }
   schedule = updated(report, updates)
   first = timeline(report, schedule).first_where(line => line.takings > 0).map(line => line.at)

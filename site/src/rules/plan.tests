@@ -1,6 +1,6 @@
 import ../franchise/kitchen { Machine, Person, Station, Stock }
 import ../franchise/menu { Meal }
-import ./helpers { Statement, cold_fryer_morning, failing, morning, short_handed_morning }
+import ./helpers { Statement, cold_fryer_report, failing, report_of, short_handed_report }
 
 expect Plan(failing([])).decision == :open_fully
 expect Plan(failing([:sam])).decision == :open_fully
@@ -30,7 +30,7 @@ test "a check that's left comes after a failure, a loss and age as a reason, and
 }
 
 test "a cold fryer and an absent cook cost only the fried apple pie" {
-  plan = Plan(cold_fryer_morning())
+  plan = Plan(cold_fryer_report())
   expect plan.decision == :open_shorter
 
   // That's twelve orders at $3.
@@ -38,12 +38,13 @@ test "a cold fryer and an absent cook cost only the fried apple pie" {
 }
 
 test "the counter is covered even if that shuts a station" {
-  plan = Plan(morning([:absent(:june), :absent(:sam), :trained(:theo, :counter)]))
+  plan = Plan(report_of([:absent(:june), :absent(:sam), :trained(:theo, :counter)]))
   expect plan.decision == :open_shorter and not plan.lineup.serves(:soda)
 }
 
 test "nobody is moved to a station that has nothing to make" {
-  report = morning([:absent(:priya), :broken(:cold_table), :out_of(:ice), :trained(:sam, :salads)])
+  report =
+    report_of([:absent(:priya), :broken(:cold_table), :out_of(:ice), :trained(:sam, :salads)])
   expect Plan(report).lineup.crew.moves() == 0
 }
 
@@ -54,7 +55,7 @@ fn made_on(plan: Plan, machine: Machine) -> List<Dish> {
 }
 
 test "having pastry or macaroni doesn't shut the doors" {
-  var report = short_handed_morning()
+  var report = short_handed_report()
   report.stock[:pastry] = each(false, true)
   report.stock[:macaroni] = each(false, true)
   plan = Plan(report)
@@ -73,7 +74,7 @@ test "with one fryer cold, the other gives up its own dishes for the fries" {
 
 test "with only the oven down, nothing and nobody moves, however much else is on hand" {
   trained = Person.all.flat_map(person => Station.all.map(post => Statement.trained(person, post)))
-  plan = Plan(each(failing([:oven]), morning(trained + [:broken(:oven)])))
+  plan = Plan(each(failing([:oven]), report_of(trained + [:broken(:oven)])))
   expect (plan.decision, plan.sales, dishes_off(plan)) == (:open_shorter, 1541, [:mac, :cobbler])
   expect plan.lineup.moves() == 0 and plan.lineup.crew.moves() == 0
 }
@@ -81,7 +82,7 @@ test "with only the oven down, nothing and nobody moves, however much else is on
 test "the order in which things were reported doesn't change the plan" (
   statements: List<Statement>,
 ) {
-  report = morning(statements + [:broken(:fryer_1)])
+  report = report_of(statements + [:broken(:fryer_1)])
   backward = Report {
     ..report,
     failed: Set.of(report.failed.keys().reversed()),
@@ -193,12 +194,12 @@ test "no other plan sells more, or as much with fewer moves" (
   broken: (Machine, Machine),
 ) {
   set_time_limit(120s)
-  expect_the_best_plan(morning(statements + [:broken(broken.0), :broken(broken.1)]))
+  expect_the_best_plan(report_of(statements + [:broken(broken.0), :broken(broken.1)]))
 }
 
 test "nor when fryers and the flat-top compete for the same backups" {
   set_time_limit(120s)
-  report = morning([
+  report = report_of([
     :broken(each(Machine.fryer_1, Machine.cold_table)),
     :broken(each(Machine.fryer_2, Machine.shake_machine)),
     :broken(:flat_top),
@@ -209,7 +210,7 @@ test "nor when fryers and the flat-top compete for the same backups" {
 }
 
 test "everyone who came in has a station" (statements: List<Statement>) {
-  report = morning(statements)
+  report = report_of(statements)
   posts = Plan(report).lineup.crew.posts
   expect Person.all.all(person => posts.has(person) == report.is_present(person))
 }

@@ -1,4 +1,4 @@
-import ./helpers { Statement, cold_fryer_morning, failing, morning, nothing_started }
+import ./helpers { Statement, cold_fryer_report, failing, nothing_started, report_of }
 import ./plan { Plan }
 import ./repairs { Appraisal, ranked_repairs }
 
@@ -11,7 +11,7 @@ expect questions_for(failing([:shake_machine])) == [:spare(:blender), :reserve(:
 test "answers lead to questions about the station that's left, and about oil" {
   expect questions_for(failing([:fryer_1, :marco]))
     == [:training(:fry), :spare(:spare_fryer), :reserve(:chips)]
-  expect questions_for(cold_fryer_morning())
+  expect questions_for(cold_fryer_report())
     == [:training(:fry), :training(:salads), :spare(:spare_fryer), :reserve(:oil), :reserve(:chips)]
 }
 
@@ -19,7 +19,7 @@ test "someone who's absent is asked about only for a gap that would outlast thei
   expect questions_for(failing([:marco, :priya]))
     == [:training(:fry), :training(:salads), :reserve(:chips), :call_in(:fry), :call_in(:salads)]
   expect absent_candidates(failing([:marco, :priya]), :fry) == [:priya]
-  expect absent_candidates(cold_fryer_morning(), :salads) == []
+  expect absent_candidates(cold_fryer_report(), :salads) == []
 }
 
 // Answers each question from what the lead knows, until there are no more.
@@ -55,7 +55,7 @@ test "nothing that's left unasked would have changed the plan or the repairs" (
   statements: List<Statement>,
 ) {
   set_time_limit(120s)
-  expect_enough_questions(morning(statements))
+  expect_enough_questions(report_of(statements))
 }
 
 test "nor when any three people are out, and the training file is right" {
@@ -66,7 +66,7 @@ test "nor when any three people are out, and the training file is right" {
     for second in Person.all[Int(first)..] {
       for third in Person.all[Int(second)..] {
         expect_enough_questions(
-          morning(on_file + [:absent(first), :absent(second), :absent(third)])
+          report_of(on_file + [:absent(first), :absent(second), :absent(third)])
         )
       }
     }

@@ -1,5 +1,5 @@
 import ./helpers {
-  Statement, cold_fryer_morning, crowded_oven_morning, failing, morning, nothing_started, scheduled,
+  Statement, cold_fryer_report, crowded_oven_report, failing, nothing_started, report_of, scheduled,
 }
 
 fn ranking(report: Report, schedule: Schedule = nothing_started) -> List<(Check, Int)> {
@@ -7,7 +7,7 @@ fn ranking(report: Report, schedule: Schedule = nothing_started) -> List<(Check,
 }
 
 expect ranking(failing([])) == []
-expect ranking(cold_fryer_morning()) == [(:fryer_1, 36), (:marco, 0)]
+expect ranking(cold_fryer_report()) == [(:fryer_1, 36), (:marco, 0)]
 
 test "a repair that opens the doors restores all that's then sold" {
   // Without shakes, $80 of them and $90 of Diner Specials go unsold.
@@ -15,8 +15,8 @@ test "a repair that opens the doors restores all that's then sold" {
 }
 
 test "of two repairs that are worth the same, the quicker comes first" {
-  report = morning([:out_of(:beef), :out_of(:pastry), :absent(:sam)])
-  stocked = Report { ..report, stock: morning([]).stock }
+  report = report_of([:out_of(:beef), :out_of(:pastry), :absent(:sam)])
+  stocked = Report { ..report, stock: report_of([]).stock }
   expect ranking(stocked) == [(:delivery, 0), (:sam, 0), (:freezer, 0)]
 }
 
@@ -36,11 +36,11 @@ test "the other repairs are ranked as if the essential ones were done" {
 
 test "restocking the oven's own dishes pushes out no better sellers" {
   // The oven keeps the tenders and the wings, which leave no room for the mac or the cobbler.
-  expect ranking(crowded_oven_morning()) == [(:marco, 462), (:prep, 0), (:freezer, 0)]
+  expect ranking(crowded_oven_report()) == [(:marco, 462), (:prep, 0), (:freezer, 0)]
 }
 
 test "no repair lowers the takings or the sales" (statements: List<Statement>) {
   set_time_limit(120s)
-  expect ranked_repairs(Appraisal(morning(statements)), nothing_started)
+  expect ranked_repairs(Appraisal(report_of(statements)), nothing_started)
     .all(repair => repair.restores >= 0 and repair.adds_to_menu >= 0)
 }

@@ -1,4 +1,4 @@
-import ./helpers { Statement, Update, failing, morning, nothing_started, scheduled, updated }
+import ./helpers { Statement, Update, failing, nothing_started, report_of, scheduled, updated }
 
 // Times are in minutes from the start of the morning, which opens at 40.
 fn brief(report: Report, schedule: Schedule) -> List<(Int, Int, List<Check>)> {
@@ -32,7 +32,7 @@ test "nothing is forecast for a lost or old report, or for a time when it will b
 // This lives through the morning a minute at a time, and confirms each repair as it comes due.
 test "the timeline agrees with a slow model" (statements: List<Statement>, updates: List<Update>) {
   set_time_limit(120s)
-  report = morning(statements)
+  report = report_of(statements)
   schedule = updated(report, updates)
   now = (schedule.now - Moment.epoch()) / 1m
 

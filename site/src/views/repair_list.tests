@@ -1,5 +1,5 @@
 import test_tabs { css, in_row }
-import ../rules/helpers as mornings
+import ../rules/helpers as reports
 import ../rules/repairs { Appraisal }
 import ./helpers {
   at_10_20, clicking, cold_fryer_decision, confirm, decision_after, follow_ups_after, heater,
@@ -117,9 +117,9 @@ test "so does an essential one, but none does while no opening is in sight" with
 }
 
 test "restocking dishes that would find no room is said to add nothing" {
-  var report = mornings.crowded_oven_morning()
+  var report = reports.crowded_oven_report()
   if each(false, true) { report.mark_failed(:theo) }
-  last = Advice(Appraisal(report), mornings.nothing_started).others.last()
+  last = Advice(Appraisal(report), reports.nothing_started).others.last()
     else panic("several checks failed")
   expect last.check == :freezer and last.decision == :open_shorter
   expect worth_text(last, Plan(report)) == "Adds no sales by itself."

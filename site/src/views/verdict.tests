@@ -5,7 +5,7 @@ import test_tabs { BrowserTab, css, open_tab }
 import ../franchise/checks { Check }
 import ../franchise/fixes { fix_for }
 import ../local_time { time_text }
-import ../rules/helpers as reports { Statement, morning }
+import ../rules/helpers as reports { Statement, report_of }
 import ../rules/logbook { Morning }
 import ../rules/opening { soonest_opening }
 import ../rules/report { Report }
@@ -23,7 +23,7 @@ test "the decision shows the plan's menu, and the repairs that are worth the mos
   changes: List<Change>,
 ) {
   set_time_limit(120s)
-  var report = morning(statements)
+  var report = report_of(statements)
   if has_pests { report.mark_failed(:pests) }
   if skips_drains { report.passed.swap_remove(:drains) }
 
@@ -158,7 +158,7 @@ fn expect_needs(tab: BrowserTab) {
 fn clock_text(at: Moment) -> Text { time_text(at).replace(" UTC", "") }
 
 fn with_only(report: Report, failed: [Check]) -> Plan {
-  Plan(Report { ..report, failed: Set.of(failed), passed: morning([]).passed })
+  Plan(Report { ..report, failed: Set.of(failed), passed: report_of([]).passed })
 }
 
 fn jobs(checks: [Check], ending: Str = "") -> List<Text> {
