@@ -10,6 +10,14 @@ with test_tabs
 
 const not_saved = "This report isn't saved."
 
+test "a failure that can't be saved still keeps the doors shut" {
+  tab = open_tab("/")
+  tab.set_storage_full(true)
+  tab.click("Hot water failed")
+  tab.click("Oven failed")
+  expect tab.texts(css(".sign")) == ["Wait an essential check failed"]
+}
+
 test "every step says that the report isn't saved, until it is" {
   tab = checks_after([])
   tab.set_storage_full(true)

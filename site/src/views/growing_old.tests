@@ -1,16 +1,86 @@
 // When a report grows old, on the lead's own clock. Moments are in UTC, and Chicago is six hours
 // behind that.
 import random
-import test_tabs { css, wait }
+import test_tabs { css, open_tab, wait }
 import time
 import ./helpers {
-  come_back_at, decision_after, essentials, failures, outlook, pass_essentials, set_opening,
-  unchecked, visit_at,
+  checks_after, clicking, come_back_at, decision_after, essentials, failures, follow_ups_after,
+  outlook, pass_essentials, set_opening, unchecked, unfinished, visit_at,
 }
 
 with test_tabs
 
 const out_of_date = "Wait the checks are out of date"
+
+test "an old report is flagged, and keeps the doors shut until it's replaced" {
+  yesterday = open_tab("/")
+  yesterday.click("Hot water failed")
+  yesterday.close()
+  wait(23h)
+  tab = open_tab("/")
+  expect tab.is_visible("This report is from an earlier shift.")
+    and tab.is_checked("Hot water failed")
+  tab.click("Start today's checks")
+  expect tab.count(css(".notice")) == 0 and tab.is_visible("40 min to opening")
+}
+
+test "yesterday's pests don't turn into Open with one click" {
+  yesterday = checks_after(["Pest check failed"], left: ["Pest check"])
+  yesterday.close()
+  wait(13h)
+  tab = open_tab("/")
+  tab.click("Start today's checks")
+  expect tab.texts(css(".sign")) == [unfinished] and unchecked(tab) == essentials
+}
+
+// A test can't stop the page's timers as sleep does, so this report grows old between two ticks.
+test "a device that slept overnight doesn't wake to yesterday's sign" {
+  set_time_limit(120s)
+  tab = open_tab("/")
+  wait(5s)
+  tab.click("Start over")
+  tab.hide()
+  wait(12h + 1s)
+  tab.show()
+  expect tab.texts(css(".sign")) == ["Wait the checks are out of date"]
+}
+
+test "a report grows old in a tab that's left open" {
+  set_time_limit(120s)
+  tab = decision_after(["Sam absent"])
+  wait(12h - 1m)
+  tab.click("Copy a summary")
+  expect (tab.copied() else "").starts_with("Open with the full menu.")
+  wait(2m)
+  tab.click("Copy a summary")
+  expect (tab.copied() else "").starts_with("This report is from an earlier shift.")
+}
+
+test "an old report's summary begins with a warning, even after it's been worked on" {
+  decision_after(["Sam absent"]).close()
+  wait(23h)
+  tab = open_tab("/")
+  clicking(tab, ["Open 5 minutes later", "Sam absent", "Decision", "Copy a summary"])
+
+  expect tab.copied() == """
+    This report is from an earlier shift. Don't open on it.
+    Keep the doors closed for now. Anything may have failed or run out since these checks were made. Start the checks again.
+    Report begun on 1 March 2027 at 9:00 AM.
+    """
+}
+
+test "yesterday's answers put nothing on sale today" {
+  yesterday = follow_ups_after(["Daily delivery failed"])
+  clicking(yesterday, ["Tick all", "We have these"])
+  expect yesterday.texts(css(".sign")) == ["Open with the full menu"]
+  yesterday.close()
+  wait(24h)
+
+  tab = open_tab("/")
+  tab.click("Decision")
+  expect tab.texts(css(".sign strong")) == ["Wait"]
+  expect not tab.is_visible("Today's menu") and tab.count(css(".figures")) == 0
+}
 
 test "last night's passes open the doors until 4:00 am, and no later" {
   night = come_back_at(

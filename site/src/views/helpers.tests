@@ -7,6 +7,11 @@ pub const essentials: List<Text> = [
 
 pub const heater = "Get the water heater running"
 
+pub const unfinished = "Wait the checks aren't finished"
+
+pub const none_checked =
+  "Not checked: Hot water, Walk-in cooler, Hood system, Pest check, Drains and Other hazards."
+
 // Partway through the minute of 10:20 am on 1 March, in Chicago.
 pub const at_10_20 = "2027-03-01T16:20:31Z"
 

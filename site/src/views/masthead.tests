@@ -1,4 +1,4 @@
-import test_tabs { BrowserTab, css, wait }
+import test_tabs { BrowserTab, css, open_tab, wait }
 import ./helpers { at_10_20, set_opening, stored_text, visit_at }
 
 with test_tabs
@@ -17,6 +17,19 @@ test "the opening time is shown, can be typed or nudged, and outlasts a reload" 
   tab.click("Open 5 minutes earlier")
   tab.reload()
   expect tab.value("Opening time") == "11:25"
+}
+
+test "the countdown runs, can be moved, and carries on after a reload" {
+  tab = open_tab("/")
+  expect tab.is_visible("40 min to opening")
+  tab.click("Open 5 minutes later")
+  wait(620s)
+  expect tab.is_visible("35 min to opening")
+  tab.reload()
+  tab.click("Open 5 minutes earlier")
+  expect tab.is_visible("30 min to opening")
+  wait(31m)
+  expect tab.is_visible("Past opening time")
 }
 
 test "the countdown drops as the clock's minute changes" {

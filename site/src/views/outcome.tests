@@ -1,4 +1,4 @@
-import test_tabs { css, in_row, open_tab, wait }
+import test_tabs { css, in_row }
 import ./helpers { clicking, decision_after, follow_ups_after, slow_spare_decision }
 
 with test_tabs
@@ -88,17 +88,4 @@ test "with nobody at the counter, no bar shows the sales as enough to open" {
   expect tab.count(css(".meter")) == 0 and not tab.is_visible("50% needed to open")
   clicking(tab, ["Mark done: Call June in", "It passes"])
   expect tab.count(css(".meter")) == 1 and tab.is_visible("50% needed to open")
-}
-
-test "yesterday's answers put nothing on sale today" {
-  yesterday = follow_ups_after(["Daily delivery failed"])
-  clicking(yesterday, ["Tick all", "We have these"])
-  expect yesterday.texts(css(".sign")) == ["Open with the full menu"]
-  yesterday.close()
-  wait(24h)
-
-  tab = open_tab("/")
-  tab.click("Decision")
-  expect tab.texts(css(".sign strong")) == ["Wait"]
-  expect not tab.is_visible("Today's menu") and tab.count(css(".figures")) == 0
 }
