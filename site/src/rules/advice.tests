@@ -9,7 +9,7 @@ test "a repair that's ruled out is listed apart, and left out of the total" {
   expect advice.best?.restores == 1007 and advice.together == 1265
 }
 
-test "and is never the best, even if nothing else would help" {
+test "a repair that's ruled out is never the best, even if nothing else would help" {
   report = failing([:fryer_1, :marco])
   expect Advice(Appraisal(report), nothing_started).best?.check == :marco
   advice = Advice(Appraisal(report), scheduled([(:marco, :rule_out)]))

@@ -1,4 +1,4 @@
-// This is what the first release saved.
+// This is what release 1 saved.
 const no_hot_water = `{"began_at":"2027-03-01T09:00:00Z","opens_at":"2027-03-01T09:40:00Z","report":{"failed":["hot_water"],"stock":[],"training":[],"spares":[]}}`
 
 // A cutoff that never comes, so that only the twelve hours count.
@@ -8,19 +8,19 @@ fn report_in(text: Str) -> Report {
   read_morning(text, Clock.now())?.report else panic("any text gives a morning")
 }
 
-test "a report from the first release is still read" {
+test "a report from release 1 is still read" {
   expect report_in(no_hot_water) == Report { failed: Set.of([Check.hot_water]) }
 }
 
-test "and has nothing started" {
+test "a report from release 1 has no repair started" {
   expect read_morning(no_hot_water, Clock.now())?.repairs == Map<Check, Work>()
 }
 
-test "and wasn't carried over" {
+test "a report from release 1 wasn't carried over" {
   expect read_morning(no_hot_water, Clock.now()) is some(Morning { carried_from: none, .. })
 }
 
-test "a report that the last release carried over loses just its answers about stock" {
+test "a report that release 6 carried over loses just its answers about stock" {
   text = `{"began_at":"2027-03-01T09:00:00Z","opens_at":"2027-03-01T09:40:00Z","report":{"failed":["delivery"],"passed":["hood"],"stock":[["chicken",true]],"training":[],"spares":[["press",35]],"is_lost":false,"is_sample":false},"marks":2,"repairs":[],"carried_from":"2027-02-22T09:00:00Z"}`
   var morning = read_morning(text, Clock.now()) else panic("any text gives a morning")
   expect morning.report.stock.is_empty() and morning.report.spares.get(:press) == 35
@@ -62,7 +62,7 @@ test "a failure isn't lifted by cutting out or overwriting a stretch of the text
   }
 }
 
-test "nor does a sample lose its label that way, and keep its passes" {
+test "no cut or overwrite in a sample's text loses its label and keeps its passes" {
   sample = json.encode(Morning(Clock.now(), [:oven]))
   for from in 0..sample.size {
     for to in from..=sample.size {
@@ -81,7 +81,7 @@ test "a report is stale once the clock is twelve hours from it, either way" {
     == [true, true, false, false, false, true]
 }
 
-test "or at its cutoff, if that comes first" {
+test "a report is stale at its cutoff, if that comes before its twelve hours are up" {
   now = Clock.now()
   expect [now - 1s, now, now + 1s].map(cutoff => Morning(now - 1h, []).is_stale(now, cutoff))
     == [true, true, false]

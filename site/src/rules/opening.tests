@@ -25,7 +25,7 @@ test "a repair that's under way is preferred, if it's due in time" {
   }
 }
 
-test "of two that would do, the one that leaves more time to start it is named" {
+test "of two repairs that would open the doors, the one that leaves more time to start is named" {
   expect brief(failing([:june, :sam]), scheduled([(:sam, :estimate(5)), (:june, :estimate(10))]))
     == some((40, [Check.sam]))
 }

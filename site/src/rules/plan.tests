@@ -197,7 +197,7 @@ test "no other plan sells more, or as much with fewer moves" (
   expect_the_best_plan(report_of(statements + [:broken(broken.0), :broken(broken.1)]))
 }
 
-test "nor when fryers and the flat-top compete for the same backups" {
+test "no other plan does better when fryers and the flat-top compete for the same backups" {
   set_time_limit(120s)
   report = report_of([
     :broken(each(Machine.fryer_1, Machine.cold_table)),

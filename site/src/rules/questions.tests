@@ -58,7 +58,7 @@ test "nothing that's left unasked would have changed the plan or the repairs" (
   expect_enough_questions(report_of(statements))
 }
 
-test "nor when any three people are out, and the training file is right" {
+test "enough is asked when any three people are out, and the training file is right" {
   set_time_limit(120s)
   on_file =
     Person.all.flat_map(person => person.on_file.map(station => Statement.trained(person, station)))

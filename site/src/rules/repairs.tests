@@ -20,7 +20,7 @@ test "of two repairs that are worth the same, the quicker comes first" {
   expect ranking(stocked) == [(:delivery, 0), (:sam, 0), (:freezer, 0)]
 }
 
-test "or rather the one that's due first, which a longer one may be if it's under way" {
+test "of two repairs that are worth the same, a longer one comes first if it's due first" {
   report = failing([:june, :sam])
   var schedule = scheduled([(:sam, :estimate(35)), (:sam, :start), (:june, :estimate(10))])
   expect ranking(report, schedule: schedule) == [(:june, 1637), (:sam, 1637)]

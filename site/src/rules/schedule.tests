@@ -27,7 +27,7 @@ test "starting a repair that's under way doesn't put off its due time" {
   expect heater([(10, :start), (60, :start)], 60) == (some(55), true)
 }
 
-test "new minutes count from now for one under way, even if they're the same" {
+test "new minutes count from now for a repair that's under way, even if they're the same" {
   expect heater([(10, :start), (60, :estimate(20))], 70) == (some(80), false)
   expect heater([(10, :start), (60, :estimate(45))], 70) == (some(105), false)
 }

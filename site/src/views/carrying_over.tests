@@ -37,7 +37,7 @@ test "a cold flat-top and the press that stands in for it are carried over" {
   expect tab.is_visible("$1,299 of $1,637 an hour")
 }
 
-test "so are an absence and the training that covers it" {
+test "an absence and the training that covers it are carried over" {
   tab = morning_after(["Marco absent", "Next: Follow-ups", "Confirm training", "Confirm training"])
   tab.click(same)
   pass_essentials(tab)
@@ -75,7 +75,7 @@ test "last week's delivery is asked about again, with nothing ticked" {
   expect tab.texts(css(".sign")) == ["Wait too little to sell"]
 }
 
-test "nor are its ticks left in a form that another tab has open" {
+test "last week's ticks for the delivery aren't left in a form that another tab has open" {
   first = morning_after(
     ["Daily delivery failed", "Next: Follow-ups", "Tick all", "We have these"],
     days: 7,
@@ -116,7 +116,7 @@ test "last week's bottled tea doesn't count when the fountain fails again" {
   expect verdict(tab) == ["Open with a shorter menu", "$1,497"]
 }
 
-test "yesterday's passes aren't, so one click never opens the doors" {
+test "yesterday's passes aren't carried over, so one click never opens the doors" {
   yesterday = decision_after(["Oven failed"], at: at_10_20)
   expect yesterday.texts(css(".sign")) == ["Open with a shorter menu"]
   tab = next_morning(yesterday)
@@ -125,7 +125,7 @@ test "yesterday's passes aren't, so one click never opens the doors" {
   expect unchecked(tab) == essentials
 }
 
-test "a sample that's carried over is still a sample, and has no passes either" {
+test "a sample that's carried over is still a sample, and has no passes" {
   tab = morning_after(["No hot water"])
   tab.click(same)
   expect failures(tab) == ["Hot water", "Oven"]
@@ -133,7 +133,7 @@ test "a sample that's carried over is still a sample, and has no passes either" 
   expect tab.is_visible(css(".hanger .sample", text: "Sample"))
 }
 
-test "every repair begins again as not started, with its usual minutes" {
+test "every repair that's carried over begins as not started, with its usual minutes" {
   yesterday = visit_at(at_10_20)
   clicking(yesterday, ["Hot water failed", "Oven failed", "Decision"])
   set_minutes(yesterday, heater, "200")
@@ -149,7 +149,7 @@ test "every repair begins again as not started, with its usual minutes" {
   ]
 }
 
-test "the opening time keeps its time of day, and is the nearest such time" {
+test "an opening time that's carried over keeps its time of day, and is the nearest such time" {
   (moment, left) = each(
     ("2027-03-02T18:00:00Z", "Past opening time"),   // It's noon.
     ("2027-03-03T05:30:00Z", "705 min to opening"),  // It's 11:30 pm.
@@ -163,7 +163,7 @@ test "the opening time keeps its time of day, and is the nearest such time" {
   expect tab.value("Opening time") == "11:15" and tab.texts(css("[role=timer]")) == [left]
 }
 
-test "the new report grows old twelve hours after the button was pressed" {
+test "a report that's carried over grows old twelve hours after the button was pressed" {
   today = morning_after(["Oven failed"])
   today.click(same)
   tab = come_back_at(today, "2027-03-03T03:29:00Z")
@@ -209,7 +209,7 @@ test "the page and the summary name the report just before, until the lead start
   expect failures(tab) == [] and dates(tab) == ["Report begun on 3 March 2027 at 10:00 AM."]
 }
 
-test "so does the printout, once" {
+test "the printout names the report that was carried over, once" {
   set_time_limit(120s)
   tab = morning_after(["Oven failed"])
   clicking(tab, [same, "Decision"])
@@ -218,7 +218,7 @@ test "so does the printout, once" {
     == carried("2 March 2027 at 9:30 AM", "1 March 2027 at 10:20 AM")[1..]
 }
 
-test "both buttons and the dates fit a small phone" {
+test "an old report's two buttons and its dates fit a small phone" {
   set_time_limit(120s)
   today = morning_after(["Oven failed"])
   today.click(same)
@@ -238,7 +238,7 @@ test "Undo brings the old report back, unless the new one has changed" {
   expect tab.is_visible("The new report has changed since then, so it was kept.")
 }
 
-test "another tab stops offering it once today's report is begun" {
+test "another tab stops offering to carry over once today's report is begun" {
   first = morning_after(["Oven failed"])
   second = visit_at("2027-03-02T15:31:00Z")
   expect offers(second) == [blank, same]
@@ -246,7 +246,7 @@ test "another tab stops offering it once today's report is begun" {
   expect offers(second) == [] and failures(second) == ["Drains"]
 }
 
-test "a tab that slept through that still offers it, and replaces nothing" {
+test "a tab that slept while today's report was begun offers to carry over, but replaces nothing" {
   tab = morning_after(["Oven failed"])
   old_report = stored_text(tab)
   clicking(tab, [blank, "Drains failed"])

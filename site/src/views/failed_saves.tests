@@ -131,7 +131,7 @@ test "a harmless change that wasn't saved costs the saved report nothing" {
   expect failures(tab) == ["Oven"] and unchecked(tab) == ["Drains"]
 }
 
-test "nor does carrying it over" {
+test "carrying over while storage is full costs the saved report nothing" {
   tab = morning_after(["Drains passed", "Oven failed"])
   tab.set_storage_full(true)
   tab.click("Same as last time")
@@ -187,7 +187,7 @@ test "after each random move, the report is either said not to be saved, or is" 
   }
 }
 
-test "the warning stays in view at the foot of a small phone's checklist" {
+test "the warning of an unsaved report stays in view at the foot of a small phone's checklist" {
   set_time_limit(120s)
   tab = open_tab("/")
   tab.resize(360, 740)

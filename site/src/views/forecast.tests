@@ -1,4 +1,4 @@
-// The ticket's eight cases.
+// The timeline and the time of opening, as the repairs are started, ruled out and done.
 import test_tabs { css, in_row, wait }
 import ./helpers {
   at_10_20, clicking, confirm, decision_after, forecast, heater, outlook, sample_decision,
@@ -32,7 +32,7 @@ test "a rough Monday opens at 11:10, with the delivery and Theo" {
   expect tab.texts(css(".sign")) == [shorter] and tab.is_visible("$1,219 of $1,637 an hour")
 }
 
-test "without the flat-top it sells less, and without Theo too it doesn't open" {
+test "a rough Monday sells less without the flat-top, and doesn't open without Theo too" {
   tab = sample_decision("A rough Monday")
   tab.click("Not today: Repair the flat-top")
   expect forecast(tab)

@@ -53,7 +53,7 @@ test "a report that vanishes from under an open tab is lost, and not clean" {
   expect_a_lost_report(tab)
 }
 
-test "the loss is saved as soon as it's noticed" {
+test "an erased report is saved as lost as soon as that's noticed" {
   tab = open_tab("/")
   tab.click("Hot water failed")
   tab.reload()

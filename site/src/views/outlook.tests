@@ -19,7 +19,7 @@ test "every step that has a sign says beside it when the doors can open, until t
   expect outlook(tab) == []
 }
 
-test "the checks that are left are taken as passing, and it says so" {
+test "the forecast takes the checks that are left as passing, and says so" {
   tab = visit_at(at_10_20)
   expect outlook(tab)
     == ["The doors can open at 11:00 AM, on time, if the 6 checks that are left pass."]
@@ -29,7 +29,7 @@ test "the checks that are left are taken as passing, and it says so" {
     == ["The doors can open at 11:01 AM, 1 minute late, if Walk-in cooler and Other hazards pass."]
 }
 
-test "with no opening in sight, it says why each repair wasn't counted on" {
+test "with no opening in sight, the page says why each repair wasn't counted on" {
   tab = decision_after(
     ["Pest check failed", "Oven failed", "Soda fountain failed", "Sam absent"],
     left: ["Drains"],
@@ -46,7 +46,7 @@ test "with no opening in sight, it says why each repair wasn't counted on" {
   ]
 }
 
-test "nor is there one if the report will be old by opening time" {
+test "no opening is in sight if the report will be old by opening time" {
   tab = sample_decision("No hot water")
   set_opening(tab, "22:20")
   expect outlook(tab) == ["No opening is in sight before this report is old."]

@@ -108,7 +108,7 @@ test "a repair that the doors are waiting for says so, and keeps its place" with
   expect tab.texts(css(".sign strong")) == ["Open"] and tab.count(css(".needed")) == 0
 }
 
-test "so does an essential one, but none does while no opening is in sight" with test_tabs {
+test "an essential repair says that it's needed, unless no opening is in sight" with test_tabs {
   tab = decision_after(["Hot water failed", "Drains failed"], at: at_10_20)
   expect tab.texts(css(".essential .needed"))
     == ["Needed to open: start by 11:05 AM.", "Needed to open: start by 10:20 AM."]

@@ -24,7 +24,7 @@ test "Undo doesn't erase a failure that was reported afterward" {
   expect tab.is_visible("The new report has changed since then, so it was kept.")
 }
 
-test "nor a pass, even one that was taken back" {
+test "Undo is refused after a pass, even one that was taken back" {
   tab = open_tab("/")
   clicking(tab, ["Oven failed", "Start over", "Drains passed"])
   is_kept = each(true, false)
@@ -33,7 +33,7 @@ test "nor a pass, even one that was taken back" {
   expect tab.is_checked("Drains passed") == is_kept and not tab.is_checked("Oven failed")
 }
 
-test "nor a failure from another tab, which this one slept through" {
+test "Undo doesn't erase a failure from another tab, which this one slept through" {
   other = open_tab("/")
   other.click("Pest check failed")
   with_pests = stored_text(other)
@@ -50,7 +50,7 @@ test "nor a failure from another tab, which this one slept through" {
   expect tab.is_checked("Pest check failed")
 }
 
-test "nor one that a second Start over has put aside" {
+test "Undo doesn't erase a failure that a second Start over has put aside" {
   (first, second) = (open_tab("/"), open_tab("/"))
   first.click("Oven failed")
   first.click("Start over")
@@ -61,7 +61,7 @@ test "nor one that a second Start over has put aside" {
   expect failures(first) == ["Pest check"]
 }
 
-test "nor one that the sample had too" {
+test "Undo doesn't erase a failure that was marked again, though the sample had it too" {
   tab = open_tab("/")
   tab.click("Sam absent")
   clicking(tab, ["No hot water", "Replace it", "Hot water failed", "Hot water failed", "Undo"])

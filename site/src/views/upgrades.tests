@@ -1,10 +1,10 @@
-// The page on a report that an earlier release saved.
+// The page on a report that an earlier release saved. README.md numbers the releases.
 import test_tabs { css, open_blank_tab, open_tab }
 import ./helpers { essentials, failures, none_checked, store_text, unchecked, unfinished }
 
 with test_tabs
 
-test "a report that an earlier release left in :local counts until it's replaced" {
+test "a report that release 1 or 2 left in :local counts until it's replaced" {
   tab = open_blank_tab()
   tab.store(
     :local,
@@ -22,7 +22,7 @@ test "a report that an earlier release left in :local counts until it's replaced
   expect tab.texts(css(".sign")) == [unfinished] and tab.count(css(".tile.failed")) == 0
 }
 
-test "a report that said Open in the last release has its essential checks still to make" {
+test "a report that said Open in release 3, which saved no passes, has its checks still to make" {
   tab = open_tab("/")
   store_text(
     tab,
