@@ -36,6 +36,19 @@ test "every step says that the report isn't saved, until it is" {
   expect failures(tab) == ["Drains", "Fryer 2", "Oven"]
 }
 
+test "a tab saves by itself within 15 seconds of there being room" {
+  tab = open_tab("/")
+  tab.click("Oven failed")
+  tab.set_storage_full(true)
+  tab.click("Open 5 minutes later")
+  expect tab.is_visible(not_saved)
+  tab.set_storage_full(false)
+  wait(15s)
+  expect not tab.is_visible(not_saved)
+  tab.reload()
+  expect failures(tab) == ["Oven"] and tab.value("Opening time") == "09:45"
+}
+
 test "a tab that can never save still works through a morning" {
   tab = open_tab("/")
   tab.set_storage_full(true)

@@ -1,4 +1,4 @@
-import test_tabs { css, open_tab }
+import test_tabs { css, in_row, open_tab }
 import ./helpers {
   clicking, cold_fryer_interview, follow_ups_after, slow_spare_interview, store_text, stored_text,
 }
@@ -77,4 +77,39 @@ test "an answer that arrives after its check has passed doesn't vouch for the ne
   store_text(tab, without_failure, is_heard: false)
   clicking(tab, ["We have these", "Checks", "Daily delivery failed"])
   expect tab.texts(css(".sign")) == ["Wait too little to sell"]
+}
+
+test "an ice well leads to a question about ice, and then takes the coleslaw" {
+  tab = follow_ups_after(["Cold table failed"])
+  expect tab.texts(css("#question")) == ["Can you use the ice well?"]
+  tab.type(css(".capacity input"), "25")
+  tab.click("Yes, it works")
+  expect tab.texts(css("#question, .reason"))
+    == ["Do you have bagged ice?", "You can't run the ice well without it."]
+  clicking(tab, ["Yes, we do", "Next: Decision"])
+  expect tab.texts(css(".sign")) == ["Open with a shorter menu"]
+  expect tab.is_visible("$1,565 of $1,637 an hour")
+  expect tab.texts(css(".huddle li")) == [
+    "Set up the ice well, with the bagged ice, for the coleslaw.",
+    "Take the chopped salad off the menu.",
+  ]
+}
+
+test "a blender has room for no shake at 1 portion, and for just the vanilla at 15" {
+  tab = follow_ups_after(["Shake machine failed"])
+  tab.type(css(".capacity input"), "1")
+  tab.click("Yes, it works")
+  expect tab.texts(css(".answer")) == ["Yes, for 1 portion an hour"]
+  tab.click("Decision")
+  expect tab.texts(css("#course-drink .off .name")) == ["Vanilla shake", "Malt shake"]
+  expect tab.texts(css("#course-drink small"))
+    == ["No room on the blender", "No room on the blender"]
+  expect tab.is_visible("$1,467 of $1,637 an hour")
+
+  clicking(tab, ["Answer now", "Change: Can you use the blender?"])
+  tab.type(css(".capacity input"), "15")
+  clicking(tab, ["Yes, it works", "Decision"])
+  expect tab.texts(in_row("Vanilla shake", css("small"))) == ["Moved to the blender"]
+  expect tab.texts(css("#course-drink .off .name")) == ["Malt shake"]
+  expect tab.is_visible("$1,592 of $1,637 an hour")
 }

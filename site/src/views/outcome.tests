@@ -89,3 +89,18 @@ test "with nobody at the counter, no bar shows the sales as enough to open" {
   clicking(tab, ["Mark done: Call June in", "It passes"])
   expect tab.count(css(".meter")) == 1 and tab.is_visible("50% needed to open")
 }
+
+test "with no frozen stock and no fountain, a meal is sold with both stand-ins" {
+  tab = follow_ups_after(["Frozen stock failed", "Soda fountain failed"])
+  clicking(tab, ["We have none of these", "Yes, we do", "Yes, we do", "Next: Decision"])
+  expect tab.texts(css("#grounds")) == ["You can make everything except 8 dishes."]
+  expect tab.is_visible("5 of 6 meals") and tab.is_visible("$1,185 of $1,637 an hour")
+  expect tab.texts(css(".huddle li")).has(
+    "Sell the Hen Classic at $10, with kettle chips instead of fries and bottled tea instead of soda."
+  )
+  expect tab.texts(css(".job h3, .worth, .together")) == [
+    "Replace the frozen stock", "Restores $312 an hour.",
+    "Get the soda fountain pouring", "Restores $136 an hour.",
+    "Together, these restore $452 an hour.",
+  ]
+}

@@ -36,6 +36,20 @@ test "the doors stay shut until the last essential check passes" with test_tabs 
   expect tab.texts(css(".sign")) == ["Open with a shorter menu"]
 }
 
+test "the other repairs come after an essential one, and first once that's confirmed"
+    with test_tabs {
+  tab = follow_ups_after(["Drains failed", "Oven failed"])
+  expect tab.is_visible(
+    "There's nothing to ask. No spare, stock or training would change this morning."
+  )
+  tab.click("Next: Decision")
+  expect tab.texts(css(".repairs h2")) == ["Must be fixed before you open", "After that"]
+  confirm(tab, "Have the drain cleared")
+  expect tab.texts(css(".repairs h2")) == ["Repair this first"]
+  expect tab.texts(css(".job h3, .worth"))
+    == ["Repair the oven", "Restores $96 an hour and the full menu."]
+}
+
 test "confirming the repair of the one essential check that's left opens the doors" with test_tabs {
   tab = decision_after(["Hot water failed", "Fryer 1 failed"], left: ["Hot water"])
   expect tab.is_visible("There's no hot water. Nothing is sold until every essential check passes.")

@@ -1,6 +1,6 @@
 // Undo, after Start over or a sample has replaced the report.
 import test_tabs { css, open_tab, wait }
-import ./helpers { clicking, failures, store_text, stored_text }
+import ./helpers { checks_after, clicking, come_back_at, failures, store_text, stored_text }
 
 with test_tabs
 
@@ -79,4 +79,31 @@ test "Undo brings back the report that was saved, even if this tab hadn't heard 
   tab.click("Start over")
   tab.click("Undo")
   expect failures(tab) == ["Pest check"]
+}
+
+test "a report that grew old while it was put aside is old when Undo brings it back" {
+  tab = come_back_at(checks_after([], at: "2027-03-02T04:30:00Z"), "2027-03-02T09:59:55Z")
+  expect tab.texts(css(".sign")) == ["Open with the full menu"]  // It's five seconds to 4:00 am.
+  tab.click("Start over")
+  wait(7s)
+  tab.click("Undo")
+  expect tab.texts(css(".sign")) == ["Wait the checks are out of date"]
+  expect tab.is_visible("Same as last time")
+}
+
+test "Undo isn't offered for a blank report, and isn't refused for a new opening time" {
+  tab = open_tab("/")
+  tab.click("Start over")
+  expect not tab.is_visible("Undo")
+  clicking(tab, ["Oven failed", "Start over", "Open 5 minutes later", "Undo"])
+  expect failures(tab) == ["Oven"] and tab.value("Opening time") == "09:40"
+}
+
+test "Undo is refused once a follow-up has been answered" {
+  tab = open_tab("/")
+  clicking(tab, ["Oven failed", "Cold fryer, absent cook", "Replace it"])
+  clicking(tab, ["Next: Follow-ups", "Confirm training", "Undo"])
+  expect tab.is_visible("The new report has changed since then, so it was kept.")
+  tab.click("Checks")
+  expect failures(tab) == ["Fryer 1", "Marco"]
 }
