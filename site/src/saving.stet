@@ -1,20 +1,17 @@
 // Keeps this tab's morning and the saved one the same, as far as the browser allows. It doesn't use
 // a `storage.slot`, since one whose save has failed no longer hears the other tabs.
-import json
 import storage
 import widgets/toasts
 import ./local_time { cutoff }
-import ./rules/logbook { Morning, lacks_bad_news, read_morning }
-
-const key = "morning"
+import ./rules/logbook { Morning, lacks_bad_news }
+import ./saved_text { left_by_releases_1_and_2, read_morning, storage_key, text_of }
 
 var opened_at = Clock.now()
 
 // What this tab last read or wrote. :unsent is the area that outlasts a killed browser.
-var seen = Storage.get(:unsent, key)
+var seen = Storage.get(:unsent, storage_key)
 
-// Earlier releases kept the report in :local.
-pub var latest = match (@seen, Storage.get(:local, key)) {
+pub var latest = match (@seen, left_by_releases_1_and_2()) {
   (some(text), _) | (none, some(text)) => morning_in(text)
   else => Morning(@opened_at, [])
 }
@@ -22,7 +19,7 @@ pub var latest = match (@seen, Storage.get(:local, key)) {
 // It's false while this tab has a change that the browser has refused.
 pub var is_saved = true
 
-live other_tabs = storage.watch(key, on.outside_change: catch_up())
+live other_tabs = storage.watch(storage_key, on.outside_change: catch_up())
 
 // Changes the newest morning, even if this tab hadn't heard of it, and saves that if it can.
 pub fn change<R: Owned>(make_change: pure fn(edit Morning) -> R) -> R {
@@ -44,13 +41,13 @@ pub fn catch_up() {
 }
 
 fn take_in() {
-  text = Storage.get(:unsent, key)
+  text = Storage.get(:unsent, storage_key)
   if text == @seen { return }
   (base, theirs) = (morning_in(@seen), morning_in(text))
   @seen = text
 
   // Without this, a reload would take an erased report for a first visit.
-  if text is none { _ = write(json.encode(theirs)) }
+  if text is none { _ = write(text_of(theirs)) }
 
   if @is_saved {
     @latest = theirs
@@ -70,7 +67,7 @@ fn take_in() {
   @is_saved = @latest == theirs
 }
 
-fn save() { @is_saved = write(json.encode(@latest)) }
+fn save() { @is_saved = write(text_of(@latest)) }
 
 // Other tabs and a reload go by what's saved, so that mustn't open the doors if it lacks bad news.
 // Storage that's full usually takes a shorter text, and this leaves as much there as it will.
@@ -82,16 +79,14 @@ fn withdraw() {
 
   // This reads as a lost report. It's new each time, so that a tab that left one hears of the next.
   note = "unsaved {Random.below(1_000_000).zero_pad(6)}"
-  _ = write(json.encode(@latest.without_passes())) or write(note) or write(none)
+  _ = write(text_of(@latest.without_passes())) or write(note) or write(none)
 }
 
 fn write(text: Str?) -> Bool {
-  if @seen != text and not Storage.set(:unsent, key, text) { return false }
+  if @seen != text and not Storage.set(:unsent, storage_key, text) { return false }
   @seen = text
   true
 }
 
 // A report that has vanished is lost, like one that can't be read.
-fn morning_in(text: Str?) -> Morning {
-  read_morning(text else "", @opened_at) else panic("any text gives a morning")
-}
+fn morning_in(text: Str?) -> Morning { read_morning(text else "", @opened_at) }

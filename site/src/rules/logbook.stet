@@ -1,6 +1,5 @@
 // A morning, and the marks and answers that change it. Its parts have the other ways in which it
 // can change.
-import json { Json }
 import ../franchise/checks { Check, essential_checks }
 import ../franchise/kitchen { Machine, Person, Station, Stock }
 import ./plan { Plan, having_more_never_hurts }
@@ -23,12 +22,7 @@ pub data Morning {
   repairs: Map<Check, Work> = Map(),
   // When the report just before was begun, if this one was filled in from it.
   carried_from: Moment? = none,
-  // It's true if the report was carried over without its stock, which an earlier release kept. It's
-  // optional so that no other report's text has it, and that release can still read those.
-  has_own_stock: Bool? = none,
 }
-
-pub Morning is Json { is_saved = true }
 
 // Only a sample begins with failures. Its other essential checks come passed.
 pub fn Morning.new(now: Moment, failed: [Check]) -> Morning {
@@ -43,39 +37,6 @@ pub fn Morning.new(now: Moment, failed: [Check]) -> Morning {
     opens_at: now + time_to_prepare,
     report: Report { failed: Set.of(failed), passed: Set.of(passed), is_sample },
   }
-}
-
-// Text that can't be read gives a lost report, and never a clean one. So the loss is saved along
-// with the next change, and lasts until the lead starts over.
-pub fn read_morning(text: Str, now: Moment) -> Morning? {
-  claim result is some(morning)
-    and (morning.report.is_lost or json.decode_strict<Morning>(text).with_own_stock() == morning)
-
-  lost = Morning { ..Morning(now, []), report: Report { is_lost: true } }
-
-  // A list that was cut out of the text would otherwise be read as empty.
-  lists = [`"failed":`, `"stock":`, `"training":`, `"spares":`]
-  if not lists.all(name => text.contains(name)) { return lost }
-
-  // Earlier releases saved neither of these. Passes without the other could be a sample's.
-  if text.contains(`"passed":`) and not text.contains(`"is_sample":`) { return lost }
-  json.decode_strict<Morning>(text).with_own_stock() catch _ { lost }
-}
-
-// In a report that an earlier release carried over, any answer about stock may be another day's.
-fn Morning.with_own_stock(self) -> Morning {
-  claim if @carried_from is none or @has_own_stock == true {
-    identical(result, self)
-  } else {
-    result.report.stock.is_empty() and identical(result, Morning {
-      ..self,
-      report: Report { ..@report, stock: result.report.stock },
-      has_own_stock: true,
-    })
-  }
-
-  if @carried_from is none or @has_own_stock == true { return self }
-  Morning { ..self, report: Report { ..@report, stock: Map() }, has_own_stock: true }
 }
 
 // All that the lead can tell the page, short of marking a check, changing a repair or starting

@@ -1,5 +1,4 @@
 // Generated mornings are put in storage, and what the page says of each is read back.
-import json
 import messages
 import test_tabs { BrowserTab, css, open_tab }
 import ../franchise/checks { Check }
@@ -11,6 +10,7 @@ import ../rules/opening { soonest_opening }
 import ../rules/report { Report }
 import ../rules/schedule { Change, Schedule }
 import ../rules/timeline { timeline }
+import ../saved_text { text_of }
 import ./helpers { store_text }
 
 with test_tabs
@@ -37,7 +37,7 @@ test "the decision shows the plan's menu, and the repairs that are worth the mos
   }
 
   tab = open_tab("/")
-  store_text(tab, json.encode(saved))
+  store_text(tab, text_of(saved))
   tab.click("Decision")
   tab.click("Copy a summary")
   expect_decision(tab, report)

@@ -74,7 +74,6 @@ pub fn Morning.carry_over(edit self, now: Moment, cutoff: Moment, opens_at: Mome
     report: Report { ..@report, passed: Set(), stock: Map(), is_old: false },
     marks: @marks,
     carried_from: @began_at,
-    has_own_stock: true,
   }
 
   previous = replace(edit self, copy fresh)

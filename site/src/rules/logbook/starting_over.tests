@@ -18,7 +18,6 @@ test "carrying over keeps failures, training and spares, and no pass, stock or r
     },
     marks: before.marks,
     carried_from: yesterday,
-    has_own_stock: true,
   }
 
   expect morning.undo(start) and morning == before
