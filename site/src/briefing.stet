@@ -1,5 +1,5 @@
 // What the crew has to do differently today, and a summary to send to a manager.
-import ./explanations { grounds, headline, meal_note, stale_warning, unchecked_note }
+import ./explanations { grounds, headline, meal_note, old_warning, unchecked_note }
 import ./franchise/fixes { fix_for }
 import ./franchise/kitchen { Machine }
 import ./franchise/menu { Dish, Meal }
@@ -66,7 +66,7 @@ pub fn summary(
   begun: Str,
 ) -> Text {
   var lines = List<Text>()
-  if plan.lineup.report.is_old { lines.push("{stale_warning} Don't open on it.") }
+  if plan.lineup.report.is_old { lines.push("{old_warning} Don't open on it.") }
   lines.push("{headline(plan.decision)}. {grounds(plan)}")
   lines.push(begun)
   if unchecked_note(plan.lineup.report) is some(note) { lines.push(note) }

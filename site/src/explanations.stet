@@ -8,7 +8,7 @@ import ./rules/report { Report }
 import ./rules/sales { lost_parts, meal_price, percent_of_usual }
 import ./words { capitalized, dish_names, listed, stock_names, the }
 
-pub const stale_warning = "This report is from an earlier shift."
+pub const old_warning = "This report is from an earlier shift."
 
 pub table headline(decision: Decision) -> Str {
   :open_fully   => "Open with the full menu"

@@ -20,11 +20,10 @@ pub fn nearest(wanted: TimeOfDay, now: Moment) -> Moment {
   matches.min_by(at => ((at - now).abs(), at < now)) else panic("every time comes within a day")
 }
 
-// 4:00 am on the day after, when a report that was begun at this moment is old at the latest.
-pub fn cutoff(began_at: Moment) -> Moment {
-  next_day = time.date(began_at + offset(began_at) + 24h)
-  locale.moment_at(next_day, TimeOfDay { hour: 4, minute: 0, second: 0, ms: 0 })
-    else panic("a browser knows its own time zone")
+// The moment at which the clock shows this time, on the day after the one that `from` is in.
+pub fn next_day_at(wanted: TimeOfDay, from: Moment) -> Moment {
+  next_day = time.date(from + offset(from) + 24h)
+  locale.moment_at(next_day, wanted) else panic("a browser knows its own time zone")
 }
 
 fn offset(at: Moment) -> Duration {

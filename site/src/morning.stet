@@ -2,7 +2,7 @@
 import time { TimeOfDay }
 import widgets/toasts
 import ./franchise/checks { Check }
-import ./local_time { cutoff, nearest, time_of_day }
+import ./local_time { nearest, time_of_day }
 import ./rules/logbook { Entry, Start }
 import ./rules/opening { soonest_opening }
 import ./rules/plan { Plan }
@@ -14,15 +14,16 @@ import ./rules/timeline { timeline }
 import ./saving
 
 var now = Clock.now()
+live age = saving.latest.age_at(@now)
 
 pub live began_at = saving.latest.began_at
 pub live carried_from = saving.latest.carried_from
-pub live can_carry_over = saving.latest.can_carry_over(@now, cutoff(@began_at))
-pub live schedule = saving.latest.schedule_at(@now, cutoff(@began_at))
+pub live can_carry_over = saving.latest.can_carry_over(@age)
+pub live schedule = saving.latest.schedule_at(@age)
 pub live minutes_left = (@schedule.opens_at - @schedule.now) / 1m
 
 // An old report is flagged and not cleared, since clearing it could lift an essential failure.
-pub live report = saving.latest.report_at(@now, cutoff(@began_at))
+pub live report = saving.latest.report_at(@age)
 pub live plan = Plan(@report)
 pub live appraisal = Appraisal(@report)
 pub live lines = timeline(@report, @schedule)
@@ -30,13 +31,23 @@ pub live opening = soonest_opening(@report, @schedule)
 pub live questions = questions_for(@report)
 pub live unanswered = @questions.filter(question => not question.is_answered(@report))
 
+// Brings the page's time up to date, and returns it.
+fn read_clock() -> Moment {
+  @now = Clock.now()
+  @now
+}
+
+fn catch_up() {
+  _ = read_clock()
+  saving.catch_up()
+}
+
 // One tick in four falls just as the minute changes.
 task keep_time {
   loop {
     moment = Clock.now()
     await sleep(moment.round_down(15s) + 15s - moment)
-    @now = Clock.now()
-    saving.catch_up()
+    catch_up()
   }
 }
 
@@ -44,16 +55,14 @@ task keep_time {
 task catch_up_on_waking {
   loop {
     await Window.wait_for(["visibilitychange", "pageshow", "focus"])
-    @now = Clock.now()
-    saving.catch_up()
+    catch_up()
   }
 }
 
 pub fn record(entry: Entry) { saving.change(it => it.record(entry)) }
 
 pub fn open_at(wanted: TimeOfDay) {
-  @now = Clock.now()
-  record(:opening(nearest(wanted, @now.round_down(1m))))
+  record(:opening(nearest(wanted, read_clock().round_down(1m))))
 }
 
 pub fn set_failed(check: Check, has_failed: Bool) {
@@ -67,9 +76,8 @@ pub fn set_passed(check: Check, has_passed: Bool) {
 pub fn mark_repaired(check: Check) { saving.change(it => it.mark_repaired(check)) }
 
 pub fn change_repair(check: Check, change: Change) {
-  @now = Clock.now()
-  moment = @now
-  saving.change(it => it.change_repair(check, change, moment, cutoff(it.began_at)))
+  moment = read_clock()
+  saving.change(it => it.change_repair(check, change, it.age_at(moment)))
 }
 
 pub fn is_blank() -> Bool { saving.latest.report == Report {} }
@@ -78,8 +86,7 @@ pub fn is_blank() -> Bool { saving.latest.report == Report {} }
 pub action start_over(failed: List<Check>) {
   overlap if running
 
-  @now = Clock.now()
-  moment = @now
+  moment = read_clock()
   start = saving.change(it => it.start_over(moment, failed))
   is_the_same = start.previous.report == start.fresh.report and start.previous.repairs.is_empty()
   if start.previous.report == Report {} or is_the_same { return }
@@ -91,11 +98,10 @@ pub action start_over(failed: List<Check>) {
 pub action carry_over() {
   overlap if running
 
-  @now = Clock.now()
-  moment = @now
+  moment = read_clock()
   carried = saving.change(it => {
     opens_at = nearest(time_of_day(it.opens_at.round_down(1m)), moment.round_down(1m))
-    it.carry_over(moment, cutoff(it.began_at), opens_at)
+    it.carry_over(it.age_at(moment), opens_at)
   })
 
   start = carried else return toasts.show("The report has changed, so nothing was carried over.")

@@ -1,11 +1,11 @@
+import messages
 import ./franchise/kitchen { Stock }
 import ./rules/schedule { Change }
 
+with Intl = messages.English { offset: 0s }
+
 // This is what release 1 saved.
 const no_hot_water = `{"began_at":"2027-03-01T09:00:00Z","opens_at":"2027-03-01T09:40:00Z","report":{"failed":["hot_water"],"stock":[],"training":[],"spares":[]}}`
-
-// A cutoff that never comes, so that only the twelve hours count.
-const far_off = Moment.epoch() + 24h * 365 * 100
 
 fn report_in(text: Str) -> Report { read_morning(text, Clock.now()).report }
 
@@ -34,7 +34,7 @@ test "a report that release 6 carried over loses just its answers about stock" {
 test "only a report that was carried over has the field that release 6 can't read" {
   var morning = Morning(Clock.now() - 24h, [:oven])
   expect not text_of(morning).contains("has_own_stock")
-  _ = morning.carry_over(Clock.now(), far_off, Clock.now())
+  _ = morning.carry_over(morning.age_at(Clock.now()), Clock.now())
   expect text_of(morning).ends_with(`,"has_own_stock":true}`)
 }
 
@@ -44,9 +44,15 @@ test "a morning reads back as it was saved" (
   is_carried: Bool,
 ) {
   var morning = Morning(Clock.now() - 24h, [])
-  if is_carried { _ = morning.carry_over(Clock.now(), far_off, Clock.now()) }
+  if is_carried {
+    _ = morning.carry_over(morning.age_at(Clock.now()), Clock.now())
+  }
+
   morning.report = copy report
-  for (check, change) in changes { morning.change_repair(check, change, Clock.now(), far_off) }
+  for (check, change) in changes {
+    morning.change_repair(check, change, morning.age_at(Clock.now()))
+  }
+
   expect read_morning(text_of(morning), Clock.now() + 1h)
     == Morning { ..morning, report: Report { ..report, is_old: false } }
 }

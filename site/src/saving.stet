@@ -2,7 +2,6 @@
 // a `storage.slot`, since one whose save has failed no longer hears the other tabs.
 import storage
 import widgets/toasts
-import ./local_time { cutoff }
 import ./rules/logbook { Morning, lacks_bad_news }
 import ./saved_text { left_by_releases_1_and_2, read_morning, storage_key, text_of }
 
@@ -26,60 +25,67 @@ pub fn change<R: Owned>(make_change: pure fn(edit Morning) -> R) -> R {
   take_in()
   outcome = make_change(edit @latest)
   save()
-  if not @is_saved { withdraw() }
   outcome
 }
 
 // Takes in what another tab has saved, and tries again to save whatever this one couldn't.
 pub fn catch_up() {
   take_in()
-  if @is_saved { return }
-  save()
-
-  // A lost report can stay, or two tabs would go on withdrawing each other's.
-  if not @is_saved and not morning_in(@seen).report.is_lost { withdraw() }
+  if not @is_saved { save(is_retry: true) }
 }
 
+// Brings `latest` up to date with any change that was made outside this tab.
 fn take_in() {
-  text = Storage.get(:unsent, storage_key)
-  if text == @seen { return }
-  (base, theirs) = (morning_in(@seen), morning_in(text))
-  @seen = text
+  base = copy @seen
+  @seen = Storage.get(:unsent, storage_key)
+  if @seen == base { return }
 
-  // Without this, a reload would take an erased report for a first visit.
-  if text is none { _ = write(text_of(theirs)) }
+  theirs = morning_in(@seen)
+  if @seen is none { record_loss(theirs) }
+  if @is_saved { @latest = theirs } else { join(morning_in(base), theirs) }
+}
 
-  if @is_saved {
-    @latest = theirs
-    return
-  }
+// Without this, a reload would take an erased report for a first visit.
+fn record_loss(lost: Morning) { _ = write(text_of(lost)) }
 
-  has_only_new_failures = @latest.joined(base, base) == @latest
-  if not has_only_new_failures {
-    toasts.show(
-      "The report changed outside this tab. Your failures were kept, but not your other unsaved changes.",
-      kind: :warning,
-      duration: 0s,
-    )
-  }
-
+// Goes over to the morning that has replaced `base`, and brings along the unsaved failures.
+fn join(base: Morning, theirs: Morning) {
+  if @latest.loses_changes_in_joining(base) { warn_of_dropped_changes() }
   @latest = @latest.joined(base, theirs)
   @is_saved = @latest == theirs
 }
 
-fn save() { @is_saved = write(text_of(@latest)) }
+fn warn_of_dropped_changes() {
+  toasts.show(
+    "The report changed outside this tab. Your failures were kept, but not your other unsaved changes.",
+    kind: :warning,
+    duration: 0s,
+  )
+}
 
-// Other tabs and a reload go by what's saved, so that mustn't open the doors if it lacks bad news.
-// Storage that's full usually takes a shorter text, and this leaves as much there as it will.
-fn withdraw() {
+// If this fails, other tabs and a reload go by what was saved before. So that's withdrawn if it
+// lacks bad news.
+fn save(is_retry: Bool = false) {
+  @is_saved = write(text_of(@latest))
+  if @is_saved { return }
   saved = morning_in(@seen)
-  if not lacks_bad_news(saved.report_at(Clock.now(), cutoff(saved.began_at)), @latest.report) {
-    return
-  }
+
+  // A retry leaves a lost report alone, or two tabs would go on withdrawing each other's.
+  if is_retry and saved.report.is_lost { return }
+  if lacks_bad_news(saved.report_at(saved.age_at(Clock.now())), @latest.report) { withdraw() }
+}
+
+// Makes what's saved say Wait. Storage that's full usually takes a shorter text, so each try here
+// is shorter than the last.
+fn withdraw() {
+  // This keeps the failures and the answers.
+  if write(text_of(@latest.without_passes())) { return }
 
   // This reads as a lost report. It's new each time, so that a tab that left one hears of the next.
-  note = "unsaved {Random.below(1_000_000).zero_pad(6)}"
-  _ = write(text_of(@latest.without_passes())) or write(note) or write(none)
+  if write("unsaved {Random.below(1_000_000).zero_pad(6)}") { return }
+
+  // This looks like a first visit after a reload. If it fails too, there's nothing left to try.
+  _ = write(none)
 }
 
 fn write(text: Str?) -> Bool {

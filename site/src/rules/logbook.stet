@@ -1,7 +1,9 @@
 // A morning, and the marks and answers that change it. Its parts have the other ways in which it
 // can change.
+import time { TimeOfDay }
 import ../franchise/checks { Check, essential_checks }
 import ../franchise/kitchen { Machine, Person, Station, Stock }
+import ../local_time { next_day_at }
 import ./plan { Plan, having_more_never_hurts }
 import ./report { Portions, Report }
 import ./schedule { Change, Schedule, Work }
@@ -164,7 +166,9 @@ pub fn Morning.mark_repaired(edit self, check: Check) {
 }
 
 // Another tab may have lifted the failure meanwhile, and then there's no repair to change.
-pub fn Morning.change_repair(edit self, check: Check, change: Change, now: Moment, cutoff: Moment) {
+pub fn Morning.change_repair(edit self, check: Check, change: Change, age: Age) {
+  proved require age.is_of(self)
+
   // No start, estimate or due time lifts a failure, or changes anything else that a plan rests on.
   claim identical(self, Morning { ..old self, repairs: @repairs, marks: @marks })
   claim every other: Check {
@@ -174,7 +178,7 @@ pub fn Morning.change_repair(edit self, check: Check, change: Change, now: Momen
   // Undo treats a change as a mark.
   claim identical(self, old self) or @marks > old @marks
 
-  schedule = @schedule_at(now, cutoff)
+  schedule = @schedule_at(age)
   work = schedule.changed(check, change)
   if not @report.failed.has(check) or work == schedule.work(check) { return }
   @repairs[check] = work

@@ -1,13 +1,18 @@
-// A cutoff that never comes, so that only the twelve hours count.
-const far_off = Moment.epoch() + 24h * 365 * 100
+// An age whose cutoff never comes, so that only the twelve hours count.
+fn Morning.age_without_cutoff(self, now: Moment) -> Age {
+  Age { began_at: @began_at, now, cutoff: Moment.epoch() + 24h * 365 * 100 }
+}
 
 test "a repair is forgotten however its failure is lifted, and kept until then" {
   now = Clock.now()
   var morning = Morning(now, [:pests, :oven])
-  for check in [Check.pests, :oven] { morning.change_repair(check, :estimate(5), now, far_off) }
+  for check in [Check.pests, :oven] {
+    morning.change_repair(check, :estimate(5), morning.age_without_cutoff(now))
+  }
+
   morning.set_failed(:pests, true)
   morning.set_passed(:pests, false)
-  expect morning.schedule_at(now, far_off).work(:pests).minutes == 5
+  expect morning.schedule_at(morning.age_without_cutoff(now)).work(:pests).minutes == 5
 
   match each(0..3) {
     0 => morning.set_failed(:pests, false)
@@ -15,6 +20,7 @@ test "a repair is forgotten however its failure is lifted, and kept until then" 
     else => morning.mark_repaired(:pests)
   }
 
-  morning.change_repair(:pests, :start, now, far_off)  // This is from a tab that hadn't heard.
+  // This is from a tab that hadn't heard.
+  morning.change_repair(:pests, :start, morning.age_without_cutoff(now))
   expect morning.repairs.keys() == [:oven]
 }

@@ -1,7 +1,7 @@
 // The page's title, the opening time, and word of a report that's carried over, isn't saved or
 // can't be trusted.
 import icons { Icon }
-import ../explanations { stale_warning }
+import ../explanations { old_warning }
 import ../local_time { time_of_day }
 import ../morning
 import ../saving
@@ -47,7 +47,7 @@ pub view Masthead(on.restart) {
           <small>"It was damaged or erased, or the browser refused a change to it."</small>
         </div>
       } else {
-        <p>{stale_warning}</p>
+        <p>{old_warning}</p>
       }
       <div class="row">
         <StartButton on.restart={on.restart()}>"Start today's checks"</StartButton>

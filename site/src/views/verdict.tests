@@ -14,7 +14,7 @@ import ../saved_text { text_of }
 import ./helpers { store_text }
 
 with test_tabs
-with Intl = messages.English {}
+with Intl = messages.English { offset: 0s }
 
 test "the decision shows the plan's menu, and the repairs that are worth the most" (
   statements: List<Statement>,
@@ -28,14 +28,14 @@ test "the decision shows the plan's menu, and the repairs that are worth the mos
   if skips_drains { report.passed.swap_remove(:drains) }
 
   // The changes were made half an hour ago, so a quick repair that was started is overdue.
-  cutoff = Clock.now().round_down(24h) + 28h  // The tab is in UTC.
   var saved = Morning { ..Morning(Clock.now(), []), report }
   failed = report.failures()
   for at, change in changes {
     if failed.is_empty() { continue }
-    saved.change_repair(failed[at % failed.size], change, Clock.now() - 30m, cutoff)
+    saved.change_repair(failed[at % failed.size], change, saved.age_at(Clock.now() - 30m))
   }
 
+  schedule = saved.schedule_at(saved.age_at(Clock.now()))
   tab = open_tab("/")
   store_text(tab, text_of(saved))
   tab.click("Decision")
@@ -43,8 +43,8 @@ test "the decision shows the plan's menu, and the repairs that are worth the mos
   expect_decision(tab, report)
   expect_menu(tab, Plan(report))
   expect_moves(tab, Plan(report))
-  expect_repairs(tab, report, saved.schedule_at(Clock.now(), cutoff))
-  expect_forecast(tab, report, saved.schedule_at(Clock.now(), cutoff))
+  expect_repairs(tab, report, schedule)
+  expect_forecast(tab, report, schedule)
   expect_needs(tab)
 }
 

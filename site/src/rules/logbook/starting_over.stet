@@ -27,15 +27,18 @@ pub fn Morning.start_over(edit self, now: Moment, failed: [Check]) -> Start {
   Start { fresh, previous }
 }
 
-pub fn Morning.can_carry_over(self, now: Moment, cutoff: Moment) -> Bool {
-  @is_stale(now, cutoff) and not @report.is_lost
+pub fn Morning.can_carry_over(self, age: Age) -> Bool {
+  proved require age.is_of(self)
+
+  age.is_old() and not @report.is_lost
 }
 
 // Begins a new morning that's filled in from this old one. It's refused if this one is lost or
 // isn't old, as when another tab has already begun today's.
-pub fn Morning.carry_over(edit self, now: Moment, cutoff: Moment, opens_at: Moment) -> Start? {
+pub fn Morning.carry_over(edit self, age: Age, opens_at: Moment) -> Start? {
+  proved require age.is_of(self)
   spec before = old self
-  claim (result is none) == (before.is_young(now, cutoff) or before.report.is_lost)
+  claim (result is none) == (before.is_young(age.now, age.cutoff) or before.report.is_lost)
   claim match result {
     some(start) => identical(start.previous, before) and identical(start.fresh, self)
     none => identical(self, before)
@@ -53,7 +56,7 @@ pub fn Morning.carry_over(edit self, now: Moment, cutoff: Moment, opens_at: Mome
       and @report.passed.is_empty()
       and @report.stock.is_empty()
       and @repairs.is_empty()
-      and @began_at == now
+      and @began_at == age.now
       and @opens_at == opens_at
       and @carried_from == before.began_at
   }
@@ -67,9 +70,9 @@ pub fn Morning.carry_over(edit self, now: Moment, cutoff: Moment, opens_at: Mome
   // Nothing is made from stock that's in doubt or in reserve, and that nobody has seen today.
   claim result is none or every item: Stock { @report.has(item) == @report.is_vouched_for(item) }
 
-  if not @can_carry_over(now, cutoff) { return none }
+  if not @can_carry_over(age) { return none }
   fresh = Morning {
-    began_at: now,
+    began_at: age.now,
     opens_at,
     report: Report { ..@report, passed: Set(), stock: Map(), is_old: false },
     marks: @marks,

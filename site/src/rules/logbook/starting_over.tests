@@ -4,9 +4,13 @@ test "carrying over keeps failures, training and spares, and no pass, stock or r
 ) {
   (yesterday, now) = (Clock.now() - 23h, Clock.now())
   var morning = Morning { ..Morning(yesterday, []), report: Report { ..given, is_lost: false } }
-  for (check, change) in changes { morning.change_repair(check, change, yesterday, far_off) }
+  for (check, change) in changes {
+    morning.change_repair(check, change, morning.age_without_cutoff(yesterday))
+  }
+
   before = copy morning
-  start = morning.carry_over(now, far_off, now + 90m) else panic("that report is old")
+  start =
+    morning.carry_over(morning.age_without_cutoff(now), now + 90m) else panic("that report is old")
   expect morning == Morning {
     began_at: now,
     opens_at: now + 90m,
@@ -30,7 +34,7 @@ test "only a report that's old and isn't lost is carried over" {
   var morning = Morning(now - age, [:oven])
   morning.report.is_lost = each(false, true)
   before = copy morning
-  is_carried = morning.carry_over(now, far_off, now) is not none
+  is_carried = morning.carry_over(morning.age_without_cutoff(now), now) is not none
   expect is_carried == (is_old and not before.report.is_lost)
   expect is_carried or morning == before
 }
@@ -58,7 +62,7 @@ test "whatever else is done, Undo is refused once a check has been marked" (deed
       }
       :change_oven(change) => {
         before = copy morning.repairs
-        morning.change_repair(:oven, change, Clock.now(), far_off)
+        morning.change_repair(:oven, change, morning.age_without_cutoff(Clock.now()))
         if morning.repairs == before { continue }
         for edit offer in offers { offer.is_overtaken = true }
       }

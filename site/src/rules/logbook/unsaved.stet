@@ -28,6 +28,10 @@ pub fn Morning.joined(self, base: Morning, theirs: Morning) -> Morning {
   both
 }
 
+// Whether this morning differs from `base` in more than new failures. Joining it to `base` itself
+// adds just those, so if that gives something else, the rest of the difference would be dropped.
+pub fn Morning.loses_changes_in_joining(self, base: Morning) -> Bool { @joined(base, base) != self }
+
 // It passes no check and confirms no stock, and doesn't make a lost or old report good, or a sample
 // real.
 spec fn adds_only_failures(after: Morning, before: Morning) -> Bool {
