@@ -8,7 +8,8 @@ import ./rules/advice { Advice }
 import ./rules/lineup { Lineup }
 import ./rules/opening { soonest_opening }
 import ./rules/plan { Plan }
-import ./rules/repairs { Appraisal }
+import ./rules/repairs { Appraisal, essential_failures }
+import ./rules/report { Report }
 import ./rules/sales { meal_price }
 import ./rules/schedule { Schedule }
 import ./rules/timeline { timeline }
@@ -81,17 +82,17 @@ pub fn summary(
 
 fn repair_lines(appraisal: Appraisal, schedule: Schedule) -> List<Text> {
   advice = Advice(appraisal, schedule)
-  checks = advice.essentials.filter(check => not advice.ruled_out.has(check))
-    + advice.others.map(repair => repair.check)
-    + advice.ruled_out
-  first_repairs(advice) + checks.map(
+  checks = advice.essentials + advice.others.map(repair => repair.check) + advice.ruled_out
+  first_repairs(appraisal.report, advice) + checks.map(
     check => "{fix_for(check).job}: {progress_text(check, appraisal.report, schedule)}."
   )
 }
 
-fn first_repairs(advice: Advice) -> List<Text> {
-  if not advice.essentials.is_empty() {
-    return advice.essentials.map(check => "Before opening: {fix_for(check).job}.")
+// An essential repair has to come before opening even if it's ruled out for today.
+fn first_repairs(report: Report, advice: Advice) -> List<Text> {
+  essentials = essential_failures(report)
+  if not essentials.is_empty() {
+    return essentials.map(check => "Before opening: {fix_for(check).job}.")
   }
 
   best = advice.best else return []

@@ -1,5 +1,5 @@
 import messages
-import ./rules/helpers { failing, nothing_started }
+import ./rules/helpers { failing, nothing_started, scheduled }
 
 with Intl = messages.English {}
 
@@ -22,5 +22,17 @@ test "a closed restaurant's summary gives the crew nothing to sell" {
     "This is what to expect on the answers so far, if each repair is done when it's due.",
     "At 12:40 AM: Wait, $0 an hour.",
     "At 4:00 AM: Open with the full menu, $1,637 an hour. Due by then: Have pest control clear the kitchen; Repair the oven.",
+  ]
+}
+
+test "an essential repair that's ruled out still has to be made before opening" {
+  report = failing([:hot_water, :drains, :oven])
+  lines = repair_lines(Appraisal(report), scheduled([(:hot_water, :rule_out)]))
+  expect lines.map(line => line.replace(" UTC", "")) == [
+    "Before opening: Get the water heater running.",
+    "Before opening: Have the drain cleared.",
+    "Have the drain cleared: Not started, due at 1:30 AM.",
+    "Repair the oven: Not started, due at 1:15 AM.",
+    "Get the water heater running: Not today.",
   ]
 }

@@ -8,9 +8,11 @@ import ./repairs {
 import ./sales { usual_sales }
 import ./schedule { Schedule }
 
+// No repair is in more than one of these three lists.
 pub type Advice {
+  // The essential repairs that are still to do.
   pub readonly essentials: List<Check>,
-  // The repairs that are set to Not today. An essential one is among `essentials` too.
+  // The repairs that are set to Not today, essential or not.
   pub readonly ruled_out: List<Check>,
   // The plan once the essentials have passed, which the other repairs are measured against.
   pub readonly baseline: Plan,
@@ -23,7 +25,8 @@ pub type Advice {
 pub fn Advice.new(appraisal: Appraisal, schedule: Schedule) -> Advice {
   spec given = appraisal.report
   claim every check: Check {
-    result.essentials.has(check) == (given.failed.has(check) and check.is_essential)
+    result.essentials.has(check)
+      == (given.failed.has(check) and check.is_essential and not schedule.is_ruled_out(check))
   }
 
   claim every check: Check {
@@ -52,9 +55,7 @@ pub fn Advice.new(appraisal: Appraisal, schedule: Schedule) -> Advice {
       and best.restores >= 0
       and (best.restores > 0 or best.adds_to_menu > 0)
       and every repair in result.others { repair.restores <= best.restores }
-    none => every repair in result.others {
-      repair.restores < 0 or (repair.restores == 0 and repair.adds_to_menu <= 0)
-    }
+    none => every repair in result.others { repair.restores == 0 and repair.adds_to_menu <= 0 }
   }
 
   // The total counts on no repair that's ruled out. If none is, it brings back the usual sales.
@@ -67,7 +68,7 @@ pub fn Advice.new(appraisal: Appraisal, schedule: Schedule) -> Advice {
     == (result.others.is_empty() or any repair in result.others { repair.restores >= shortfall })
 
   report = appraisal.report
-  essentials = essential_failures(report)
+  essentials = essential_failures(report).filter(check => not schedule.is_ruled_out(check))
   ruled_out = report.failures()
     .filter(check => schedule.is_ruled_out(check) and (check.is_essential or report.is_current()))
   safe = with_essentials_fixed(report)

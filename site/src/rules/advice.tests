@@ -16,7 +16,7 @@ test "a repair that's ruled out is never the best, even if nothing else would he
   expect advice.best is none and advice.together is none
 }
 
-test "an essential repair that's ruled out still has to be made before opening" {
+test "an essential repair that's ruled out is listed apart, and only there" {
   advice = Advice(Appraisal(failing([:pests])), scheduled([(:pests, :rule_out)]))
-  expect advice.essentials == [:pests] and advice.ruled_out == [:pests]
+  expect advice.essentials == [] and advice.ruled_out == [:pests]
 }

@@ -61,28 +61,35 @@ pub type Statement =
   | trained(Person, Station)
   | spare_takes(Machine, u8)
 
-// This starts from passed checks, and a full storeroom whose spares all work.
+// This starts from passed checks, and a full storeroom whose spares all work. The answers are given
+// after the marks, so a failed check's stock is good unless the lead is out of it.
 pub fn report_of(statements: [Statement]) -> Report {
-  var report = Report { ..failing([]), stock: Map.of(Stock.all, item => (item, true)) }
+  var report = failing(statements.filter_map(check_failed_by))
+  report.stock = Map.of(Stock.all, item => (item, true))
   for machine in Machine.all {
     if machine.is_spare() { report.spares[machine] = machine.rating }
   }
 
   for statement in statements {
     match statement {
-      :failed(check) => report.mark_failed(check)
-      :broken(machine) => if machine.check is some(check) { report.mark_failed(check) }
-      :absent(person) => report.mark_failed(person.check)
-      :out_of(item) => {
-        report.stock[item] = false
-        if item.check is some(check) { report.mark_failed(check) }
-      }
+      :failed(_) | :broken(_) | :absent(_) => {}
+      :out_of(item) => report.stock[item] = false
       :trained(person, station) => report.training[(person, station)] = true
       :spare_takes(machine, portions) => report.spares[machine] = Int(portions)
     }
   }
 
   report
+}
+
+fn check_failed_by(statement: Statement) -> Check? {
+  match statement {
+    :failed(check) => check
+    :broken(machine) => machine.check
+    :absent(person) => person.check
+    :out_of(item) => item.check
+    :trained(_, _) | :spare_takes(_, _) => none
+  }
 }
 
 // The brief's morning: one fryer is cold, and a cook is absent.

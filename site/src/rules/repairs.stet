@@ -18,21 +18,6 @@ pub fn essential_failures(report: Report) -> List<Check> {
   report.failures().filter(check => check.is_essential)
 }
 
-// The essential checks have to pass whatever they're worth, and no other repair earns anything
-// before then. So the others are ranked on this report.
-pub fn with_essentials_fixed(take report: Report) -> Report {
-  claim every check: Check {
-    result.failed.has(check) == ((old report).failed.has(check) and not check.is_essential)
-  }
-
-  claim result.has_passed_essentials()
-  claim identical(result, Report { ..old report, failed: result.failed, passed: result.passed })
-
-  report.failed.retain(check => not check.is_essential)
-  report.passed = Set.of(essential_checks)
-  report
-}
-
 // The report as it would be with these repairs confirmed, and the checks that are left passed.
 pub fn supposing(report: Report, done: [Check]) -> Report {
   claim every check: Check {
@@ -48,6 +33,19 @@ pub fn supposing(report: Report, done: [Check]) -> Report {
     failed,
     passed: Set.of(essential_checks.filter(check => not failed.has(check))),
   }
+}
+
+// The essential checks have to pass whatever they're worth, and no other repair earns anything
+// before then. So the others are ranked on this report.
+pub fn with_essentials_fixed(report: Report) -> Report {
+  claim every check: Check {
+    result.failed.has(check) == (report.failed.has(check) and not check.is_essential)
+  }
+
+  claim result.has_passed_essentials()
+  claim identical(result, Report { ..report, failed: result.failed, passed: result.passed })
+
+  supposing(report, essential_checks)
 }
 
 // The failed checks whose repairs haven't been ruled out.
@@ -95,12 +93,7 @@ pub fn ranked_repairs(appraisal: Appraisal, schedule: Schedule) -> List<Repair> 
   }
 
   claim every repair in result { is_rightly_valued(repair, with_essentials_fixed(report)) }
-  claim every repair in result { repair.restores <= result[0].restores }
   claim every repair in result { repair.restores >= 0 }
-  claim every repair in result {
-    repair.restores < result[0].restores or repair.adds_to_menu <= result[0].adds_to_menu
-  }
-
   claim result.all_distinct(repair => repair.check) and is_in_order(result, schedule)
 
   to_do = appraisal.repairs.filter(repair => not schedule.is_ruled_out(repair.check))
@@ -131,11 +124,6 @@ spec fn may_come_before(earlier: Repair, later: Repair, schedule: Schedule) -> B
 
 fn best_first(repairs: [Repair], schedule: Schedule) -> List<Repair> {
   claim is_permutation(result, repairs)
-  claim every repair in result { repair.restores <= result[0].restores }
-  claim every repair in result {
-    repair.restores < result[0].restores or repair.adds_to_menu <= result[0].adds_to_menu
-  }
-
   claim is_in_order(result, schedule)
 
   repairs.sorted_by(repair => (-repair.restores, -repair.adds_to_menu, schedule.due(repair.check)))

@@ -28,11 +28,6 @@ pub Report is Json { skip is_old }
 // Whether what's marked here can be taken for all that was reported today.
 pub fn Report.is_current(self) -> Bool { not @is_lost and not @is_old }
 
-pub fn Report.mark_failed(edit self, check: Check) {
-  @failed.add(check)
-  @passed.swap_remove(check)
-}
-
 pub fn Report.mark_passed(edit self, check: Check) {
   @unmark(check)
   if check.is_essential { @passed.add(check) }
@@ -74,7 +69,8 @@ pub fn Report.set_failed(edit self, check: Check, has_failed: Bool) {
 
   if not has_failed { return @unmark(check) }
   if not @failed.has(check) { @forget_stock_behind(check) }
-  @mark_failed(check)
+  @failed.add(check)
+  @passed.swap_remove(check)
 }
 
 pub fn Report.after_repair(self, check: Check) -> Report {

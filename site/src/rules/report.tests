@@ -12,7 +12,8 @@ test "a check that fails a second time puts its stock in doubt again" {
   report.stock[:pastry] = true
   report.stock[:oil] = true
   report.mark_passed(:freezer)
-  report.mark_failed(:freezer)
+  expect not report.stock.has(:pastry)
+  report.set_failed(:freezer, true)
   expect not report.has(:pastry) and report.has(:oil)
 }
 

@@ -14,19 +14,20 @@ import ./repair_controls { RepairControls }
 
 pub view RepairList(report: Report) {
   live advice = Advice(morning.appraisal, morning.schedule)
-  live to_fix = @advice.essentials.filter(check => not @advice.ruled_out.has(check))
 
   <section class="repairs" aria-label="Repairs" tabindex="-1">
-    if not @to_fix.is_empty() {
+    if not @advice.essentials.is_empty() {
       <h2 class="eyebrow">"Must be fixed before you open"</h2>
-      for check in @to_fix {
+      for check in @advice.essentials {
         <Job check={check} worth="{check.failure}." tone="essential"/>
       }
     }
     if not @advice.others.is_empty() {
       <Ranking
         advice={@advice}
-        is_held_up={not report.unchecked().is_empty() or @to_fix != @advice.essentials}
+        is_held_up={
+          not report.unchecked().is_empty() or @advice.ruled_out.any(check => check.is_essential)
+        }
       />
     }
     if not @advice.ruled_out.is_empty() { <RuledOut checks={@advice.ruled_out}/> }

@@ -132,7 +132,7 @@ test "an essential repair says that it's needed, unless no opening is in sight" 
 
 test "restocking dishes that would find no room is said to add nothing" {
   var report = reports.crowded_oven_report()
-  if each(false, true) { report.mark_failed(:theo) }
+  if each(false, true) { report.set_failed(:theo, true) }
   last = Advice(Appraisal(report), reports.nothing_started).others.last()
     else panic("several checks failed")
   expect last.check == :freezer and last.decision == :open_shorter

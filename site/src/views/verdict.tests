@@ -24,7 +24,7 @@ test "the decision shows the plan's menu, and the repairs that are worth the mos
 ) {
   set_time_limit(120s)
   var report = report_of(statements)
-  if has_pests { report.mark_failed(:pests) }
+  if has_pests { report.set_failed(:pests, true) }
   if skips_drains { report.passed.swap_remove(:drains) }
 
   // The changes were made half an hour ago, so a quick repair that was started is overdue.
