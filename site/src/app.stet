@@ -8,11 +8,11 @@ import ./morning
 import ./printer { BrowserPrinter, Printer }
 import ./saving
 import ./views/checklist { Checklist }
+import ./views/decision_step { DecisionStep }
 import ./views/floor { Floor }
 import ./views/follow_ups { FollowUps }
 import ./views/masthead { Masthead }
-import ./views/outcome { Outcome }
-import ./views/outlook { Outlook }
+import ./views/opening_note { OpeningNote }
 import ./views/repair_list
 import ./views/rulebook { Rulebook }
 import ./views/sign { Sign }
@@ -75,7 +75,7 @@ view Page() {
           match @step {
             :checks => <Interview next={:follow_ups}><Checklist/></Interview>
             :follow_ups => <Interview next={:decision}><FollowUps/></Interview>
-            :decision => <Outcome on.resume={go_to(:follow_ups)}/>
+            :decision => <DecisionStep on.resume={go_to(:follow_ups)}/>
             :rules => <Rulebook/>
           }
         </tabs.Panel>
@@ -127,7 +127,7 @@ view Interview(next: Step, children: view()) {
     </div>
     <aside aria-label="The plan so far">
       <Sign plan={morning.plan}/>
-      <Outlook/>
+      <OpeningNote/>
       <small class="caveat">
         if morning.unanswered.is_empty() {
           "As long as nothing else has failed."

@@ -6,16 +6,16 @@ import ./franchise/menu { Dish, Meal }
 import ./local_time { time_text }
 import ./rules/advice { Advice }
 import ./rules/lineup { Lineup }
-import ./rules/opening { soonest_opening }
+import ./rules/opening { Opening }
 import ./rules/plan { Plan }
 import ./rules/repairs { Appraisal, essential_failures }
 import ./rules/report { Report }
 import ./rules/sales { meal_price }
 import ./rules/schedule { Schedule }
-import ./rules/timeline { timeline }
+import ./rules/timeline { Line }
 import ./timings {
-  basis_text, came_due_text, decision_text, has_prospect, has_timeline, made_text, progress_text,
-  prospect, takings_text,
+  basis_text, came_due_text, decision_text, has_opening_note, has_timeline, made_text,
+  opening_words, progress_text, takings_text,
 }
 import ./words { dish_names, listed, the }
 
@@ -63,6 +63,8 @@ pub fn summary(
   plan: Plan,
   appraisal: Appraisal,
   schedule: Schedule,
+  opening: Opening?,
+  timeline: [Line],
   unanswered: Int,
   begun: Str,
 ) -> Text {
@@ -75,7 +77,7 @@ pub fn summary(
   lines += plan.lineup.report.failures().map(check => "Failed: {check.failure}.")
   lines += repair_lines(appraisal, schedule)
   lines += crew_jobs(plan).map(job => "- {job}")
-  lines += forecast_lines(plan, schedule)
+  lines += forecast_lines(plan, schedule, opening, timeline)
   if plan.lineup.report.is_sample { lines[0] = "Sample. {lines[0]}" }
   lines.join("\n")
 }
@@ -99,18 +101,23 @@ fn first_repairs(report: Report, advice: Advice) -> List<Text> {
   ["Best repair: {fix_for(best.check).job}."]
 }
 
-fn forecast_lines(plan: Plan, schedule: Schedule) -> List<Text> {
+fn forecast_lines(
+  plan: Plan,
+  schedule: Schedule,
+  opening: Opening?,
+  timeline: [Line],
+) -> List<Text> {
   report = plan.lineup.report
   var lines = List<Text>()
-  if has_prospect(plan) {
-    words = prospect(soonest_opening(report, schedule), report, schedule)
+  if has_opening_note(plan) {
+    words = opening_words(opening, report, schedule)
     lines.push(words.headline)
     if not words.repairs.is_empty() { lines.push("{words.lead_in} {words.repairs.join("; ")}.") }
   }
 
   if has_timeline(report) {
     lines.push(basis_text(report, schedule))
-    for line in timeline(report, schedule) {
+    for line in timeline {
       repairs = came_due_text(line).map(text => " {text}") else ""
       lines.push("At {time_text(line.at)}: {decision_text(line)}, {takings_text(line)}.{repairs}")
     }

@@ -1,11 +1,15 @@
 import messages
 import ./rules/helpers { failing, nothing_started, scheduled }
+import ./rules/opening { soonest_opening }
+import ./rules/timeline { timeline }
 
 with Intl = messages.English {}
 
 test "a closed restaurant's summary gives the crew nothing to sell" {
   report = failing([:oven, :pests])
-  text = summary(Plan(report), Appraisal(report), nothing_started, 0, "Begun today.")
+  (opening, lines) = (soonest_opening(report, nothing_started), timeline(report, nothing_started))
+  text =
+    summary(Plan(report), Appraisal(report), nothing_started, opening, lines, 0, "Begun today.")
 
   // Outside a browser, each time comes with its zone.
   expect text.replace(" UTC", "").lines() == [

@@ -1,8 +1,14 @@
-// Times of day on the lead's own clock.
+// Dates and times of day on the lead's own clock.
 import locale
 import time { TimeOfDay }
 
 pub fn time_text(at: Moment) -> Text { locale.moment_time(at) }
+
+// The month is a word, so that nobody has to guess which number is the day.
+pub fn date_and_time_text(at: Moment) -> Text {
+  day = locale.local_date(at) else panic("a browser knows its own time zone")
+  "{day.day} {locale.month_name(day.month)} {day.year} at {time_text(at)}"
+}
 
 pub fn time_of_day(at: Moment) -> TimeOfDay {
   wall = at + offset(at)

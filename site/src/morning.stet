@@ -10,8 +10,9 @@ import ./rules/questions { questions_for }
 import ./rules/repairs { Appraisal }
 import ./rules/report { Report }
 import ./rules/schedule { Change }
-import ./rules/timeline { timeline }
+import ./rules/timeline { Line, timeline }
 import ./saving
+import ./timings { has_opening_note, has_timeline }
 
 var now = Clock.now()
 live age = saving.latest.age_at(@now)
@@ -26,10 +27,13 @@ pub live minutes_left = (@schedule.opens_at - @schedule.now) / 1m
 pub live report = saving.latest.report_at(@age)
 pub live plan = Plan(@report)
 pub live appraisal = Appraisal(@report)
-pub live lines = timeline(@report, @schedule)
-pub live opening = soonest_opening(@report, @schedule)
 pub live questions = questions_for(@report)
 pub live unanswered = @questions.filter(question => not question.is_answered(@report))
+
+// The forecast, for the page and the summary alike. Each half takes several plans, so it's only
+// worked out if it will be shown.
+pub live lines: List<Line> = if has_timeline(@report) { timeline(@report, @schedule) } else { [] }
+pub live opening = if has_opening_note(@plan) { soonest_opening(@report, @schedule) } else { none }
 
 // Brings the page's time up to date, and returns it.
 fn read_clock() -> Moment {

@@ -1,14 +1,20 @@
-// The repairs' times and the forecast, in words.
+// When the report was begun, the repairs' times and the forecast, in words.
 import ./explanations { headline }
 import ./franchise/checks { Check }
 import ./franchise/fixes { fix_for }
-import ./local_time { time_text }
+import ./local_time { date_and_time_text, time_text }
 import ./rules/opening { Opening }
 import ./rules/plan { Plan }
 import ./rules/report { Report }
 import ./rules/schedule { Schedule }
 import ./rules/timeline { Line, uncounted }
 import ./words { listed }
+
+pub fn begun_text(began_at: Moment, carried_from: Moment?) -> Text {
+  begun = "Report begun on {date_and_time_text(began_at)}"
+  earlier = carried_from else return "{begun}."
+  "{begun}, and carried over from the one begun on {date_and_time_text(earlier)}."
+}
 
 pub fn progress_text(check: Check, report: Report, schedule: Schedule) -> Text {
   due = time_text(schedule.due(check))
@@ -24,7 +30,9 @@ pub fn made_text(schedule: Schedule) -> Text {
   "Forecast made at {time_text(schedule.now)}, for opening at {time_text(schedule.opens_at)}."
 }
 
-pub fn has_prospect(plan: Plan) -> Bool { plan.lineup.report.is_current() and not plan.is_open() }
+pub fn has_opening_note(plan: Plan) -> Bool {
+  plan.lineup.report.is_current() and not plan.is_open()
+}
 
 pub fn has_timeline(report: Report) -> Bool { report.is_current() and not report.failed.is_empty() }
 
@@ -56,13 +64,13 @@ pub fn came_due_text(line: Line) -> Text? {
 }
 
 // When the doors can open and what that needs, or else what stands in the way.
-pub data Prospect { headline: Text, lead_in: Text, repairs: List<Text> }
+pub data OpeningWords { headline: Text, lead_in: Text, repairs: List<Text> }
 
-pub fn prospect(opening: Opening?, report: Report, schedule: Schedule) -> Prospect {
-  found = opening else return no_prospect(report, schedule)
+pub fn opening_words(opening: Opening?, report: Report, schedule: Schedule) -> OpeningWords {
+  found = opening else return no_opening_words(report, schedule)
   when = "{time_text(found.at)}, {lateness((found.at - schedule.opens_at) / 1m)}"
   condition = passing(report).map(checks => ", if {checks}") else ""
-  Prospect {
+  OpeningWords {
     headline: "The doors can open at {when}{condition}.",
     lead_in: "That needs:",
     repairs: found.needs.map(
@@ -71,10 +79,10 @@ pub fn prospect(opening: Opening?, report: Report, schedule: Schedule) -> Prospe
   }
 }
 
-fn no_prospect(report: Report, schedule: Schedule) -> Prospect {
+fn no_opening_words(report: Report, schedule: Schedule) -> OpeningWords {
   limit = if schedule.first_minute() < schedule.old_at { "" } else { " before this report is old" }
   condition = passing(report).map(checks => ", even if {checks}") else ""
-  Prospect {
+  OpeningWords {
     headline: "No opening is in sight{limit}{condition}.",
     lead_in: "The forecast can't count on:",
     repairs: uncounted(report, schedule)

@@ -2,7 +2,7 @@
 import test_tabs { BrowserTab, css, wait }
 import ./helpers {
   at_10_20, clicking, come_back_at, decision_after, essentials, failures, heater, morning_after,
-  next_morning, outlook, pass_essentials, set_minutes, set_opening, store_text, stored_text,
+  next_morning, opening_note, pass_essentials, set_minutes, set_opening, store_text, stored_text,
   unchecked, visit_at,
 }
 
@@ -143,7 +143,7 @@ test "every repair that's carried over begins as not started, with its usual min
   expect tab.texts(css(".sign")) == ["Wait an essential check failed"]
   expect tab.texts(css(".progress"))
     == ["Not started, due at 10:15 AM", "Not started, due at 10:45 AM"]
-  expect outlook(tab) == [
+  expect opening_note(tab) == [
     "The doors can open at 11:00 AM, on time, if the 5 checks that are left pass.",
     "{heater} (start by 10:15 AM)",
   ]

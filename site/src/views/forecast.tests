@@ -1,7 +1,7 @@
 // The timeline and the time of opening, as the repairs are started, ruled out and done.
 import test_tabs { css, in_row, wait }
 import ./helpers {
-  at_10_20, clicking, confirm, decision_after, forecast, heater, outlook, sample_decision,
+  at_10_20, clicking, confirm, decision_after, forecast, heater, opening_note, sample_decision,
   set_minutes, set_opening,
 }
 
@@ -16,7 +16,7 @@ const full = "Open with the full menu, $1,637 an hour"
 test "a rough Monday opens at 11:10, with the delivery and Theo" {
   tab = sample_decision("A rough Monday")
   expect tab.texts(css(".sign strong")) == ["Wait"]
-  expect outlook(tab) == [
+  expect opening_note(tab) == [
     "The doors can open at 11:10 AM, 10 minutes late.",
     "{delivery} (start by 10:35 AM)",
     "Call Theo in (start by 10:20 AM)",
@@ -39,10 +39,10 @@ test "a rough Monday sells less without the flat-top, and doesn't open without T
     == [waiting, "11:10 AM, {shorter}, $1,219 an hour", "11:50 AM, {shorter}, $1,299 an hour"]
   tab.click("Not today: Call Theo in")
   expect forecast(tab) == [waiting]
-  expect outlook(tab)
+  expect opening_note(tab)
     == ["No opening is in sight.", "Repair the flat-top (not today)", "Call Theo in (not today)"]
   tab.click("Not started: Call Theo in")
-  expect outlook(tab)[0] == "The doors can open at 11:10 AM, 10 minutes late."
+  expect opening_note(tab)[0] == "The doors can open at 11:10 AM, 10 minutes late."
 }
 
 test "the forecast slips with each repair that hasn't been started" {
@@ -54,7 +54,7 @@ test "the forecast slips with each repair that hasn't been started" {
   opens = if is_started { "11:05 AM" } else { "11:15 AM" }
   for _ in 0..2 {
     expect forecast(tab) == [waiting, "{opens}, {shorter}, $1,541 an hour", "11:45 AM, {full}"]
-    expect outlook(tab)[0].starts_with("The doors can open at {opens}")
+    expect opening_note(tab)[0].starts_with("The doors can open at {opens}")
     tab.reload()
     tab.click("Decision")
   }
@@ -65,17 +65,17 @@ test "a repair that's due lifts nothing, and one that's overdue isn't counted on
   tab.click("Under way: {heater}")
   wait(45m)
   expect tab.texts(css(".sign strong")) == ["Wait"]
-  expect outlook(tab)
+  expect opening_note(tab)
     == ["The doors can open at 11:05 AM, 5 minutes late.", "{heater} (under way, due at 11:05 AM)"]
 
   wait(1m)
   for typed in ["0", "721", "2.5", ""] {
     set_minutes(tab, heater, typed)
-    expect outlook(tab) == ["No opening is in sight.", "{heater} (overdue)"]
+    expect opening_note(tab) == ["No opening is in sight.", "{heater} (overdue)"]
   }
 
   set_minutes(tab, heater, "20")
-  expect outlook(tab)[0] == "The doors can open at 11:26 AM, 26 minutes late."
+  expect opening_note(tab)[0] == "The doors can open at 11:26 AM, 26 minutes late."
   expect forecast(tab)
     == ["11:06 AM, Wait, $0 an hour", "11:26 AM, {shorter}, $1,541 an hour", "12:21 PM, {full}"]
   wait(20m)
@@ -90,10 +90,10 @@ test "a repair that's due lifts nothing, and one that's overdue isn't counted on
 
 test "with Marco ruled out, training opens the doors, and a later opening changes only the forecast" {
   tab = sample_decision("Cold fryer, absent cook")
-  expect outlook(tab)
+  expect opening_note(tab)
     == ["The doors can open at 11:10 AM, 10 minutes late.", "Call Marco in (start by 10:20 AM)"]
   clicking(tab, ["Not today: Call Marco in", "Copy a summary"])
-  expect outlook(tab) == ["No opening is in sight.", "Call Marco in (not today)"]
+  expect opening_note(tab) == ["No opening is in sight.", "Call Marco in (not today)"]
   expect tab.count(css(".best")) == 0 and not (tab.copied() else "").contains("Best repair")
 
   clicking(tab, ["Answer now", "Confirm training", "Confirm training", "Next: Decision"])
@@ -110,7 +110,7 @@ test "Sam is needed since he's on his way, though June is due first" {
   set_minutes(tab, "Call Sam in", "35")
   tab.click("Under way: Call Sam in")
   set_minutes(tab, "Call June in", "10")
-  expect outlook(tab) == [
+  expect opening_note(tab) == [
     "The doors can open at 11:00 AM, on time, if Drains passes.",
     "Call Sam in (under way, due at 10:55 AM)",
   ]
@@ -128,7 +128,7 @@ test "with Fryer 1 ruled out, the fountain opens the doors on time" {
   expect tab.texts(css(".best h3, .best .worth"))
     == ["Get the soda fountain pouring", "Restores $1,007 an hour, and lets you open."]
   expect tab.is_visible("Together, these restore $1,265 an hour.")
-  expect outlook(tab) == [
+  expect opening_note(tab) == [
     "The doors can open at 11:00 AM, on time.",
     "Get the soda fountain pouring (start by 10:45 AM)",
   ]
@@ -142,14 +142,14 @@ test "nothing is forecast for a time at which the report will be old" {
   tab = decision_after(["Pest check failed"], at: at_10_20)
   job = "Have pest control clear the kitchen"
   set_minutes(tab, job, "719")
-  expect outlook(tab)[0] == "The doors can open at 10:19 PM, 11 hours 19 minutes late."
+  expect opening_note(tab)[0] == "The doors can open at 10:19 PM, 11 hours 19 minutes late."
   expect forecast(tab) == [waiting, "10:19 PM, {full}"]
   set_minutes(tab, job, "720")
-  expect outlook(tab)
+  expect opening_note(tab)
     == ["No opening is in sight.", "{job} (this report would be old by the time it's due)"]
   expect forecast(tab) == [waiting]
   wait(13h)
-  expect tab.count(css(".outlook, .forecast")) == 0
+  expect tab.count(css(".opening-note, .forecast")) == 0
 }
 
 test "with nothing failed, there's no timeline" {

@@ -5,7 +5,7 @@ import test_tabs { css, open_tab, wait }
 import time
 import ./helpers {
   checks_after, clicking, come_back_at, decision_after, essentials, failures, follow_ups_after,
-  outlook, pass_essentials, set_opening, unchecked, unfinished, visit_at,
+  opening_note, pass_essentials, set_opening, unchecked, unfinished, visit_at,
 }
 
 with test_tabs
@@ -114,12 +114,12 @@ test "a report that's begun at 3:30 am or 10:20 am has its twelve hours" {
 test "the forecast doesn't count on a repair that's due at 4:00 am" {
   tab = decision_after(["Pest check failed"], at: "2027-03-02T05:50:00Z")
   set_opening(tab, "00:30")
-  expect outlook(tab) == [
+  expect opening_note(tab) == [
     "The doors can open at 3:50 AM, 3 hours 20 minutes late.",
     "Have pest control clear the kitchen (start by 11:50 PM)",
   ]
   wait(10m)
-  expect outlook(tab) == [
+  expect opening_note(tab) == [
     "No opening is in sight.",
     "Have pest control clear the kitchen (this report would be old by the time it's due)",
   ]

@@ -129,7 +129,10 @@ pub fn store_text(tab: BrowserTab, text: Str?, is_heard: Bool = true) {
 
 pub fn failures(tab: BrowserTab) -> List<Text> { tab.texts(css(".tile.failed b")) }
 pub fn unchecked(tab: BrowserTab) -> List<Text> { tab.texts(css(".tile.unchecked b")) }
-pub fn outlook(tab: BrowserTab) -> List<Text> { tab.texts(css(".outlook .when, .outlook li")) }
+
+pub fn opening_note(tab: BrowserTab) -> List<Text> {
+  tab.texts(css(".opening-note .when, .opening-note li"))
+}
 
 // Each line of the timeline, without the repairs that it names.
 pub fn forecast(tab: BrowserTab) -> List<Text> {

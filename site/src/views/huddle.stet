@@ -4,7 +4,7 @@ import widgets/toasts
 import ../briefing { crew_jobs, summary }
 import ../morning
 import ../printer { Printer }
-import ./stamp { begun_text }
+import ../timings { begun_text }
 
 pub view Huddle() {
   live jobs = crew_jobs(morning.plan)
@@ -34,6 +34,8 @@ action copy_summary() {
     morning.plan,
     morning.appraisal,
     morning.schedule,
+    morning.opening,
+    morning.lines,
     morning.unanswered.size,
     begun_text(morning.began_at, morning.carried_from),
   )

@@ -5,7 +5,7 @@ import ../explanations { old_warning }
 import ../local_time { time_of_day }
 import ../morning
 import ../saving
-import ./stamp { begun_text }
+import ../timings { begun_text }
 
 pub view Masthead(on.restart) {
   <header>

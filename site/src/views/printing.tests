@@ -42,7 +42,7 @@ test "a printout has the forecast and each repair's state, and no fields" {
   set_time_limit(120s)
   tab = sample_decision("A rough Monday")
   clicking(tab, ["Under way: Call Theo in", "Not today: Repair the flat-top"])
-  parts = [".outlook", ".forecast", ".progress", ".needed"]
+  parts = [".opening-note", ".forecast", ".progress", ".needed"]
   on_screen = parts.map(part => tab.texts(css(part)))
   expect on_screen.map(texts => texts.size) == [1, 1, 4, 2] and tab.is_visible(css("input"))
 

@@ -9,7 +9,7 @@ import ../rules/plan { Plan }
 import ../rules/questions { awaits_training }
 import ../rules/repairs { Repair }
 import ../rules/report { Report }
-import ../timings { has_prospect, need_text, progress_text }
+import ../timings { need_text, progress_text }
 import ./repair_controls { RepairControls }
 
 pub view RepairList(report: Report) {
@@ -69,11 +69,7 @@ view RuledOut(checks: [Check]) {
 view Job(check: Check, worth: Str, tone: Literal) {
   fix = fix_for(check)
   work = morning.schedule.work(check)
-  need = if has_prospect(morning.plan) {
-    need_text(check, morning.opening, morning.schedule)
-  } else {
-    none
-  }
+  need = need_text(check, morning.opening, morning.schedule)
 
   <article class="job {tone}">
     <div class="words">

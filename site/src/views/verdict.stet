@@ -4,7 +4,7 @@ import ../franchise/menu { Dish, Meal }
 import ../franchise/policy { least_percent }
 import ../rules/plan { Plan }
 import ../rules/sales { meal_price, percent_of_usual, usual_sales }
-import ./outlook { Outlook }
+import ./opening_note { OpeningNote }
 import ./sign { Sign }
 
 pub view Verdict(plan: Plan) {
@@ -12,7 +12,7 @@ pub view Verdict(plan: Plan) {
     <Sign plan={plan}/>
     <div class="stack">
       <hgroup><h2>{headline(plan.decision)}</h2><p id="grounds">{grounds(plan)}</p></hgroup>
-      <Outlook/>
+      <OpeningNote/>
       // While anything but the sales keeps the doors shut, a full bar would look like leave to
       // open.
       if plan.is_open() or plan.decision == :wait(:thin_menu) { <Figures plan={plan}/> }

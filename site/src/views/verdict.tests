@@ -127,7 +127,7 @@ fn expect_forecast(tab: BrowserTab, report: Report, schedule: Schedule) {
     == lines.map(line => "${line.takings.with_commas()} an hour")
   expect copied_after(tab, "At ").size == lines.size
 
-  shown = tab.texts(css(".outlook .when"))
+  shown = tab.texts(css(".opening-note .when"))
   expect shown.is_empty() == Plan(report).is_open()
   headline = shown.first() else return
   expect (tab.copied() else "").lines().has(headline)
@@ -137,13 +137,15 @@ fn expect_forecast(tab: BrowserTab, report: Report, schedule: Schedule) {
   }
 
   expect headline.starts_with("The doors can open at {clock_text(opening.at)}, ")
-  expect tab.texts(css(".outlook li")).map(item => "{item.cut_text(" (").0}") == jobs(opening.needs)
+  expect tab.texts(css(".opening-note li")).map(item => "{item.cut_text(" (").0}")
+    == jobs(opening.needs)
 }
 
 // The list calls needed just the repairs that are named so beside the sign, with the same times.
 fn expect_needs(tab: BrowserTab) {
-  is_in_sight = tab.texts(css(".outlook .when")).any(text => text.starts_with("The doors can open"))
-  named = if is_in_sight { tab.texts(css(".outlook li")) } else { [] }
+  is_in_sight =
+    tab.texts(css(".opening-note .when")).any(text => text.starts_with("The doors can open"))
+  named = if is_in_sight { tab.texts(css(".opening-note li")) } else { [] }
   listed = tab.texts(css(".job h3, .needed"))
   expect listed.count(text => text.starts_with("Needed")) == named.size
   for item in named {

@@ -8,8 +8,8 @@ import ./menu_board { MenuBoard }
 import ./repair_list { RepairList }
 import ./verdict { Verdict }
 
-pub view Outcome(on.resume) {
-  <div class="outcome">
+pub view DecisionStep(on.resume) {
+  <div class="decision-step">
     if not morning.unanswered.is_empty() {
       <div class="notice">
         <p>

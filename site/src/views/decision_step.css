@@ -1,5 +1,5 @@
 @media screen {
-  .outcome, .work, .jobs { display: grid; grid-template-columns: minmax(0, 1fr); gap: 1.75rem 2.5rem; }
+  .decision-step, .work, .jobs { display: grid; grid-template-columns: minmax(0, 1fr); gap: 1.75rem 2.5rem; }
 }
 
 @media screen and (min-width: 62rem) {
