@@ -28,6 +28,7 @@ test "a sample asks before it erases a pass" {
   expect tab.is_checked("Drains passed") and not tab.is_checked("Hot water failed")
 }
 
+// This begins with the example in README.md.
 test "a sample is ready to try, and is labelled until the lead starts over" {
   set_time_limit(120s)
   tab = open_tab("/")
@@ -39,7 +40,8 @@ test "a sample is ready to try, and is labelled until the lead starts over" {
   expect tab.texts(css(".sign")) == ["Open with a shorter menu"]
   expect tab.is_visible("$1,601 of $1,637 an hour")
   expect tab.texts(css(".off .name")) == ["Fried apple pie"]
-  expect tab.texts(css(".best .worth")) == ["Restores $36 an hour and the full menu."]
+  expect tab.texts(css(".best h3, .best .worth"))
+    == ["Repair Fryer 1", "Restores $36 an hour and the full menu."]
   expect_label(tab, true)
   tab.reload()
   expect_label(tab, true)
